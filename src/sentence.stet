@@ -1,0 +1,102 @@
+// A typed line, reduced to plain words so that phrases can be looked for in it.
+import unicode
+
+pub type Sentence {
+  pub readonly words: List<Text>,
+  spaced: Text,  // the words, with a space on both sides of each
+  has_question_mark: Bool,
+}
+
+pub fn Sentence.new(line: Str) -> Sentence {
+  plain = unicode.lower(line).replace("’", "'")
+  var words = List<Text>()
+  for piece in unicode.split_where(plain, c => not is_in_word(c)) {
+    for word in spelled_out(piece.trim_chars("'")).words() { words.push(word) }
+  }
+
+  Sentence { spaced: " {words.join(" ")} ", words, has_question_mark: line.contains("?") }
+}
+
+fn is_in_word(c: Char) -> Bool { unicode.is_letter(c) or c.is_digit() or c == '\'' }
+
+const short_forms: Map<Text, Text> = Map.of_pairs([
+  ("won't", "will not"),
+  ("wont", "will not"),
+  ("shan't", "will not"),
+  ("shall", "will"),
+  ("can't", "can not"),
+  ("cant", "can not"),
+  ("cannot", "can not"),
+  ("dont", "do not"),
+  ("isnt", "is not"),
+  ("wasnt", "was not"),
+  ("didnt", "did not"),
+  ("its", "it is"),
+  ("thats", "that is"),
+  ("whats", "what is"),
+  ("whos", "who is"),
+  ("hes", "he is"),
+  ("im", "i am"),
+  ("youre", "you are"),
+  ("u", "you"),
+  ("ur", "your"),
+  ("let's", "let us"),
+])
+
+const endings: List<(Text, Text)> = [
+  ("n't", "not"),
+  ("'ll", "will"),
+  ("'re", "are"),
+  ("'ve", "have"),
+  ("'m", "am"),
+  ("'d", "would"),
+  ("'s", "is"),
+]
+
+fn spelled_out(word: Str) -> Text {
+  if short_forms.get(word) is some(long) { return long }
+  for (ending, long) in endings {
+    if word.strip_suffix(ending) is some(stem) { return "{stem} {long}" }
+  }
+
+  word
+}
+
+// These three take a list of phrases with commas between them, such as "tea, a sip".
+pub fn Sentence.has(self, phrases: Str) -> Bool {
+  phrases.split(',').any(phrase => @spaced.contains(" {phrase.trim()} "))
+}
+
+pub fn Sentence.starts(self, phrases: Str) -> Bool {
+  phrases.split(',').any(phrase => @spaced.starts_with(" {phrase.trim()} "))
+}
+
+pub fn Sentence.is_just(self, phrases: Str) -> Bool {
+  phrases.split(',').any(phrase => @spaced == " {phrase.trim()} ")
+}
+
+// Like `has` for one word, but forgives a typing slip if the word is long enough to survive it.
+pub fn Sentence.has_roughly(self, word: Str) -> Bool {
+  @words.any(typed => typed == word or (word.size >= 6 and is_one_slip(typed.bytes, word.bytes)))
+}
+
+pub fn Sentence.is_question(self) -> Bool {
+  @has_question_mark
+    or @starts("who, what, why, how, where, when, which, is, was, are, were, did, does, do you")
+}
+
+pub fn Sentence.is_negative(self) -> Bool { @has("not, never, nobody, no one, nothing") }
+
+// Whether one letter was added, dropped or changed, or two neighbors were swapped.
+fn is_one_slip(a: [u8], b: [u8]) -> Bool {
+  var at = 0
+  while at < a.size and at < b.size and a[at] == b[at] { at += 1 }
+  (left, right) = (a[at..], b[at..])
+  if left.is_empty() or right.is_empty() { return left.size + right.size == 1 }
+  if left[1..] == right or left == right[1..] or left[1..] == right[1..] { return true }
+  left.size >= 2
+    and right.size >= 2
+    and left[0] == right[1]
+    and left[1] == right[0]
+    and left[2..] == right[2..]
+}

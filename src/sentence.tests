@@ -1,0 +1,24 @@
+test "case, punctuation and short forms don't matter" {
+  expect Sentence("I’LL   never—ever!—tell.").words.join(" ") == "i will never ever tell"
+  expect Sentence("it wasn't 'Bunty', I won't").words.join(" ") == "it was not bunty i will not"
+  expect Sentence(" ?! ' ").words.is_empty()
+}
+
+test "phrases match whole words" {
+  sentence = Sentence("The monkey stole a sip of tea")
+  expect sentence.has("cup, a sip") and not sentence.has("key, sip tea")
+  expect sentence.starts("the monkey") and not sentence.starts("monkey")
+  expect not sentence.is_just("the monkey") and Sentence("Yes!").is_just("ok, yes")
+}
+
+test "one typing slip in a long word is forgiven" {
+  expect Sentence(each("bicycle", "bycycle", "bicyle", "bicylce", "bicycles"))
+    .has_roughly("bicycle")
+  expect not Sentence("icicle").has_roughly("bicycle") and not Sentence("bite").has_roughly("kite")
+}
+
+test "any line can be read" (line: Text) {
+  sentence = Sentence(line)
+  expect sentence.words.all(word => not word.is_blank())
+  _ = sentence.has_roughly("peacock")
+}
