@@ -1,0 +1,82 @@
+// A whole game, from the opening to the last line.
+import ./intent
+import ./night { Night }
+import ./page { Page }
+import ./secret
+import ./sentence { Sentence }
+
+type Scene = night(Night) | over
+
+pub type Game { scene: Scene }
+
+pub fn Game.new(seed: Int) -> Game { Game { scene: :night(Night(secret.deal(seed))) } }
+
+// The line that's shown before each turn, or none once the game is over.
+pub fn Game.status(self) -> Text? {
+  match @scene {
+    :night(night) => night.status()
+    :over => none
+  }
+}
+
+pub fn Game.hear(edit self, line: Str) -> Page {
+  var page = Page()
+  match intent.command(Sentence(line)) {
+    some(:help) => add_help(edit page)
+    some(:quit) => return @leave()
+    else => @play(line, edit page)
+  }
+
+  page
+}
+
+fn Game.play(edit self, line: Str, edit page: Page) {
+  if edit @scene is :night(night) {
+    night.hear(line, edit page)
+    if night.is_over() {
+      page.add("It's morning, and somebody is calling you both to breakfast.")
+      @scene = :over
+    }
+  }
+}
+
+pub fn Game.leave(edit self) -> Page {
+  @scene = :over
+  var page = Page()
+  page.add("You slip away. “Leave the door open,” Meher calls after you. “I can't do handles.”")
+  page
+}
+
+pub fn opening() -> Page {
+  var page = Page()
+  page.add("UNTIL THE HENNA DARKENS")
+  page.add("""
+    Midnight in Lucknow. Downstairs the aunts have got hold of a drum. Upstairs your oldest friend,
+    Meher, who is getting married tomorrow, sits with her arms out like a cormorant, wet with henna
+    to the elbows. She can't touch a thing until breakfast. You got off a plane three hours ago,
+    after five years away, and you have been put in charge of her.
+    """)
+  page.add_speech("""
+    You don't even know his name, do you? Everyone calls him Bunty. It says Bunty on the cards. But
+    he has a real one, five letters, and it's hidden on my hands for him to find in the morning. And
+    no, a bride can't say it. Bua-ji would faint.
+    """)
+  page.add_speech("""
+    I chose all the pictures myself: peacock, mango, bicycle, kite, umbrella, train, key, radio,
+    moon, fish. Each one's a story with a man in it, and I shan't say who. Five are only Papa, or
+    Nanaji, or my brother Golu. Five are Bunty, and those have the letters. Catch him in one and
+    I'll show you. Go on, ask me something. If I fall asleep I'll smudge.
+    """)
+  page.add("(Type a few words, such as: what's the bicycle? Or type help.)")
+  page
+}
+
+fn add_help(edit page: Page) {
+  page.add("Talk to her in a few plain words. For instance:")
+  page.add_rows([
+    "tell me about the mango    a story. She tells more after two, and all after four",
+    "hands                      the pictures",
+    "wait, sleep                let a little time pass, or a lot",
+    "quit",
+  ])
+}

@@ -1,0 +1,45 @@
+// The passing of the night.
+part of night
+
+fn Night.pass(edit self, minutes: Size, edit page: Page) {
+  before = @stain()
+  @now = clock.after(@now, minutes)
+  if @stain() != before and not @is_over() { page.add(darkening(@stain())) }
+}
+
+fn darkening(stain: Stain) -> Str {
+  if stain == :dark {
+    """
+      The hall clock strikes four. Under the cracked paste the henna is nearly black. “Nobody can lie
+      at this hour,” she says. “It's too much work. Ask me any of them again, and you'll get all of
+      it.”
+      """
+  } else {
+    """
+      The hall clock strikes two. A flake of paste drops off her wrist, and the line beneath has gone
+      from orange to rust. She studies it. “Some of those stories,” she says, “I could tell a bit
+      better now. If anyone asked again.”
+      """
+  }
+}
+
+fn Night.wait(edit self, edit page: Page) {
+  page.add(@voice.pick([
+    "You sit together and let the singing come up through the floor.",
+    "Neither of you says anything. You've always been good at it.",
+    "A moth tries the lamp, thinks better of it, and tries it again.",
+  ]))
+  @pass(20, edit page)
+}
+
+// Sleeps until the stain is darker, or else until breakfast.
+fn Night.sleep(edit self, edit page: Page) {
+  page.add("You shut your eyes, only for a moment. Much later, a foot prods you in the ribs.")
+  waking = match @stain() {
+    :pale => Stain.rust.from
+    :rust => Stain.dark.from
+    :dark => breakfast_time
+  }
+
+  @pass(waking - @now, edit page)
+}

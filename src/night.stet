@@ -1,0 +1,98 @@
+// The night itself: takes the player's lines one at a time, from midnight until breakfast.
+part asking, hours
+
+import ./clock { Minute, Stain, breakfast_time }
+import ./intent { Intent, Topic }
+import ./motifs { Motif }
+import ./page { Page }
+import ./puzzle { Puzzle }
+import ./secret { Secret }
+import ./sentence { Sentence }
+import ./stories
+import ./voice { Voice }
+
+// What things cost, in minutes. Anything that tells the player nothing new is free.
+const story_minutes = 10
+
+pub type Night {
+  pub readonly puzzle: Puzzle,
+  pub readonly now: Minute = 0,
+  voice: Voice = Voice(),
+  in_hand: Motif? = none,  // the story that "it" and "go on" refer to
+  offer: Topic? = none,    // what a "yes" would take her up on
+  last_offered: Size = 0,
+  asides_told: Set<Motif> = Set(),
+}
+
+pub fn Night.new(take secret: Secret) -> Night { Night { puzzle: Puzzle(secret) } }
+
+pub fn Night.is_over(self) -> Bool { @now == breakfast_time }
+
+fn Night.stain(self) -> Stain { clock.stain_at(@now) }
+
+pub fn Night.status(self) -> Text { "[ {clock.on_the_clock(@now)} am | {@stain().color} ]" }
+
+pub fn Night.hear(edit self, line: Str, edit page: Page) {
+  offer = @offer.take()
+  match intent.understand(Sentence(line)) {
+    :help | :quit => @offer = offer  // These are the game's to answer.
+    :look => @show_hands(edit page)
+    :ask(topic) => @talk_about(topic, edit page)
+    :ask_more => if offer is some(topic) {
+      @talk_about(topic, edit page)
+    } else {
+      @go_on(edit page)
+    }
+    :ask_who => page.add_speech("Ah. That's for me to know and you to work out.")
+    :yes => if offer is some(topic) { @talk_about(topic, edit page) } else { @drift(edit page) }
+    :no => {
+      page.add_speech("No? Fussy. Well, then.")
+      @offer_topic(edit page)
+    }
+    :wait => @wait(edit page)
+    :sleep => @sleep(edit page)
+    :unclear => @drift(edit page)
+  }
+}
+
+// What she does when she can't follow.
+fn Night.drift(edit self, edit page: Page) {
+  page.add(@voice.pick([
+    "“Mm?” Her eyes had closed. “Sorry. That went in one ear and lay down.”",
+    "She yawns, with no hand to put in front of it. “I didn't follow a word of that.”",
+    "“You sound like someone talking in the next room,” she says drowsily.",
+    "She nods wisely, and the nod keeps going until her chin hits her necklace. “What? I'm awake.”",
+  ]))
+  @offer_topic(edit page)
+}
+
+// The topics on which she has something new to say.
+fn Night.fresh_topics(self) -> List<Topic> {
+  Motif.all.filter(motif => @puzzle.has_more(motif, @stain())).map(motif => Topic.motif(motif))
+}
+
+fn Night.offer_topic(edit self, edit page: Page) {
+  var topics = @fresh_topics()
+  if topics.is_empty() { topics = Motif.all.map(motif => Topic.motif(motif)) }
+  at = @last_offered % topics.size
+  @last_offered = at + 1
+  @offer = topics[at]
+  frame = @voice.pick([
+    "Shall I tell you about $topic?",
+    "Ask me about $topic. I could do that one in my sleep.",
+    "There's always $topic. Do you want $topic?",
+  ])
+  page.add_speech(frame.replace("$topic", title(topics[at])))
+}
+
+fn title(topic: Topic) -> Text {
+  match topic {
+    :motif(motif) => "the {motif.name}"
+  }
+}
+
+fn Night.talk_about(edit self, topic: Topic, edit page: Page) {
+  match topic {
+    :motif(motif) => @tell_story(motif, edit page)
+  }
+}
