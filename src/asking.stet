@@ -57,5 +57,5 @@ fn Night.tell_aside(edit self, motif: Motif, edit page: Page) {
 }
 
 fn Night.go_on(edit self, edit page: Page) {
-  if @in_hand is some(motif) { @tell_story(motif, edit page) } else { @offer_topic(edit page) }
+  if @last_topic is some(topic) { @talk_about(topic, edit page) } else { @offer_topic(edit page) }
 }

@@ -75,7 +75,9 @@ fn add_help(edit page: Page) {
   page.add("Talk to her in a few plain words. For instance:")
   page.add_rows([
     "tell me about the mango    a story. She tells more after two, and all after four",
-    "hands                      the pictures",
+    "what's Bunty like?         a man's habits. Try Papa, Golu and Nanaji too",
+    "the mango was Bunty        a guess. Match the habits first, or she'll sulk",
+    "hands, notes               the pictures, and the clues that you've heard",
     "wait, sleep                let a little time pass, or a lot",
     "quit",
   ])

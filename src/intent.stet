@@ -1,17 +1,26 @@
 // Works out what the player means by a line.
+import ./cast { Habit, Man }
 import ./motifs { Motif }
+import ./secret
 import ./sentence { Sentence }
 import ./vocabulary
 
-pub type Topic = motif(Motif)
+pub type Topic = motif(Motif) | man(Man)
 
 pub type Intent =
   | help
   | quit
   | look
+  | notes
   | ask(Topic)
-  | ask_more  // about the story in hand
+  | ask_more  // about the last topic
   | ask_who
+  | ask_habit(Habit)
+  | ask_name
+  | guess(Motif?, Man)  // with no motif, it's about the story in hand
+  | guess_several
+  | doubt  // says who a story isn't about
+  | guess_name(Text)
   | yes
   | no
   | wait
@@ -20,7 +29,13 @@ pub type Intent =
 
 // The first reading that fits wins.
 pub fn understand(said: Sentence) -> Intent {
-  command(said) else subject(said) else rest(said) else reply(said) else :unclear
+  command(said)
+    else naming(said)
+    else guess(said)
+    else subject(said)
+    else rest(said)
+    else reply(said)
+    else :unclear
 }
 
 pub fn command(said: Sentence) -> Intent? {
@@ -33,11 +48,64 @@ pub fn command(said: Sentence) -> Intent? {
     return :look
   }
 
+  if said.is_just("notes, n, clues, suspects, my notes, show notes, hint, what do i know") {
+    return :notes
+  }
+
   none
 }
 
+fn is_a_name(word: Str) -> Bool { secret.names.any(name => name.equals_no_case_ascii(word)) }
+
+fn naming(said: Sentence) -> Intent? {
+  if said.words.first_where(word => is_a_name(word)) is some(name) { return :guess_name(name) }
+
+  if not said.has("his name, the name, real name, is name, he called, he is called") { return none }
+  last = try said.words.last()
+  is_a_try = last.size == secret.name_size and not said.starts("what, where, why, tell, say")
+  if is_a_try and last != "bunty" { :guess_name(last) } else { :ask_name }
+}
+
+// What comes before a man's name when he's said to be the one in the story.
+const pointing = """
+  it was, it is, that was, that is, this is, was it, is it, was that, is that, is this, he was,
+  he is, was he, is he, one is, one was, must be, has to be, must have been, it be, guess,
+  sounds like, it was not, it is not, that was not, that is not, can not be
+  """
+
+const him_as_groom = "is him, was him, it him, that him, be him, been him, stars him, not him"
+
+// A wrong guess is costly, so a line that might only be a question about a story isn't one.
+fn is_inquiry(said: Sentence) -> Bool {
+  said.starts("who, which, do you know")
+    or said.has("why, what, how, where, when, tell, does")
+    or (said.has("like, likes") and not said.has("sounds like"))
+}
+
+fn guess(said: Sentence) -> Intent? {
+  if is_inquiry(said) { return none }
+  motifs = vocabulary.motifs_meant(said)
+  var men = vocabulary.men_named(said)
+  says_him = said.has(him_as_groom) or motifs.any(motif => said.has("{motif.name} him"))
+  is_pointed = says_him
+    or said.has("was in it, is in it, did it")
+    or men.any(man => vocabulary.leads_up_to(said, pointing, man))
+  if men.is_empty() and says_him { men = [:groom] }
+  if men.is_empty() or (motifs.is_empty() and not is_pointed) { return none }
+
+  // "Wasn't it?" asks for a yes.
+  if said.is_negative() and not said.has("was not it, is not it, was not that") { return :doubt }
+  if motifs.size > 1 or men.size > 1 { :guess_several } else { :guess(motifs.first(), men[0]) }
+}
+
 fn subject(said: Sentence) -> Intent? {
-  if vocabulary.motif_meant(said) is some(motif) { return :ask(:motif(motif)) }
+  if vocabulary.motifs_meant(said).first() is some(motif) { return :ask(:motif(motif)) }
+  if vocabulary.men_named(said).first() is some(man) { return :ask(:man(man)) }
+  if vocabulary.habit_meant(said) is some(habit) { return :ask_habit(habit) }
+  if said.is_just("him") or said.has("about him, is he like, his habits, love him, describe him") {
+    return :ask(:man(:groom))
+  }
+
   if said.has("your hands, her hands, the hands, your palms, pictures, designs") { return :look }
   none
 }
@@ -52,7 +120,9 @@ fn rest(said: Sentence) -> Intent? {
 
 fn reply(said: Sentence) -> Intent? {
   if said.starts("who, but who, so who") and not said.has("you") { return :ask_who }
-  if said.has("more, go on, carry on, continue, what happened, then what, and then, the truth")
+  if said.has(
+    "more, what else, go on, carry on, continue, what happened, then what, and then, the truth"
+  )
       or said.is_just("why, really, and, so, then, how, when, where, again, why not")
       or (said.is_question() and said.has("did you, did he, was he, were you")) {
     return :ask_more

@@ -18,3 +18,28 @@ test "talk of sleep doesn't send the player to sleep" {
 }
 
 expect read("") == :unclear and read("xyzzy plugh") == :unclear
+
+test "a guess names a man and a story" {
+  line = each("the kite was Bunty", "kite groom", "Is the kite him?", "did Bunty cut your string?")
+  expect read(line) == :guess(:kite, :groom)
+  expect read("I think your dad is in the moon") == :guess(:moon, :father)
+}
+
+test "a guess may leave the story understood" {
+  line = each("it was him", "Was that Bunty?", "that's the groom!", "it was Bunty, wasn't it?")
+  expect read(line) == :guess(none, :groom)
+}
+
+test "a question, a doubt or a list isn't taken for a guess" {
+  expect read("why did you let him cut the kite?") == :ask(:motif(:kite))
+  expect read("does Bunty like mangoes?") == :ask(:motif(:mango))
+  expect read(each("Bunty", "is Bunty nice?", "tell me about him")) == :ask(:man(:groom))
+  expect read(each("the kite isn't Bunty", "it wasn't him", "that can't be Papa")) == :doubt
+  expect read(each("kite and mango are Bunty", "was it Papa or Golu?")) == :guess_several
+}
+
+test "names and habits" {
+  expect read("what's his name?") == :ask_name and read("who hiccups?") == :ask_habit(:hiccups)
+  expect read("Kabir?") == :guess_name("kabir")
+    and read("is his name Rahul") == :guess_name("rahul")
+}

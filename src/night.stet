@@ -1,26 +1,31 @@
 // The night itself: takes the player's lines one at a time, from midnight until breakfast.
-part asking, hours
+part asking, guessing, hours
 
+import ./cast { Habit, Man }
 import ./clock { Minute, Stain, breakfast_time }
 import ./intent { Intent, Topic }
 import ./motifs { Motif }
 import ./page { Page }
+import ./portraits
 import ./puzzle { Puzzle }
-import ./secret { Secret }
+import ./secret { Position, Secret, name_size }
 import ./sentence { Sentence }
 import ./stories
 import ./voice { Voice }
 
 // What things cost, in minutes. Anything that tells the player nothing new is free.
 const story_minutes = 10
+const word_minutes = 5
 
 pub type Night {
   pub readonly puzzle: Puzzle,
   pub readonly now: Minute = 0,
   voice: Voice = Voice(),
-  in_hand: Motif? = none,  // the story that "it" and "go on" refer to
-  offer: Topic? = none,    // what a "yes" would take her up on
+  in_hand: Motif? = none,     // the story that "it" refers to
+  last_topic: Topic? = none,  // what "go on" refers to
+  offer: Topic? = none,       // what a "yes" would take her up on
   last_offered: Size = 0,
+  sulks_until: Minute = 0,  // she hears no guess before this
   asides_told: Set<Motif> = Set(),
 }
 
@@ -30,20 +35,30 @@ pub fn Night.is_over(self) -> Bool { @now == breakfast_time }
 
 fn Night.stain(self) -> Stain { clock.stain_at(@now) }
 
-pub fn Night.status(self) -> Text { "[ {clock.on_the_clock(@now)} am | {@stain().color} ]" }
+pub fn Night.status(self) -> Text {
+  "[ {clock.on_the_clock(@now)} am | {@stain().color} | {@puzzle.spelling()} ]"
+}
 
 pub fn Night.hear(edit self, line: Str, edit page: Page) {
   offer = @offer.take()
-  match intent.understand(Sentence(line)) {
+  said = Sentence(line)
+  match intent.understand(said) {
     :help | :quit => @offer = offer  // These are the game's to answer.
     :look => @show_hands(edit page)
+    :notes => @show_notes(edit page)
     :ask(topic) => @talk_about(topic, edit page)
     :ask_more => if offer is some(topic) {
       @talk_about(topic, edit page)
     } else {
       @go_on(edit page)
     }
-    :ask_who => page.add_speech("Ah. That's for me to know and you to work out.")
+    :ask_who => page.add_speech("Ah. That's for me to know and you to work out. Say who it was.")
+    :ask_habit(habit) => @trace_habit(habit, edit page)
+    :ask_name => page.add_speech("I can't say it! It's on my hands. Catch him in a story.")
+    :guess(motif, man) => @guess(motif, man, edit page)
+    :guess_several => page.add_speech("One picture and one man at a time. This isn't a raffle.")
+    :doubt => page.add_speech("I'm not telling you who it wasn't. Tell me who it was.")
+    :guess_name(name) => @guess_name(name, edit page)
     :yes => if offer is some(topic) { @talk_about(topic, edit page) } else { @drift(edit page) }
     :no => {
       page.add_speech("No? Fussy. Well, then.")
@@ -51,6 +66,8 @@ pub fn Night.hear(edit self, line: Str, edit page: Page) {
     }
     :wait => @wait(edit page)
     :sleep => @sleep(edit page)
+    :unclear if said.words.last() is some(word) and @could_be_name(word) =>
+      @guess_name(word, edit page)
     :unclear => @drift(edit page)
   }
 }
@@ -68,7 +85,13 @@ fn Night.drift(edit self, edit page: Page) {
 
 // The topics on which she has something new to say.
 fn Night.fresh_topics(self) -> List<Topic> {
-  Motif.all.filter(motif => @puzzle.has_more(motif, @stain())).map(motif => Topic.motif(motif))
+  motifs = Motif.all.filter(motif => @puzzle.has_more(motif, @stain()))
+  men = Man.all.filter(man => @puzzle.has_more_habits(man))
+  var topics = motifs.map(motif => Topic.motif(motif))
+
+  // The men are spread among the stories, since the puzzle needs both.
+  for at, man in men { topics.insert(min(2 * at + 1, topics.size), :man(man)) }
+  topics
 }
 
 fn Night.offer_topic(edit self, edit page: Page) {
@@ -88,11 +111,14 @@ fn Night.offer_topic(edit self, edit page: Page) {
 fn title(topic: Topic) -> Text {
   match topic {
     :motif(motif) => "the {motif.name}"
+    :man(man) => man.called
   }
 }
 
 fn Night.talk_about(edit self, topic: Topic, edit page: Page) {
+  @last_topic = topic
   match topic {
     :motif(motif) => @tell_story(motif, edit page)
+    :man(man) => @describe(man, edit page)
   }
 }

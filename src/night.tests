@@ -48,3 +48,70 @@ test "when she can't follow she offers a new topic, and yes takes her up on it" 
   expect night.now == 10
   expect night.say("yes").contains(night.passage(:mango, :pale))
 }
+
+fn Night.family_stories(self) -> List<Motif> {
+  Motif.all.filter(motif => @puzzle.secret.star(motif) != :groom)
+}
+
+fn Night.accuse(edit self, motif: Motif, man: Man = :groom) -> Text {
+  _ = @say(motif.name)
+  @say("the {motif.name} was {man.called}")
+}
+
+test "each right guess shows its own letter, until they spell the name" (seed: Int) {
+  var night = new_night(seed)
+  secret = secrets.deal(seed)
+  for at, motif in secret.hiding_places {
+    expect night.puzzle.letters_found() == at
+    expect night.accuse(motif).contains("a tiny {Char(secret.name[at])}.")
+  }
+
+  expect night.puzzle.spelling().replace(" ", "") == secret.name
+}
+
+test "she won't take a guess at a story that she hasn't told" {
+  var night = new_night()
+  expect night.say("{each(Motif.all).name} is Bunty").contains("haven't even heard")
+  expect night.puzzle.spelling() == "_ _ _ _ _" and night.now == 0
+}
+
+test "a wrong guess stops her hearing even a right one, for longer each time" {
+  var night = new_night()
+  (right, wrong) = (night.puzzle.secret.hiding_places[0], night.family_stories())
+  expect night.accuse(wrong[0]).contains("no more guessing until 12:35")
+  expect night.accuse(right).contains("I said no more guessing")
+  expect night.puzzle.letters_found() == 0
+  expect night.accuse(wrong[1]).contains("no more guessing until 1:20")
+  _ = night.say("sleep")
+  expect night.accuse(right).contains("a tiny")
+}
+
+test "naming the right relative gets his story, and no letter" {
+  var night = new_night()
+  motif = night.family_stories()[0]
+  expect night.accuse(motif, motif.relative).contains("There's no letter")
+  expect night.accuse(motif).contains("We've done that one")
+  expect night.puzzle.letters_found() == 0 and night.puzzle.wrong_guesses.is_empty()
+}
+
+test "she only answers to a name once three letters are found" {
+  var night = new_night()
+  secret = secrets.deal(1)
+  for motif in secret.hiding_places[..3] {
+    expect night.say(secret.name).contains("Find three letters first")
+    _ = night.accuse(motif)
+  }
+
+  expect night.say(secret.name).contains("glowing")
+  expect night.say("{secret.name[..3]}zz?").contains("Who's he?")
+}
+
+test "the notes hold just what she has said" {
+  var night = new_night()
+  secret = secrets.deal(1)
+  for line in ["bunty", "more", "kite"] { _ = night.say(line) }
+  notes = night.say("notes")
+  (pocket, fluster) = (secret.habit(:groom, :pocket), secret.habit(:groom, :fluster))
+  expect notes.contains("Bunty {pocket.label}, {fluster.label}, ? Golu ? Papa ? Nanaji ?")
+  expect notes.contains("bicycle (ask her) kite {secret.clue(:kite, :pale).label} umbrella")
+}

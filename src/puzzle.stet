@@ -1,20 +1,26 @@
 // How much of the secret the player has been told.
+import ./cast { Habit, Kind, Man }
 import ./clock { Stain }
 import ./motifs { Motif }
-import ./secret { Secret }
+import ./secret { Position, Secret, name_size }
 import ./tellings
 
-// A number of a story's passages.
+// A number of a story's passages, or of a man's habits.
 type Heard = Int where 0 <= it <= 3
 
 pub type Puzzle {
   pub readonly secret: Secret,
-  heard: [Heard; 10] = [0; 10],  // for each motif
+  heard: [Heard; 10] = [0; 10],         // for each motif
+  habits_heard: [Heard; 4] = [0; 4],    // for each man
+  is_solved: [Bool; 10] = [false; 10],  // for each motif
+  pub readonly wrong_guesses: List<(Motif, Man)> = [],
 }
   claim every method { @secret == old @secret }
+  claim every method except [guess] { @is_solved == old @is_solved }
 
 pub fn Puzzle.new(take secret: Secret) -> Puzzle {
   claim result.secret == secret
+  claim every at: Position { result.letter(at) is none }
 
   Puzzle { secret }
 }
@@ -30,4 +36,60 @@ pub fn Puzzle.tell(edit self, motif: Motif, stain: Stain) -> List<Text> {
   if not @has_more(motif, stain) { return [] }
   passages = tellings.telling(@secret, motif, stain)
   copy passages[replace(edit @heard[Int(motif)], passages.size)..]
+}
+
+pub fn Puzzle.clues_heard(self, motif: Motif) -> List<Habit> {
+  Stain.all[..@heard[Int(motif)]].map(stain => @secret.clue(motif, stain))
+}
+
+pub fn Puzzle.has_more_habits(self, man: Man) -> Bool { @habits_heard[Int(man)] < 3 }
+
+pub fn Puzzle.habits_known(self, man: Man) -> List<Habit> {
+  Kind.all[..@habits_heard[Int(man)]].map(kind => @secret.habit(man, kind))
+}
+
+// Returns up to `count` habits of his that the player hasn't heard yet.
+pub fn Puzzle.tell_habits(edit self, man: Man, count: Heard) -> List<Habit> {
+  before = @habits_heard[Int(man)]
+  @habits_heard[Int(man)] = min(before + count, 3)
+  copy @habits_known(man)[before..]
+}
+
+// Returns whether this man is the one in the story.
+pub fn Puzzle.guess(edit self, motif: Motif, man: Man) -> Bool {
+  claim result == (man == @secret.star(motif))
+  claim every at: Position {
+    (@letter(at) is not none)
+      == (old @letter(at) is not none or (man == :groom and motif == @secret.hiding_places[at]))
+  }
+
+  if man != @secret.star(motif) {
+    @wrong_guesses.push((motif, man))
+    return false
+  }
+
+  @is_solved[Int(motif)] = true
+  true
+}
+
+pub fn Puzzle.man_named_in(self, motif: Motif) -> Man? {
+  if @is_solved[Int(motif)] { @secret.star(motif) } else { none }
+}
+
+// The letter at this place in the name, if she has shown it.
+pub fn Puzzle.letter(self, at: Position) -> Char? {
+  claim if result is some(shown) { shown == Char(@secret.name[at]) }
+
+  if @is_solved[Int(@secret.hiding_places[at])] { @secret.letter_at(at) } else { none }
+}
+
+pub fn Puzzle.letters_found(self) -> Size {
+  @secret.hiding_places.count(motif => @is_solved[Int(motif)])
+}
+
+// The name with blanks for the letters that are still hidden.
+pub fn Puzzle.spelling(self) -> Text {
+  var letters = List<Text>()
+  for at in 0..name_size { letters.push("{@letter(at) else '_'}") }
+  letters.join(" ")
 }

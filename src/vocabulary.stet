@@ -1,4 +1,5 @@
 // The words by which a player might refer to things. Each list has commas between its phrases.
+import ./cast { Habit, Man }
 import ./motifs { Motif }
 import ./sentence { Sentence }
 
@@ -37,8 +38,9 @@ pub fn motifs_alluded_to(said: Sentence) -> List<Motif> {
   Motif.all.filter(motif => said.has(story_words(motif)))
 }
 
-pub fn motif_meant(said: Sentence) -> Motif? {
-  motifs_named(said).first() else motifs_alluded_to(said).first()
+pub fn motifs_meant(said: Sentence) -> List<Motif> {
+  named = motifs_named(said)
+  if named.is_empty() { motifs_alluded_to(said) } else { named }
 }
 
 test "no word stands for two motifs" {
@@ -47,4 +49,44 @@ test "no word stands for two motifs" {
   for word in story_words(motif).split(',') {
     expect motifs_named(Sentence(word)).is_empty() and motifs_alluded_to(Sentence(word)) == [motif]
   }
+}
+
+table titles(man: Man) -> Str {
+  :groom       => "bunty, buntys, groom, bridegroom, fiance, fiancé, husband, your man, jijaji"
+  :brother     => "golu, brother"
+  :father      => "papa, father, dad, daddy"
+  :grandfather => "nanaji, nana, grandfather, grandpa, granddad"
+}
+
+pub fn men_named(said: Sentence) -> List<Man> { Man.all.filter(man => said.has(titles(man))) }
+
+// Whether one of these phrases comes right before one of the man's titles.
+pub fn leads_up_to(said: Sentence, phrases: Str, man: Man) -> Bool {
+  phrases.split(',').any(phrase => titles(man).split(',').any(title => {
+    ["", "the ", "your "].any(article => said.has("{phrase.trim()} {article}{title.trim()}"))
+  }))
+}
+
+table habit_words(habit: Habit) -> Str {
+  :cardamom  => "cardamom, cardamoms"
+  :tickets   => "ticket, tickets"
+  :chalk     => "chalk"
+  :biscuits  => "dog biscuit, dog biscuits"
+  :hiccups   => "hiccup, hiccups"
+  :humming   => "hums, humming"
+  :ear       => "his ear, tugs, tugging"
+  :apologies => "apologises, apologizes, apologised, apologising"
+  :socks     => "sock, socks"
+  :ink       => "ink, inky, cuff"
+  :buttons   => "buttons, buttoned"
+  :watches   => "watches"
+}
+
+pub fn habit_meant(said: Sentence) -> Habit? {
+  Habit.all.first_where(habit => said.has(habit_words(habit)))
+}
+
+test "a habit is known by the words in the player's notes" {
+  habit = each(Habit.all)
+  expect habit_meant(Sentence(habit.label)) == habit
 }
