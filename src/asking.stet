@@ -9,6 +9,7 @@ fn Night.show_hands(self, edit page: Page) {
 fn Night.tell_story(edit self, motif: Motif, edit page: Page) {
   @in_hand = motif
   if not @puzzle.has_more(motif, @stain()) { return @tell_aside(motif, edit page) }
+  page.add(@voice.pick(@mood.openings()).replace("$motif", motif.name))
   if @puzzle.has_begun(motif) {
     second_thoughts = @voice.pick([
       "All true. But I may have left something out.",
@@ -17,14 +18,6 @@ fn Night.tell_story(edit self, motif: Motif, edit page: Page) {
       "Is the door shut? Good.",
     ])
     page.add_speech("{stories.story(motif).recap} {second_thoughts}")
-  } else {
-    page.add(
-      @voice.pick([
-        "She tilts the $motif toward the lamp.",
-        "She points at the $motif with her chin.",
-        "She peers at the $motif as if it might have changed.",
-      ]).replace("$motif", motif.name)
-    )
   }
 
   for at, passage in @puzzle.tell(motif, @stain()) {

@@ -12,14 +12,20 @@ fn Night.describe(edit self, man: Man, edit page: Page) {
     return page.add_speech("I've told you. {man.called}: {@habits_noted(man)}. Keep up.")
   }
 
+  if man == :groom and @mood == :prickly {
+    return page.add_speech(
+      "I don't feel like discussing him. You might try being nice to me first."
+    )
+  }
+
   opening = if @puzzle.habits_known(man).is_empty() {
     portraits.introduction(man)
   } else {
     @voice.pick(["What else about Bunty? Oh, yes.", "More? You're as bad as I am."])
   }
 
-  // She makes the groom last, and gives away a relative all at once.
-  habits = @puzzle.tell_habits(man, if man == :groom { 1 } else { 3 })
+  // She makes the groom last, unless she's too giddy to.
+  habits = @puzzle.tell_habits(man, if man == :groom and @mood != :giddy { 1 } else { 3 })
   said = habits.map(habit => portraits.description(habit)).join(" ")
   closing = if @puzzle.has_more_habits(man) { "And there's more, if you ask." } else { "" }
   page.add_speech("{opening} {said} {closing}".trim())
@@ -39,6 +45,7 @@ fn Night.guess(edit self, named: Motif?, man: Man, edit page: Page) {
   } else {
     page.add("She laughs. “Yes. {stories.story(motif).if_relative}”")
     page.add("There's no letter in the {motif.name}, but she looks at it for a while anyway.")
+    @turn(:homesick)
   }
 
   @pass(word_minutes, edit page)
@@ -65,6 +72,7 @@ fn Night.end_of_sulk(self) -> Text {
 
 fn Night.scold(edit self, motif: Motif, man: Man, edit page: Page) {
   @sulks_until = clock.after(@now, word_minutes + sulk_minutes * @puzzle.wrong_guesses.size)
+  @turn(:prickly)
   outrage = @voice.pick([
     "Were you listening at all?",
     "Twenty years I've known you, and you can't tell my men apart.",
@@ -78,6 +86,7 @@ fn Night.scold(edit self, motif: Motif, man: Man, edit page: Page) {
 
 fn Night.show_letter(edit self, motif: Motif, position: Position, edit page: Page) {
   story = stories.story(motif)
+  @turn(:giddy)
   caught = @voice.pick([
     "She goes pink to the ears.",
     "She tries to hide her face, and remembers just in time that she can't.",

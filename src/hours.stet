@@ -2,6 +2,15 @@
 part of night
 
 fn Night.pass(edit self, minutes: Size, edit page: Page) {
+  from = @now
+  @move_clock(minutes, edit page)
+  if @is_over() { return }
+  if @now - @mood_since >= mood_minutes { @turn(:easy) }
+  if @now - @need_since >= patience_minutes { @lose_patience(edit page) }
+  for event in house.events_between(from, @now) { @witness(event, edit page) }
+}
+
+fn Night.move_clock(edit self, minutes: Size, edit page: Page) {
   before = @stain()
   @now = clock.after(@now, minutes)
   if @stain() != before and not @is_over() { page.add(darkening(@stain())) }
@@ -32,14 +41,19 @@ fn Night.wait(edit self, edit page: Page) {
   @pass(20, edit page)
 }
 
-// Sleeps until the stain is darker, or else until breakfast.
+// Sleeps until the stain is darker, or else until breakfast, and misses all that happens.
 fn Night.sleep(edit self, edit page: Page) {
-  page.add("You shut your eyes, only for a moment. Much later, a foot prods you in the ribs.")
+  page.add("""
+    You shut your eyes, only for a moment. Much later, a foot prods you in the ribs. “I've been
+    talking to the moth,” she says. “He's very attentive.”
+    """)
   waking = match @stain() {
     :pale => Stain.rust.from
     :rust => Stain.dark.from
     :dark => breakfast_time
   }
 
-  @pass(waking - @now, edit page)
+  @move_clock(waking - @now, edit page)
+  @need = none
+  @turn(:prickly)
 }

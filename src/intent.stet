@@ -1,6 +1,8 @@
 // Works out what the player means by a line.
 import ./cast { Habit, Man }
+import ./moods { Tone }
 import ./motifs { Motif }
+import ./needs { Need }
 import ./secret
 import ./sentence { Sentence }
 import ./vocabulary
@@ -21,6 +23,8 @@ pub type Intent =
   | guess_several
   | doubt  // says who a story isn't about
   | guess_name(Text)
+  | care(Need)
+  | remark(Tone)
   | yes
   | no
   | wait
@@ -33,6 +37,7 @@ pub fn understand(said: Sentence) -> Intent {
     else naming(said)
     else guess(said)
     else subject(said)
+    else attention(said)
     else rest(said)
     else reply(said)
     else :unclear
@@ -108,6 +113,18 @@ fn subject(said: Sentence) -> Intent? {
 
   if said.has("your hands, her hands, the hands, your palms, pictures, designs") { return :look }
   none
+}
+
+fn attention(said: Sentence) -> Intent? {
+  tone = vocabulary.tone_of(said)
+
+  // "Your hair is lovely" isn't an offer to pin it up, but "sorry, here's your tea" is tea.
+  if tone is some(:praise | :teasing) and said.starts("your, you, what a") {
+    return :remark(try tone)
+  }
+
+  if vocabulary.need_meant(said) is some(need) { return :care(need) }
+  :remark(try tone)
 }
 
 fn rest(said: Sentence) -> Intent? {

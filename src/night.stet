@@ -1,10 +1,13 @@
 // The night itself: takes the player's lines one at a time, from midnight until breakfast.
-part asking, guessing, hours
+part asking, caring, guessing, hours
 
 import ./cast { Habit, Man }
 import ./clock { Minute, Stain, breakfast_time }
+import ./house { Event }
 import ./intent { Intent, Topic }
+import ./moods { Mood, Tone }
 import ./motifs { Motif }
+import ./needs { Need }
 import ./page { Page }
 import ./portraits
 import ./puzzle { Puzzle }
@@ -17,13 +20,20 @@ import ./voice { Voice }
 const story_minutes = 10
 const word_minutes = 5
 
+// What she has just asked, which a "yes" or a "no" would answer.
+type Awaited = topic(Topic) | care(Need)
+
 pub type Night {
   pub readonly puzzle: Puzzle,
   pub readonly now: Minute = 0,
+  mood: Mood = :easy,
+  mood_since: Minute = 0,
+  need: Need? = none,
+  need_since: Minute = 0,
   voice: Voice = Voice(),
   in_hand: Motif? = none,     // the story that "it" refers to
   last_topic: Topic? = none,  // what "go on" refers to
-  offer: Topic? = none,       // what a "yes" would take her up on
+  awaited: Awaited? = none,
   last_offered: Size = 0,
   sulks_until: Minute = 0,  // she hears no guess before this
   asides_told: Set<Motif> = Set(),
@@ -36,22 +46,25 @@ pub fn Night.is_over(self) -> Bool { @now == breakfast_time }
 fn Night.stain(self) -> Stain { clock.stain_at(@now) }
 
 pub fn Night.status(self) -> Text {
-  "[ {clock.on_the_clock(@now)} am | {@stain().color} | {@puzzle.spelling()} ]"
+  var parts: List<Text> = ["{clock.on_the_clock(@now)} am", @stain().color, @puzzle.spelling()]
+  if @mood != :easy { parts.push(@mood.name) }
+  if @need is some(need) { parts.push(need.label) }
+  "[ {parts.join(" | ")} ]"
 }
 
 pub fn Night.hear(edit self, line: Str, edit page: Page) {
-  offer = @offer.take()
   said = Sentence(line)
-  match intent.understand(said) {
-    :help | :quit => @offer = offer  // These are the game's to answer.
+  meaning = intent.understand(said)
+
+  // A glance at her hands or the notes leaves her question open.
+  awaited = if meaning is :look | :notes { none } else { @awaited.take() }
+  match meaning {
+    :help | :quit => {}  // These are the game's to answer.
     :look => @show_hands(edit page)
     :notes => @show_notes(edit page)
     :ask(topic) => @talk_about(topic, edit page)
-    :ask_more => if offer is some(topic) {
-      @talk_about(topic, edit page)
-    } else {
-      @go_on(edit page)
-    }
+    :ask_more if awaited is some(:topic(topic)) => @talk_about(topic, edit page)
+    :ask_more => @go_on(edit page)
     :ask_who => page.add_speech("Ah. That's for me to know and you to work out. Say who it was.")
     :ask_habit(habit) => @trace_habit(habit, edit page)
     :ask_name => page.add_speech("I can't say it! It's on my hands. Catch him in a story.")
@@ -59,17 +72,35 @@ pub fn Night.hear(edit self, line: Str, edit page: Page) {
     :guess_several => page.add_speech("One picture and one man at a time. This isn't a raffle.")
     :doubt => page.add_speech("I'm not telling you who it wasn't. Tell me who it was.")
     :guess_name(name) => @guess_name(name, edit page)
-    :yes => if offer is some(topic) { @talk_about(topic, edit page) } else { @drift(edit page) }
-    :no => {
-      page.add_speech("No? Fussy. Well, then.")
-      @offer_topic(edit page)
-    }
+    :care(need) => @care(need, edit page)
+    :remark(tone) => @react(tone, edit page)
+    :yes => @agree(awaited, edit page)
+    :no => @decline(awaited, edit page)
     :wait => @wait(edit page)
     :sleep => @sleep(edit page)
     :unclear if said.words.last() is some(word) and @could_be_name(word) =>
       @guess_name(word, edit page)
     :unclear => @drift(edit page)
   }
+}
+
+fn Night.agree(edit self, awaited: Awaited?, edit page: Page) {
+  match awaited {
+    some(:topic(topic)) => @talk_about(topic, edit page)
+    some(:care(need)) => @care(need, edit page)
+    none => @offer_topic(edit page)
+  }
+}
+
+fn Night.decline(edit self, awaited: Awaited?, edit page: Page) {
+  if awaited is some(:care(_)) {
+    page.add_speech("No? No? You had one job.")
+    @need = none
+    return @turn(:prickly)
+  }
+
+  page.add_speech(@voice.pick(["No? Fussy. Well, then.", "Suit yourself."]))
+  @offer_topic(edit page)
 }
 
 // What she does when she can't follow.
@@ -99,7 +130,7 @@ fn Night.offer_topic(edit self, edit page: Page) {
   if topics.is_empty() { topics = Motif.all.map(motif => Topic.motif(motif)) }
   at = @last_offered % topics.size
   @last_offered = at + 1
-  @offer = topics[at]
+  @awaited = :topic(topics[at])
   frame = @voice.pick([
     "Shall I tell you about $topic?",
     "Ask me about $topic. I could do that one in my sleep.",

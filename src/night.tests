@@ -115,3 +115,45 @@ test "the notes hold just what she has said" {
   expect notes.contains("Bunty {pocket.label}, {fluster.label}, ? Golu ? Papa ? Nanaji ?")
   expect notes.contains("bicycle (ask her) kite {secret.clue(:kite, :pale).label} umbrella")
 }
+
+fn Night.wait_until(edit self, time: Minute) {
+  while @now < time { _ = @say("wait") }
+}
+
+test "she asks for her tea, and is glad of it" {
+  var night = new_night()
+  expect night.say("wait").contains("hold my tea") and night.status().contains("wants tea")
+  _ = night.say("notes")
+  expect night.say(each("hold her tea", "of course")).contains("like a heron")
+  expect night.status() == "[ 12:25 am | pale orange | _ _ _ _ _ ]"
+}
+
+test "neglect makes her prickly, and she won't discuss Bunty until it's mended" {
+  var night = new_night()
+  night.wait_until(100)
+  expect night.say("wait").contains("bedpost") and night.mood == :prickly
+  expect night.say("bunty").contains("don't feel like")
+  _ = night.say(each("sorry", "you look lovely", "have some tea"))
+  expect night.say("bunty").contains("Where do I start?")
+}
+
+test "when she's giddy she tells all of Bunty's habits at once" {
+  var night = new_night()
+  _ = night.say("you look beautiful")
+  _ = night.say("bunty")
+  expect not night.puzzle.has_more_habits(:groom)
+}
+
+test "her mother's visit makes her homesick, and comfort helps" {
+  var night = new_night()
+  night.wait_until(140)
+  _ = night.say("dab the lemon")
+  night.wait_until(160)
+  expect night.mood == :homesick
+  expect night.say("don't cry").contains("only Pune") and night.mood == :easy
+}
+
+test "she has given up on one need before she has the next" {
+  times = house.events.filter(event => event.effect is :needs(_)).map(event => event.at)
+  for at in 1..times.size { expect times[at] - times[at - 1] >= patience_minutes + 20 }
+}

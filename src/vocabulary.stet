@@ -1,6 +1,8 @@
 // The words by which a player might refer to things. Each list has commas between its phrases.
 import ./cast { Habit, Man }
+import ./moods { Tone }
 import ./motifs { Motif }
+import ./needs { Need }
 import ./sentence { Sentence }
 
 table other_names(motif: Motif) -> Str {
@@ -89,4 +91,54 @@ pub fn habit_meant(said: Sentence) -> Habit? {
 test "a habit is known by the words in the player's notes" {
   habit = each(Habit.all)
   expect habit_meant(Sentence(habit.label)) == habit
+}
+
+table need_words(need: Need) -> Str {
+  :tea   => "tea, chai, cup, sip, drink, thirsty"
+  :nose  => "nose, scratch, itch, itchy, itching"
+  :lemon => "lemon, sugar, dab, saucer"
+  :hair  => "hair, tuck, strand, pin"
+  :snack => "laddoo, laddoos, ladoo, laddu, feed, snack, sweets, hungry, food"
+  :shawl => "shawl, blanket, wrap, are you cold"
+}
+
+pub fn need_meant(said: Sentence) -> Need? {
+  Need.all.first_where(need => said.has(need_words(need)))
+}
+
+const praise_words = """
+  beautiful, lovely, pretty, gorgeous, stunning, wonderful, amazing, sweet, cute, adorable, radiant,
+  romantic, perfect, clever, brilliant, brave, lucky, nice, great, best, aw, aww, awww, wow,
+  love you, love it, love that, proud, happy for you, congratulations, thank you, thanks
+  """
+
+const teasing_words = """
+  silly, stupid, idiot, ugly, ridiculous, boring, liar, fibber, daft, mad, crazy, awful, terrible,
+  bossy, spoilt, spoiled, drama, dramatic, hopeless, shameless, sneaky, devious, wonky, grumpy,
+  shut up, hate you, look like, looks like, stop complaining
+  """
+
+const comfort_words = """
+  hug, comfort, there there, not cry, not worry, not be sad, not be scared, not be afraid, cheer up,
+  be fine, be okay, be ok, be all right, be alright, be happy, it is okay, it is ok, i am here,
+  it is all right, miss you, missed you, wipe, tears, i understand, poor you, poor thing, breathe,
+  ignore her, never mind, not alone, loves you
+  """
+
+pub fn tone_of(said: Sentence) -> Tone? {
+  if said.has("sorry, forgive me, my fault, i apologise, i apologize") { return :apology }
+  if said.has(comfort_words) { return :comfort }
+  if said.has("ha, haha, hahaha, hehe, lol, funny, hilarious, laugh, joke") { return :laughter }
+
+  // "Not" turns praise into teasing and back, except in "isn't it lovely?"
+  is_denied = said.has("not") and not said.starts("is not, are not, do not you")
+  if said.has(teasing_words) and not said.has("look like a queen, look like a princess") {
+    return if is_denied { :praise } else { :teasing }
+  }
+
+  if said.has(praise_words) {
+    return if is_denied { :teasing } else { :praise }
+  }
+
+  none
 }

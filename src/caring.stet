@@ -1,0 +1,49 @@
+// Looking after her, and her moods.
+part of night
+
+const patience_minutes = 30  // how long she'll wait for what she needs
+const mood_minutes = 35      // how long a mood lasts if it's left alone
+
+fn Night.turn(edit self, mood: Mood) {
+  @mood = mood
+  @mood_since = @now
+}
+
+fn Night.care(edit self, need: Need, edit page: Page) {
+  if @need == need {
+    page.add(need.when_met())
+    @need = none
+    if @mood == :prickly { @turn(:easy) }
+  } else if @mood == :prickly or @mood == :homesick {
+    page.add("It isn't what she asked for, but she lets you. Her shoulders come down an inch.")
+    @turn(:easy)
+  } else {
+    page.add(need.when_unasked())
+  }
+
+  @pass(word_minutes, edit page)
+}
+
+fn Night.react(edit self, tone: Tone, edit page: Page) {
+  page.add(@voice.pick(@mood.answers(tone)))
+  @turn(@mood.after(tone))
+  @pass(word_minutes, edit page)
+}
+
+fn Night.lose_patience(edit self, edit page: Page) {
+  need = @need.take() else return
+  page.add(need.when_neglected())
+  @turn(:prickly)
+}
+
+fn Night.witness(edit self, event: Event, edit page: Page) {
+  page.add(event.text)
+  match event.effect {
+    :turns(mood) => @turn(mood)
+    :needs(need) => {
+      @need = need
+      @need_since = @now
+      @awaited = :care(need)
+    }
+  }
+}
