@@ -37,9 +37,10 @@ fn Night.lose_patience(edit self, edit page: Page) {
 }
 
 fn Night.witness(edit self, event: Event, edit page: Page) {
-  page.add(event.text)
+  if event.text is some(text) { page.add(text) }
   match event.effect {
     :turns(mood) => @turn(mood)
+    :asks(duty) => @ask_for_promise(duty, edit page)
     :needs(need) => {
       @need = need
       @need_since = @now

@@ -1,7 +1,8 @@
 // A whole game, from the opening to the last line.
+import printf
 import ./intent
 import ./night { Night }
-import ./page { Page }
+import ./page { Page, one_line }
 import ./secret
 import ./sentence { Sentence }
 
@@ -19,7 +20,9 @@ pub fn Game.status(self) -> Text? {
   }
 }
 
-pub fn Game.hear(edit self, line: Str) -> Page {
+pub fn Game.hear(edit self, typed: Str) -> Page {
+  // She may quote this, so it has to be safe to print.
+  line = printf.replace_control_chars(one_line(typed))
   var page = Page()
   match intent.command(Sentence(line)) {
     some(:help) => add_help(edit page)
@@ -78,6 +81,7 @@ fn add_help(edit page: Page) {
     "what's Bunty like?         a man's habits. Try Papa, Golu and Nanaji too",
     "the mango was Bunty        a guess. Match the habits first, or she'll sulk",
     "hold her tea               or whatever else she needs. Kind words help too",
+    "I promise ...              she'll remember. Type promises to hear them",
     "hands, notes               the pictures, and the clues that you've heard",
     "wait, sleep                let a little time pass, or a lot",
     "quit",

@@ -47,6 +47,10 @@ fn Night.sleep(edit self, edit page: Page) {
     You shut your eyes, only for a moment. Much later, a foot prods you in the ribs. “I've been
     talking to the moth,” she says. “He's very attentive.”
     """)
+  if @memory.break_promises(:stay_awake) is some(promise) {
+    page.add_speech("{promise.recalled()} I only mention it.")
+  }
+
   waking = match @stain() {
     :pale => Stain.rust.from
     :rust => Stain.dark.from

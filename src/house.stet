@@ -1,11 +1,12 @@
 // What happens around the two of you, by the clock.
 import ./clock { Minute }
+import ./memory { Duty }
 import ./moods { Mood }
 import ./needs { Need }
 
-pub type Effect = needs(Need) | turns(Mood)
+pub type Effect = needs(Need) | turns(Mood) | asks(Duty)
 
-pub data Event { at: Minute, effect: Effect, text: Str }
+pub data Event { at: Minute, effect: Effect, text: Str? = none }
 
 pub const events: List<Event> = [
   Event {
@@ -32,6 +33,7 @@ pub const events: List<Event> = [
       Please. Quickly.”
       """,
   },
+  Event { at: 95, effect: :asks(:stay_awake) },
   Event {
     at: 135,
     effect: :needs(:lemon),
@@ -80,6 +82,7 @@ pub const events: List<Event> = [
       sparrows in their father's yard. “Oh, not that one,” says Meher, and her eyes fill.
       """,
   },
+  Event { at: 300, effect: :asks(:visit) },
   Event {
     at: 320,
     effect: :needs(:shawl),
@@ -104,6 +107,7 @@ pub const events: List<Event> = [
       it's my nose again.”
       """,
   },
+  Event { at: 395, effect: :asks(:no_hints) },
 ]
 
 // The events after one time, up to and including another.

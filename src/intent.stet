@@ -1,8 +1,10 @@
 // Works out what the player means by a line.
 import ./cast { Habit, Man }
+import ./memory { Duty }
 import ./moods { Tone }
 import ./motifs { Motif }
 import ./needs { Need }
+import ./promise_words
 import ./secret
 import ./sentence { Sentence }
 import ./vocabulary
@@ -25,15 +27,19 @@ pub type Intent =
   | guess_name(Text)
   | care(Need)
   | remark(Tone)
+  | promise(Duty?)  // with no duty, it's a bare "I promise"
+  | ask_promises
   | yes
   | no
+  | will_not  // which agrees if she has asked the player not to do something
   | wait
   | sleep
   | unclear
 
 // The first reading that fits wins.
 pub fn understand(said: Sentence) -> Intent {
-  command(said)
+  promise(said)
+    else command(said)
     else naming(said)
     else guess(said)
     else subject(said)
@@ -41,6 +47,14 @@ pub fn understand(said: Sentence) -> Intent {
     else rest(said)
     else reply(said)
     else :unclear
+}
+
+fn promise(said: Sentence) -> Intent? {
+  if promise_words.is_promise(said) { return :promise(promise_words.duty_stated(said)) }
+  if promise_words.is_refusal(said) { return :no }
+  if said.has("promises, promised, did i promise") { return :ask_promises }
+  if promise_words.says_nothing_more(said) and said.has("will not, never") { return :will_not }
+  none
 }
 
 pub fn command(said: Sentence) -> Intent? {

@@ -52,3 +52,30 @@ test "care and kind words" {
   expect read(each("you look like a scarecrow", "that's not clever")) == :remark(:teasing)
   expect read("don't cry") == :remark(:comfort) and read("I'm sorry") == :remark(:apology)
 }
+
+test "promises, and what they promise" {
+  secrecy = each("I won't tell him about the kite", "I promise: no hints", "I swear, not a word")
+  expect read(secrecy) == :promise(:no_hints)
+  expect read("I'll help Bunty") == :promise(:help_him)
+  expect read("I promise not to fall asleep") == :promise(:stay_awake)
+  expect read("I'll visit you in Pune") == :promise(:visit)
+  expect read("Yes, I promise I will!") == :promise(none)
+}
+
+test "a promise is a promise, whatever else is in it" {
+  line = each(
+    "I'll bring you mangoes",
+    "I'll make you tea every Sunday",
+    "I won't tell your mother",
+    "I promise the kite was Bunty, ok?",
+    "I'll never visit",
+  )
+  expect read(line) == :promise(:other)
+}
+
+test "some lines only sound like promises" {
+  expect read("I'll scratch your nose") == :care(:nose)
+  expect read("I'll guess the kite was Bunty") == :guess(:kite, :groom)
+  expect read("I can't promise that") == :no and read("no, I won't") == :will_not
+  expect read("what did I promise?") == :ask_promises
+}

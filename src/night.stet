@@ -1,10 +1,11 @@
 // The night itself: takes the player's lines one at a time, from midnight until breakfast.
-part asking, caring, guessing, hours
+part asking, caring, guessing, hours, promising
 
 import ./cast { Habit, Man }
 import ./clock { Minute, Stain, breakfast_time }
 import ./house { Event }
 import ./intent { Intent, Topic }
+import ./memory { Duty, Memory, Promise }
 import ./moods { Mood, Tone }
 import ./motifs { Motif }
 import ./needs { Need }
@@ -21,10 +22,11 @@ const story_minutes = 10
 const word_minutes = 5
 
 // What she has just asked, which a "yes" or a "no" would answer.
-type Awaited = topic(Topic) | care(Need)
+type Awaited = topic(Topic) | care(Need) | promise(Duty)
 
 pub type Night {
   pub readonly puzzle: Puzzle,
+  pub readonly memory: Memory = Memory(),
   pub readonly now: Minute = 0,
   mood: Mood = :easy,
   mood_since: Minute = 0,
@@ -34,6 +36,7 @@ pub type Night {
   in_hand: Motif? = none,     // the story that "it" refers to
   last_topic: Topic? = none,  // what "go on" refers to
   awaited: Awaited? = none,
+  requested: Duty? = none,  // what a bare "I promise" would promise
   last_offered: Size = 0,
   sulks_until: Minute = 0,  // she hears no guess before this
   asides_told: Set<Motif> = Set(),
@@ -57,7 +60,7 @@ pub fn Night.hear(edit self, line: Str, edit page: Page) {
   meaning = intent.understand(said)
 
   // A glance at her hands or the notes leaves her question open.
-  awaited = if meaning is :look | :notes { none } else { @awaited.take() }
+  awaited = if meaning is :look | :notes | :ask_promises { none } else { @awaited.take() }
   match meaning {
     :help | :quit => {}  // These are the game's to answer.
     :look => @show_hands(edit page)
@@ -74,8 +77,12 @@ pub fn Night.hear(edit self, line: Str, edit page: Page) {
     :guess_name(name) => @guess_name(name, edit page)
     :care(need) => @care(need, edit page)
     :remark(tone) => @react(tone, edit page)
-    :yes => @agree(awaited, edit page)
-    :no => @decline(awaited, edit page)
+    :promise(duty) => @take_promise(line, duty, edit page)
+    :ask_promises => @list_promises(edit page)
+    :will_not if awaited is some(:promise(:no_hints | :stay_awake)) =>
+      @take_promise(line, none, edit page)
+    :yes => @agree(line, awaited, edit page)
+    :no | :will_not => @decline(awaited, edit page)
     :wait => @wait(edit page)
     :sleep => @sleep(edit page)
     :unclear if said.words.last() is some(word) and @could_be_name(word) =>
@@ -84,15 +91,17 @@ pub fn Night.hear(edit self, line: Str, edit page: Page) {
   }
 }
 
-fn Night.agree(edit self, awaited: Awaited?, edit page: Page) {
+fn Night.agree(edit self, line: Str, awaited: Awaited?, edit page: Page) {
   match awaited {
     some(:topic(topic)) => @talk_about(topic, edit page)
     some(:care(need)) => @care(need, edit page)
+    some(:promise(_)) => @take_promise(line, none, edit page)
     none => @offer_topic(edit page)
   }
 }
 
 fn Night.decline(edit self, awaited: Awaited?, edit page: Page) {
+  if awaited is some(:promise(duty)) { return @refuse_promise(duty, edit page) }
   if awaited is some(:care(_)) {
     page.add_speech("No? No? You had one job.")
     @need = none

@@ -157,3 +157,37 @@ test "she has given up on one need before she has the next" {
   times = house.events.filter(event => event.effect is :needs(_)).map(event => event.at)
   for at in 1..times.size { expect times[at] - times[at - 1] >= patience_minutes + 20 }
 }
+
+test "she recites every promise, in the player's own words" {
+  var night = new_night()
+  expect night.say("promises").contains("haven't promised")
+  for line in ["I'll teach your children to swear", "I promise!"] { _ = night.say(line) }
+  expect night.say("promises").ends_with(
+    "At 12:00 you said ‘I'll teach your children to swear’. At 12:05 you said ‘I promise!’"
+  )
+}
+
+test "agreeing to what she asks is a promise, and she notices when it's broken" {
+  answer = each("yes", "I won't", "I promise")
+  var night = new_night()
+  night.wait_until(100)
+  _ = night.say(answer)
+  recalled = "At 1:40 I asked you to stay awake, and you said ‘{answer}’."
+  expect night.say("sleep").contains(recalled)
+  expect night.say("promises").ends_with("{recalled} Broken.")
+}
+
+test "refusing what she asks is no promise" {
+  var night = new_night()
+  night.wait_until(300)
+  expect night.say(each("no", "I won't", "I can't promise")).contains("that's honest")
+  expect night.memory.promises.is_empty()
+}
+
+test "the first letter comes with a request to keep it quiet" {
+  var night = new_night()
+  expect night.accuse(night.puzzle.secret.hiding_places[0]).contains("Promise you won't")
+  _ = night.say("kite")
+  _ = night.say("I promise")
+  expect night.memory.has_promised(:no_hints)
+}

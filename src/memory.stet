@@ -1,0 +1,66 @@
+// What she remembers of the player's words. Things are only ever added to it.
+import ./clock { Minute }
+
+// What a promise commits the player to, as far as she can tell.
+pub table Duty | wording: Str {
+  no_hints     | "not to help him"
+  help_him     | "to help him"
+  stay_awake   | "to stay awake"
+  visit        | "to visit"
+  other        | "something"
+}
+
+pub data Promise {
+  words: Text,  // just as they were typed
+  at: Minute,
+  duty: Duty,
+  is_answer: Bool,  // the words only agree to what she asked, as "yes" does
+}
+
+pub type Memory {
+  pub readonly promises: List<Promise> = [],
+  broken: Set<Int> = Set(),  // positions in `promises`
+}
+  claim every method { is_kept_in(old @promises, @promises) }
+
+pub spec fn is_kept_in(before: [Promise], after: [Promise]) -> Bool {
+  before.size <= after.size and after[..before.size] == before
+}
+
+pub fn Memory.new() -> Memory { Memory {} }
+
+pub fn Memory.add_promise(edit self, take promise: Promise) {
+  claim @promises == old @promises + [promise]
+
+  @promises.push(promise)
+}
+
+pub fn Memory.has_promised(self, duty: Duty) -> Bool {
+  @promises.any(promise => promise.duty == duty)
+}
+
+pub fn Memory.is_broken(self, position: Int) -> Bool { @broken.has(position) }
+
+// Marks the promises so far with this duty as broken, and returns the latest that wasn't already.
+pub fn Memory.break_promises(edit self, duty: Duty) -> Promise? {
+  var latest: Promise? = none
+  for position, promise in @promises {
+    if promise.duty == duty and not @broken.has(position) {
+      @broken.add(position)
+      latest = promise
+    }
+  }
+
+  latest
+}
+
+// The player's words, ready to end a sentence. Nothing else is printed in single quotes.
+pub fn quoted(words: Str) -> Text {
+  has_stop = [".", "!", "?"].any(stop => words.ends_with(stop))
+  if has_stop { "‘{words}’" } else { "‘{words}’." }
+}
+
+pub fn Promise.recalled(self) -> Text {
+  asked = if @is_answer { " I asked you {@duty.wording}, and" } else { "" }
+  "At {clock.on_the_clock(@at)}{asked} you said {quoted(@words)}"
+}

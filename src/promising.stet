@@ -1,0 +1,70 @@
+// Promises, asked for and offered.
+part of night
+
+table request(duty: Duty) -> Str {
+  :no_hints   => "“Listen. He'll come crawling to you at breakfast. Promise you won't give him a hint.”"
+  :stay_awake => "You yawn, and she sees it. “Promise me you won't fall asleep. I mean it. Promise.”"
+  :visit      => "“I don't know one person in Pune,” she says. “Promise you'll come and see me?”"
+  else        => "“Promise?”"
+}
+
+table thanks(duty: Duty) -> Str {
+  :no_hints   => "Good. He'll do the eyes. Don't look at the eyes."
+  :help_him   => "You'll help him? Whose side are you on? Well, it's said now. I'll be listening."
+  :stay_awake => "I'll hold you to that. Not literally."
+  :visit      => "The spare room's yours, then. Bring pickle. I've written it down, in my head."
+  :other      => "That's a promise, you know. I'm keeping it with the others."
+}
+
+fn Night.ask_for_promise(edit self, duty: Duty, edit page: Page) {
+  if @memory.has_promised(duty) { return }
+  page.add(request(duty))
+  @requested = duty
+  @awaited = :promise(duty)
+}
+
+// `stated` is none if the words don't say what's promised.
+fn Night.take_promise(edit self, words: Str, stated: Duty?, edit page: Page) {
+  claim @memory.promises.size == old @memory.promises.size + 1
+  claim @memory.promises[old @memory.promises.size].words == words
+
+  is_answer = stated is none and @requested is not none
+  duty = stated else @requested else :other
+  if @requested == duty { @requested = none }
+  @memory.add_promise(Promise { words, at: @now, duty, is_answer })
+  page.add_speech(
+    if stated is none and not is_answer {
+      "Promise what? No, never mind, I'll take it. I'll fill in the amount later."
+    } else if duty == :other {
+      @voice.pick([
+        thanks(duty),
+        "I heard that. I've nothing to do tonight but remember things.",
+        "Careful. I'll be reading these out at breakfast.",
+      ])
+    } else {
+      thanks(duty)
+    }
+  )
+  if @mood != :giddy and duty != :help_him { @turn(:easy) }
+  @pass(word_minutes, edit page)
+}
+
+fn Night.refuse_promise(edit self, duty: Duty, edit page: Page) {
+  @requested = none
+  page.add("“Well, that's honest,” she says, after a moment. “I'd have preferred a lie.”")
+  @turn(if duty == :visit { :homesick } else { :prickly })
+}
+
+fn Night.list_promises(self, edit page: Page) {
+  if @memory.promises.is_empty() {
+    return page.add_speech("You haven't promised me a thing. I've noticed.")
+  }
+
+  page.add("She has them by heart.")
+  var rows = List<Text>()
+  for position, promise in @memory.promises {
+    rows.push(promise.recalled() + if @memory.is_broken(position) { " Broken." } else { "" })
+  }
+
+  page.add_rows(rows)
+}
