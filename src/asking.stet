@@ -18,6 +18,7 @@ fn Night.tell_story(edit self, motif: Motif, edit page: Page) {
       "Is the door shut? Good.",
     ])
     page.add_speech("{stories.story(motif).recap} {second_thoughts}")
+    @recall_opinion(motif, edit page)
   }
 
   for at, passage in @puzzle.tell(motif, @stain()) {

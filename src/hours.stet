@@ -7,7 +7,11 @@ fn Night.pass(edit self, minutes: Size, edit page: Page) {
   if @is_over() { return }
   if @now - @mood_since >= mood_minutes { @turn(:easy) }
   if @now - @need_since >= patience_minutes { @lose_patience(edit page) }
-  for event in house.events_between(from, @now) { @witness(event, edit page) }
+  events = house.events_between(from, @now)
+  for event in events { @witness(event, edit page) }
+
+  // She doesn't talk over a question of her own.
+  if events.is_empty() and @awaited is none { @muse(edit page) }
 }
 
 fn Night.move_clock(edit self, minutes: Size, edit page: Page) {

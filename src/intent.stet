@@ -42,6 +42,7 @@ pub fn understand(said: Sentence) -> Intent {
     else command(said)
     else naming(said)
     else guess(said)
+    else opinion(said)
     else subject(said)
     else attention(said)
     else rest(said)
@@ -115,6 +116,18 @@ fn guess(said: Sentence) -> Intent? {
   // "Wasn't it?" asks for a yes.
   if said.is_negative() and not said.has("was not it, is not it, was not that") { return :doubt }
   if motifs.size > 1 or men.size > 1 { :guess_several } else { :guess(motifs.first(), men[0]) }
+}
+
+// "The peacock looks like a chicken" is a remark, and not a request for its story.
+fn opinion(said: Sentence) -> Intent? {
+  is_statement = said.starts("what a, what an")
+    or (said.has("is, was, are, looks, sounds") and not said.is_question() and not said.has("tell"))
+  if not is_statement or vocabulary.need_meant(said) is not none { return none }
+  if vocabulary.motifs_meant(said).is_empty() and vocabulary.men_named(said).is_empty() {
+    return none
+  }
+
+  :remark(try vocabulary.tone_of(said))
 }
 
 fn subject(said: Sentence) -> Intent? {

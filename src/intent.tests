@@ -79,3 +79,9 @@ test "some lines only sound like promises" {
   expect read("I can't promise that") == :no and read("no, I won't") == :will_not
   expect read("what did I promise?") == :ask_promises
 }
+
+test "an opinion of a picture or a man is a remark" {
+  expect read("the peacock looks like a chicken") == :remark(:teasing)
+  expect read(each("what a lovely kite", "Bunty sounds sweet")) == :remark(:praise)
+  expect read("tell me about the silly fish") == :ask(:motif(:fish))
+}

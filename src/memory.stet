@@ -1,5 +1,6 @@
 // What she remembers of the player's words. Things are only ever added to it.
 import ./clock { Minute }
+import ./motifs { Motif }
 
 // What a promise commits the player to, as far as she can tell.
 pub table Duty | wording: Str {
@@ -17,9 +18,15 @@ pub data Promise {
   is_answer: Bool,  // the words only agree to what she asked, as "yes" does
 }
 
+pub type Flavor = kind | rude | accusing | nosy | plain
+
+pub data Remark { words: Text, at: Minute, flavor: Flavor, about: Motif? }
+
 pub type Memory {
   pub readonly promises: List<Promise> = [],
   broken: Set<Int> = Set(),  // positions in `promises`
+  pub readonly remarks: List<Remark> = [],
+  brought_up: Set<Text> = Set(),  // the words of those that she has quoted
 }
   claim every method { is_kept_in(old @promises, @promises) }
 
@@ -54,6 +61,24 @@ pub fn Memory.break_promises(edit self, duty: Duty) -> Promise? {
   latest
 }
 
+pub fn Memory.add_remark(edit self, take remark: Remark) { @remarks.push(remark) }
+
+// Returns the weightiest remark made by `latest` that she hasn't brought up before, and the newest
+// of those. She never brings up one that weighs nothing.
+pub fn Memory.bring_up(edit self, latest: Int, weigh: fn(Remark) -> Int) -> Remark? {
+  var best: Int? = none, most = 1
+  for position, remark in @remarks {
+    if remark.at <= latest and not @brought_up.has(remark.words) and weigh(remark) >= most {
+      best = position
+      most = weigh(remark)
+    }
+  }
+
+  chosen = @remarks[try best]
+  @brought_up.add(chosen.words)
+  chosen
+}
+
 // The player's words, ready to end a sentence. Nothing else is printed in single quotes.
 pub fn quoted(words: Str) -> Text {
   has_stop = [".", "!", "?"].any(stop => words.ends_with(stop))
@@ -64,3 +89,5 @@ pub fn Promise.recalled(self) -> Text {
   asked = if @is_answer { " I asked you {@duty.wording}, and" } else { "" }
   "At {clock.on_the_clock(@at)}{asked} you said {quoted(@words)}"
 }
+
+pub fn Remark.recalled(self) -> Text { "At {clock.on_the_clock(@at)} you said {quoted(@words)}" }

@@ -1,11 +1,11 @@
 // The night itself: takes the player's lines one at a time, from midnight until breakfast.
-part asking, caring, guessing, hours, promising
+part asking, caring, guessing, hours, promising, quoting
 
 import ./cast { Habit, Man }
 import ./clock { Minute, Stain, breakfast_time }
 import ./house { Event }
 import ./intent { Intent, Topic }
-import ./memory { Duty, Memory, Promise }
+import ./memory { Duty, Flavor, Memory, Promise, Remark }
 import ./moods { Mood, Tone }
 import ./motifs { Motif }
 import ./needs { Need }
@@ -15,6 +15,7 @@ import ./puzzle { Puzzle }
 import ./secret { Position, Secret, name_size }
 import ./sentence { Sentence }
 import ./stories
+import ./vocabulary
 import ./voice { Voice }
 
 // What things cost, in minutes. Anything that tells the player nothing new is free.
@@ -37,6 +38,7 @@ pub type Night {
   last_topic: Topic? = none,  // what "go on" refers to
   awaited: Awaited? = none,
   requested: Duty? = none,  // what a bare "I promise" would promise
+  last_quoted: Minute = 0,
   last_offered: Size = 0,
   sulks_until: Minute = 0,  // she hears no guess before this
   asides_told: Set<Motif> = Set(),
@@ -58,6 +60,7 @@ pub fn Night.status(self) -> Text {
 pub fn Night.hear(edit self, line: Str, edit page: Page) {
   said = Sentence(line)
   meaning = intent.understand(said)
+  if flavor_of(meaning, said) is some(flavor) { @note_remark(line, said, flavor) }
 
   // A glance at her hands or the notes leaves her question open.
   awaited = if meaning is :look | :notes | :ask_promises { none } else { @awaited.take() }

@@ -191,3 +191,23 @@ test "the first letter comes with a request to keep it quiet" {
   _ = night.say("I promise")
   expect night.memory.has_promised(:no_hints)
 }
+
+test "she quotes a remark later in the night, once" {
+  var night = new_night()
+  _ = night.say("You look lovely tonight")
+  var replies = ""
+  while not night.is_over() { replies.add(night.say("wait")) }
+  expect replies.count("At 12:00 you said ‘You look lovely tonight’.") == 1
+}
+
+test "when she's prickly, it's the rude remark that she quotes" {
+  var night = new_night()
+  for line in ["you are so bossy", "you are so clever", "sleep"] { _ = night.say(line) }
+  expect night.say("kite").contains("‘you are so bossy’")
+}
+
+test "she brings up an opinion of a story when she tells more of it" {
+  var night = new_night()
+  for line in ["peacock", "the peacock looks like a chicken", "sleep"] { _ = night.say(line) }
+  expect night.say("peacock").contains("‘the peacock looks like a chicken’. Well, see what")
+}
