@@ -1,4 +1,4 @@
-// Asking about her hands.
+// Asking about her hands, and about other things.
 part of night
 
 fn Night.show_hands(self, edit page: Page) {
@@ -52,4 +52,15 @@ fn Night.tell_aside(edit self, motif: Motif, edit page: Page) {
 
 fn Night.go_on(edit self, edit page: Page) {
   if @last_topic is some(topic) { @talk_about(topic, edit page) } else { @offer_topic(edit page) }
+}
+
+fn Night.chat(edit self, chat: Chat, edit page: Page) {
+  if @chats_had.has((chat, @stain())) {
+    page.add_speech("I've said all I can about {chat.title}, for this time of night.")
+    return @offer_topic(edit page)
+  }
+
+  @chats_had.add((chat, @stain()))
+  page.add_speech(chat.speeches()[Int(@stain())])
+  @pass(word_minutes, edit page)
 }

@@ -80,6 +80,7 @@ fn add_help(edit page: Page) {
     "tell me about the mango    a story. She tells more after two, and all after four",
     "what's Bunty like?         a man's habits. Try Papa, Golu and Nanaji too",
     "the mango was Bunty        a guess. Match the habits first, or she'll sulk",
+    "how are you feeling?       or ask about the aunts, Ma, the wedding ...",
     "hold her tea               or whatever else she needs. Kind words help too",
     "I promise ...              she'll remember. Type promises to hear them",
     "hands, notes               the pictures, and the clues that you've heard",

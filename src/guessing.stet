@@ -28,7 +28,7 @@ fn Night.describe(edit self, man: Man, edit page: Page) {
   habits = @puzzle.tell_habits(man, if man == :groom and @mood != :giddy { 1 } else { 3 })
   said = habits.map(habit => portraits.description(habit)).join(" ")
   closing = if @puzzle.has_more_habits(man) { "And there's more, if you ask." } else { "" }
-  page.add_speech("{opening} {said} {closing}".trim())
+  page.add_speech("{opening} {said} {closing}")
   @pass(story_minutes, edit page)
 }
 

@@ -1,5 +1,6 @@
 // Works out what the player means by a line.
 import ./cast { Habit, Man }
+import ./chats { Chat }
 import ./memory { Duty }
 import ./moods { Tone }
 import ./motifs { Motif }
@@ -9,7 +10,7 @@ import ./secret
 import ./sentence { Sentence }
 import ./vocabulary
 
-pub type Topic = motif(Motif) | man(Man)
+pub type Topic = motif(Motif) | man(Man) | chat(Chat)
 
 pub type Intent =
   | help
@@ -29,6 +30,7 @@ pub type Intent =
   | remark(Tone)
   | promise(Duty?)  // with no duty, it's a bare "I promise"
   | ask_promises
+  | greet
   | yes
   | no
   | will_not  // which agrees if she has asked the player not to do something
@@ -44,8 +46,8 @@ pub fn understand(said: Sentence) -> Intent {
     else guess(said)
     else opinion(said)
     else subject(said)
-    else attention(said)
     else rest(said)
+    else attention(said)
     else reply(said)
     else :unclear
 }
@@ -151,6 +153,11 @@ fn attention(said: Sentence) -> Intent? {
   }
 
   if vocabulary.need_meant(said) is some(need) { return :care(need) }
+  if vocabulary.chat_meant(said) is some(chat)
+      and (tone is none or said.is_question() or chat == :aunts) {
+    return :ask(:chat(chat))
+  }
+
   :remark(try tone)
 }
 
@@ -163,6 +170,7 @@ fn rest(said: Sentence) -> Intent? {
 }
 
 fn reply(said: Sentence) -> Intent? {
+  if said.starts("hello, hi, hey, namaste, good evening, good morning") { return :greet }
   if said.starts("who, but who, so who") and not said.has("you") { return :ask_who }
   if said.has(
     "more, what else, go on, carry on, continue, what happened, then what, and then, the truth"

@@ -85,3 +85,9 @@ test "an opinion of a picture or a man is a remark" {
   expect read(each("what a lovely kite", "Bunty sounds sweet")) == :remark(:praise)
   expect read("tell me about the silly fish") == :ask(:motif(:fish))
 }
+
+test "small talk" {
+  expect read(each("are you nervous?", "how are you")) == :ask(:chat(:herself))
+  expect read("the aunts are mad") == :ask(:chat(:aunts)) and read("listen to the aunts") == :wait
+  expect read("your henna is lovely") == :remark(:praise) and read("hi Meher") == :greet
+}

@@ -2,6 +2,7 @@
 part asking, caring, guessing, hours, promising, quoting
 
 import ./cast { Habit, Man }
+import ./chats { Chat }
 import ./clock { Minute, Stain, breakfast_time }
 import ./house { Event }
 import ./intent { Intent, Topic }
@@ -41,6 +42,7 @@ pub type Night {
   last_quoted: Minute = 0,
   last_offered: Size = 0,
   sulks_until: Minute = 0,  // she hears no guess before this
+  chats_had: Set<(Chat, Stain)> = Set(),
   asides_told: Set<Motif> = Set(),
 }
 
@@ -78,6 +80,10 @@ pub fn Night.hear(edit self, line: Str, edit page: Page) {
     :guess_several => page.add_speech("One picture and one man at a time. This isn't a raffle.")
     :doubt => page.add_speech("I'm not telling you who it wasn't. Tell me who it was.")
     :guess_name(name) => @guess_name(name, edit page)
+    :greet => {
+      page.add_speech("Hello yourself. I'd hug you, but you'd come out patterned.")
+      @offer_topic(edit page)
+    }
     :care(need) => @care(need, edit page)
     :remark(tone) => @react(tone, edit page)
     :promise(duty) => @take_promise(line, duty, edit page)
@@ -126,7 +132,7 @@ fn Night.drift(edit self, edit page: Page) {
   @offer_topic(edit page)
 }
 
-// The topics on which she has something new to say.
+// The topics on which she has something new to say. Small talk waits for the puzzle's.
 fn Night.fresh_topics(self) -> List<Topic> {
   motifs = Motif.all.filter(motif => @puzzle.has_more(motif, @stain()))
   men = Man.all.filter(man => @puzzle.has_more_habits(man))
@@ -134,7 +140,8 @@ fn Night.fresh_topics(self) -> List<Topic> {
 
   // The men are spread among the stories, since the puzzle needs both.
   for at, man in men { topics.insert(min(2 * at + 1, topics.size), :man(man)) }
-  topics
+  if not topics.is_empty() { return topics }
+  Chat.all.filter(chat => not @chats_had.has((chat, @stain()))).map(chat => Topic.chat(chat))
 }
 
 fn Night.offer_topic(edit self, edit page: Page) {
@@ -155,6 +162,7 @@ fn title(topic: Topic) -> Text {
   match topic {
     :motif(motif) => "the {motif.name}"
     :man(man) => man.called
+    :chat(chat) => chat.title
   }
 }
 
@@ -163,5 +171,6 @@ fn Night.talk_about(edit self, topic: Topic, edit page: Page) {
   match topic {
     :motif(motif) => @tell_story(motif, edit page)
     :man(man) => @describe(man, edit page)
+    :chat(chat) => @chat(chat, edit page)
   }
 }

@@ -211,3 +211,20 @@ test "she brings up an opinion of a story when she tells more of it" {
   for line in ["peacock", "the peacock looks like a chicken", "sleep"] { _ = night.say(line) }
   expect night.say("peacock").contains("‘the peacock looks like a chicken’. Well, see what")
 }
+
+test "any topic that she offers can be asked for in her own words" {
+  topics = Motif.all.map(motif => Topic.motif(motif))
+    + Man.all.map(man => Topic.man(man))
+    + Chat.all.map(chat => Topic.chat(chat))
+  for topic in topics {
+    expect intent.understand(Sentence(title(topic))) == :ask(topic)
+  }
+}
+
+test "small talk gets franker too" {
+  var night = new_night()
+  expect night.say("how are you?").contains("Perfectly calm")
+  expect night.say("go on").contains("said all I can")
+  _ = night.say("sleep")
+  expect night.say("how are you?").contains("a bit frightened")
+}

@@ -12,7 +12,7 @@ pub fn Page.new() -> Page { Page {} }
 pub fn Page.add(edit self, text: Str) { @blocks.push(:prose(one_line(text))) }
 
 // Adds a paragraph that's all speech.
-pub fn Page.add_speech(edit self, text: Str) { @add("“{text}”") }
+pub fn Page.add_speech(edit self, text: Str) { @add("“{text.trim()}”") }
 
 // Adds an indented list.
 pub fn Page.add_rows(edit self, take rows: List<Text>) { @blocks.push(:rows(rows)) }

@@ -1,5 +1,6 @@
 // The words by which a player might refer to things. Each list has commas between its phrases.
 import ./cast { Habit, Man }
+import ./chats { Chat }
 import ./moods { Tone }
 import ./motifs { Motif }
 import ./needs { Need }
@@ -141,4 +142,19 @@ pub fn tone_of(said: Sentence) -> Tone? {
   }
 
   none
+}
+
+table chat_words(chat: Chat) -> Str {
+  :aunts      => "aunt, aunts, auntie, aunties, aunty, masi, chachi, bua, singing, song, songs, drum, downstairs, family"
+  :mother     => "ma, mother, mum, mom, mummy, amma"
+  :courtship  => "meet, met, march, propose, proposal, arranged, in love"
+  :henna      => "henna, mehndi, mehendi, stain, paste, shabnam"
+  :wedding    => "wedding, tomorrow, married, marriage, marry, dress, skirt, horse, guests"
+  :leaving    => "pune, home, homesick, leaving, moving, house"
+  :friendship => "of us, about us, about me, school, friend, friends, remember when, miss me, postcards"
+  :herself    => "how are you, how i am, feel, feeling, nervous, scared, frightened, excited, yourself, you happy, you ok, you okay, you all right, you alright, you tired, is wrong, the matter"
+}
+
+pub fn chat_meant(said: Sentence) -> Chat? {
+  Chat.all.first_where(chat => said.has(chat_words(chat)))
 }
