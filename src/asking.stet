@@ -3,7 +3,7 @@ part of night
 
 fn Night.show_hands(self, edit page: Page) {
   page.add("She turns her hands over. Where the paste has flaked, the stain is {@stain().color}.")
-  page.add_rows(Motif.all.map(motif => "{motif.name.pad_end(10)}{motif.place}"))
+  notes.add_hands(edit page)
 }
 
 fn Night.tell_story(edit self, motif: Motif, edit page: Page) {

@@ -9,7 +9,7 @@ const letters_before_naming = 3
 
 fn Night.describe(edit self, man: Man, edit page: Page) {
   if not @puzzle.has_more_habits(man) {
-    return page.add_speech("I've told you. {man.called}: {@habits_noted(man)}. Keep up.")
+    return page.add_speech("I've told you. {man.called}: {notes.on_man(@puzzle, man)}. Keep up.")
   }
 
   if man == :groom and @mood == :prickly {
@@ -133,28 +133,6 @@ fn Night.could_be_name(self, word: Str) -> Bool {
   every at in 0..name_size {
     @puzzle.letter(at) is none or @puzzle.letter(at) == Char(upper[at])
   }
-}
-
-fn Night.habits_noted(self, man: Man) -> Text {
-  known = @puzzle.habits_known(man).map(habit => habit.label).join(", ")
-  if known.is_empty() { "?" } else if @puzzle.has_more_habits(man) { "{known}, ?" } else { known }
-}
-
-fn Night.story_noted(self, motif: Motif) -> Text {
-  if @puzzle.man_named_in(motif) is some(star) { return "it was {star.called}" }
-  var notes = @puzzle.clues_heard(motif).map(habit => Text(habit.label))
-  if @puzzle.has_more(motif, @stain()) { notes.push("(ask her)") }
-  for (guessed, man) in @puzzle.wrong_guesses {
-    if guessed == motif { notes.push("not {man.called}") }
-  }
-
-  notes.join(", ")
-}
-
-fn Night.show_notes(self, edit page: Page) {
-  page.add("What you've gathered, on the back of a wedding card:")
-  page.add_rows(Man.all.map(man => "{man.called.pad_end(10)}{@habits_noted(man)}"))
-  page.add_rows(Motif.all.map(motif => "{motif.name.pad_end(10)}{@story_noted(motif)}"))
 }
 
 fn Night.trace_habit(self, habit: Habit, edit page: Page) {

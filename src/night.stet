@@ -10,6 +10,7 @@ import ./memory { Duty, Flavor, Memory, Promise, Remark }
 import ./moods { Mood, Tone }
 import ./motifs { Motif }
 import ./needs { Need }
+import ./notes
 import ./page { Page }
 import ./portraits
 import ./puzzle { Puzzle }
@@ -69,7 +70,7 @@ pub fn Night.hear(edit self, line: Str, edit page: Page) {
   match meaning {
     :help | :quit => {}  // These are the game's to answer.
     :look => @show_hands(edit page)
-    :notes => @show_notes(edit page)
+    :notes => notes.add_clues(edit page, @puzzle, @stain())
     :ask(topic) => @talk_about(topic, edit page)
     :ask_more if awaited is some(:topic(topic)) => @talk_about(topic, edit page)
     :ask_more => @go_on(edit page)
@@ -87,7 +88,7 @@ pub fn Night.hear(edit self, line: Str, edit page: Page) {
     :care(need) => @care(need, edit page)
     :remark(tone) => @react(tone, edit page)
     :promise(duty) => @take_promise(line, duty, edit page)
-    :ask_promises => @list_promises(edit page)
+    :ask_promises => notes.add_promises(edit page, @memory)
     :will_not if awaited is some(:promise(:no_hints | :stay_awake)) =>
       @take_promise(line, none, edit page)
     :yes => @agree(line, awaited, edit page)

@@ -110,10 +110,10 @@ test "the notes hold just what she has said" {
   var night = new_night()
   secret = secrets.deal(1)
   for line in ["bunty", "more", "kite"] { _ = night.say(line) }
-  notes = night.say("notes")
+  shown = night.say("notes")
   (pocket, fluster) = (secret.habit(:groom, :pocket), secret.habit(:groom, :fluster))
-  expect notes.contains("Bunty {pocket.label}, {fluster.label}, ? Golu ? Papa ? Nanaji ?")
-  expect notes.contains("bicycle (ask her) kite {secret.clue(:kite, :pale).label} umbrella")
+  expect shown.contains("Bunty {pocket.label}, {fluster.label}, ? Golu ? Papa ? Nanaji ?")
+  expect shown.contains("bicycle (ask her) kite {secret.clue(:kite, :pale).label} umbrella")
 }
 
 fn Night.wait_until(edit self, time: Minute) {

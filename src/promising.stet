@@ -54,17 +54,3 @@ fn Night.refuse_promise(edit self, duty: Duty, edit page: Page) {
   page.add("“Well, that's honest,” she says, after a moment. “I'd have preferred a lie.”")
   @turn(if duty == :visit { :homesick } else { :prickly })
 }
-
-fn Night.list_promises(self, edit page: Page) {
-  if @memory.promises.is_empty() {
-    return page.add_speech("You haven't promised me a thing. I've noticed.")
-  }
-
-  page.add("She has them by heart.")
-  var rows = List<Text>()
-  for position, promise in @memory.promises {
-    rows.push(promise.recalled() + if @memory.is_broken(position) { " Broken." } else { "" })
-  }
-
-  page.add_rows(rows)
-}
