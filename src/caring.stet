@@ -4,6 +4,8 @@ part of night
 const patience_minutes = 30  // how long she'll wait for what she needs
 const mood_minutes = 35      // how long a mood lasts if it's left alone
 
+pub fn Night.was_good_company(self) -> Bool { @goodwill >= 3 }
+
 fn Night.turn(edit self, mood: Mood) {
   @mood = mood
   @mood_since = @now
@@ -13,6 +15,7 @@ fn Night.care(edit self, need: Need, edit page: Page) {
   if @need == need {
     page.add(need.when_met())
     @need = none
+    @goodwill += 1
     if @mood == :prickly { @turn(:easy) }
   } else if @mood == :prickly or @mood == :homesick {
     page.add("It isn't what she asked for, but she lets you. Her shoulders come down an inch.")
@@ -26,6 +29,7 @@ fn Night.care(edit self, need: Need, edit page: Page) {
 
 fn Night.react(edit self, tone: Tone, edit page: Page) {
   page.add(@voice.pick(@mood.answers(tone)))
+  if @mood == :homesick and @mood.after(tone) == :easy { @goodwill += 1 }
   @turn(@mood.after(tone))
   @pass(word_minutes, edit page)
 }
@@ -33,6 +37,7 @@ fn Night.react(edit self, tone: Tone, edit page: Page) {
 fn Night.lose_patience(edit self, edit page: Page) {
   need = @need.take() else return
   page.add(need.when_neglected())
+  @goodwill -= 1
   @turn(:prickly)
 }
 

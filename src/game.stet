@@ -1,12 +1,13 @@
 // A whole game, from the opening to the last line.
 import printf
+import ./breakfast { Breakfast }
 import ./intent
 import ./night { Night }
 import ./page { Page, one_line }
 import ./secret
 import ./sentence { Sentence }
 
-type Scene = night(Night) | over
+type Scene = night(Night) | breakfast(Breakfast) | over
 
 pub type Game { scene: Scene }
 
@@ -16,6 +17,7 @@ pub fn Game.new(seed: Int) -> Game { Game { scene: :night(Night(secret.deal(seed
 pub fn Game.status(self) -> Text? {
   match @scene {
     :night(night) => night.status()
+    :breakfast(breakfast) => breakfast.status()
     :over => none
   }
 }
@@ -25,6 +27,7 @@ pub fn Game.hear(edit self, typed: Str) -> Page {
   line = printf.replace_control_chars(one_line(typed))
   var page = Page()
   match intent.command(Sentence(line)) {
+    some(:help) if @scene is :breakfast(_) => add_breakfast_help(edit page)
     some(:help) => add_help(edit page)
     some(:quit) => return @leave()
     else => @play(line, edit page)
@@ -36,10 +39,10 @@ pub fn Game.hear(edit self, typed: Str) -> Page {
 fn Game.play(edit self, line: Str, edit page: Page) {
   if edit @scene is :night(night) {
     night.hear(line, edit page)
-    if night.is_over() {
-      page.add("It's morning, and somebody is calling you both to breakfast.")
-      @scene = :over
-    }
+    if night.is_over() { @scene = :breakfast(Breakfast.after(night, edit page)) }
+  } else if edit @scene is :breakfast(breakfast) {
+    breakfast.hear(line, edit page)
+    if breakfast.is_over() { @scene = :over }
   }
 }
 
@@ -86,5 +89,16 @@ fn add_help(edit page: Page) {
     "hands, notes               the pictures, and the clues that you've heard",
     "wait, sleep                let a little time pass, or a lot",
     "quit",
+  ])
+}
+
+fn add_breakfast_help(edit page: Page) {
+  page.add("He wants a hint, and she's listening. You might say:")
+  page.add_rows([
+    "try the kite               a plain hint, or a false one",
+    "pass the pickle            a sly one: mention something from a story",
+    "may I tell him?            ask her to let you",
+    "no                         let him suffer",
+    "hands, notes, promises, quit",
   ])
 }

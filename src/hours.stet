@@ -63,5 +63,6 @@ fn Night.sleep(edit self, edit page: Page) {
 
   @move_clock(waking - @now, edit page)
   @need = none
+  @goodwill -= 1
   @turn(:prickly)
 }

@@ -74,13 +74,15 @@ pub fn command(said: Sentence) -> Intent? {
     return :notes
   }
 
+  if said.is_just("promises, my promises, what did i promise") { return :ask_promises }
+
   none
 }
 
-fn is_a_name(word: Str) -> Bool { secret.names.any(name => name.equals_no_case_ascii(word)) }
-
 fn naming(said: Sentence) -> Intent? {
-  if said.words.first_where(word => is_a_name(word)) is some(name) { return :guess_name(name) }
+  if said.words.first_where(word => secret.is_a_name(word)) is some(name) {
+    return :guess_name(name)
+  }
 
   if not said.has("his name, the name, real name, is name, he called, he is called") { return none }
   last = try said.words.last()

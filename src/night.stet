@@ -35,6 +35,7 @@ pub type Night {
   mood_since: Minute = 0,
   need: Need? = none,
   need_since: Minute = 0,
+  goodwill: Int = 0,  // kindnesses when she needed them, less the times she was let down
   voice: Voice = Voice(),
   in_hand: Motif? = none,     // the story that "it" refers to
   last_topic: Topic? = none,  // what "go on" refers to
@@ -115,6 +116,7 @@ fn Night.decline(edit self, awaited: Awaited?, edit page: Page) {
   if awaited is some(:care(_)) {
     page.add_speech("No? No? You had one job.")
     @need = none
+    @goodwill -= 1
     return @turn(:prickly)
   }
 

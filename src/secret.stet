@@ -15,6 +15,8 @@ pub const names: List<Name> = [
   "MOHIT", "KUNAL", "MILAN", "NAVIN", "ANAND", "NAKUL", "RAJAT", "SUMIT", "VINAY",
 ]
 
+pub fn is_a_name(word: Str) -> Bool { names.any(name => name.equals_no_case_ascii(word)) }
+
 type Choice = Int where 0 <= it < 4
 
 pub type Secret {

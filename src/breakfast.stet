@@ -1,0 +1,199 @@
+// Breakfast: the groom begs three times for a hint, with the bride listening.
+import ./cast { Kind }
+import ./clock { breakfast_time }
+import ./hints
+import ./intent
+import ./memory { Memory, Promise }
+import ./motifs { Motif }
+import ./night { Night }
+import ./notes
+import ./page { Page }
+import ./portraits
+import ./promise_words
+import ./puzzle { Puzzle }
+import ./sentence { Sentence }
+import ./stories
+import ./voice { Voice }
+
+const pleas: [Str] = [
+  """
+    He leans toward you, and speaks out of the side of his mouth. “You were with her all night. One
+    hint. Name a picture. Or don't even name it, just mention something from the story, casually.”
+    """,
+  "“I'll name a bridge after you,” he whispers. “A small one. A culvert. Please. One more try.”",
+  "Bua-ji has begun counting down from twenty. He turns to you one last time, and does the eyes.",
+]
+
+pub type Breakfast {
+  pub readonly puzzle: Puzzle,
+  pub readonly memory: Memory,
+  pub readonly was_good_company: Bool,
+  pub readonly answers: Size = 0,
+  pub readonly found: List<Motif> = [],  // where the player's hints have led him to a letter
+  pub readonly has_leave: Bool = false,  // she has said that the player may help
+  pub readonly helped_openly: Bool = false,
+  pub readonly misled: Bool = false,
+  voice: Voice = Voice(),
+}
+
+pub fn Breakfast.after(night: Night, edit page: Page) -> Breakfast {
+  page.add("BREAKFAST")
+  page.add("""
+    At seven the aunts scrape her down with mustard oil and a butter knife, and the henna comes up
+    as dark as strong tea. Even Bua-ji can find nothing to say. There are puris in the courtyard,
+    and there, being fed by six women at once, is Bunty. You'd have known him anywhere.
+    """)
+  page.add_rows(
+    Kind.all.map(kind => Text(portraits.description(night.puzzle.secret.habit(:groom, kind))))
+  )
+  page.add("""
+    She gives him her hands. If he can't find his name, she rules the house for life. He looks for
+    ten minutes, and finds what he thinks is a 7.
+    """)
+  page.add(pleas[0])
+  page.add("“I can hear you both perfectly,” says Meher, to the sky.")
+  if night.memory.promises.last_where(promise => promise.duty is :no_hints | :help_him)
+      is some(promise) {
+    page.add_speech(promise.recalled())
+  }
+
+  Breakfast {
+    puzzle: copy night.puzzle,
+    memory: copy night.memory,
+    was_good_company: night.was_good_company(),
+  }
+}
+
+pub fn Breakfast.is_over(self) -> Bool { @answers >= pleas.size }
+
+pub fn Breakfast.status(self) -> Text {
+  "[ breakfast | you found {@puzzle.spelling()} | he has found {@found.size} ]"
+}
+
+pub fn Breakfast.hear(edit self, line: Str, edit page: Page) {
+  said = Sentence(line)
+
+  // A line can be both a promise and an answer to him, as "I won't tell you" is.
+  is_promise = promise_words.is_promise(said)
+  if is_promise {
+    duty = promise_words.duty_stated(said) else :other
+    @memory.add_promise(Promise { words: line, at: breakfast_time, duty, is_answer: false })
+    page.add("“Another promise,” Meher murmurs. “I'm still counting.”")
+  }
+
+  match intent.command(said) {
+    some(:look) => notes.add_hands(edit page)
+    some(:notes) => notes.add_clues(edit page, @puzzle, :dark)
+    some(:ask_promises) => notes.add_promises(edit page, @memory)
+    else => match hints.understand(said) {
+      :point(motif) => @point(motif, edit page)
+      :allude(motif) => @allude(motif, edit page)
+      :rule_out(motif) => @rule_out(motif, edit page)
+      :refuse => @refuse(edit page)
+      :ask_leave => @ask_leave(edit page)
+      :point_several => page.add("“Slower,” he pleads. “One at a time. I've had no sleep either.”")
+      :say_name => page.add("“I know what my name is,” he says. “I need to know where it is.”")
+      :agree => page.add("“Bless you,” he breathes. “Well? Which picture?”")
+      :unclear => if not is_promise { page.add(suggestion) }
+    }
+  }
+}
+
+const suggestion = """
+  Meher yawns enormously. “I didn't follow that, and nor did he. You could tell him no. You could
+  name a picture, right or wrong. You could ask me, May I? Or shall we all talk about samosas?”
+  """
+
+fn Breakfast.point(edit self, motif: Motif, edit page: Page) {
+  if @search(motif, "He dives for the {motif.name}", edit page) { @own_up(edit page) }
+  @plead_again(edit page)
+}
+
+fn Breakfast.allude(edit self, motif: Motif, edit page: Page) {
+  if @search(motif, "He frowns. Then his eyes slide to the {motif.name}", edit page) {
+    page.add(@voice.pick([
+      "Meher narrows her eyes. “That,” she says slowly, “was technically conversation.”",
+      "“What a lot of things you find to chat about,” says Meher. Her mouth is twitching.",
+    ]))
+  }
+
+  @plead_again(edit page)
+}
+
+// Returns whether he finds a letter there that he didn't have.
+fn Breakfast.search(edit self, motif: Motif, lead: Str, edit page: Page) -> Bool {
+  position = @puzzle.secret.position_in(motif) else {
+    @misled = true
+    page.add("""
+      {lead}, and goes over it line by line, with his nose an inch away. There's nothing there but
+      {motif.relative.called}. Meher gives you a look of pure love.
+      """)
+    return false
+  }
+
+  if @found.has(motif) {
+    page.add("“I've got that one,” he says piteously. “It's the others that I haven't got.”")
+    return false
+  }
+
+  @found.push(motif)
+  page.add("""
+    {lead}. “{@puzzle.secret.letter_at(position)}!” he shouts. “There, {stories.story(motif).letter_spot}!”
+    Then, more quietly: “You put that day on your hands?”
+    """)
+  true
+}
+
+fn Breakfast.rule_out(edit self, motif: Motif, edit page: Page) {
+  page.add("“Not the {motif.name},” he repeats, and crosses it off on his napkin.")
+  if @puzzle.secret.star(motif) == :groom {
+    @misled = true
+    page.add("Meher keeps a perfectly straight face, and presses your foot under the table.")
+  } else {
+    @own_up(edit page)
+  }
+
+  @plead_again(edit page)
+}
+
+// What she makes of help that's given in front of her.
+fn Breakfast.own_up(edit self, edit page: Page) {
+  @helped_openly = true
+  if @has_leave {
+    return page.add("Meher studies the parrots, and hears nothing.")
+  }
+
+  if @memory.break_promises(:no_hints) is some(promise) {
+    page.add("Meher turns her head, slowly, like a cannon. “{promise.recalled()} I was there.”")
+  } else {
+    page.add(@voice.pick([
+      "“Traitor,” says Meher.",
+      "“Twenty years of friendship,” Meher tells a puri.",
+    ]))
+  }
+}
+
+fn Breakfast.refuse(edit self, edit page: Page) {
+  page.add(@voice.pick([
+    "You help yourself to a puri. He watches it go like a lifeboat. Meher sits up a little straighter.",
+    "You shake your head. “Five years abroad,” Meher tells the aunts, “and still incorruptible.”",
+    "You look at the eyes, and you hold firm. It's the hardest thing that you've ever done.",
+  ]))
+  @plead_again(edit page)
+}
+
+fn Breakfast.ask_leave(edit self, edit page: Page) {
+  @has_leave = @was_good_company
+  page.add(
+    if @has_leave {
+      "She considers you. “You did look after me,” she says. “Go on, then. I'm about to go deaf.”"
+    } else {
+      "“After the night I've had? I had to suffer,” she says. “So can he. No.”"
+    }
+  )
+}
+
+fn Breakfast.plead_again(edit self, edit page: Page) {
+  @answers += 1
+  if pleas.get(@answers) is some(plea) { page.add(plea) }
+}

@@ -1,0 +1,68 @@
+import ./secret as secrets
+
+// Says these lines to her, and then dozes until breakfast.
+fn breakfast_after(lines: [Str]) -> Breakfast {
+  var night = Night(secrets.deal(1)), page = Page()
+  for line in lines { night.hear(line, edit page) }
+  while not night.is_over() { night.hear("sleep", edit page) }
+  Breakfast.after(night, edit page)
+}
+
+// Stays up all night, and does whatever she asks.
+fn breakfast_after_devotion() -> Breakfast {
+  var night = Night(secrets.deal(1)), page = Page()
+  while not night.is_over() {
+    for line in ["wait", "yes"] { night.hear(line, edit page) }
+  }
+
+  Breakfast.after(night, edit page)
+}
+
+fn Breakfast.say(edit self, line: Str) -> Text {
+  var page = Page()
+  @hear(line, edit page)
+  page.text()
+}
+
+fn Breakfast.hiding_place(self) -> Motif { @puzzle.secret.hiding_places[0] }
+
+test "a plain hint finds him a letter, and she quotes the promise that it breaks" {
+  var breakfast = breakfast_after(["I won't help him"])
+  reply = breakfast.say("try the {breakfast.hiding_place().name}")
+  expect reply.contains("“{Char(breakfast.puzzle.secret.name[0])}!” he shouts")
+  expect reply.contains("At 12:00 you said ‘I won't help him’.") and breakfast.memory.is_broken(0)
+}
+
+test "a sly hint breaks no promise" {
+  var breakfast = breakfast_after(["I won't help him"])
+  word = ["samosa", "fever", "sandal", "neem", "rain", "delhi", "pickle", "rafi", "river", "deputy"]
+  expect breakfast.say(word[Int(breakfast.hiding_place())]).contains("technically conversation")
+  expect breakfast.found.size == 1 and not breakfast.memory.is_broken(0)
+}
+
+test "nor does a false one" {
+  var breakfast = breakfast_after(["I won't help him"])
+  decoy = Motif.all.first_where(motif => breakfast.puzzle.secret.star(motif) != :groom)
+    else panic("no decoy")
+  _ = breakfast.say(each(Text(decoy.name), "not the {breakfast.hiding_place().name}"))
+  expect breakfast.misled and breakfast.found.is_empty() and not breakfast.memory.is_broken(0)
+}
+
+test "she lets good company off the promise, and nobody else" {
+  var devoted = breakfast_after_devotion(), sleeper = breakfast_after(["I won't help him"])
+  expect devoted.memory.has_promised(:no_hints)
+  expect devoted.say("may I?").contains("go deaf") and sleeper.say("may I?").contains("So can he")
+  expect devoted.say(devoted.hiding_place().name).contains("hears nothing")
+  expect sleeper.say(sleeper.hiding_place().name).contains("like a cannon")
+}
+
+test "he begs three times, and only an answer counts" {
+  var breakfast = breakfast_after([])
+  for _ in 0..3 {
+    for line in ["xyzzy", "notes", "hands", "promises", "ok", "Kabir"] { _ = breakfast.say(line) }
+    expect not breakfast.is_over()
+    _ = breakfast.say("no")
+  }
+
+  expect breakfast.is_over()
+}
