@@ -1,6 +1,7 @@
 // A whole game, from the opening to the last line.
 import printf
 import ./breakfast { Breakfast }
+import ./ending
 import ./intent
 import ./night { Night }
 import ./page { Page, one_line }
@@ -42,7 +43,10 @@ fn Game.play(edit self, line: Str, edit page: Page) {
     if night.is_over() { @scene = :breakfast(Breakfast.after(night, edit page)) }
   } else if edit @scene is :breakfast(breakfast) {
     breakfast.hear(line, edit page)
-    if breakfast.is_over() { @scene = :over }
+    if breakfast.is_over() {
+      ending.add_ending(edit page, breakfast)
+      @scene = :over
+    }
   }
 }
 

@@ -1,0 +1,115 @@
+// How it all comes out, once he has stopped begging.
+import ./breakfast { Breakfast }
+import ./memory { Promise }
+import ./page { Page }
+import ./secret { name_size }
+import ./stories
+
+pub table Verdict  | remark: Str {
+  kept             | "Kept."
+  kept_technically | "Kept. Technically."
+  let_off          | "I let you off that one."
+  broken           | "Broken."
+  outstanding      | "I'm holding you to that."
+}
+
+pub fn add_ending(edit page: Page, breakfast: Breakfast) {
+  add_search(edit page, breakfast)
+  add_reckoning(edit page, breakfast)
+  add_farewell(edit page, breakfast)
+}
+
+fn add_search(edit page: Page, breakfast: Breakfast) {
+  secret = breakfast.puzzle.secret
+  standing = if not breakfast.found.is_empty() {
+    "Thanks to you he has {breakfast.found.size.with_noun("letter", "letters")}, and there he sticks."
+  } else if breakfast.misled {
+    "Thanks to you he has nothing at all, and a crick in his neck."
+  } else {
+    "He has no letters, and he bears it like a man at the dentist's."
+  }
+
+  page.add("{standing} “Zero!” cries Bua-ji, and the aunts declare that Meher rules the house.")
+  page.add("""
+    He doesn't let go of her hands. He has stopped hunting for letters, and started looking at the
+    pictures. And Meher, who could never ask for anything straight out, happens to turn her wrists
+    to the light, one way and then another, until he has happened to see them all.
+    """)
+  var rows = List<Text>()
+  for at, motif in secret.hiding_places {
+    credit = if breakfast.puzzle.letter(at) is none { " (you missed this one)" } else { "" }
+    rows.push("{secret.letter_at(at)}  {stories.story(motif).letter_spot}{credit}")
+  }
+
+  page.add_rows(rows)
+  page.add("""
+    “{secret.name[..1]}{secret.name[1..].lower_ascii()},” she says, quite quietly, in front of
+    everybody. Bua-ji does not faint. Bua-ji is blowing her nose.
+    """)
+}
+
+fn verdict(breakfast: Breakfast, position: Int, promise: Promise) -> Verdict {
+  if breakfast.memory.is_broken(position) { return :broken }
+  has_helped = breakfast.helped_openly or not breakfast.found.is_empty()
+  match promise.duty {
+    :no_hints if breakfast.helped_openly and breakfast.has_leave => :let_off
+    :no_hints => if has_helped { :kept_technically } else { :kept }
+    :help_him => if has_helped { :kept } else { :broken }
+    :stay_awake => :kept
+    :visit | :other => :outstanding
+  }
+}
+
+fn verdicts(breakfast: Breakfast) -> List<Verdict> {
+  claim result.size == breakfast.memory.promises.size
+
+  promises = breakfast.memory.promises
+  List.filled_by(promises.size, position => verdict(breakfast, position, promises[position]))
+}
+
+fn add_reckoning(edit page: Page, breakfast: Breakfast) {
+  if breakfast.memory.promises.is_empty() {
+    return page.add("""
+      Afterwards she finds you on the stairs. “A whole night,” she says, “and you never promised me
+      a thing. You should go into politics. No, you shouldn't.”
+      """)
+  }
+
+  page.add("Afterwards she finds you on the stairs, and counts on her beautiful fingers.")
+  var rows = List<Text>()
+  for position, outcome in verdicts(breakfast) {
+    rows.push("{breakfast.memory.promises[position].recalled()} {outcome.remark}")
+  }
+
+  page.add_rows(rows)
+}
+
+fn add_farewell(edit page: Page, breakfast: Breakfast) {
+  if breakfast.memory.remarks.last_where(remark => remark.flavor == :kind) is some(remark) {
+    page.add_speech("And another thing. {remark.recalled()} I'm keeping that too.")
+  }
+
+  page.add_speech(match breakfast.puzzle.letters_found() {
+    0 => "Not one letter did you find. You and he will get on beautifully."
+    secret.name_size => "And you found all five. Nobody else has ever listened to me that hard."
+    else => "And you found {breakfast.puzzle.letters_found()} of the five, which is more than he did alone."
+  })
+
+  page.add(
+    if breakfast.was_good_company and not verdicts(breakfast).has(:broken) {
+      """
+        She pushes back her sleeve. Inside the elbow, where the aunts didn't look, is an eleventh
+        picture: a school eraser, with a bite out of it. “Class Two,” she says. “That one's you. There's
+        no letter in it. I just wanted it there.” Then she has her hands back, and the first thing that
+        she does with them is hold your face.
+        """
+    } else {
+      """
+        “You were a shocking nurse, and I'd have nobody else,” she says. She tugs her sleeve down over
+        something inside her elbow. “No. That one's for people who look after me and keep their word.”
+        Then she flexes her fingers, and at long last, luxuriously, scratches her own nose.
+        """
+    }
+  )
+  page.add("THE END")
+}

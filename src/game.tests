@@ -1,0 +1,169 @@
+// These play whole games, and know only what a player would see.
+import ./cast { Habit, Man }
+import ./motifs { Motif }
+
+fn Game.say(edit self, line: Str) -> Text { @hear(line).text() }
+
+fn Game.is_night(self) -> Bool { @scene is :night(_) }
+
+// Says the lines, and then sleeps through the rest of the night.
+fn at_breakfast(lines: [Str]) -> Game {
+  var game = Game(1)
+  for line in lines { _ = game.say(line) }
+  while game.is_night() { _ = game.say("sleep") }
+  game
+}
+
+// Says a line, and then does whatever she has asked for.
+fn Game.say_attentively(edit self, line: Str) {
+  var next = Text(line)
+  while @is_night() {
+    reply = @say(next)
+    status = @status() else return
+    next = if reply.contains("Promise ") {
+      "I promise"
+    } else if ["tea", "nose", "lemon", "hair", "hungry", "cold"].first_where(
+      need => status.contains(need)
+    ) is some(need) {
+      if need == "cold" { "shawl" } else { need }
+    } else if status.contains("prickly") {
+      "sorry"
+    } else {
+      return
+    }
+  }
+}
+
+// The habits in this row of the notes.
+fn Game.noted(edit self, heading: Str) -> List<Habit> {
+  rows = @hear("notes").lines(200)
+  row = rows.first_where(each_row => each_row.starts_with("  {heading} ")) else panic("no row")
+  Habit.all.filter(habit => row.contains(habit.label))
+}
+
+// Learns the men's habits, and then follows each story until its clues fit one man.
+fn Game.play_detective(edit self) {
+  for line in ["Golu", "Papa", "Nanaji", "Bunty", "Bunty", "Bunty"] { @say_attentively(line) }
+  var open = Motif.all.filter(_ => true)
+  while @is_night() {
+    for motif in copy open {
+      @say_attentively(motif.name)
+      if not @is_night() { return }
+      clues = @noted(motif.name)
+      var suspects = List<Man>()
+      for man in Man.all {
+        habits = @noted(man.called)
+        if clues.all(clue => habits.has(clue)) { suspects.push(man) }
+      }
+
+      if suspects == [Man.groom] { @say_attentively("the {motif.name} was Bunty") }
+      if suspects == [Man.groom] or not suspects.has(:groom) {
+        open.retain(other => other != motif)
+      }
+    }
+
+    @say_attentively("wait")
+  }
+}
+
+test "a player who listens finds all five letters, with time to look after her" {
+  seed = each(0..12)
+  var game = Game(seed)
+  game.play_detective()
+  expect game.scene is :breakfast(breakfast) and breakfast.puzzle.wrong_guesses.is_empty()
+  for _ in 0..2 { _ = game.say("no") }
+  finale = game.say("no")
+  expect finale.contains("you found all five") and finale.contains("That one's you")
+  expect not finale.contains("Broken") and game.status() is none
+}
+
+test "a player who sleeps all night still learns the name" {
+  var game = at_breakfast([])
+  for _ in 0..2 { _ = game.say("no") }
+  finale = game.say("no")
+  expect finale.count("you missed this one") == 5 and finale.contains("shocking nurse")
+  expect finale.upper_ascii().contains("“{secret.deal(1).name},”")
+}
+
+test "she gives a verdict on each promise" {
+  var game = at_breakfast(["I'll stay awake", "I'll help him", "I won't tell him", "I'll write"])
+  for _ in 0..2 { _ = game.say("no") }
+  expect game.say("I won't tell you").contains(one_line("""
+    At 12:00 you said ‘I'll stay awake’. Broken.
+    At 12:05 you said ‘I'll help him’. Broken.
+    At 12:10 you said ‘I won't tell him’. Kept.
+    At 12:15 you said ‘I'll write’. I'm holding you to that.
+    At 7:00 you said ‘I won't tell you’.
+    """))
+}
+
+test "she never prints the player's control characters" {
+  var game = Game(1)
+  _ = game.say("I promise\t\u{1b}[2J cake")
+  expect game.say("promises").contains("‘I promise \u{fffd}[2J cake’")
+}
+
+// Pieces of lines, which between them reach everything that she understands.
+table Phrase | text: Str = name {
+  kite
+  mango
+  sandal
+  bunty
+  papa
+  was_him    | "was him"
+  promise    | "I promise"
+  wont       | "I won't"
+  help_him   | "help him"
+  yes
+  no
+  tea
+  lovely     | "you are lovely"
+  silly      | "you are silly"
+  aunts
+  wait
+  sleep
+  notes
+  may_i      | "may I"
+  name       | "his name is Kabir"
+  more
+  nonsense   | "I am a gazebo"
+  blank      | ""
+}
+
+type Line = one(Phrase) | two(Phrase, Phrase)
+
+fn Line.text(self) -> Text {
+  match self {
+    :one(only) => only.text
+    :two(first, second) => one_line("{first.text} {second.text}")
+  }
+}
+
+fn quotations(text: Str) -> List<Text> {
+  text.split_text("‘")[1..].map(rest => Text(rest.cut_text("’").0))
+}
+
+test "in any game she answers every line, quotes truly, and ends with every promise" (
+  seed: Int,
+  lines: List<Line>,
+) {
+  var game = Game(seed), typed = List<Text>(), reply = "", at = 0
+  while game.status() is not none {
+    filler = if game.is_night() { "wait" } else { "no" }
+    line = lines.get(at).map(each_line => each_line.text()) else filler
+    at += 1
+    typed.push(line)
+    reply = game.say(line)
+    expect not reply.is_blank() and not reply.contains("$")
+    expect quotations(reply).all(quote => typed.has(quote))
+  }
+
+  promises = typed.filter(line => line.contains("I promise"))
+  expect quotations(reply).filter(quote => quote.contains("I promise")) == promises
+  expect reply.upper_ascii().contains("“{secret.deal(seed).name},”")
+}
+
+test "any text at all gets an answer" (line: Text) {
+  var night = Game(1), morning = at_breakfast([])
+  expect not night.say(line).is_blank() and not morning.say(line).is_blank()
+}
