@@ -72,7 +72,7 @@ const mango = Story {
     """,
   dark: """
     I left it out for him. He'd had a fever and eaten nothing for five days, and he said no to
-    everything we offered. But he never could resist a thing that was somebody else's, so I wrote
+    everything I offered. But he never could resist a thing that was somebody else's, so I wrote
     my name on it and hid behind the door. $clue I've never been so happy to be robbed.
     """,
   aside: "Both sides. I wrote it on both sides, and underlined it. There was no room for doubt.",
@@ -135,7 +135,7 @@ const kite = Story {
     """,
   aside: "It was mostly elbows, the dance. I'd show you, but I'm not allowed to move.",
   if_groom: """
-    He'd told the neighbours he was there to look at their water tank. He tells people it's how he
+    He'd told the neighbours he was there to look at their water tank. He thinks that it's how he
     won me, and I shall have to hear it at dinner for fifty years. I can't wait.
     """,
   if_relative: """
@@ -148,9 +148,9 @@ const kite = Story {
 const umbrella = Story {
   recap: "The genius and his leaking umbrella.",
   pale: """
-    In the worst rain of last monsoon, some genius turned up at my office to rescue me, with an
-    umbrella that had a hole in it the size of a roti. $clue We walked home under it, through water
-    up to the shins. I've been drier in the bath.
+    In the worst rain of the monsoon before last, some genius turned up at my office to rescue me,
+    with an umbrella that had a hole in it the size of a roti. $clue We walked home under it,
+    through water up to the shins. I've been drier in the bath.
     """,
   rust: """
     I did get soaked, but only from the shoulders down. It took me half the way to see why. The
@@ -165,7 +165,7 @@ const umbrella = Story {
   aside: "He said the hole was for ventilation. He said they were all like that in Japan.",
   if_groom: """
     Somewhere near the flooded roundabout I thought, well, that's that, it'll have to be this one.
-    It took me four more months to steer the aunts into thinking of him.
+    It took me until March to steer the aunts into thinking of him.
     """,
   if_relative: """
     Papa. It's the umbrella he used to take me to school under. I think he knew there weren't going
@@ -188,8 +188,8 @@ const train = Story {
     """,
   dark: """
     Slow as he was, we had a minute in hand. I had one foot on the step. $clue And I knew I didn't
-    want that job, I only wanted to be someone who would. So I took my foot down and let everyone
-    blame him. He's never once corrected them.
+    want that job, I only wanted to be someone who would. So I took my foot down, and I've blamed
+    him ever since. He's never once corrected me.
     """,
   aside: "The suitcase had wheels. I pointed this out. He said he didn't trust them.",
   if_groom: """
@@ -211,7 +211,7 @@ const key = Story {
     came, with nothing to eat but lime pickle.
     """,
   rust: """
-    I always say we shouted for help all night. Well, we shouted twice. Then we lay against the
+    I'd like to say we shouted for help all night. We shouted twice. Then we lay against the
     water tank, and the idiot told me what he's afraid of, and I told him what I am. $clue I hadn't
     known that he thought about anything.
     """,
