@@ -74,8 +74,9 @@ pub fn opening() -> Page {
   page.add_speech("""
     I chose all the pictures myself: peacock, mango, bicycle, kite, umbrella, train, key, radio,
     moon, fish. Each one's a story with a man in it, and I shan't say who. Five are only Papa, or
-    Nanaji, or my brother Golu. Five are Bunty, and those have the letters. Catch him in one and
-    I'll show you. Go on, ask me something. If I fall asleep I'll smudge.
+    Nanaji, or my brother Golu. Five are Bunty, and those have the letters. You'll know them by
+    their habits, if you ask me about them. Catch Bunty in a story, and I'll show you its letter. Go
+    on, ask me something. If I fall asleep I'll smudge.
     """)
   page.add("(Type a few words, such as: what's the bicycle? Or type help.)")
   page

@@ -10,8 +10,10 @@ fn Night.pass(edit self, minutes: Size, edit page: Page) {
   events = house.events_between(from, @now)
   for event in events { @witness(event, edit page) }
 
-  // She doesn't talk over a question of her own.
-  if events.is_empty() and @awaited is none { @muse(edit page) }
+  // She waits for a lull, and doesn't talk over a question of her own.
+  if events.is_empty() and @stain() == clock.stain_at(from) and @awaited is none {
+    @muse(edit page)
+  }
 }
 
 fn Night.move_clock(edit self, minutes: Size, edit page: Page) {

@@ -124,7 +124,7 @@ fn guess(said: Sentence) -> Intent? {
 
 // "The peacock looks like a chicken" is a remark, and not a request for its story.
 fn opinion(said: Sentence) -> Intent? {
-  is_statement = said.starts("what a, what an")
+  is_statement = said.starts("what a, what an, sorry, i am sorry")
     or (said.has("is, was, are, looks, sounds") and not said.is_question() and not said.has("tell"))
   if not is_statement or vocabulary.need_meant(said) is not none { return none }
   if vocabulary.motifs_meant(said).is_empty() and vocabulary.men_named(said).is_empty() {
@@ -178,8 +178,13 @@ fn reply(said: Sentence) -> Intent? {
     "more, what else, go on, carry on, continue, what happened, then what, and then, the truth"
   )
       or said.is_just("why, really, and, so, then, how, when, where, again, why not")
-      or (said.is_question() and said.has("did you, did he, was he, were you")) {
+      or (said.is_question()
+        and said.has("did you, did he, did it, did not you, was he, were you")) {
     return :ask_more
+  }
+
+  if said.starts("here, there you, no problem, no worries, hold it, hold still, let me, got it") {
+    return :yes
   }
 
   if said.starts("no, nope, nah, not now, not yet, of course not, i can not, i would rather not") {

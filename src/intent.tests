@@ -91,3 +91,9 @@ test "small talk" {
   expect read("the aunts are mad") == :ask(:chat(:aunts)) and read("listen to the aunts") == :wait
   expect read("your henna is lovely") == :remark(:praise) and read("hi Meher") == :greet
 }
+
+test "the player's own news isn't taken for an insult, nor a friendly no for a refusal" {
+  expect read("I had a terrible flight") == :remark(:confiding)
+  expect read("you should have told him") == :remark(:advice)
+  expect read(each("no problem", "here you go")) == :yes
+}

@@ -2,9 +2,10 @@
 
 pub type Mood = easy | giddy | prickly | homesick
 
-pub type Tone = praise | comfort | apology | teasing | laughter
+pub type Tone = praise | comfort | apology | teasing | laughter | advice | confiding
 
 pub table Mood.after(self, tone: Tone) -> Mood {
+  _         | :advice or :confiding => self
   :prickly  | :teasing or :laughter => :prickly
   :prickly  | _                     => :easy
   :homesick | :apology              => :homesick
@@ -24,6 +25,15 @@ claim every mood: Mood {
 
 pub fn Mood.answers(self, tone: Tone) -> List<Str> {
   match (self, tone) {
+    (_, :advice) => [
+      "“I've had advice from nine aunts today,” she says, “and yours is the first I might take.”",
+      "“Probably,” she says. “But then what would I have put on my hands?”",
+    ]
+    (_, :confiding) => [
+      "She turns her whole attention on you. “Go on. It's such a rest when it isn't about me.”",
+      "“You never put that on a postcard,” she says, and files it away.",
+      "She listens with her head on one side. “When it's your turn, I'll hold your tea.”",
+    ]
     (:prickly, :teasing) => [
       "“I am keeping a list,” she says, “and I get my hands back at seven.”",
       "“Go on. Kick a woman who can't throw anything.”",

@@ -107,6 +107,7 @@ fn Night.agree(edit self, line: Str, awaited: Awaited?, edit page: Page) {
     some(:topic(topic)) => @talk_about(topic, edit page)
     some(:care(need)) => @care(need, edit page)
     some(:promise(_)) => @take_promise(line, none, edit page)
+    none if @need is some(need) => @care(need, edit page)
     none => @offer_topic(edit page)
   }
 }

@@ -228,3 +228,9 @@ test "small talk gets franker too" {
   _ = night.say("sleep")
   expect night.say("how are you?").contains("a bit frightened")
 }
+
+test "a late yes still gets her what she needs" {
+  var night = new_night()
+  for line in ["wait", "kite"] { _ = night.say(line) }
+  expect night.say("here you go").contains("like a heron")
+}

@@ -17,6 +17,7 @@ fn flavor_of(meaning: Intent, said: Sentence) -> Flavor? {
   match meaning {
     :remark(:praise | :comfort) => :kind
     :remark(:teasing) => :rude
+    :remark(:advice | :confiding) => :plain
     :guess(_, _) => :accusing
     :ask(_) | :unclear if said.is_question() or said.has("tell") => :nosy
     :ask(_) | :unclear if said.has("i, you, is, are, was") => :plain

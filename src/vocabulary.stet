@@ -123,13 +123,20 @@ const comfort_words = """
   hug, comfort, there there, not cry, not worry, not be sad, not be scared, not be afraid, cheer up,
   be fine, be okay, be ok, be all right, be alright, be happy, it is okay, it is ok, i am here,
   it is all right, miss you, missed you, wipe, tears, i understand, poor you, poor thing, breathe,
-  ignore her, never mind, not alone, loves you
+  come here, ignore her, never mind, not alone, loves you
   """
 
 pub fn tone_of(said: Sentence) -> Tone? {
   if said.has("sorry, forgive me, my fault, i apologise, i apologize") { return :apology }
   if said.has(comfort_words) { return :comfort }
   if said.has("ha, haha, hahaha, hehe, lol, funny, hilarious, laugh, joke") { return :laughter }
+
+  if said.starts("you should, you could have, you ought, you must, just tell") { return :advice }
+
+  // "I had a terrible flight" is nothing against her.
+  is_about_player =
+    said.starts("i am, i was, i had, i have, i feel, i felt, i wish, i once, i miss, my")
+  if is_about_player and not said.has("you, your") { return :confiding }
 
   // "Not" turns praise into teasing and back, except in "isn't it lovely?"
   is_denied = said.has("not") and not said.starts("is not, are not, do not you")
