@@ -137,9 +137,14 @@ fn Breakfast.search(edit self, motif: Motif, lead: Str, edit page: Page) -> Bool
   }
 
   @found.push(motif)
+  wonder = @voice.pick([
+    "Then, more quietly: “You put that day on your hands?”",
+    "Then he sees what it's a picture of, and has to clear his throat.",
+    "The aunts demand to know what's so special about it. Nobody tells them.",
+  ])
   page.add("""
     {lead}. “{@puzzle.secret.letter_at(position)}!” he shouts. “There, {stories.story(motif).letter_spot}!”
-    Then, more quietly: “You put that day on your hands?”
+    {wonder}
     """)
   true
 }

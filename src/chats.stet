@@ -4,6 +4,7 @@ pub table Chat | title: Str {
   aunts        | "the aunts"
   mother       | "Ma"
   courtship    | "how we met"
+  love         | "being in love"
   henna        | "the henna"
   wedding      | "the wedding"
   leaving      | "Pune"
@@ -43,6 +44,11 @@ pub fn Chat.speeches(self) -> [Str; 3] {
         We'd rehearsed that tea twice. He said How Do You Do to me, in front of everyone, and I had to
         pretend I was choking on a cashew.
         """,
+    ]
+    :love => [
+      "What a question. He has a very steady job, and his mother is a nice woman.",
+      "I save things up all day to tell him. Stupid things. A goat I saw. Is that it, do you think?",
+      "Yes. So much that it's like carrying a full cup across a room. Don't you dare tell him.",
     ]
     :henna => [
       "Five hours, it took. Shabnam-bi did Ma's too, thirty years ago. She's never drawn a bicycle before.",

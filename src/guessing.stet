@@ -7,12 +7,14 @@ const sulk_minutes = 20
 
 const letters_before_naming = 3
 
+fn Night.will_discuss(self, man: Man) -> Bool { man != :groom or @mood != :prickly }
+
 fn Night.describe(edit self, man: Man, edit page: Page) {
   if not @puzzle.has_more_habits(man) {
     return page.add_speech("I've told you. {man.called}: {notes.on_man(@puzzle, man)}. Keep up.")
   }
 
-  if man == :groom and @mood == :prickly {
+  if not @will_discuss(man) {
     return page.add_speech(
       "I don't feel like discussing him. You might try being nice to me first."
     )

@@ -49,10 +49,14 @@ fn Night.wait(edit self, edit page: Page) {
 
 // Sleeps until the stain is darker, or else until breakfast, and misses all that happens.
 fn Night.sleep(edit self, edit page: Page) {
-  page.add("""
-    You shut your eyes, only for a moment. Much later, a foot prods you in the ribs. “I've been
-    talking to the moth,” she says. “He's very attentive.”
-    """)
+  complaint = @voice.pick([
+    "I've been talking to the moth. He's very attentive.",
+    "You snore in a foreign accent now.",
+    "I told the moth everything. He was shocked.",
+  ])
+  page.add(
+    "You shut your eyes for a moment. Much later, a foot prods you in the ribs. “{complaint}”"
+  )
   if @memory.break_promises(:stay_awake) is some(promise) {
     page.add_speech("{promise.recalled()} I only mention it.")
   }

@@ -136,9 +136,10 @@ fn opinion(said: Sentence) -> Intent? {
 
 fn subject(said: Sentence) -> Intent? {
   if vocabulary.motifs_meant(said).first() is some(motif) { return :ask(:motif(motif)) }
+  if said.has("love bunty") { return :ask(:chat(:love)) }
   if vocabulary.men_named(said).first() is some(man) { return :ask(:man(man)) }
   if vocabulary.habit_meant(said) is some(habit) { return :ask_habit(habit) }
-  if said.is_just("him") or said.has("about him, is he like, his habits, love him, describe him") {
+  if said.is_just("him") or said.has("about him, is he like, his habits, describe him") {
     return :ask(:man(:groom))
   }
 

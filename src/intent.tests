@@ -69,6 +69,8 @@ test "a promise is a promise, whatever else is in it" {
     "I won't tell your mother",
     "I promise the kite was Bunty, ok?",
     "I'll never visit",
+    "ill send you sweets",
+    "I'll write, ok?",
   )
   expect read(line) == :promise(:other)
 }
@@ -97,3 +99,6 @@ test "the player's own news isn't taken for an insult, nor a friendly no for a r
   expect read("you should have told him") == :remark(:advice)
   expect read(each("no problem", "here you go")) == :yes
 }
+
+expect read("what's on your left thumb?") == :ask(:motif(:umbrella))
+expect read(each("do you love him?", "do you love Bunty?")) == :ask(:chat(:love))

@@ -139,7 +139,7 @@ fn Night.drift(edit self, edit page: Page) {
 // The topics on which she has something new to say. Small talk waits for the puzzle's.
 fn Night.fresh_topics(self) -> List<Topic> {
   motifs = Motif.all.filter(motif => @puzzle.has_more(motif, @stain()))
-  men = Man.all.filter(man => @puzzle.has_more_habits(man))
+  men = Man.all.filter(man => @puzzle.has_more_habits(man) and @will_discuss(man))
   var topics = motifs.map(motif => Topic.motif(motif))
 
   // The men are spread among the stories, since the puzzle needs both.

@@ -234,3 +234,11 @@ test "a late yes still gets her what she needs" {
   for line in ["wait", "kite"] { _ = night.say(line) }
   expect night.say("here you go").contains("like a heron")
 }
+
+test "whatever she offers, a yes gets something new, even when she's prickly" {
+  var night = new_night()
+  _ = night.say("sleep")
+  for _ in 0..each(1..=14) { _ = night.say("xyzzy") }
+  _ = night.say("yes")
+  expect night.now == 130
+}

@@ -5,6 +5,10 @@ import ./vocabulary
 
 const oaths = "promise, swear, vow, my word, cross my heart"
 
+// Words that put what the player will do beyond tonight.
+const lasting =
+  "always, every, forever, when, whenever, tomorrow, next, one day, someday, send, buy"
+
 pub fn is_refusal(said: Sentence) -> Bool {
   said.has("i can not promise, i will not promise, i do not promise, not promising, no promises")
 }
@@ -13,14 +17,15 @@ pub fn is_refusal(said: Sentence) -> Bool {
 pub fn is_promise(said: Sentence) -> Bool {
   if is_refusal(said) or said.has("did i promise") { return false }
   if said.has("i promise, i swear, i vow") { return true }
-  if said.is_question() or said.has("you promise, promise me, you swear") { return false }
+  if said.has("you promise, promise me, you swear") { return false }
+  if said.is_question() and not said.starts("i will, we will") { return false }
   if said.has(oaths) { return true }
   if not said.has("i will, we will, i am going to, i would never, i am not going to") {
     return false
   }
 
   if says_nothing_more(said) { return false }
-  if said.is_negative() or said.has("always, every, forever, whenever, tomorrow") { return true }
+  if said.is_negative() or said.has(lasting) { return true }
   vocabulary.need_meant(said) is none
     and not said.has("guess, bet, ask, wait, miss you, sleep, nap, say it is, say it was")
 }

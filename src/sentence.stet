@@ -14,6 +14,9 @@ pub fn Sentence.new(line: Str) -> Sentence {
     for word in spelled_out(piece.trim_chars("'")).words() { words.push(word) }
   }
 
+  // Anywhere else, "ill" is likelier to be a word than to have lost its apostrophe.
+  if words.first() == "ill" { words = ["i", "will"] + words[1..] }
+
   Sentence { spaced: " {words.join(" ")} ", words, has_question_mark: line.contains("?") }
 }
 

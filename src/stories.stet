@@ -158,7 +158,7 @@ const umbrella = Story {
     He had a cold for three weeks, and blamed the ceiling fan.
     """,
   dark: """
-    I had my own umbrella in my bag. A good one, with a button. But he'd come all that way, and he
+    I had my own umbrella in my bag. A good one, that folds up. But he'd come all that way, and he
     looked so pleased to be needed, and I'm so bad at needing people. $clue So I pushed it down
     under my lunch box, and took the long way home.
     """,

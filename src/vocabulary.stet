@@ -34,7 +34,9 @@ table story_words(motif: Motif) -> Str {
 }
 
 pub fn motifs_named(said: Sentence) -> List<Motif> {
-  Motif.all.filter(motif => said.has_roughly(motif.name) or said.has(other_names(motif)))
+  Motif.all.filter(
+    motif => said.has_roughly(motif.name) or said.has(other_names(motif)) or said.has(motif.place)
+  )
 }
 
 pub fn motifs_alluded_to(said: Sentence) -> List<Motif> {
@@ -154,11 +156,12 @@ pub fn tone_of(said: Sentence) -> Tone? {
 table chat_words(chat: Chat) -> Str {
   :aunts      => "aunt, aunts, auntie, aunties, aunty, masi, chachi, bua, singing, song, songs, drum, downstairs, family"
   :mother     => "ma, mother, mum, mom, mummy, amma"
-  :courtship  => "meet, met, march, propose, proposal, arranged, in love"
+  :courtship  => "meet, met, march, propose, proposal, arranged"
+  :love       => "in love, love him, you sure, why him, about love"
   :henna      => "henna, mehndi, mehendi, stain, paste, shabnam"
   :wedding    => "wedding, tomorrow, married, marriage, marry, dress, skirt, horse, guests"
   :leaving    => "pune, home, homesick, leaving, moving, house"
-  :friendship => "of us, about us, about me, school, friend, friends, remember when, miss me, postcards"
+  :friendship => "of us, about us, about me, of me, school, friend, friends, remember when, miss me, postcards"
   :herself    => "how are you, how i am, feel, feeling, nervous, scared, frightened, excited, yourself, you happy, you ok, you okay, you all right, you alright, you tired, is wrong, the matter"
 }
 
