@@ -35,8 +35,12 @@ pub type Breakfast {
   pub readonly misled: Bool = false,
   voice: Voice = Voice(),
 }
+  claim every method { @puzzle == old @puzzle }
+  claim every method { memory.is_kept_in(old @memory.promises, @memory.promises) }
 
 pub fn Breakfast.after(night: Night, edit page: Page) -> Breakfast {
+  claim result.puzzle == night.puzzle and result.memory.promises == night.memory.promises
+
   page.add("BREAKFAST")
   page.add("""
     At seven the aunts scrape her down with mustard oil and a butter knife, and the henna comes up

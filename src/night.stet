@@ -47,6 +47,8 @@ pub type Night {
   chats_had: Set<(Chat, Stain)> = Set(),
   asides_told: Set<Motif> = Set(),
 }
+  claim every method { @puzzle.secret == old @puzzle.secret }
+  claim every method { memory.is_kept_in(old @memory.promises, @memory.promises) }
 
 pub fn Night.new(take secret: Secret) -> Night { Night { puzzle: Puzzle(secret) } }
 
@@ -62,6 +64,20 @@ pub fn Night.status(self) -> Text {
 }
 
 pub fn Night.hear(edit self, line: Str, edit page: Page) {
+  // Whatever she takes for a promise is remembered, word for word.
+  claim if intent.understand(Sentence(line)) is :promise(_) {
+    @memory.promises.size == old @memory.promises.size + 1
+      and @memory.promises[old @memory.promises.size].words == line
+  }
+
+  // A new letter only comes of naming the groom, in the story where that letter is hidden.
+  claim every at: Position {
+    if @puzzle.letter(at) != old @puzzle.letter(at) {
+      intent.understand(Sentence(line)) is :guess(named, :groom)
+        and (named else old @in_hand) == @puzzle.secret.hiding_places[at]
+    }
+  }
+
   said = Sentence(line)
   meaning = intent.understand(said)
   if flavor_of(meaning, said) is some(flavor) { @note_remark(line, said, flavor) }
