@@ -1,0 +1,24 @@
+#!/bin/sh
+# Plays the built program from midnight to the end, first normally and then with huge input.
+set -e
+
+printf '%s\n' "what's the mango?" "was it him?" "I promise" sleep sleep sleep no no no > short.txt
+"$PROGRAM" --seed 7 < short.txt > first.txt
+grep -q "_ _ _ _ T" first.txt
+grep -q "Rajat" first.txt
+test "$(tail -n 2 first.txt)" = "THE END"
+
+# The same seed gives the same night, through a pipe too.
+cat short.txt | "$PROGRAM" --seed 7 | cmp - first.txt
+
+# A promise of a megabyte is remembered to its last word, after 5,000 lines that she can't follow.
+{
+  printf 'I promise '
+  yes 'very' | head -n 200000 | tr '\n' ' '
+  echo 'faithfully'
+  yes 'we are a gazebo' | head -n 5000
+  printf '%s\n' sleep sleep sleep no no no
+} > long.txt
+"$PROGRAM" --seed 7 < long.txt > second.txt
+grep -q "faithfully" second.txt
+test "$(tail -n 2 second.txt)" = "THE END"
