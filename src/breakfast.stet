@@ -147,8 +147,8 @@ fn Breakfast.search(edit self, motif: Motif, lead: Str, edit page: Page) -> Bool
     "The aunts demand to know what's so special about it. Nobody tells them.",
   ])
   page.add("""
-    {lead}. “{@puzzle.secret.letter_at(position)}!” he shouts. “There, {stories.story(motif).letter_spot}!”
-    {wonder}
+    {lead}. “{@puzzle.secret.letter_at(position)}!” he shouts. “There,
+    {stories.story(motif).letter_spot}!” {wonder}
     """)
   true
 }

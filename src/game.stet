@@ -85,14 +85,14 @@ pub fn opening() -> Page {
 fn add_help(edit page: Page) {
   page.add("Talk to her in a few plain words. For instance:")
   page.add_rows([
-    "tell me about the mango    a story. She tells more after two, and all after four",
-    "what's Bunty like?         a man's habits. Try Papa, Golu and Nanaji too",
-    "the mango was Bunty        a guess. Match the habits first, or she'll sulk",
-    "how are you feeling?       or ask about the aunts, Ma, the wedding ...",
-    "hold her tea               or whatever else she needs. Kind words help too",
-    "I promise ...              she'll remember. Type promises to hear them",
-    "hands, notes               the pictures, and the clues that you've heard",
-    "wait, sleep                let a little time pass, or a lot",
+    "tell me about the mango  - a story. There's more after two, and after four",
+    "what's Bunty like?       - his habits. Try Papa, Golu and Nanaji too",
+    "the mango was Bunty      - a guess. Match the habits first, or she'll sulk",
+    "how are you feeling?     - or ask about the aunts, Ma, the wedding ...",
+    "hold her tea             - or whatever she needs. Kind words help too",
+    "I promise ...            - she'll remember. Type promises to hear them",
+    "hands, notes             - the pictures, and the clues that you've heard",
+    "wait, sleep              - let a little time pass, or a lot",
     "quit",
   ])
 }
@@ -100,10 +100,10 @@ fn add_help(edit page: Page) {
 fn add_breakfast_help(edit page: Page) {
   page.add("He wants a hint, and she's listening. You might say:")
   page.add_rows([
-    "try the kite               a plain hint, or a false one",
-    "pass the pickle            a sly one: mention something from a story",
-    "may I tell him?            ask her to let you",
-    "no                         let him suffer",
+    "try the kite             - a plain hint, or a false one",
+    "pass the pickle          - a sly one: mention something from a story",
+    "may I tell him?          - ask her to let you",
+    "no                       - let him suffer",
     "hands, notes, promises, quit",
   ])
 }

@@ -104,6 +104,7 @@ fn is_inquiry(said: Sentence) -> Bool {
   said.starts("who, which, do you know")
     or said.has("why, what, how, where, when, tell, does")
     or (said.has("like, likes") and not said.has("sounds like"))
+    or (said.has("about the, about your") and said.starts("was, is, did"))
 }
 
 fn guess(said: Sentence) -> Intent? {
@@ -112,7 +113,7 @@ fn guess(said: Sentence) -> Intent? {
   var men = vocabulary.men_named(said)
   says_him = said.has(him_as_groom) or motifs.any(motif => said.has("{motif.name} him"))
   is_pointed = says_him
-    or said.has("was in it, is in it, did it")
+    or said.has("was in it, is in it")
     or men.any(man => vocabulary.leads_up_to(said, pointing, man))
   if men.is_empty() and says_him { men = [:groom] }
   if men.is_empty() or (motifs.is_empty() and not is_pointed) { return none }
@@ -164,9 +165,16 @@ fn attention(said: Sentence) -> Intent? {
   :remark(try tone)
 }
 
+const going_to_sleep = """
+  sleep, doze, nap, snooze, lie down, go to sleep, fall asleep, take a nap, have a nap, i sleep,
+  i doze, i will sleep, i will nap, let me sleep, let us sleep
+  """
+
 fn rest(said: Sentence) -> Intent? {
   if said.is_negative() or said.has("you, your") { return none }
-  if said.has("sleep, doze, nap, snooze, lie down") { return :sleep }
+
+  // Sleep costs hours, so a mere mention of it isn't enough.
+  if said.starts(going_to_sleep) { return :sleep }
   if said.is_just("wait, z, listen, sit, sit quietly, keep quiet") { return :wait }
   if said.has("wait a, wait for, wait until, listen to the") { return :wait }
   none

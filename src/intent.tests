@@ -14,7 +14,8 @@ test "short replies and commands" {
 }
 
 test "talk of sleep doesn't send the player to sleep" {
-  expect read(each("don't sleep", "you should sleep", "can you sleep like that?")) != :sleep
+  expect read(each("don't sleep", "you should sleep", "can you sleep like that?", "I got no sleep"))
+    != :sleep
 }
 
 expect read("") == :unclear and read("xyzzy plugh") == :unclear
@@ -32,6 +33,8 @@ test "a guess may leave the story understood" {
 
 test "a question, a doubt or a list isn't taken for a guess" {
   expect read("why did you let him cut the kite?") == :ask(:motif(:kite))
+  expect read("was Papa cross about the sandal?") == :ask(:motif(:bicycle))
+  expect read("did it annoy Papa?") == :ask(:man(:father))
   expect read("does Bunty like mangoes?") == :ask(:motif(:mango))
   expect read(each("Bunty", "is Bunty nice?", "tell me about him")) == :ask(:man(:groom))
   expect read(each("the kite isn't Bunty", "it wasn't him", "that can't be Papa")) == :doubt

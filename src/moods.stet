@@ -50,7 +50,7 @@ pub fn Mood.answers(self, tone: Tone) -> List<Str> {
     ]
     (:homesick, :apology) => ["“It's not you. It's just that I know where everything is, here.”"]
     (:homesick, _) => [
-      "You catch the tear before it can drop on the peacock. “It's only Pune,” she says. “There are trains.”",
+      "You catch a tear before it lands on the peacock. “It's only Pune,” she says. “There are trains.”",
       "She puts her forehead on your shoulder, arms out behind her, and stays until it passes.",
     ]
     (:giddy, :teasing) => [

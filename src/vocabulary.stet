@@ -153,16 +153,26 @@ pub fn tone_of(said: Sentence) -> Tone? {
   none
 }
 
-table chat_words(chat: Chat) -> Str {
-  :aunts      => "aunt, aunts, auntie, aunties, aunty, masi, chachi, bua, singing, song, songs, drum, downstairs, family"
-  :mother     => "ma, mother, mum, mom, mummy, amma"
-  :courtship  => "meet, met, march, propose, proposal, arranged"
-  :love       => "in love, love him, you sure, why him, about love"
-  :henna      => "henna, mehndi, mehendi, stain, paste, shabnam"
-  :wedding    => "wedding, tomorrow, married, marriage, marry, dress, skirt, horse, guests"
-  :leaving    => "pune, home, homesick, leaving, moving, house"
-  :friendship => "of us, about us, about me, of me, school, friend, friends, remember when, miss me, postcards"
-  :herself    => "how are you, how i am, feel, feeling, nervous, scared, frightened, excited, yourself, you happy, you ok, you okay, you all right, you alright, you tired, is wrong, the matter"
+fn chat_words(chat: Chat) -> Str {
+  match chat {
+    :aunts => """
+      aunt, aunts, auntie, aunties, aunty, masi, chachi, bua, singing, song, songs, drum,
+      downstairs, family
+      """
+    :mother => "ma, mother, mum, mom, mummy, amma"
+    :courtship => "meet, met, march, propose, proposal, arranged"
+    :love => "in love, love him, you sure, why him, about love"
+    :henna => "henna, mehndi, mehendi, stain, paste, shabnam"
+    :wedding => "wedding, tomorrow, married, marriage, marry, dress, skirt, horse, guests"
+    :leaving => "pune, home, homesick, leaving, moving, house"
+    :friendship => """
+      of us, about us, about me, of me, school, friend, friends, remember when, miss me, postcards
+      """
+    :herself => """
+      how are you, how i am, feel, feeling, nervous, scared, frightened, excited, yourself,
+      you happy, you ok, you okay, you all right, you alright, you tired, is wrong, the matter
+      """
+  }
 }
 
 pub fn chat_meant(said: Sentence) -> Chat? {
