@@ -16,3 +16,24 @@
 5. She remembers every promise that I make.
 6. When she quotes me, it's something that I really said.
 7. I'm never stuck: when she can't follow me she offers a topic, and it costs me none of the night.
+
+## Other rules that a player would notice
+- Breakfast is at seven. A story or a man's habits take ten minutes, `wait` takes twenty, and a
+  guess, a kindness, a promise or small talk takes five. Anything that tells you nothing new is free.
+- Every man has three habits, and each part of a story lets one slip. The groom shares two of his
+  with relatives, and the third with nobody.
+- She takes a guess only at a story that she has begun. After a wrong one she takes no more for 20
+  minutes, after a second for 40, and so on. Naming the right relative gets his side of the story.
+- She'll react to a guess at the whole name once three letters are found, but it uncovers none.
+- When she's prickly she won't discuss the groom, and when she's giddy she tells all his habits at
+  once. A mood passes in 35 minutes, or sooner with a kind word.
+- She waits half an hour for something that she needs, and then turns prickly.
+- `sleep` skips to two, to four or to breakfast. It annoys her, and breaks a promise to stay awake.
+- A promise is "I promise …", "I swear …", a yes when she asks for one, or "I'll …" or "I won't …",
+  unless that's about this moment, as in "I'll scratch your nose" or "I'll guess …".
+- She quotes remarks of 3 to 20 words, at least a quarter of an hour later.
+- He begs three times. A false hint or a sly one doesn't break a promise not to help him.
+- You were good company if you met her needs or eased her homesickness at least three more times
+  than you let her down. Then she gives you leave to help him, if you ask. If you also broke no
+  promise, she shows you an eleventh picture.
+- The end of input ends the game, as `quit` does. Nothing is saved.
