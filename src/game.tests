@@ -159,11 +159,22 @@ test "in any game she answers every line, quotes truly, and ends with every prom
   }
 
   promises = typed.filter(line => line.contains("I promise"))
-  expect quotations(reply).filter(quote => quote.contains("I promise")) == promises
+
+  // If the last hint broke a promise, she has already quoted that one earlier in this reply.
+  recital = reply.cut_text("Afterwards she finds you").1 else panic("no recital")
+  expect quotations(recital).filter(quote => quote.contains("I promise")) == promises
   expect reply.upper_ascii().contains("“{secret.deal(seed).name},”")
 }
 
 test "any text at all gets an answer" (line: Text) {
   var night = Game(1), morning = at_breakfast([])
   expect not night.say(line).is_blank() and not morning.say(line).is_blank()
+}
+
+test "a promise that the last hint breaks is quoted then, and again in her recital" {
+  var game = at_breakfast(["I won't help him"])
+  for _ in 0..2 { _ = game.say("no") }
+  finale = game.say(secret.deal(1).hiding_places[0].name)
+  expect finale.contains("‘I won't help him’. I was there.")
+  expect finale.contains("‘I won't help him’. Broken.")
 }
