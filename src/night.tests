@@ -242,3 +242,42 @@ test "whatever she offers, a yes gets something new, even when she's prickly" {
   _ = night.say("yes")
   expect night.now == 130
 }
+
+// A night on which she has just asked for this promise.
+fn asked_for(duty: Duty) -> Night {
+  var night = new_night(7)
+  match duty {
+    :stay_awake => night.wait_until(100)
+    :visit => night.wait_until(300)
+    else => _ = night.accuse(:mango)
+  }
+
+  night
+}
+
+test "a yes with more after it makes the promise" {
+  var night = asked_for(:stay_awake)
+  expect night.say("yes, don't worry") == "“I'll hold you to that. Not literally.”"
+  expect night.say("promises")
+    .ends_with("At 1:40 I asked you to stay awake, and you said ‘yes, don't worry’.")
+
+  night = asked_for(:visit)
+  expect night.say("yes, by the first train").starts_with("“The spare room's yours")
+  expect night.say("promises")
+    .ends_with("At 5:00 I asked you to visit, and you said ‘yes, by the first train’.")
+}
+
+test "no hints agrees to her request about hints" {
+  answer = each("no hints", "No hints for Bunty!", "don't worry, no clues")
+  var night = asked_for(:no_hints)
+  expect night.say(answer).starts_with("“Good. He'll do the eyes.")
+  expect night.say("promises")
+    .contains("At 12:15 I asked you not to help him, and you said ‘{answer}’")
+}
+
+test "of course not is a promise to stay awake, which sleep breaks" {
+  var night = asked_for(:stay_awake)
+  for line in ["of course not", "sleep"] { _ = night.say(line) }
+  expect night.say("promises")
+    .ends_with("At 1:40 I asked you to stay awake, and you said ‘of course not’. Broken.")
+}
