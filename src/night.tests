@@ -281,3 +281,72 @@ test "of course not is a promise to stay awake, which sleep breaks" {
   expect night.say("promises")
     .ends_with("At 1:40 I asked you to stay awake, and you said ‘of course not’. Broken.")
 }
+
+// Between them, these have every meaning that isn't a promise or a refusal to make one.
+table Afterthought | text: Str = name {
+  kite
+  bunty
+  hiccups
+  tea
+  wait
+  sleep
+  promised
+  kabir
+  comfort          | "don't worry"
+  praise           | "you look lovely"
+  teasing          | "you idiot"
+  guess            | "the mango was Bunty"
+  doubt            | "not a problem"
+  hands            | "on your hands"
+  question         | "what about the aunts?"
+  more             | "go on"
+}
+
+type Afterthoughts = List<Afterthought> where it.size <= 3
+
+fn followed_by(opening: Str, rest: Afterthoughts) -> Text {
+  ([Text(opening)] + rest.map(afterthought => Text(afterthought.text))).join(", ")
+}
+
+const requests: [Duty] = [:no_hints, :stay_awake, :visit]
+
+test "a yes to her request is that promise, in my words, whatever follows" (rest: Afterthoughts) {
+  for duty in requests {
+    before = asked_for(duty)
+    for yes in [
+      "Yes", "ok", "sure", "of course", "all right", "absolutely", "definitely", "certainly",
+    ] {
+      var night = copy before
+      words = followed_by(yes, rest)
+      _ = night.say(words)
+      expect night.memory.promises == [Promise { words, at: before.now, duty, is_answer: true }]
+      expect night.puzzle == before.puzzle and night.now == before.now + 5
+    }
+  }
+}
+
+test "of course not answers her as I won't does, whatever follows" (rest: Afterthoughts) {
+  for duty in requests {
+    before = asked_for(duty)
+    for denial in ["Of course not", "absolutely not", "definitely not", "certainly not"] {
+      var bare = copy before, plain = copy before, longer = copy before
+      expect bare.say(denial) == plain.say("I won't")
+      _ = longer.say(followed_by(denial, rest))
+      expect longer.memory.has_promised(duty) == (duty != :visit)
+    }
+  }
+}
+
+test "when I give her what she needs as I say yes, she has both" {
+  var night = asked_for(:stay_awake)
+  expect night.say("yes, now let me scratch your nose").contains("I should be marrying you")
+  expect night.memory.has_promised(:stay_awake) and night.need is none and night.now == 105
+}
+
+test "a line that states its own promise, or refuses one, isn't a yes to hers" {
+  var night = asked_for(:visit), refused = asked_for(:visit)
+  _ = night.say("yes, and I'll write")
+  expect night.memory.promises.map(promise => promise.duty) == [:other]
+  expect refused.say(each("yes, but I can't promise", "no hints")).contains("that's honest")
+  expect refused.memory.promises.is_empty()
+}
