@@ -1,10 +1,8 @@
 # Notes
 
 ## Open questions about the spec
-- Why wouldn't her companion know the groom's name? Here everyone calls him Bunty, and the name on
-  her hands is his formal one, which nobody uses.
-- Is the bicycle always the groom's story? Here it isn't. Each night deals its own name and hiding
-  places, so that the game can be played again, and she steps in the cyclist's way whoever he is.
+- Does "absolutely not" begin with a yes? Here it doesn't. Like "definitely not" and "certainly
+  not", it works as "of course not" does, so it refuses to visit. "Of course, not a problem" is a yes.
 
 ## Rules that must always hold
 1. The name and its hiding places never change once the night has begun.
@@ -13,11 +11,14 @@
 3. A later telling never takes back anything from an earlier one.
 4. The puzzle is fair: every clue is true of the man in the story, and by four the clues tell the
    groom's stories from the others.
-5. She remembers every promise that I make.
+5. She remembers every promise that I make. If I say yes when she asks for one, she remembers it, in
+   my words.
 6. When she quotes me, it's something that I really said.
 7. I'm never stuck: when she can't follow me she offers a topic, and it costs me none of the night.
 
 ## Other rules that a player would notice
+- Everyone calls the groom Bunty. The name on her hands is his formal one, which nobody uses.
+- Each night deals its own name and hiding places, so the bicycle needn't be his story.
 - Breakfast is at seven. A story or a man's habits take ten minutes, `wait` takes twenty, and a
   guess, a kindness, a promise or small talk takes five. Anything that tells you nothing new is free.
 - Every man has three habits, and each part of a story lets one slip. The groom shares two of his
@@ -31,6 +32,11 @@
 - `sleep` skips to two, to four or to breakfast. It annoys her, and breaks a promise to stay awake.
 - A promise is "I promise …", "I swear …", a yes when she asks for one, or "I'll …" or "I won't …",
   unless that's about this moment, as in "I'll scratch your nose" or "I'll guess …".
+- While her request awaits an answer, a line that begins with a yes makes that promise, whatever
+  follows, unless it states its own promise or says "I can't promise". If the line also gives her what
+  she needs, she has both. A glance at her hands, the notes or the promises leaves the request open.
+- "Absolutely", "definitely" and "certainly" are yeses. "I won't" and "of course not" agree not to
+  sleep or give hints, and refuse to visit. "No hints" agrees to the request about hints.
 - She quotes remarks of 3 to 20 words, at least a quarter of an hour later.
 - He begs three times. A false hint or a sly one doesn't break a promise not to help him.
 - You were good company if you met her needs or eased her homesickness at least three more times

@@ -13,10 +13,7 @@ fn Night.turn(edit self, mood: Mood) {
 
 fn Night.care(edit self, need: Need, edit page: Page) {
   if @need == need {
-    page.add(need.when_met())
-    @need = none
-    @goodwill += 1
-    if @mood == :prickly { @turn(:easy) }
+    @meet(need, edit page)
   } else if @mood == :prickly or @mood == :homesick {
     page.add("It isn't what she asked for, but she lets you. Her shoulders come down an inch.")
     @turn(:easy)
@@ -25,6 +22,13 @@ fn Night.care(edit self, need: Need, edit page: Page) {
   }
 
   @pass(word_minutes, edit page)
+}
+
+fn Night.meet(edit self, need: Need, edit page: Page) {
+  page.add(need.when_met())
+  @need = none
+  @goodwill += 1
+  if @mood == :prickly { @turn(:easy) }
 }
 
 fn Night.react(edit self, tone: Tone, edit page: Page) {

@@ -52,6 +52,32 @@ pub fn understand(said: Sentence) -> Intent {
     else :unclear
 }
 
+const yeses = """
+  yes, yeah, yep, yup, sure, ok, okay, of course, all right, alright, haan, absolutely, definitely,
+  certainly
+  """
+
+// These are yeses at the start of an answer to her request, but not at the start of every line.
+const assents = "no problem, no worries, got it, fine, deal, always"
+
+// "Of course not" is one, but "of course, not a problem" is a yes.
+fn is_denial(said: Sentence) -> Bool {
+  denials = "of course not, absolutely not, definitely not, certainly not"
+  said.starts(denials) and said.has_unbroken(denials)
+}
+
+// Whether a line agrees to the promise that she has just asked for. How it begins outweighs its
+// `meaning`, unless it states a promise of its own or refuses to make one.
+pub fn agrees(said: Sentence, meaning: Intent, duty: Duty) -> Bool {
+  if meaning is :promise(_) or promise_words.is_refusal(said) { return false }
+  if is_denial(said) { return duty.is_to_refrain() }
+  if meaning == :yes or said.starts(yeses) or said.starts(assents) { return true }
+  if meaning == :will_not { return duty.is_to_refrain() }
+  duty == :no_hints
+    and said.has_unbroken(promise_words.no_hints)
+    and (said.starts("no") or not said.is_question())
+}
+
 fn promise(said: Sentence) -> Intent? {
   if promise_words.is_promise(said) { return :promise(promise_words.duty_stated(said)) }
   if promise_words.is_refusal(said) { return :no }
@@ -196,11 +222,9 @@ fn reply(said: Sentence) -> Intent? {
     return :yes
   }
 
-  if said.starts("no, nope, nah, not now, not yet, of course not, i can not, i would rather not") {
-    return :no
-  }
-
-  if said.starts("yes, yeah, yep, yup, sure, ok, okay, of course, all right, alright, haan")
+  if is_denial(said) { return :will_not }
+  if said.starts("no, nope, nah, not now, not yet, i can not, i would rather not") { return :no }
+  if said.starts(yeses)
       or said.is_just("y, please, fine, do, tell me, tell, go ahead, always, deal, i will, i do") {
     return :yes
   }

@@ -105,3 +105,9 @@ test "the player's own news isn't taken for an insult, nor a friendly no for a r
 
 expect read("what's on your left thumb?") == :ask(:motif(:umbrella))
 expect read(each("do you love him?", "do you love Bunty?")) == :ask(:chat(:love))
+
+test "the firmer yeses, and their denials" {
+  yes = each("of course", "absolutely", "definitely", "certainly")
+  expect read(yes) == :yes and read("{yes}, not a problem") == :yes
+  expect read("{yes} not") == :will_not and read("{yes} lovely") == :remark(:praise)
+}

@@ -11,6 +11,9 @@ pub table Duty | wording: Str {
   other        | "something"
 }
 
+// Whether she asks for it with "promise you won't", so that "I won't" agrees.
+pub fn Duty.is_to_refrain(self) -> Bool { self is :no_hints | :stay_awake }
+
 pub data Promise {
   words: Text,  // just as they were typed
   at: Minute,

@@ -70,6 +70,12 @@ pub fn Night.hear(edit self, line: Str, edit page: Page) {
       and @memory.promises[old @memory.promises.size].words == line
   }
 
+  // So is whatever she takes for a yes to her request, as a promise to do what she asked.
+  claim if old @awaited is some(:promise(duty))
+      and intent.agrees(Sentence(line), intent.understand(Sentence(line)), duty) {
+    @memory.promises.has(Promise { words: line, at: old @now, duty, is_answer: true })
+  }
+
   // A new letter only comes of naming the groom, in the story where that letter is hidden.
   claim every at: Position {
     if @puzzle.letter(at) != old @puzzle.letter(at) {
@@ -80,6 +86,12 @@ pub fn Night.hear(edit self, line: Str, edit page: Page) {
 
   said = Sentence(line)
   meaning = intent.understand(said)
+  if @awaited is some(:promise(duty)) and intent.agrees(said, meaning, duty) {
+    @awaited = none
+    if meaning is :care(need) and @need == need { @meet(need, edit page) }
+    return @take_answer(line, duty, edit page)
+  }
+
   if flavor_of(meaning, said) is some(flavor) { @note_remark(line, said, flavor) }
 
   // A glance at her hands or the notes leaves her question open.
@@ -106,9 +118,7 @@ pub fn Night.hear(edit self, line: Str, edit page: Page) {
     :remark(tone) => @react(tone, edit page)
     :promise(duty) => @take_promise(line, duty, edit page)
     :ask_promises => notes.add_promises(edit page, @memory)
-    :will_not if awaited is some(:promise(:no_hints | :stay_awake)) =>
-      @take_promise(line, none, edit page)
-    :yes => @agree(line, awaited, edit page)
+    :yes => @agree(awaited, edit page)
     :no | :will_not => @decline(awaited, edit page)
     :wait => @wait(edit page)
     :sleep => @sleep(edit page)
@@ -118,13 +128,12 @@ pub fn Night.hear(edit self, line: Str, edit page: Page) {
   }
 }
 
-fn Night.agree(edit self, line: Str, awaited: Awaited?, edit page: Page) {
+fn Night.agree(edit self, awaited: Awaited?, edit page: Page) {
   match awaited {
     some(:topic(topic)) => @talk_about(topic, edit page)
     some(:care(need)) => @care(need, edit page)
-    some(:promise(_)) => @take_promise(line, none, edit page)
-    none if @need is some(need) => @care(need, edit page)
-    none => @offer_topic(edit page)
+    _ if @need is some(need) => @care(need, edit page)
+    else => @offer_topic(edit page)
   }
 }
 

@@ -5,6 +5,8 @@ import ./vocabulary
 
 const oaths = "promise, swear, vow, my word, cross my heart"
 
+pub const no_hints = "no hints, no hint, no clues, no help"
+
 // Words that put what the player will do beyond tonight.
 const lasting =
   "always, every, forever, when, whenever, tomorrow, next, one day, someday, send, buy"
@@ -45,7 +47,7 @@ pub fn duty_stated(said: Sentence) -> Duty? {
   if says_nothing_more(said) { return none }
   is_about_him = said.has("him, hint, hints, clue, clues") or vocabulary.men_named(said).has(:groom)
   is_about_telling = said.has("tell, help, hint, hints, clue, clues, show, say")
-  is_denied = said.is_negative() or said.has("no hints, no hint, no clues, no help")
+  is_denied = said.is_negative() or said.has(no_hints)
   if said.has("a word, a soul, keep quiet, lips are sealed, mouth shut") { return :no_hints }
   if is_about_him and is_about_telling and is_denied { return :no_hints }
   if said.has("help him, help bunty, help the groom, a hint") { return :help_him }

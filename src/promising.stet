@@ -30,8 +30,7 @@ fn Night.take_promise(edit self, words: Str, stated: Duty?, edit page: Page) {
 
   is_answer = stated is none and @requested is not none
   duty = stated else @requested else :other
-  if @requested == duty { @requested = none }
-  @memory.add_promise(Promise { words, at: @now, duty, is_answer })
+  @remember(Promise { words, at: @now, duty, is_answer })
   page.add_speech(
     if stated is none and not is_answer {
       "Promise what? No, never mind, I'll take it. I'll fill in the amount later."
@@ -45,8 +44,20 @@ fn Night.take_promise(edit self, words: Str, stated: Duty?, edit page: Page) {
       thanks(duty)
     }
   )
-  if @mood != :giddy and duty != :help_him { @turn(:easy) }
   @pass(word_minutes, edit page)
+}
+
+// The words agree to what she has just asked.
+fn Night.take_answer(edit self, words: Str, duty: Duty, edit page: Page) {
+  @remember(Promise { words, at: @now, duty, is_answer: true })
+  page.add_speech(thanks(duty))
+  @pass(word_minutes, edit page)
+}
+
+fn Night.remember(edit self, promise: Promise) {
+  if @requested == promise.duty { @requested = none }
+  @memory.add_promise(promise)
+  if @mood != :giddy and promise.duty != :help_him { @turn(:easy) }
 }
 
 fn Night.refuse_promise(edit self, duty: Duty, edit page: Page) {

@@ -4,7 +4,7 @@ import unicode
 pub type Sentence {
   pub readonly words: List<Text>,
   spaced: Text,  // the words, with a space on both sides of each
-  has_question_mark: Bool,
+  typed: Text,   // the line in lower case, with its punctuation
 }
 
 pub fn Sentence.new(line: Str) -> Sentence {
@@ -17,7 +17,7 @@ pub fn Sentence.new(line: Str) -> Sentence {
   // Anywhere else, "ill" is likelier to be a word than to have lost its apostrophe.
   if words.first() == "ill" { words = ["i", "will"] + words[1..] }
 
-  Sentence { spaced: " {words.join(" ")} ", words, has_question_mark: line.contains("?") }
+  Sentence { spaced: " {words.join(" ")} ", words, typed: plain }
 }
 
 fn is_in_word(c: Char) -> Bool { unicode.is_letter(c) or c.is_digit() or c == '\'' }
@@ -78,13 +78,18 @@ pub fn Sentence.is_just(self, phrases: Str) -> Bool {
   phrases.split(',').any(phrase => @spaced == " {phrase.trim()} ")
 }
 
+// Like `has`, but with no punctuation inside the phrase: "no, hints" isn't "no hints".
+pub fn Sentence.has_unbroken(self, phrases: Str) -> Bool {
+  phrases.split(',').any(phrase => @has(phrase) and @typed.contains(phrase.trim()))
+}
+
 // Like `has` for one word, but forgives a typing slip if the word is long enough to survive it.
 pub fn Sentence.has_roughly(self, word: Str) -> Bool {
   @words.any(typed => typed == word or (word.size >= 6 and is_one_slip(typed.bytes, word.bytes)))
 }
 
 pub fn Sentence.is_question(self) -> Bool {
-  @has_question_mark
+  @typed.contains("?")
     or @starts("who, what, why, how, where, when, which, is, was, are, were, did, does, do you")
 }
 
