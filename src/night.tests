@@ -350,3 +350,23 @@ test "a line that states its own promise, or refuses one, isn't a yes to hers" {
   expect refused.say(each("yes, but I can't promise", "no hints")).contains("that's honest")
   expect refused.memory.promises.is_empty()
 }
+
+test "I'll is a promise when it's about another time or place" {
+  var night = new_night(7)
+  _ = night.say("I'll bring you laddoos from London")
+  _ = night.say("I'll wait for you at the station")
+  expect night.say("When you're in Pune I'll visit").starts_with("“The spare room's yours")
+  expect night.say("promises").ends_with(pages.one_line("""
+    At 12:00 you said ‘I'll bring you laddoos from London’.
+    At 12:05 you said ‘I'll wait for you at the station’.
+    At 12:10 you said ‘When you're in Pune I'll visit’.
+    """))
+}
+
+test "I'll isn't a promise when it picks a story, or holds her tea" {
+  var night = new_night(7)
+  expect night.say("I'll try the mango").contains(night.passage(:mango, :pale))
+  expect night.say("wait").contains("hold my tea")
+  expect night.say("I'll hold it").contains("like a heron")
+  expect night.say("promises").contains("haven't promised")
+}
