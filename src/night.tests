@@ -370,3 +370,84 @@ test "I'll isn't a promise when it picks a story, or holds her tea" {
   expect night.say("I'll hold it").contains("like a heron")
   expect night.say("promises").contains("haven't promised")
 }
+
+// A night on which she has just asked for this.
+fn needing(need: Need) -> Night {
+  var night = new_night(7)
+  while night.need != need { _ = night.say("wait") }
+  night
+}
+
+// Things that can be done tonight, or later.
+table Deed | text: Str {
+  hold     | "hold it"
+  tea      | "make you tea"
+  nose     | "scratch your nose"
+  lemon    | "dab some lemon on"
+  hair     | "pin your hair"
+  laddoos  | "bring you laddoos"
+  shawl    | "get you a shawl"
+  mango    | "try the mango"
+  bunty    | "ask about Bunty"
+  wait     | "wait"
+  sleep    | "sleep"
+}
+
+table Occasion | text: Str {
+  london       | "in London"
+  station      | "at the station"
+  wedding      | "at the wedding"
+  diwali       | "for Diwali"
+  sundays      | "on Sundays"
+  tomorrow     | "tomorrow"
+  next_year    | "next year"
+  later        | "later"
+  moved        | "when you have moved"
+  wherever     | "where nobody knows us"
+}
+
+test "a deed with a time or a place is a promise, whatever she needs" (deed: Deed, at: Occasion) {
+  for before in [new_night(7)] + Need.all.map(need => needing(need)) {
+    for words in ["I'll {deed.text} {at.text}", "{at.text} I'll {deed.text}"] {
+      var night = copy before
+      _ = night.say(words)
+      expect night.memory.promises.map(promise => promise.words) == [words]
+      expect night.need == before.need
+    }
+  }
+}
+
+table ways_to_give(need: Need) -> List<Str> {
+  :tea   => ["hold it", "hold her tea", "bring your tea", "get the cup from the windowsill"]
+  :nose  => ["scratch it", "scratch your nose", "gently scratch your poor nose"]
+  :lemon => ["dab some on", "put some lemon on", "get the saucer"]
+  :hair  => ["tuck it away", "fix your hair", "tuck it behind your ear"]
+  :snack => ["feed you one", "get you a laddoo", "get the laddoos from under the bed"]
+  :shawl => ["get the shawl", "wrap you up", "put the shawl round your shoulders"]
+}
+
+test "I'll, and no more than what she's waiting for, gives it to her" {
+  need = each(Need.all)
+  before = needing(need)
+  for deed in ways_to_give(need) + ["get it", "do it"] {
+    for words in ["I'll {deed}", "ok, I'll just {deed} for you", "don't worry, I'll {deed} now"] {
+      var night = copy before
+      expect night.say(words).starts_with(pages.one_line(need.when_met()))
+      expect night.memory.promises.is_empty()
+    }
+  }
+}
+
+test "I'll, and no more than a picture, asks for its story" {
+  motif = each(Motif.all)
+  for frame in [
+    "I'll try the $",
+    "ok, I'll try the $ next",
+    "I'll ask about the $",
+    "I'll pick the $",
+  ] {
+    var night = new_night()
+    expect night.say(frame.replace("$", motif.name)).contains(night.passage(motif, :pale))
+    expect night.memory.promises.is_empty()
+  }
+}
