@@ -30,8 +30,8 @@
   once. A mood passes in 35 minutes, or sooner with a kind word.
 - She waits half an hour for something that she needs, and then turns prickly.
 - `sleep` skips to two, to four or to breakfast. It annoys her, and breaks a promise to stay awake.
-- A promise is "I promise …", "I swear …", a yes when she asks for one, or "I'll …" or "I won't …",
-  unless that's about this moment, as in "I'll scratch your nose" or "I'll guess …".
+- A promise is "I promise …", "I swear …", a yes when she asks for one, or "I'll …" or "I won't …".
+  README.md says when "I'll …" isn't one. That holds at breakfast too.
 - While her request awaits an answer, a line that begins with a yes makes that promise, whatever
   follows, unless it states its own promise or says "I can't promise". If the line also gives her what
   she needs, she has both. A glance at her hands, the notes or the promises leaves the request open.

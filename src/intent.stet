@@ -38,12 +38,13 @@ pub type Intent =
   | sleep
   | unclear
 
-// The first reading that fits wins.
-pub fn understand(said: Sentence) -> Intent {
-  promise(said)
+// The first reading that fits wins. `need` is what she's waiting for.
+pub fn understand(said: Sentence, need: Need? = none) -> Intent {
+  promise(said, need)
     else command(said)
     else naming(said)
     else guess(said)
+    else tending(said, need)
     else opinion(said)
     else subject(said)
     else rest(said)
@@ -51,11 +52,6 @@ pub fn understand(said: Sentence) -> Intent {
     else reply(said)
     else :unclear
 }
-
-const yeses = """
-  yes, yeah, yep, yup, sure, ok, okay, of course, all right, alright, haan, absolutely, definitely,
-  certainly
-  """
 
 // These are yeses at the start of an answer to her request, but not at the start of every line.
 const assents = "no problem, no worries, got it, fine, deal, always"
@@ -71,15 +67,15 @@ fn is_denial(said: Sentence) -> Bool {
 pub fn agrees(said: Sentence, meaning: Intent, duty: Duty) -> Bool {
   if meaning is :promise(_) or promise_words.is_refusal(said) { return false }
   if is_denial(said) { return duty.is_to_refrain() }
-  if meaning == :yes or said.starts(yeses) or said.starts(assents) { return true }
+  if meaning == :yes or said.starts(vocabulary.yeses) or said.starts(assents) { return true }
   if meaning == :will_not { return duty.is_to_refrain() }
   duty == :no_hints
     and said.has_unbroken(promise_words.no_hints)
     and (said.starts("no") or not said.is_question())
 }
 
-fn promise(said: Sentence) -> Intent? {
-  if promise_words.is_promise(said) { return :promise(promise_words.duty_stated(said)) }
+fn promise(said: Sentence, need: Need?) -> Intent? {
+  if promise_words.is_promise(said, need) { return :promise(promise_words.duty_stated(said)) }
   if promise_words.is_refusal(said) { return :no }
   if said.has("promises, promised, did i promise") { return :ask_promises }
   if promise_words.says_nothing_more(said) and said.has("will not, never") { return :will_not }
@@ -147,6 +143,11 @@ fn guess(said: Sentence) -> Intent? {
   // "Wasn't it?" asks for a yes.
   if said.is_negative() and not said.has("was not it, is not it, was not that") { return :doubt }
   if motifs.size > 1 or men.size > 1 { :guess_several } else { :guess(motifs.first(), men[0]) }
+}
+
+fn tending(said: Sentence, need: Need?) -> Intent? {
+  wanted = try need
+  if promise_words.is_offer(said, wanted) { :care(wanted) } else { none }
 }
 
 // "The peacock looks like a chicken" is a remark, and not a request for its story.
@@ -224,7 +225,7 @@ fn reply(said: Sentence) -> Intent? {
 
   if is_denial(said) { return :will_not }
   if said.starts("no, nope, nah, not now, not yet, i can not, i would rather not") { return :no }
-  if said.starts(yeses)
+  if said.starts(vocabulary.yeses)
       or said.is_just("y, please, fine, do, tell me, tell, go ahead, always, deal, i will, i do") {
     return :yes
   }

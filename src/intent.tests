@@ -111,3 +111,29 @@ test "the firmer yeses, and their denials" {
   expect read(yes) == :yes and read("{yes}, not a problem") == :yes
   expect read("{yes} not") == :will_not and read("{yes} lovely") == :remark(:praise)
 }
+
+test "when in doubt, I'll is a promise" {
+  line = each(
+    "I'll hold it",
+    "I'll hold you to that",
+    "I'll bring you laddoos",
+    "I'll feed your fish",
+    "I'll wait for you",
+    "I'll try",
+    "I'll try tomorrow",
+    "I'll ask Papa",
+    "I'll pick mangoes for you",
+    "I'll miss you, so I'll write",
+    "I guess I'll write",
+  )
+  expect read(line) == :promise(:other)
+}
+
+test "the moves that I'll may announce" {
+  expect read("I'll hold your tea") == :care(:tea) and read("I'll miss you") == :remark(:comfort)
+  expect read("I'll sleep until four") == :sleep and read("I'll wait a bit") == :wait
+  expect read("I'll ask about Golu") == :ask(:man(:brother))
+  expect read("I'll ask about the aunts") == :ask(:chat(:aunts))
+  expect read("I'll bet it was Bunty") == :guess(none, :groom)
+  expect read("when do you think I'll meet Bunty?") == :ask(:man(:groom))
+}

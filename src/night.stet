@@ -63,29 +63,31 @@ pub fn Night.status(self) -> Text {
   "[ {parts.join(" | ")} ]"
 }
 
+fn Night.meaning_of(self, said: Sentence) -> Intent { intent.understand(said, @need) }
+
 pub fn Night.hear(edit self, line: Str, edit page: Page) {
   // Whatever she takes for a promise is remembered, word for word.
-  claim if intent.understand(Sentence(line)) is :promise(_) {
+  claim if (old self).meaning_of(Sentence(line)) is :promise(_) {
     @memory.promises.size == old @memory.promises.size + 1
       and @memory.promises[old @memory.promises.size].words == line
   }
 
   // So is whatever she takes for a yes to her request, as a promise to do what she asked.
   claim if old @awaited is some(:promise(duty))
-      and intent.agrees(Sentence(line), intent.understand(Sentence(line)), duty) {
+      and intent.agrees(Sentence(line), (old self).meaning_of(Sentence(line)), duty) {
     @memory.promises.has(Promise { words: line, at: old @now, duty, is_answer: true })
   }
 
   // A new letter only comes of naming the groom, in the story where that letter is hidden.
   claim every at: Position {
     if @puzzle.letter(at) != old @puzzle.letter(at) {
-      intent.understand(Sentence(line)) is :guess(named, :groom)
+      (old self).meaning_of(Sentence(line)) is :guess(named, :groom)
         and (named else old @in_hand) == @puzzle.secret.hiding_places[at]
     }
   }
 
   said = Sentence(line)
-  meaning = intent.understand(said)
+  meaning = @meaning_of(said)
   if @awaited is some(:promise(duty)) and intent.agrees(said, meaning, duty) {
     @awaited = none
     if meaning is :care(need) and @need == need { @meet(need, edit page) }

@@ -420,7 +420,7 @@ test "a deed with a time or a place is a promise, whatever she needs" (deed: Dee
 table ways_to_give(need: Need) -> List<Str> {
   :tea   => ["hold it", "hold her tea", "bring your tea", "get the cup from the windowsill"]
   :nose  => ["scratch it", "scratch your nose", "gently scratch your poor nose"]
-  :lemon => ["dab some on", "put some lemon on", "get the saucer"]
+  :lemon => ["dab some on", "put some lemon on", "get the saucer", "get lemon from the saucer"]
   :hair  => ["tuck it away", "fix your hair", "tuck it behind your ear"]
   :snack => ["feed you one", "get you a laddoo", "get the laddoos from under the bed"]
   :shawl => ["get the shawl", "wrap you up", "put the shawl round your shoulders"]

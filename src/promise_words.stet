@@ -1,35 +1,96 @@
 // Tells when a line is a promise, and what it promises.
 import ./memory { Duty }
+import ./needs { Need }
 import ./sentence { Sentence }
 import ./vocabulary
 
 const oaths = "promise, swear, vow, my word, cross my heart"
 
-pub const no_hints = "no hints, no hint, no clues, no help"
+const intentions = "i will, we will, i am going to, i would never, i am not going to"
 
-// Words that put what the player will do beyond tonight.
-const lasting =
-  "always, every, forever, when, whenever, tomorrow, next, one day, someday, send, buy"
+pub const no_hints = "no hints, no hint, no clues, no help"
 
 pub fn is_refusal(said: Sentence) -> Bool {
   said.has("i can not promise, i will not promise, i do not promise, not promising, no promises")
 }
 
-// "I promise" is always one. So is "I'll …", unless it's about what the player is doing right now.
-pub fn is_promise(said: Sentence) -> Bool {
+// "I promise" is always one. So is "I'll …", unless it says no more than a move in the game. `need`
+// is what she's waiting for.
+pub fn is_promise(said: Sentence, need: Need? = none) -> Bool {
   if is_refusal(said) or said.has("did i promise") { return false }
   if said.has("i promise, i swear, i vow") { return true }
   if said.has("you promise, promise me, you swear") { return false }
-  if said.is_question() and not said.starts("i will, we will") { return false }
-  if said.has(oaths) { return true }
-  if not said.has("i will, we will, i am going to, i would never, i am not going to") {
+  if said.is_question() and not said.starts("i will, we will") and not sets_a_scene(said) {
     return false
   }
 
-  if says_nothing_more(said) { return false }
-  if said.is_negative() or said.has(lasting) { return true }
-  vocabulary.need_meant(said) is none
-    and not said.has("guess, bet, ask, wait, miss you, sleep, nap, say it is, say it was")
+  if said.has(oaths) { return true }
+  said.has(intentions) and not says_nothing_more(said) and not is_just_a_move(said, need)
+}
+
+// "When you're in Pune I'll visit" only begins like a question.
+fn sets_a_scene(said: Sentence) -> Bool {
+  ["when" | "where", second, ..] = said.words else return false
+  said.has(intentions) and not ["is", "are", "was", "were", "do", "does", "did", "will"].has(second)
+}
+
+fn is_just_a_move(said: Sentence, need: Need?) -> Bool {
+  is_a_guess(said)
+    or (need is some(wanted) and is_offer(said, wanted))
+    or Need.all.any(unasked => says_only(said, vocabulary.need_words(unasked), nursing))
+    or is_a_choice(said)
+    or says_only(said, "wait, sleep, nap", resting)
+    or says_only(said, "miss you", "so, very, much, really, terribly, too")
+}
+
+// Whether the line has one of the key phrases, and nothing else but small words and these others.
+// A word that isn't listed leaves room for doubt, and so makes the line a promise.
+fn says_only(said: Sentence, key: Str, others: Str) -> Bool {
+  said.has(key) and said.replacing("{others}, {key}, {small_words}", "").words.is_empty()
+}
+
+const small_words = """
+  do not worry, no problem, {vocabulary.yeses}, i will, we will, i am going to, i think, oh, sorry,
+  well, then, now, next, first, just, please, here, meher, the, a, some, one, of, it, that, your, her
+  """
+
+const nursing = """
+  from the chair, from the windowsill, from the saucer, from under the bed, in the shawl, hold, you,
+  for, on, up, away, back, round, around, behind, and, more, little, gently, poor, ear, eye, shoulders
+  """
+
+// These might mean another day, unless she's waiting for the thing.
+const fetching = "bring, get, fetch, make, give, put, fix, pass, pour"
+
+const resting = """
+  go to, take, have, for, bit, little, while, moment, minute, until, till, two, four, breakfast
+  """
+
+// Words that put a guess beyond tonight.
+const lasting =
+  "always, every, forever, when, whenever, tomorrow, next, one day, someday, send, buy"
+
+fn is_a_guess(said: Sentence) -> Bool {
+  said.has("will guess, to guess, just guess, a guess, will bet, will say it is, will say it was")
+    and not said.is_negative()
+    and not said.has(lasting)
+}
+
+// Whether the line says that the player will give her what she's waiting for, and no more.
+pub fn is_offer(said: Sentence, need: Need) -> Bool {
+  said.has(intentions)
+    and says_only(
+      said,
+      "hold it, get it, fetch it, fix it, do it, {vocabulary.need_words(need)}",
+      "{nursing}, {fetching}, hands, palms, {vocabulary.pictures_and_men()}, is",
+    )
+}
+
+// Whether the line picks something for her to talk about, and no more.
+fn is_a_choice(said: Sentence) -> Bool {
+  choosing = "try, pick, choose, start with, ask about, ask you about, hear about, hear"
+  topics = "{vocabulary.pictures_and_men()}, {vocabulary.other_topics()}"
+  said.has(choosing) and says_only(said, topics, "{choosing}, story, again")
 }
 
 const filler: Set<Text> = Set.of(

@@ -83,6 +83,18 @@ pub fn Sentence.has_unbroken(self, phrases: Str) -> Bool {
   phrases.split(',').any(phrase => @has(phrase) and @typed.contains(phrase.trim()))
 }
 
+// Changes each of these phrases in turn, so list a phrase before any of its words.
+pub fn Sentence.replacing(self, phrases: Str, by: Str) -> Sentence {
+  // Each word has two spaces of its own, so that neighbors can both be matched.
+  var padded = " {@words.join("  ")} "
+  for phrase in phrases.split(',') {
+    padded = padded.replace(" {phrase.trim().replace(" ", "  ")} ", " {by} ")
+  }
+
+  words = padded.words().map(word => Text(word))
+  Sentence { spaced: " {words.join(" ")} ", words, typed: @typed }
+}
+
 // Like `has` for one word, but forgives a typing slip if the word is long enough to survive it.
 pub fn Sentence.has_roughly(self, word: Str) -> Bool {
   @words.any(typed => typed == word or (word.size >= 6 and is_one_slip(typed.bytes, word.bytes)))

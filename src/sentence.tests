@@ -22,3 +22,9 @@ test "any line can be read" (line: Text) {
   expect sentence.words.all(word => not word.is_blank())
   _ = sentence.has_roughly("peacock")
 }
+
+test "phrases are replaced as whole words, even side by side" {
+  said = Sentence("The cup, the cup! A cupboard, a a cup")
+  expect said.replacing("the cup, a", "").words == ["cupboard", "cup"]
+  expect said.replacing("cup", "tea").is_just("the tea the tea a cupboard a a tea")
+}

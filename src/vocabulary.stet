@@ -6,6 +6,11 @@ import ./motifs { Motif }
 import ./needs { Need }
 import ./sentence { Sentence }
 
+pub const yeses = """
+  yes, yeah, yep, yup, sure, ok, okay, of course, all right, alright, haan, absolutely, definitely,
+  certainly
+  """
+
 table other_names(motif: Motif) -> Str {
   :peacock  => "bird, peahen"
   :mango    => "mangoes, mangos, paisley"
@@ -96,7 +101,7 @@ test "a habit is known by the words in the player's notes" {
   expect habit_meant(Sentence(habit.label)) == habit
 }
 
-table need_words(need: Need) -> Str {
+pub table need_words(need: Need) -> Str {
   :tea   => "tea, chai, cup, sip, drink, thirsty"
   :nose  => "nose, scratch, itch, itchy, itching"
   :lemon => "lemon, sugar, dab, saucer"
@@ -107,6 +112,18 @@ table need_words(need: Need) -> Str {
 
 pub fn need_meant(said: Sentence) -> Need? {
   Need.all.first_where(need => said.has(need_words(need)))
+}
+
+// Every word for a picture or a man.
+pub fn pictures_and_men() -> Text {
+  pictures = Motif.all.map(motif => "{motif.name}, {other_names(motif)}")
+  (pictures + Man.all.map(man => Text(titles(man)))).join(", ")
+}
+
+// The things in her stories, and her small talk by the titles that she gives it.
+pub fn other_topics() -> Text {
+  things = Motif.all.map(motif => Text(story_words(motif)))
+  (things + Chat.all.map(chat => chat.title.lower_ascii())).join(", ")
 }
 
 const praise_words = """
