@@ -451,3 +451,13 @@ test "I'll, and no more than a picture, asks for its story" {
     expect night.memory.promises.is_empty()
   }
 }
+
+test "she notices care that mentions her hands or Nanaji" {
+  var night = new_night(7)
+  for line in ["sleep", "wait"] { _ = night.say(line) }
+  expect night.say("dab lemon on her hands").starts_with("You dab lemon and sugar")
+  expect night.status() == "[ 2:25 am | rust red | _ _ _ _ _ ]"
+  for line in ["sleep", "wait"] { _ = night.say(line) }
+  expect night.say("feed her one of Nanaji's laddoos").starts_with("You post a laddoo")
+  expect night.status() == "[ 4:25 am | nearly black | _ _ _ _ _ ]"
+}
