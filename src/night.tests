@@ -461,3 +461,58 @@ test "she notices care that mentions her hands or Nanaji" {
   expect night.say("feed her one of Nanaji's laddoos").starts_with("You post a laddoo")
   expect night.status() == "[ 4:25 am | nearly black | _ _ _ _ _ ]"
 }
+
+test "what meets her need still does with a mention of anything else, and she doesn't blame me" (
+  need: Need,
+  motif: Motif,
+  man: Man,
+  other: Need,
+) {
+  mentions = [
+    "on her hands",
+    "mind your palms",
+    "near the {motif.name}",
+    "by her {motif.place}",
+    "before {man.called} comes",
+    "{man.called}'s orders",
+    "and tell me about the {motif.name}",
+  ]
+  before = needing(need)
+  for deed in ways_to_give(need) + ["here you go", "yes"] {
+    var lines = mentions.map(mention => "{deed}, {mention}")
+    if deed is "hold it" | "here you go" | "yes" {
+      _ = lines.pop()  // A request for a story outweighs a bare yes.
+    } else {
+      lines.push("{deed}, and {ways_to_give(other)[1]}")
+    }
+
+    for line in lines {
+      var night = copy before
+      expect night.say(line).starts_with(pages.one_line(need.when_met()))
+      for _ in 0..2 {
+        expect not night.say("wait").contains(pages.one_line(need.when_neglected()))
+      }
+    }
+  }
+}
+
+test "questions, guesses and promises stay as they are while she needs something" {
+  line = each(
+    "are those Nanaji's laddoos?",
+    "tell me about Nanaji's laddoos",
+    "the mango was Nanaji, he loves sweets",
+    "I promise you Nanaji's laddoos",
+    "yes, tell me about the mango",
+    "ok, let me see your hands",
+  )
+  var night = needing(:snack)
+  expect night.meaning_of(Sentence(line)) == intent.understand(Sentence(line))
+  _ = night.say(line)
+  expect night.need == :snack
+}
+
+test "a yes to a topic gets the topic, even while she needs something" {
+  var night = needing(:tea)
+  _ = night.say("xyzzy")
+  expect night.say("yes, the peacock").contains(night.passage(:peacock, :pale))
+}
