@@ -3,6 +3,10 @@
 ## Open questions about the spec
 - Does "absolutely not" begin with a yes? Here it doesn't. Like "definitely not" and "certainly
   not", it works as "of course not" does, so it refuses to visit. "Of course, not a problem" is a yes.
+- Is "dab lemon on the peacock before Bunty comes" a guess? Here it is, like any statement with both
+  a picture and a man in it, so it gets her no lemon.
+- Should "yes, don't worry" get her the tea that she has asked for? Here it's only comfort. A yes
+  outweighs whatever follows only when she has asked for a promise.
 
 ## Rules that must always hold
 1. The name and its hiding places never change once the night has begun.
@@ -15,6 +19,7 @@
    my words.
 6. When she quotes me, it's something that I really said.
 7. I'm never stuck: when she can't follow me she offers a topic, and it costs me none of the night.
+8. When I give her what she has asked for, she doesn't blame me for neglect.
 
 ## Other rules that a player would notice
 - Everyone calls the groom Bunty. The name on her hands is his formal one, which nobody uses.
@@ -29,6 +34,9 @@
 - When she's prickly she won't discuss the groom, and when she's giddy she tells all his habits at
   once. A mood passes in 35 minutes, or sooner with a kind word.
 - She waits half an hour for something that she needs, and then turns prickly.
+- While she needs something, a line that would meet the need still does if it also mentions her
+  hands, a picture, a man or another need. Questions, guesses and promises don't, and "tell me about
+  Nanaji's laddoos" or "ok, let me see your hands" counts as a question.
 - `sleep` skips to two, to four or to breakfast. It annoys her, and breaks a promise to stay awake.
 - A promise is "I promise …", "I swear …", a yes when she asks for one, or "I'll …" or "I won't …".
   README.md says when "I'll …" isn't one. That holds at breakfast too.

@@ -38,13 +38,14 @@ pub type Intent =
   | sleep
   | unclear
 
-// The first reading that fits wins. `need` is what she's waiting for.
-pub fn understand(said: Sentence, need: Need? = none) -> Intent {
+// The first reading that fits wins. `need` is what she's waiting for, and `has_just_asked` is
+// whether a yes would answer her request for it.
+pub fn understand(said: Sentence, need: Need? = none, has_just_asked: Bool = false) -> Intent {
   promise(said, need)
     else command(said)
     else naming(said)
     else guess(said)
-    else tending(said, need)
+    else tending(said, need, has_just_asked)
     else opinion(said)
     else subject(said)
     else rest(said)
@@ -145,9 +146,29 @@ fn guess(said: Sentence) -> Intent? {
   if motifs.size > 1 or men.size > 1 { :guess_several } else { :guess(motifs.first(), men[0]) }
 }
 
-fn tending(said: Sentence, need: Need?) -> Intent? {
+const handing_over = "here, there you, hold it, hold still"
+
+// Giving her what she's waiting for outweighs a mention of her hands, a picture, a man or another
+// need.
+fn tending(said: Sentence, need: Need?, has_just_asked: Bool) -> Intent? {
   wanted = try need
-  if promise_words.is_offer(said, wanted) { :care(wanted) } else { none }
+  if promise_words.is_offer(said, wanted) { return :care(wanted) }
+  if said.is_question() or said.starts("tell, describe, show, ask") { return none }
+  if attention(said) is some(reading) {
+    is_given = reading is :care(_) and said.has(vocabulary.need_words(wanted))
+    return if is_given { :care(wanted) } else { none }
+  }
+
+  is_yes = said.starts(handing_over)
+    or (has_just_asked and said.starts(vocabulary.yeses) and not is_denial(said))
+  if not is_yes or (subject(said) is none and reply(said) != :yes) { return none }
+
+  // "Yes, on your hands" is an answer, but "ok, let me see your hands" changes the subject.
+  if said.has("tell, describe, show, ask, about, see, hear, try, pick, choose, start with") {
+    return none
+  }
+
+  :care(wanted)
 }
 
 // "The peacock looks like a chicken" is a remark, and not a request for its story.
@@ -219,7 +240,7 @@ fn reply(said: Sentence) -> Intent? {
     return :ask_more
   }
 
-  if said.starts("here, there you, no problem, no worries, hold it, hold still, let me, got it") {
+  if said.starts(handing_over) or said.starts("no problem, no worries, let me, got it") {
     return :yes
   }
 

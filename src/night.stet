@@ -63,7 +63,9 @@ pub fn Night.status(self) -> Text {
   "[ {parts.join(" | ")} ]"
 }
 
-fn Night.meaning_of(self, said: Sentence) -> Intent { intent.understand(said, @need) }
+fn Night.meaning_of(self, said: Sentence) -> Intent {
+  intent.understand(said, @need, has_just_asked: @awaited is some(:care(_)))
+}
 
 pub fn Night.hear(edit self, line: Str, edit page: Page) {
   // Whatever she takes for a promise is remembered, word for word.
@@ -76,6 +78,11 @@ pub fn Night.hear(edit self, line: Str, edit page: Page) {
   claim if old @awaited is some(:promise(duty))
       and intent.agrees(Sentence(line), (old self).meaning_of(Sentence(line)), duty) {
     @memory.promises.has(Promise { words: line, at: old @now, duty, is_answer: true })
+  }
+
+  // Whatever she takes for giving her what she needs counts as a kindness, and never as neglect.
+  claim if old @need is some(need) and (old self).meaning_of(Sentence(line)) == :care(need) {
+    @goodwill == old @goodwill + 1
   }
 
   // A new letter only comes of naming the groom, in the story where that letter is hidden.
