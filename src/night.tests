@@ -516,3 +516,23 @@ test "a yes to a topic gets the topic, even while she needs something" {
   _ = night.say("xyzzy")
   expect night.say("yes, the peacock").contains(night.passage(:peacock, :pale))
 }
+
+test "the fool and the idiot can be caught" {
+  var night = new_night(6)
+  _ = night.say("bicycle")
+  expect night.say("the fool was Bunty").contains("a tiny N. “That's the first letter.”")
+  _ = night.say("key")
+  expect night.say("the idiot was Bunty").contains("a tiny N. “That's the last letter.”")
+}
+
+test "the groom can be caught by that title" {
+  var night = new_night(7)
+  _ = night.say("mango")
+  expect night.say("is the mango about the groom?").contains("a tiny T.")
+}
+
+test "calling Bunty a bandit uncovers no letter" {
+  var night = new_night(7)
+  for line in ["mango", "Bunty is a bandit"] { _ = night.say(line) }
+  expect night.puzzle.letters_found() == 0
+}
