@@ -1,3 +1,5 @@
+import ./stories
+
 fn read(line: Str) -> Intent { understand(Sentence(line)) }
 
 test "a story can be asked for by its picture, or by something in it" {
@@ -136,4 +138,82 @@ test "the moves that I'll may announce" {
   expect read("I'll ask about the aunts") == :ask(:chat(:aunts))
   expect read("I'll bet it was Bunty") == :guess(none, :groom)
   expect read("when do you think I'll meet Bunty?") == :ask(:man(:groom))
+}
+
+// What she calls the man, taken from her own summary of the story.
+fn called_in(motif: Motif) -> Text {
+  recap = stories.story(motif).recap.lower_ascii()
+  word = [
+    "hero", "bandit", "fool", "show-off", "genius", "slowcoach", "idiot", "expert", "astronomer",
+    "nincompoop",
+  ][Int(motif)]
+  expect recap.contains("the {word}")
+  word
+}
+
+test "whatever she calls the man stands for his story in a guess, just as its picture does" {
+  motif = each(Motif.all)
+  for frame in [
+    "the $ was #", "was the $ #?", "# is the $", "I think the $ is #", "the $ wasn't #",
+  ] {
+    for man in Man.all {
+      line = frame.replace("#", man.called)
+      expect read(line.replace("$", called_in(motif))) == read(line.replace("$", motif.name))
+    }
+  }
+
+  expect read("the {called_in(motif)} was Bunty") == :guess(motif, :groom)
+  expect read(each("Bunty is a $", "Bunty is such an $").replace("$", called_in(motif)))
+    is not :guess(_, _)
+}
+
+test "an idiot or a fool is still only that outside a guess" {
+  expect read(each("you idiot", "Bunty is an idiot", "the idiot")) == :remark(:teasing)
+  expect read("the idiot who ran over your sandal was Bunty") == :guess(:bicycle, :groom)
+  expect read("the fool on the roof was Bunty") == :guess(:key, :groom)
+}
+
+test "two men from her stories are two guesses" {
+  line = each(
+    "the fool and the bandit were Bunty",
+    "the fool or the idiot was Bunty",
+    "the fool was Bunty, and so was the cricket",
+  )
+  expect read(line) == :guess_several
+}
+
+table ways_to_name(man: Man) -> List<Str> {
+  :groom       => ["the groom", "the bridegroom", "your fiancé", "her husband", "your man", "Jijaji"]
+  :brother     => ["your brother", "the brother", "her brother"]
+  :father      => ["your father", "your dad", "her daddy", "Dad"]
+  :grandfather => ["your grandfather", "the grandpa", "her granddad", "Nana"]
+}
+
+// A guess has a title in it, and some of these on either side.
+table Piece | text: Str = name {
+  was
+  did
+  it_was    | "it was"
+  is_it     | "is it"
+  about
+  denial    | "not"
+  mango     | "the mango"
+  fool      | "the fool"
+  sandal    | "your sandal"
+}
+
+type Pieces = List<Piece> where it.size <= 4
+
+fn expect_same_guess(frame: Str) {
+  for man in Man.all {
+    usual = guess(Sentence(frame.replace("#", man.called)))
+    for title in ways_to_name(man) { expect guess(Sentence(frame.replace("#", title))) == usual }
+  }
+}
+
+test "a guess is the same whichever title it uses" (before: Pieces, after: Pieces) {
+  expect_same_guess("is the mango about #?")
+  expect_same_guess(
+    (before.map(piece => piece.text) + ["#"] + after.map(piece => piece.text)).join(" ")
+  )
 }
