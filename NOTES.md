@@ -30,6 +30,9 @@
   with relatives, and the third with nobody.
 - She takes a guess only at a story that she has begun. After a wrong one she takes no more for 20
   minutes, after a second for 40, and so on. Naming the right relative gets his side of the story.
+- In a guess, "the" and whatever she calls the man stand for his story, as in "the fool was Bunty",
+  unless the line names a picture or says which fool. "Bunty is a genius" isn't a guess.
+- A guess is the same whichever of a man's titles it uses, with or without "the", "your" or "her".
 - She'll react to a guess at the whole name once three letters are found, but it uncovers none.
 - When she's prickly she won't discuss the groom, and when she's giddy she tells all his habits at
   once. A mood passes in 35 minutes, or sooner with a kind word.

@@ -130,14 +130,17 @@ fn is_inquiry(said: Sentence) -> Bool {
     or (said.has("about the, about your") and said.starts("was, is, did"))
 }
 
-fn guess(said: Sentence) -> Intent? {
+fn guess(typed: Sentence) -> Intent? {
+  said = vocabulary.with_usual_names(typed)
   if is_inquiry(said) { return none }
-  motifs = vocabulary.motifs_meant(said)
+  motifs = vocabulary.motifs_guessed(said)
   var men = vocabulary.men_named(said)
   says_him = said.has(him_as_groom) or motifs.any(motif => said.has("{motif.name} him"))
   is_pointed = says_him
     or said.has("was in it, is in it")
-    or men.any(man => vocabulary.leads_up_to(said, pointing, man))
+    or men.any(
+      man => pointing.split(',').any(phrase => said.has("{phrase} {man.called.lower_ascii()}"))
+    )
   if men.is_empty() and says_him { men = [:groom] }
   if men.is_empty() or (motifs.is_empty() and not is_pointed) { return none }
 

@@ -53,6 +53,36 @@ pub fn motifs_meant(said: Sentence) -> List<Motif> {
   if named.is_empty() { motifs_alluded_to(said) } else { named }
 }
 
+// What she calls the man in the story.
+table nickname(motif: Motif) -> Str {
+  :peacock  => "hero"
+  :mango    => "bandit"
+  :bicycle  => "fool"
+  :kite     => "show off"
+  :umbrella => "genius"
+  :train    => "slowcoach"
+  :key      => "idiot"
+  :radio    => "expert"
+  :moon     => "astronomer"
+  :fish     => "nincompoop"
+}
+
+// In a guess, "the fool" stands for his story too, but "a fool" or "a genius" is only an opinion.
+pub fn motifs_guessed(said: Sentence) -> List<Motif> {
+  named = motifs_named(said)
+  if not named.is_empty() { return named }
+  opinions = Motif.all.map(motif => "a {nickname(motif)}, an {nickname(motif)}").join(", ")
+  alluded = motifs_alluded_to(said.replacing(opinions, ""))
+  Motif.all.filter(motif => {
+    man = "the {nickname(motif)}"
+
+    // "The idiot who ran over your sandal" says for itself which story it means.
+    is_explained =
+      not alluded.is_empty() and said.has("{man} who, {man} with, {man} on, {man} in, {man} at")
+    alluded.has(motif) or (said.has(man) and not is_explained)
+  })
+}
+
 test "no word stands for two motifs" {
   motif = each(Motif.all)
   for word in other_names(motif).split(',') { expect motifs_named(Sentence(word)) == [motif] }
@@ -70,11 +100,18 @@ table titles(man: Man) -> Str {
 
 pub fn men_named(said: Sentence) -> List<Man> { Man.all.filter(man => said.has(titles(man))) }
 
-// Whether one of these phrases comes right before one of the man's titles.
-pub fn leads_up_to(said: Sentence, phrases: Str, man: Man) -> Bool {
-  phrases.split(',').any(phrase => titles(man).split(',').any(title => {
-    ["", "the ", "your "].any(article => said.has("{phrase.trim()} {article}{title.trim()}"))
-  }))
+// Changes each title, such as "the groom" or "your dad", to the name that she calls him by.
+pub fn with_usual_names(said: Sentence) -> Sentence {
+  var plain = said
+  for man in men_named(said) {
+    phrases = titles(man).split(',').map(title => Text(title.trim()))
+    for article in ["the ", "your ", "her ", ""] {
+      plain =
+        plain.replacing(phrases.map(title => article + title).join(","), man.called.lower_ascii())
+    }
+  }
+
+  plain
 }
 
 table habit_words(habit: Habit) -> Str {
