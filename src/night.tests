@@ -536,3 +536,12 @@ test "calling Bunty a bandit uncovers no letter" {
   for line in ["mango", "Bunty is a bandit"] { _ = night.say(line) }
   expect night.puzzle.letters_found() == 0
 }
+
+test "a yes answers her request for a promise when she asks for tea in the same breath" {
+  var night = new_night(7)
+  for line in ["mango", "how are you?"] { _ = night.say(line) }
+  asked = night.say("the mango was Bunty")
+  expect asked.contains("Promise you won't") and asked.contains("hold my tea")
+  expect night.say("yes").contains("like a heron")
+  expect night.say("promises").ends_with("I asked you not to help him, and you said ‘yes’.")
+}
