@@ -545,3 +545,25 @@ test "a yes answers her request for a promise when she asks for tea in the same 
   expect night.say("yes").contains("like a heron")
   expect night.say("promises").ends_with("I asked you not to help him, and you said ‘yes’.")
 }
+
+test "whenever the first letter is found, a yes answers all that she has just asked" {
+  var before = new_night(7)
+  _ = before.say("mango")
+  while before.now + 5 < breakfast_time {
+    var night = copy before
+    asked = night.say("the mango was Bunty")
+    wanted = requests.filter(duty => asked.contains(request(duty)))
+    is_in_need = night.need is not none and night.need != before.need
+    for words in ["yes", "I will", "of course, mind the peacock"] {
+      var after = copy night
+      _ = after.say(words)
+      expect after.memory.promises
+        == wanted.map(duty => Promise { words, at: night.now, duty, is_answer: true })
+      if is_in_need {
+        expect after.need is none and after.goodwill == night.goodwill + 1
+      }
+    }
+
+    _ = before.say("you look lovely")  // This takes five minutes.
+  }
+}
