@@ -53,7 +53,7 @@ fn Night.witness(edit self, event: Event, edit page: Page) {
     :needs(need) => {
       @need = need
       @need_since = @now
-      @awaited = :care(need)
+      @awaited.push(:care(need))
     }
   }
 }

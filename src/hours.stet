@@ -2,6 +2,9 @@
 part of night
 
 fn Night.pass(edit self, minutes: Size, edit page: Page) {
+  claim @memory.promises == old @memory.promises
+  claim if old @need is none { @goodwill == old @goodwill }
+
   from = @now
   @move_clock(minutes, edit page)
   if @is_over() { return }
@@ -11,7 +14,7 @@ fn Night.pass(edit self, minutes: Size, edit page: Page) {
   for event in events { @witness(event, edit page) }
 
   // She waits for a lull, and doesn't talk over a question of her own.
-  if events.is_empty() and @stain() == clock.stain_at(from) and @awaited is none {
+  if events.is_empty() and @stain() == clock.stain_at(from) and @awaited.is_empty() {
     @muse(edit page)
   }
 }

@@ -37,10 +37,10 @@ pub type Night {
   need_since: Minute = 0,
   goodwill: Int = 0,  // kindnesses when she needed them, less the times she was let down
   voice: Voice = Voice(),
-  in_hand: Motif? = none,     // the story that "it" refers to
-  last_topic: Topic? = none,  // what "go on" refers to
-  awaited: Awaited? = none,
-  requested: Duty? = none,  // what a bare "I promise" would promise
+  in_hand: Motif? = none,       // the story that "it" refers to
+  last_topic: Topic? = none,    // what "go on" refers to
+  awaited: List<Awaited> = [],  // a reply can end with two questions
+  requested: Duty? = none,      // what a bare "I promise" would promise
   last_quoted: Minute = 0,
   last_offered: Size = 0,
   sulks_until: Minute = 0,  // she hears no guess before this
@@ -64,8 +64,10 @@ pub fn Night.status(self) -> Text {
 }
 
 fn Night.meaning_of(self, said: Sentence) -> Intent {
-  intent.understand(said, @need, has_just_asked: @awaited is some(:care(_)))
+  intent.understand(said, @need, has_just_asked: @has_just_asked_for_care())
 }
+
+fn Night.has_just_asked_for_care(self) -> Bool { @awaited.any(asked => asked is :care(_)) }
 
 pub fn Night.hear(edit self, line: Str, edit page: Page) {
   // Whatever she takes for a promise is remembered, word for word.
@@ -75,9 +77,11 @@ pub fn Night.hear(edit self, line: Str, edit page: Page) {
   }
 
   // So is whatever she takes for a yes to her request, as a promise to do what she asked.
-  claim if old @awaited is some(:promise(duty))
-      and intent.agrees(Sentence(line), (old self).meaning_of(Sentence(line)), duty) {
-    @memory.promises.has(Promise { words: line, at: old @now, duty, is_answer: true })
+  claim every duty: Duty {
+    if (old @awaited).has(:promise(duty))
+        and intent.agrees(Sentence(line), (old self).meaning_of(Sentence(line)), duty) {
+      @memory.promises.has(Promise { words: line, at: old @now, duty, is_answer: true })
+    }
   }
 
   // Whatever she takes for giving her what she needs counts as a kindness, and never as neglect.
@@ -95,16 +99,23 @@ pub fn Night.hear(edit self, line: Str, edit page: Page) {
 
   said = Sentence(line)
   meaning = @meaning_of(said)
-  if @awaited is some(:promise(duty)) and intent.agrees(said, meaning, duty) {
-    @awaited = none
-    if meaning is :care(need) and @need == need { @meet(need, edit page) }
-    return @take_answer(line, duty, edit page)
+  agreed =
+    Duty.all.filter(duty => @awaited.has(:promise(duty)) and intent.agrees(said, meaning, duty))
+  if not agreed.is_empty() {
+    if @need is some(need)
+        and (meaning == :care(need) or (meaning == :yes and @has_just_asked_for_care())) {
+      @meet(need, edit page)
+    }
+
+    @awaited.clear()
+    return @take_answer(line, agreed, edit page)
   }
 
   if flavor_of(meaning, said) is some(flavor) { @note_remark(line, said, flavor) }
 
   // A glance at her hands or the notes leaves her question open.
-  awaited = if meaning is :look | :notes | :ask_promises { none } else { @awaited.take() }
+  awaited = @awaited.last()
+  if meaning is not :look | :notes | :ask_promises { @awaited.clear() }
   match meaning {
     :help | :quit => {}  // These are the game's to answer.
     :look => @show_hands(edit page)
@@ -187,7 +198,7 @@ fn Night.offer_topic(edit self, edit page: Page) {
   if topics.is_empty() { topics = Motif.all.map(motif => Topic.motif(motif)) }
   at = @last_offered % topics.size
   @last_offered = at + 1
-  @awaited = :topic(topics[at])
+  @awaited.push(:topic(topics[at]))
   frame = @voice.pick([
     "Shall I tell you about $topic?",
     "Ask me about $topic. I could do that one in my sleep.",

@@ -20,7 +20,7 @@ fn Night.ask_for_promise(edit self, duty: Duty, edit page: Page) {
   if @memory.has_promised(duty) { return }
   page.add(request(duty))
   @requested = duty
-  @awaited = :promise(duty)
+  @awaited.push(:promise(duty))
 }
 
 // `stated` is none if the words don't say what's promised.
@@ -48,9 +48,22 @@ fn Night.take_promise(edit self, words: Str, stated: Duty?, edit page: Page) {
 }
 
 // The words agree to what she has just asked.
-fn Night.take_answer(edit self, words: Str, duty: Duty, edit page: Page) {
-  @remember(Promise { words, at: @now, duty, is_answer: true })
-  page.add_speech(thanks(duty))
+fn Night.take_answer(edit self, words: Str, duties: [Duty], edit page: Page) {
+  claim every duty in duties {
+    @memory.promises.has(Promise { words, at: old @now, duty, is_answer: true })
+  }
+
+  claim if old @need is none { @goodwill == old @goodwill }
+
+  for done, duty in duties {
+    invariant every earlier in duties[..done] {
+      @memory.promises.has(Promise { words, at: @now, duty: earlier, is_answer: true })
+    }
+
+    @remember(Promise { words, at: @now, duty, is_answer: true })
+    page.add_speech(thanks(duty))
+  }
+
   @pass(word_minutes, edit page)
 }
 
