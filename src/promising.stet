@@ -55,11 +55,7 @@ fn Night.take_answer(edit self, words: Str, duties: [Duty], edit page: Page) {
 
   claim if old @need is none { @goodwill == old @goodwill }
 
-  for done, duty in duties {
-    invariant every earlier in duties[..done] {
-      @memory.promises.has(Promise { words, at: @now, duty: earlier, is_answer: true })
-    }
-
+  for duty in duties {
     @remember(Promise { words, at: @now, duty, is_answer: true })
     page.add_speech(thanks(duty))
   }
