@@ -156,7 +156,8 @@ const handing_over = "here, there you, hold it, hold still"
 fn tending(said: Sentence, need: Need?, has_just_asked: Bool) -> Intent? {
   wanted = try need
   if promise_words.is_offer(said, wanted) { return :care(wanted) }
-  if said.is_question() or said.starts("tell, describe, show, ask") { return none }
+  bare = said.replacing("{vocabulary.yeses}, please, now, so, meher, can you, could you", "")
+  if said.is_question() or bare.starts("tell, describe, show, ask") { return none }
   if attention(said) is some(reading) {
     is_given = reading is :care(_) and said.has(vocabulary.need_words(wanted))
     return if is_given { :care(wanted) } else { none }

@@ -430,7 +430,13 @@ test "I'll, and no more than what she's waiting for, gives it to her" {
   need = each(Need.all)
   before = needing(need)
   for deed in ways_to_give(need) + ["get it", "do it"] {
-    for words in ["I'll {deed}", "ok, I'll just {deed} for you", "don't worry, I'll {deed} now"] {
+    lines = [
+      "I'll {deed}",
+      "ok, I'll just {deed} for you",
+      "don't worry, I'll {deed} now",
+      "hold still, I'll {deed} right away",
+    ]
+    for words in lines {
       var night = copy before
       expect night.say(words).starts_with(pages.one_line(need.when_met()))
       expect night.memory.promises.is_empty()
@@ -500,6 +506,7 @@ test "questions, guesses and promises stay as they are while she needs something
   line = each(
     "are those Nanaji's laddoos?",
     "tell me about Nanaji's laddoos",
+    "ok, now please tell me about Nanaji's laddoos",
     "the mango was Nanaji, he loves sweets",
     "I promise you Nanaji's laddoos",
     "yes, tell me about the mango",

@@ -55,8 +55,9 @@ const small_words = """
   """
 
 const nursing = """
-  from the chair, from the windowsill, from the saucer, from under the bed, in the shawl, hold, you,
-  for, on, up, away, back, round, around, behind, and, more, little, gently, poor, ear, eye, shoulders
+  from the chair, from the windowsill, from the saucer, from under the bed, in the shawl, hold still,
+  hang on, come here, right away, at once, wait, hold, you, for, on, up, away, back, round, around,
+  behind, and, more, little, gently, poor, ear, eye, shoulders
   """
 
 // These might mean another day, unless she's waiting for the thing.
