@@ -75,6 +75,16 @@ pub fn Breakfast.status(self) -> Text {
 }
 
 pub fn Breakfast.hear(edit self, line: Str, edit page: Page) {
+  // Whatever she takes for a promise is remembered, word for word, and nothing else is.
+  claim if promise_words.is_promise(Sentence(line)) {
+    duty = promise_words.duty_stated(Sentence(line)) else :other
+    @memory.promises
+      == old @memory.promises
+        + [Promise { words: line, at: breakfast_time, duty, is_answer: false }]
+  } else {
+    @memory.promises == old @memory.promises
+  }
+
   said = Sentence(line)
 
   // A line can be both a promise and an answer to him, as "I won't tell you" is.

@@ -66,3 +66,11 @@ test "he begs three times, and only an answer counts" {
 
   expect breakfast.is_over()
 }
+
+test "a promise at breakfast is remembered, whether or not it also answers him" {
+  (words, answers) = each(("I'll dance at the wedding", 0), ("I won't tell you", 1))
+  var breakfast = breakfast_after(["I'll write"])
+  expect breakfast.say(words).contains("Another promise") and breakfast.answers == answers
+  expect breakfast.say("promises")
+    .ends_with("At 12:00 you said ‘I'll write’. At 7:00 you said ‘{words}’.")
+}
