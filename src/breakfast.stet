@@ -38,8 +38,13 @@ pub type Breakfast {
   claim every method { @puzzle == old @puzzle }
   claim every method { memory.is_kept_in(old @memory.promises, @memory.promises) }
 
+// Whether this is the start of the breakfast after that night.
+pub spec fn Breakfast.follows(self, night: Night) -> Bool {
+  @puzzle == night.puzzle and identical(@memory, night.memory)
+}
+
 pub fn Breakfast.after(night: Night, edit page: Page) -> Breakfast {
-  claim result.puzzle == night.puzzle and result.memory.promises == night.memory.promises
+  claim result.follows(night)
 
   page.add("BREAKFAST")
   page.add("""

@@ -3,14 +3,35 @@ import printf
 import ./breakfast { Breakfast }
 import ./ending
 import ./intent
+import ./memory { Memory }
 import ./night { Night }
 import ./page { Page, one_line }
+import ./puzzle { Puzzle }
 import ./secret
 import ./sentence { Sentence }
 
 type Scene = night(Night) | breakfast(Breakfast) | over
 
 pub type Game { scene: Scene }
+  // Until the game is over, it has the same secret and every promise. Then it stays over.
+  claim every method {
+    if @standing() is some((puzzle, remembered)) { (old self).carries_on_to(puzzle, remembered) }
+  }
+
+// What passes from the night to breakfast, or none once the game is over.
+spec fn Game.standing(self) -> (Puzzle, Memory)? {
+  match @scene {
+    :night(night) => (night.puzzle, night.memory)
+    :breakfast(breakfast) => (breakfast.puzzle, breakfast.memory)
+    :over => none
+  }
+}
+
+spec fn Game.carries_on_to(self, puzzle: Puzzle, remembered: Memory) -> Bool {
+  @standing() is some((earlier_puzzle, earlier_memory))
+    and puzzle.secret == earlier_puzzle.secret
+    and memory.is_kept_in(earlier_memory.promises, remembered.promises)
+}
 
 pub fn Game.new(seed: Int) -> Game { Game { scene: :night(Night(secret.deal(seed))) } }
 
@@ -23,9 +44,60 @@ pub fn Game.status(self) -> Text? {
   }
 }
 
+// She may quote a line, so it has to be safe to print.
+fn tidied(typed: Str) -> Text { printf.replace_control_chars(one_line(typed)) }
+
 pub fn Game.hear(edit self, typed: Str) -> Page {
-  // She may quote this, so it has to be safe to print.
-  line = printf.replace_control_chars(one_line(typed))
+  spec command = intent.command(Sentence(tidied(typed)))
+
+  // Any line but "help" or "quit" is heard once, by the scene that's under way. The game keeps what
+  // comes of it, so the claims on Night.hear and Breakfast.hear hold of the whole game.
+  claim if command is not some(:help | :quit) {
+    match old @scene {
+      :night(_) => Night.hear.calls.size == 1 and Breakfast.hear never called
+      :breakfast(_) => Breakfast.hear.calls.size == 1 and Night.hear never called
+      :over => true
+    }
+  }
+
+  claim before Night.hear(night, line, _) {
+    line == tidied(typed) and identical(old @scene, Scene.night(night))
+  }
+
+  claim before Breakfast.hear(breakfast, line, _) {
+    line == tidied(typed) and identical(old @scene, Scene.breakfast(breakfast))
+  }
+
+  claim every Night.hear(night, _, _) returned _ {
+    match @scene {
+      :night(kept) => identical(kept, night) and not night.is_over()
+      :breakfast(breakfast) => night.is_over() and breakfast.follows(night)
+      :over => false
+    }
+  }
+
+  claim every Breakfast.hear(breakfast, _, _) returned _ {
+    if breakfast.is_over() {
+      @scene is :over
+    } else {
+      identical(@scene, Scene.breakfast(breakfast))
+    }
+  }
+
+  // Asking for help changes nothing.
+  claim if command is some(:help) { identical(@scene, old @scene) }
+
+  // Unless I quit, the game only stops at its ending, which has the same secret and every promise.
+  claim if @scene is :over and old @scene is not :over and command is not some(:quit) {
+    ending.add_ending called
+  }
+
+  claim before ending.add_ending(_, finished) {
+    (old self).carries_on_to(finished.puzzle, finished.memory)
+      and any Breakfast.hear(breakfast, _, _) returned _ { identical(breakfast, finished) }
+  }
+
+  line = tidied(typed)
   var page = Page()
   match intent.command(Sentence(line)) {
     some(:help) if @scene is :breakfast(_) => add_breakfast_help(edit page)

@@ -2,6 +2,10 @@ import cli
 import io
 import ./game { Game }
 import ./page { Page }
+import ./secret
+
+// A run deals just one secret.
+claim before secret.deal(_) { secret.deal never called }
 
 // Keep a bride company through the night, and find the name that's hidden in her henna.
 data Options {
