@@ -48,6 +48,7 @@
 - While her request awaits an answer, a line that begins with a yes makes that promise, whatever
   follows, unless it states its own promise or says "I can't promise". If the line also gives her what
   she needs, she has both. A glance at her hands, the notes or the promises leaves the request open.
+- The first letter comes with a request not to give him hints, unless it ends the night.
 - "Absolutely", "definitely" and "certainly" are yeses. "I won't" and "of course not" agree not to
   sleep or give hints, and refuse to visit. "No hints" agrees to the request about hints.
 - She quotes remarks of 3 to 20 words, at least a quarter of an hour later.

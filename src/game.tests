@@ -178,3 +178,24 @@ test "a promise that the last hint breaks is quoted then, and again in her recit
   expect finale.contains("‘I won't help him’. I was there.")
   expect finale.contains("‘I won't help him’. Broken.")
 }
+
+test "her request is still open after a glance at her hands, the notes or the help" {
+  var game = Game(7)
+  while not game.say("wait").contains("Promise me you won't fall asleep") {}
+  for _ in 0..2 { _ = game.say(each("hands", "notes", "promises", "help")) }
+  _ = game.say("yes")
+  expect game.say("promises").ends_with("I asked you to stay awake, and you said ‘yes’.")
+}
+
+test "whenever the first letter is found, a yes makes every promise that she asked for" {
+  answer = "yes"
+  var before = Game(7)
+  _ = before.say("mango")
+  while before.is_night() {
+    var game = copy before
+    asked = game.say("the mango was Bunty").count("Promise ")
+    _ = game.say(answer)
+    expect game.say("promises").count(", and you said ‘{answer}’") == asked
+    _ = before.say("you look lovely")  // This takes five minutes.
+  }
+}

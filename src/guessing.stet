@@ -100,7 +100,10 @@ fn Night.show_letter(edit self, motif: Motif, position: Position, edit page: Pag
     She brings her hand close to the lamp, and there it is, {story.letter_spot}: a tiny
     {@puzzle.secret.letter_at(position)}. “That's the {ordinal} letter.”
     """)
-  if @puzzle.letters_found() == 1 { @ask_for_promise(:no_hints, edit page) }
+
+  // If this guess ends the night, an answer would be taken for one to him.
+  has_time = clock.after(@now, word_minutes) < breakfast_time
+  if @puzzle.letters_found() == 1 and has_time { @ask_for_promise(:no_hints, edit page) }
   if @puzzle.letters_found() == name_size {
     page.add("""
       That's all five. You say it aloud, since she can't: {@puzzle.secret.name}. She shuts her eyes.

@@ -17,7 +17,7 @@ table thanks(duty: Duty) -> Str {
 }
 
 fn Night.ask_for_promise(edit self, duty: Duty, edit page: Page) {
-  if @memory.has_promised(duty) { return }
+  if @memory.has_promised(duty) or @awaited.has(:promise(duty)) { return }
   page.add(request(duty))
   @requested = duty
   @awaited.push(:promise(duty))
