@@ -4,7 +4,8 @@
 - Does "absolutely not" begin with a yes? Here it doesn't. Like "definitely not" and "certainly
   not", it works as "of course not" does, so it refuses to visit. "Of course, not a problem" is a yes.
 - She can ask for a promise and for her tea, or for two promises, in one reply. Which does a yes
-  answer? Here it answers both, so that no promise is lost. A no answers only the last.
+  answer? Here it answers both, so that no promise is lost, and a bare "I promise" makes both
+  promises. A no answers only the last.
 - Is "dab lemon on the peacock before Bunty comes" a guess? Here it is, like any statement with both
   a picture and a man in it, so it gets her no lemon.
 - Should "yes, don't worry" get her the tea that she has asked for? Here it's only comfort. A yes

@@ -188,7 +188,7 @@ test "her request is still open after a glance at her hands, the notes or the he
 }
 
 test "whenever the first letter is found, a yes makes every promise that she asked for" {
-  answer = "yes"
+  answer = each("yes", "I promise", "Yes, I promise")
   var before = Game(7)
   _ = before.say("mango")
   while before.is_night() {

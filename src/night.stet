@@ -69,38 +69,44 @@ fn Night.meaning_of(self, said: Sentence) -> Intent {
 
 fn Night.has_just_asked_for_care(self) -> Bool { @awaited.any(asked => asked is :care(_)) }
 
+// The promises that she has just asked for, and that this line agrees to.
+fn Night.agreed_to(self, said: Sentence, meaning: Intent) -> List<Duty> {
+  Duty.all.filter(duty => @awaited.has(:promise(duty)) and intent.agrees(said, meaning, duty))
+}
+
 pub fn Night.hear(edit self, line: Str, edit page: Page) {
-  // Whatever she takes for a promise is remembered, word for word.
-  claim if (old self).meaning_of(Sentence(line)) is :promise(_) {
-    @memory.promises.size == old @memory.promises.size + 1
+  spec heard = Sentence(line)
+  spec meant = (old self).meaning_of(heard)
+  spec answered = (old self).agreed_to(heard, meant)
+
+  // Whatever she takes for a promise is remembered word for word: once, or once for each request
+  // that it answers.
+  claim if meant is :promise(_) {
+    @memory.promises.size == old @memory.promises.size + max(answered.size, 1)
       and @memory.promises[old @memory.promises.size].words == line
   }
 
   // So is whatever she takes for a yes to her request, as a promise to do what she asked.
   claim every duty: Duty {
-    if (old @awaited).has(:promise(duty))
-        and intent.agrees(Sentence(line), (old self).meaning_of(Sentence(line)), duty) {
+    if (old @awaited).has(:promise(duty)) and intent.agrees(heard, meant, duty) {
       @memory.promises.has(Promise { words: line, at: old @now, duty, is_answer: true })
     }
   }
 
   // Whatever she takes for giving her what she needs counts as a kindness, and never as neglect.
-  claim if old @need is some(need) and (old self).meaning_of(Sentence(line)) == :care(need) {
-    @goodwill == old @goodwill + 1
-  }
+  claim if old @need is some(need) and meant == :care(need) { @goodwill == old @goodwill + 1 }
 
   // A new letter only comes of naming the groom, in the story where that letter is hidden.
   claim every at: Position {
     if @puzzle.letter(at) != old @puzzle.letter(at) {
-      (old self).meaning_of(Sentence(line)) is :guess(named, :groom)
+      meant is :guess(named, :groom)
         and (named else old @in_hand) == @puzzle.secret.hiding_places[at]
     }
   }
 
   said = Sentence(line)
   meaning = @meaning_of(said)
-  agreed =
-    Duty.all.filter(duty => @awaited.has(:promise(duty)) and intent.agrees(said, meaning, duty))
+  agreed = @agreed_to(said, meaning)
   if not agreed.is_empty() {
     if @need is some(need)
         and (meaning == :care(need) or (meaning == :yes and @has_just_asked_for_care())) {

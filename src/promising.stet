@@ -53,6 +53,9 @@ fn Night.take_answer(edit self, words: Str, duties: [Duty], edit page: Page) {
     @memory.promises.has(Promise { words, at: old @now, duty, is_answer: true })
   }
 
+  claim @memory.promises.size == old @memory.promises.size + duties.size
+  claim every promise in @memory.promises[old @memory.promises.size..] { promise.words == words }
+
   claim if old @need is none { @goodwill == old @goodwill }
 
   for duty in duties {
