@@ -4,6 +4,7 @@ part of night
 fn Night.pass(edit self, minutes: Size, edit page: Page) {
   claim @memory.promises == old @memory.promises
   claim if old @need is none { @goodwill == old @goodwill }
+  claim @now == clock.after(old @now, minutes)
 
   from = @now
   @move_clock(minutes, edit page)

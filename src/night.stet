@@ -50,6 +50,21 @@ pub type Night {
   claim every method { @puzzle.secret == old @puzzle.secret }
   claim every method { memory.is_kept_in(old @memory.promises, @memory.promises) }
 
+  // When her reply ends, she's waiting for an answer to every request that it made.
+  claim every method {
+    every request(duty) returned _ { @awaited.has(:promise(duty)) }
+  }
+  claim every method {
+    every Night.witness(_, event, _) returned _ {
+      if event.effect is :needs(need) { @awaited.has(:care(need)) }
+    }
+  }
+
+  // She asks for no promise in the reply that ends the night, since I couldn't answer.
+  claim every method {
+    if @is_over() and not (old self).is_over() { request never called }
+  }
+
 pub fn Night.new(take secret: Secret) -> Night { Night { puzzle: Puzzle(secret) } }
 
 pub fn Night.is_over(self) -> Bool { @now == breakfast_time }
@@ -91,6 +106,11 @@ pub fn Night.hear(edit self, line: Str, edit page: Page) {
     if (old @awaited).has(:promise(duty)) and intent.agrees(heard, meant, duty) {
       @memory.promises.has(Promise { words: line, at: old @now, duty, is_answer: true })
     }
+  }
+
+  // A glance at her hands, the notes or the promises changes nothing, so her requests stay open.
+  claim if meant is :look | :notes | :ask_promises and answered.is_empty() {
+    identical(self, old self)
   }
 
   // Whatever she takes for giving her what she needs counts as a kindness, and never as neglect.
