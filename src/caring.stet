@@ -6,12 +6,27 @@ const mood_minutes = 35      // how long a mood lasts if it's left alone
 
 pub fn Night.was_good_company(self) -> Bool { @goodwill >= 3 }
 
+// Whether her need, if she has one, is the one that she had before or has come due since.
+spec fn Night.has_no_stray_need(self, before: Night) -> Bool {
+  if @need is some(need) {
+    before.need == need or house.brings(need, before.now, @now)
+  } else {
+    true
+  }
+}
+
 fn Night.turn(edit self, mood: Mood) {
   @mood = mood
   @mood_since = @now
 }
 
 fn Night.care(edit self, need: Need, edit page: Page) {
+  claim @has_no_stray_need(old self)
+  claim if old @need == need {
+    @goodwill == old @goodwill + 1
+      and (if @need is some(next) { house.brings(next, old @now, @now) } else { true })
+  }
+
   if @need == need {
     @meet(need, edit page)
   } else if @mood == :prickly or @mood == :homesick {

@@ -5,6 +5,8 @@ fn Night.pass(edit self, minutes: Size, edit page: Page) {
   claim @memory.promises == old @memory.promises
   claim if old @need is none { @goodwill == old @goodwill }
   claim @now == clock.after(old @now, minutes)
+  claim @has_no_stray_need(old self)
+  claim before Need.when_neglected(need) { old @need == need }
 
   from = @now
   @move_clock(minutes, edit page)

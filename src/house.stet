@@ -114,3 +114,8 @@ pub const events: List<Event> = [
 pub fn events_between(from: Minute, until: Minute) -> List<Event> {
   events.filter(event => from < event.at <= until)
 }
+
+// Whether she comes to need this after one time, up to and including another.
+pub spec fn brings(need: Need, from: Minute, until: Minute) -> Bool {
+  any event in events { from < event.at <= until and event.effect == :needs(need) }
+}

@@ -50,6 +50,8 @@ pub type Night {
   claim every method { @puzzle.secret == old @puzzle.secret }
   claim every method { memory.is_kept_in(old @memory.promises, @memory.promises) }
 
+  claim every method { old @now <= @now }
+
   // When her reply ends, she's waiting for an answer to every request that it made.
   claim every method {
     every request(duty) returned _ { @awaited.has(:promise(duty)) }
@@ -114,7 +116,25 @@ pub fn Night.hear(edit self, line: Str, edit page: Page) {
   }
 
   // Whatever she takes for giving her what she needs counts as a kindness, and never as neglect.
-  claim if old @need is some(need) and meant == :care(need) { @goodwill == old @goodwill + 1 }
+  spec is_cared_for = old @need is some(need)
+    and (meant == :care(need) or (meant == :yes and (old @awaited).last() == :care(need)))
+  claim if is_cared_for { @goodwill == old @goodwill + 1 }
+
+  // That need is then gone, and she has no other until the house's timetable brings one.
+  spec is_unmet = old @need is not none and not is_cared_for
+  claim if @need is some(need) {
+    (is_unmet and old @need == need) or house.brings(need, old @now, @now)
+  }
+
+  // She only complains of a need that's unmet.
+  claim before Need.when_neglected(need) { is_unmet and old @need == need }
+
+  // Her goodwill only falls for that, for a no to what she has just asked for, or for sleep.
+  claim if @goodwill < old @goodwill {
+    is_unmet
+      or (meant is :no | :will_not and (old self).has_just_asked_for_care())
+      or meant == :sleep
+  }
 
   // A new letter only comes of naming the groom, in the story where that letter is hidden.
   claim every at: Position {
@@ -242,6 +262,8 @@ fn title(topic: Topic) -> Text {
 }
 
 fn Night.talk_about(edit self, topic: Topic, edit page: Page) {
+  claim @has_no_stray_need(old self)
+
   @last_topic = topic
   match topic {
     :motif(motif) => @tell_story(motif, edit page)

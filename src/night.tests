@@ -574,3 +574,20 @@ test "whenever the first letter is found, a yes answers all that she has just as
     _ = before.say("you look lovely")  // This takes five minutes.
   }
 }
+
+test "if I meet each need within half an hour she never complains, and otherwise she does" {
+  (delay, idle) = (each(0, 5, 25, 30), each("you look lovely", "wait"))
+  var night = new_night(7), replies = ""
+  while not night.is_over() {
+    if night.need is some(need) {
+      for _ in 0..delay by 5 { replies.add(night.say("you look lovely")) }
+      replies.add(night.say(ways_to_give(need)[1]))
+    } else {
+      replies.add(night.say(idle))
+    }
+  }
+
+  met = Need.all.sum(need => replies.count(pages.one_line(need.when_met())))
+  neglected = Need.all.sum(need => replies.count(pages.one_line(need.when_neglected())))
+  expect (met, neglected) == if delay < 30 { (7, 0) } else { (0, 7) }
+}

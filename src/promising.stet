@@ -57,6 +57,7 @@ fn Night.take_answer(edit self, words: Str, duties: [Duty], edit page: Page) {
   claim every promise in @memory.promises[old @memory.promises.size..] { promise.words == words }
 
   claim if old @need is none { @goodwill == old @goodwill }
+  claim @has_no_stray_need(old self)
 
   for duty in duties {
     @remember(Promise { words, at: @now, duty, is_answer: true })
