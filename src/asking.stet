@@ -7,6 +7,20 @@ fn Night.show_hands(self, edit page: Page) {
 }
 
 fn Night.tell_story(edit self, motif: Motif, edit page: Page) {
+  // She takes up the whole story where she left off, and goes as far as the stain allows. So over
+  // the night its passages come out once each, and in order.
+  spec told = old @puzzle.passages_told(motif)
+  claim before recite(passage, _) {
+    Stain.all.get(told + recite.calls.size) is some(stain)
+      and passage == tellings.passage(old @puzzle.secret, motif, stain)
+  }
+
+  claim @puzzle.passages_told(motif) == told + recite.calls.size
+  claim @puzzle.passages_told(motif) == max(told, Int((old self).stain()) + 1)
+  claim every other: Motif {
+    other == motif or @puzzle.passages_told(other) == old @puzzle.passages_told(other)
+  }
+
   @in_hand = motif
   if not @puzzle.has_more(motif, @stain()) { return @tell_aside(motif, edit page) }
   page.add(@voice.pick(@mood.openings()).replace("$motif", motif.name))
@@ -23,10 +37,18 @@ fn Night.tell_story(edit self, motif: Motif, edit page: Page) {
 
   for at, passage in @puzzle.tell(motif, @stain()) {
     if at > 0 { page.add(@voice.pick(pauses)) }
-    page.add_speech(passage)
+    recite(passage, edit page)
   }
 
   @pass(story_minutes, edit page)
+}
+
+// The claims on tell_story tell a passage from her other speech by this call.
+fn recite(passage: Str, edit page: Page) {
+  claim Page.add_speech.calls.size == 1
+  claim before Page.add_speech(_, speech) { speech == passage }
+
+  page.add_speech(passage)
 }
 
 // These come between passages, when the stain has got ahead of a story.

@@ -1,11 +1,19 @@
 import cli
 import io
 import ./game { Game }
+import ./night
 import ./page { Page }
+import ./puzzle
 import ./secret
+import ./tellings
 
 // A run deals just one secret.
 claim before secret.deal(_) { secret.deal never called }
+
+// A passage only comes out by way of tell_story, whose claims keep them in order.
+claim never uses tellings.passage except [puzzle.Puzzle.tell]
+claim never uses puzzle.Puzzle.tell except [night.Night.tell_story]
+claim never uses night.recite except [night.Night.tell_story]
 
 // Keep a bride company through the night, and find the name that's hidden in her henna.
 data Options {

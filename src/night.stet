@@ -17,6 +17,7 @@ import ./puzzle { Puzzle }
 import ./secret { Position, Secret, name_size }
 import ./sentence { Sentence }
 import ./stories
+import ./tellings
 import ./vocabulary
 import ./voice { Voice }
 
@@ -52,6 +53,14 @@ pub type Night {
 
   claim every method { old @now <= @now }
 
+  // She never loses her place in a story, and only moves it on by telling more.
+  claim every method {
+    every motif: Motif {
+      (earlier, later) = (old @puzzle.passages_told(motif), @puzzle.passages_told(motif))
+      earlier == later or (earlier < later and Puzzle.tell called)
+    }
+  }
+
   // When her reply ends, she's waiting for an answer to every request that it made.
   claim every method {
     every request(duty) returned _ { @awaited.has(:promise(duty)) }
@@ -67,7 +76,11 @@ pub type Night {
     if @is_over() and not (old self).is_over() { request never called }
   }
 
-pub fn Night.new(take secret: Secret) -> Night { Night { puzzle: Puzzle(secret) } }
+pub fn Night.new(take secret: Secret) -> Night {
+  claim result.puzzle == Puzzle(secret)
+
+  Night { puzzle: Puzzle(secret) }
+}
 
 pub fn Night.is_over(self) -> Bool { @now == breakfast_time }
 
@@ -134,6 +147,11 @@ pub fn Night.hear(edit self, line: Str, edit page: Page) {
     is_unmet
       or (meant is :no | :will_not and (old self).has_just_asked_for_care())
       or meant == :sleep
+  }
+
+  // Asking for a story gets all of it that the stain allows.
+  claim if meant is :ask(:motif(motif)) and answered.is_empty() {
+    @puzzle.passages_told(motif) > Int((old self).stain())
   }
 
   // A new letter only comes of naming the groom, in the story where that letter is hidden.

@@ -1,5 +1,4 @@
 import ./secret as secrets
-import ./tellings
 import ./page as pages
 
 fn new_night(seed: Int = 1) -> Night { Night(secrets.deal(seed)) }
@@ -590,4 +589,25 @@ test "if I meet each need within half an hour she never complains, and otherwise
   met = Need.all.sum(need => replies.count(pages.one_line(need.when_met())))
   neglected = Need.all.sum(need => replies.count(pages.one_line(need.when_neglected())))
   expect (met, neglected) == if delay < 30 { (7, 0) } else { (0, 7) }
+}
+
+// Every way of getting to a story, and of letting the stain darken.
+type Prompt = kite | mango | more | xyzzy | yes | wait | sleep
+
+test "however I ask, a story's passages come out once each and in order" (
+  seed: Int,
+  prompts: List<Prompt>,
+) {
+  var night = new_night(seed), replies = ""
+  for prompt in prompts {
+    if night.stain() != :dark { replies.add(night.say(prompt.name)) }
+  }
+
+  while night.stain() != :dark { _ = night.say("sleep") }
+  for motif in [Motif.kite, :mango] {
+    for _ in 0..2 { replies.add(night.say(motif.name)) }
+    passages = Stain.all.map(stain => night.passage(motif, stain))
+    expect passages.all(passage => replies.count(passage) == 1)
+    expect passages.map(passage => replies.cut_text(passage).0.size).is_sorted()
+  }
 }

@@ -17,13 +17,17 @@ pub type Puzzle {
 }
   claim every method { @secret == old @secret }
   claim every method except [guess] { @is_solved == old @is_solved }
+  claim every method except [tell] { @heard == old @heard }
 
 pub fn Puzzle.new(take secret: Secret) -> Puzzle {
   claim result.secret == secret
   claim every at: Position { result.letter(at) is none }
+  claim every motif: Motif { result.passages_told(motif) == 0 }
 
   Puzzle { secret }
 }
+
+pub spec fn Puzzle.passages_told(self, motif: Motif) -> Int { @heard[Int(motif)] }
 
 pub fn Puzzle.has_begun(self, motif: Motif) -> Bool { @heard[Int(motif)] > 0 }
 
@@ -33,6 +37,17 @@ pub fn Puzzle.has_more(self, motif: Motif, stain: Stain) -> Bool {
 
 // Returns the passages of this stain's telling that the player hasn't heard yet.
 pub fn Puzzle.tell(edit self, motif: Motif, stain: Stain) -> List<Text> {
+  spec told = (old self).passages_told(motif)
+  claim @passages_told(motif) == max(told, Int(stain) + 1)
+  claim result.size == @passages_told(motif) - told
+  claim every at, passage in result {
+    passage == tellings.passage(@secret, motif, Stain.all[told + at])
+  }
+
+  claim every other: Motif {
+    other == motif or @passages_told(other) == (old self).passages_told(other)
+  }
+
   if not @has_more(motif, stain) { return [] }
   passages = tellings.telling(@secret, motif, stain)
   copy passages[replace(edit @heard[Int(motif)], passages.size)..]

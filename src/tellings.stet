@@ -20,6 +20,7 @@ pub fn passage(secret: Secret, motif: Motif, stain: Stain) -> Text {
 // The whole story as she tells it at this stain.
 pub fn telling(secret: Secret, motif: Motif, stain: Stain) -> List<Text> {
   claim result.size == Int(stain) + 1
+  claim every at, told in result { told == passage(secret, motif, Stain.all[at]) }
 
   var passages: List<Text> = [passage(secret, motif, :pale)]
   if stain != :pale { passages.push(passage(secret, motif, :rust)) }
