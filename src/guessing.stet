@@ -6,6 +6,7 @@ part of night
 const sulk_minutes = 20
 
 const letters_before_naming = 3
+const too_soon_for_names = "Oh no. Find three letters first. Then you may try names on me."
 
 fn Night.will_discuss(self, man: Man) -> Bool { man != :groom or @mood != :prickly }
 
@@ -55,7 +56,8 @@ fn Night.guess(edit self, named: Motif?, man: Man, edit page: Page) {
   @pass(word_minutes, edit page)
 }
 
-// Why she won't answer a guess. It mustn't depend on whether the guess is right.
+// Why she won't answer a guess. It doesn't depend on whether the guess is right, as secrecy.stet
+// proves.
 fn Night.objection_to(self, motif: Motif, man: Man) -> Text? {
   if not @puzzle.has_begun(motif) {
     "You haven't even heard the {motif.name} yet. Ask me about it. Then accuse people."
@@ -116,9 +118,7 @@ fn Night.show_letter(edit self, motif: Motif, position: Position, edit page: Pag
 }
 
 fn Night.guess_name(edit self, name: Str, edit page: Page) {
-  if @puzzle.letters_found() < letters_before_naming {
-    return page.add_speech("Oh no. Find three letters first. Then you may try names on me.")
-  }
+  if @puzzle.letters_found() < letters_before_naming { return page.add_speech(too_soon_for_names) }
 
   page.add(
     if name.upper_ascii() == @puzzle.secret.name {

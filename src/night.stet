@@ -1,5 +1,5 @@
 // The night itself: takes the player's lines one at a time, from midnight until breakfast.
-part asking, caring, guessing, hours, promising, quoting
+part asking, caring, guessing, hours, promising, quoting, secrecy
 
 import ./cast { Habit, Man }
 import ./chats { Chat }
@@ -152,6 +152,13 @@ pub fn Night.hear(edit self, line: Str, edit page: Page) {
   // Asking for a story gets all of it that the stain allows.
   claim if meant is :ask(:motif(motif)) and answered.is_empty() {
     @puzzle.passages_told(motif) > Int((old self).stain())
+  }
+
+  // A guess that she refuses gets nothing but the refusal. The clock, her mood and the notes stay
+  // as they were, so they can't give it away either.
+  claim if (old self).refusal(meant) is some(refusal) and answered.is_empty() {
+    page == (old page).with_speech(refusal)
+      and identical(self, Night { ..old self, memory: @memory, in_hand: @in_hand, awaited: [] })
   }
 
   // A new letter only comes of naming the groom, in the story where that letter is hidden.

@@ -611,3 +611,23 @@ test "however I ask, a story's passages come out once each and in order" (
     expect passages.map(passage => replies.cut_text(passage).0.size).is_sorted()
   }
 }
+
+test "a guess that she refuses gets the same reply, whether it's right or wrong" {
+  (motif, is_sulking) = (each(Motif.all), each(false, true))
+  for man in [Man.groom, motif.relative] {
+    var outcomes = Set<Text>(), rights = Set<Bool>()
+    for seed in 0..12 {
+      var night = new_night(seed)
+      if is_sulking {
+        _ = night.accuse(motif, if motif.relative == :father { :brother } else { :father })
+      }
+
+      rights.add(night.puzzle.secret.star(motif) == man)
+      reply = night.say("the {motif.name} was {man.called}")
+      expect reply.contains(if is_sulking { "no more guessing" } else { "haven't even heard" })
+      outcomes.add("{reply} {night.status()} {night.say("wait")} {night.say("wait")}")
+    }
+
+    expect rights.size == 2 and outcomes.size == 1
+  }
+}

@@ -14,6 +14,13 @@ pub fn Page.add(edit self, text: Str) { @blocks.push(:prose(one_line(text))) }
 // Adds a paragraph that's all speech.
 pub fn Page.add_speech(edit self, text: Str) { @add("“{text.trim()}”") }
 
+// The page as `add_speech` would leave it, for claims to compare with.
+pub fn Page.with_speech(self, text: Str) -> Page {
+  var page = copy self
+  page.add_speech(text)
+  page
+}
+
 // Adds an indented list.
 pub fn Page.add_rows(edit self, take rows: List<Text>) { @blocks.push(:rows(rows)) }
 

@@ -102,6 +102,14 @@ pub fn Puzzle.letters_found(self) -> Size {
   @secret.hiding_places.count(motif => @is_solved[Int(motif)])
 }
 
+// Whether the same guesses have had the same answers, and as much has been told. The secrets may
+// differ in any other way.
+pub spec fn Puzzle.looks_like(self, other: Puzzle) -> Bool {
+  Puzzle { ..self, secret: other.secret } == other
+    and @letters_found() == other.letters_found()
+    and every motif: Motif { @man_named_in(motif) == other.man_named_in(motif) }
+}
+
 // The name with blanks for the letters that are still hidden.
 pub fn Puzzle.spelling(self) -> Text {
   var letters = List<Text>()
