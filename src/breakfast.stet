@@ -45,6 +45,7 @@ pub spec fn Breakfast.follows(self, night: Night) -> Bool {
 
 pub fn Breakfast.after(night: Night, edit page: Page) -> Breakfast {
   claim result.follows(night)
+  claim before memory.quoted(words) { night.memory.has_words(words) }
 
   page.add("BREAKFAST")
   page.add("""
@@ -89,6 +90,10 @@ pub fn Breakfast.hear(edit self, line: Str, edit page: Page) {
   } else {
     @memory.promises == old @memory.promises
   }
+
+  // She remembers nothing but this line, and only quotes what she remembers.
+  claim @memory.adds_only(old @memory, line, breakfast_time)
+  claim before memory.quoted(words) { (old @memory).has_words(words) or words == line }
 
   said = Sentence(line)
 

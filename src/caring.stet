@@ -22,6 +22,8 @@ fn Night.turn(edit self, mood: Mood) {
 
 fn Night.care(edit self, need: Need, edit page: Page) {
   claim @has_no_stray_need(old self)
+  claim @memory.adds_nothing(old @memory)
+  claim before memory.quoted(words) { (old @memory).has_words(words) }
   claim if old @need == need {
     @goodwill == old @goodwill + 1
       and (if @need is some(next) { house.brings(next, old @now, @now) } else { true })

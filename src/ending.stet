@@ -14,6 +14,8 @@ pub table Verdict  | remark: Str {
 }
 
 pub fn add_ending(edit page: Page, breakfast: Breakfast) {
+  claim before memory.quoted(words) { breakfast.memory.has_words(words) }
+
   add_search(edit page, breakfast)
   add_reckoning(edit page, breakfast)
   add_farewell(edit page, breakfast)

@@ -12,7 +12,16 @@ import ./sentence { Sentence }
 
 type Scene = night(Night) | breakfast(Breakfast) | over
 
-pub type Game { scene: Scene }
+pub type Game {
+  scene: Scene,
+  said: ProofOnly<List<Text>> = proof_only([]),  // every line so far, which only claims read
+}
+  // She remembers nothing that I haven't said.
+  claim if @standing() is some((_, remembered)) {
+    (every promise in remembered.promises { @said.has(promise.words) })
+      and (every remark in remembered.remarks { @said.has(remark.words) })
+  }
+
   // Until the game is over, it has the same secret and every promise. Then it stays over.
   claim every method {
     if @standing() is some((puzzle, remembered)) { (old self).carries_on_to(puzzle, remembered) }
@@ -33,7 +42,11 @@ spec fn Game.carries_on_to(self, puzzle: Puzzle, remembered: Memory) -> Bool {
     and memory.is_kept_in(earlier_memory.promises, remembered.promises)
 }
 
-pub fn Game.new(seed: Int) -> Game { Game { scene: :night(Night(secret.deal(seed))) } }
+pub fn Game.new(seed: Int) -> Game {
+  claim result.said.is_empty()
+
+  Game { scene: :night(Night(secret.deal(seed))) }
+}
 
 // The line that's shown before each turn, or none once the game is over.
 pub fn Game.status(self) -> Text? {
@@ -84,6 +97,10 @@ pub fn Game.hear(edit self, typed: Str) -> Page {
     }
   }
 
+  // She only quotes a whole line that I've typed.
+  claim @said == old @said + [tidied(typed)]
+  claim before memory.quoted(words) { (old @said).has(words) or words == tidied(typed) }
+
   // Asking for help changes nothing.
   claim if command is some(:help) { identical(@scene, old @scene) }
 
@@ -98,6 +115,7 @@ pub fn Game.hear(edit self, typed: Str) -> Page {
   }
 
   line = tidied(typed)
+  @said = proof_only(@said + [line])
   var page = Page()
   match intent.command(Sentence(line)) {
     some(:help) if @scene is :breakfast(_) => add_breakfast_help(edit page)
@@ -110,6 +128,9 @@ pub fn Game.hear(edit self, typed: Str) -> Page {
 }
 
 fn Game.play(edit self, line: Str, edit page: Page) {
+  proved require @said.has(line)
+  claim before memory.quoted(words) { (old @said).has(words) }
+
   if edit @scene is :night(night) {
     night.hear(line, edit page)
     if night.is_over() { @scene = :breakfast(Breakfast.after(night, edit page)) }

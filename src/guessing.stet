@@ -37,6 +37,8 @@ fn Night.describe(edit self, man: Man, edit page: Page) {
 
 fn Night.guess(edit self, named: Motif?, man: Man, edit page: Page) {
   claim @has_no_stray_need(old self)
+  claim @memory.adds_nothing(old @memory)
+  claim before memory.quoted(words) { (old @memory).has_words(words) }
 
   motif =
     named else @in_hand else return page.add_speech("In which one? Say the picture. I can't point.")

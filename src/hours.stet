@@ -2,7 +2,8 @@
 part of night
 
 fn Night.pass(edit self, minutes: Size, edit page: Page) {
-  claim @memory.promises == old @memory.promises
+  claim @memory.adds_nothing(old @memory)
+  claim before memory.quoted(words) { (old @memory).has_words(words) }
   claim if old @need is none { @goodwill == old @goodwill }
   claim @now == clock.after(old @now, minutes)
   claim @has_no_stray_need(old self)

@@ -39,6 +39,28 @@ pub spec fn is_kept_in(before: [Promise], after: [Promise]) -> Bool {
 
 pub fn Memory.new() -> Memory { Memory {} }
 
+pub spec fn Memory.has_words(self, words: Str) -> Bool {
+  (any promise in @promises { promise.words == words })
+    or (any remark in @remarks { remark.words == words })
+}
+
+// Whether both have the same words in them. They may differ in what's broken or brought up.
+pub spec fn Memory.adds_nothing(self, earlier: Memory) -> Bool {
+  @promises == earlier.promises and @remarks == earlier.remarks
+}
+
+// Whether this is the earlier memory with nothing added but that line, said at that time.
+pub spec fn Memory.adds_only(self, earlier: Memory, line: Str, at: Minute) -> Bool {
+  is_kept_in(earlier.promises, @promises)
+    and earlier.remarks.is_prefix_of(@remarks)
+    and (every promise in @promises[earlier.promises.size..] {
+      promise.words == line and promise.at == at
+    })
+    and (every remark in @remarks[earlier.remarks.size..] {
+      remark.words == line and remark.at == at
+    })
+}
+
 pub fn Memory.add_promise(edit self, take promise: Promise) {
   claim @promises == old @promises + [promise]
 
@@ -53,6 +75,8 @@ pub fn Memory.is_broken(self, position: Int) -> Bool { @broken.has(position) }
 
 // Marks the promises so far with this duty as broken, and returns the latest that wasn't already.
 pub fn Memory.break_promises(edit self, duty: Duty) -> Promise? {
+  claim if result is some(promise) { @promises.has(promise) }
+
   var latest: Promise? = none
   for position, promise in @promises {
     if promise.duty == duty and not @broken.has(position) {
@@ -69,6 +93,8 @@ pub fn Memory.add_remark(edit self, take remark: Remark) { @remarks.push(remark)
 // Returns the weightiest remark made by `latest` that she hasn't brought up before, and the newest
 // of those. She never brings up one that weighs nothing.
 pub fn Memory.bring_up(edit self, latest: Int, weigh: fn(Remark) -> Int) -> Remark? {
+  claim if result is some(remark) { @remarks.has(remark) }
+
   var best: Int? = none, most = 1
   for position, remark in @remarks {
     if remark.at <= latest and not @brought_up.has(remark.words) and weigh(remark) >= most {
@@ -84,6 +110,8 @@ pub fn Memory.bring_up(edit self, latest: Int, weigh: fn(Remark) -> Int) -> Rema
 
 // The player's words, ready to end a sentence. Nothing else is printed in single quotes.
 pub fn quoted(words: Str) -> Text {
+  claim result == "‘{words}’" or result == "‘{words}’."
+
   has_stop = [".", "!", "?"].any(stop => words.ends_with(stop))
   if has_stop { "‘{words}’" } else { "‘{words}’." }
 }

@@ -123,6 +123,10 @@ pub fn Night.hear(edit self, line: Str, edit page: Page) {
     }
   }
 
+  // She remembers nothing but this line and its time, and only quotes what she remembers.
+  claim @memory.adds_only(old @memory, line, old @now)
+  claim before memory.quoted(words) { (old @memory).has_words(words) or words == line }
+
   // A glance at her hands, the notes or the promises changes nothing, so her requests stay open.
   claim if meant is :look | :notes | :ask_promises and answered.is_empty() {
     identical(self, old self)
@@ -288,6 +292,8 @@ fn title(topic: Topic) -> Text {
 
 fn Night.talk_about(edit self, topic: Topic, edit page: Page) {
   claim @has_no_stray_need(old self)
+  claim @memory.adds_nothing(old @memory)
+  claim before memory.quoted(words) { (old @memory).has_words(words) }
 
   @last_topic = topic
   match topic {

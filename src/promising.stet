@@ -26,7 +26,7 @@ fn Night.ask_for_promise(edit self, duty: Duty, edit page: Page) {
 // `stated` is none if the words don't say what's promised.
 fn Night.take_promise(edit self, words: Str, stated: Duty?, edit page: Page) {
   claim @memory.promises.size == old @memory.promises.size + 1
-  claim @memory.promises[old @memory.promises.size].words == words
+  claim @memory.adds_only(old @memory, words, old @now)
 
   is_answer = stated is none and @requested is not none
   duty = stated else @requested else :other
@@ -54,7 +54,7 @@ fn Night.take_answer(edit self, words: Str, duties: [Duty], edit page: Page) {
   }
 
   claim @memory.promises.size == old @memory.promises.size + duties.size
-  claim every promise in @memory.promises[old @memory.promises.size..] { promise.words == words }
+  claim @memory.adds_only(old @memory, words, old @now)
 
   claim if old @need is none { @goodwill == old @goodwill }
   claim @has_no_stray_need(old self)
