@@ -37,6 +37,7 @@
   unless the line names a picture or says which fool. "Bunty is a genius" isn't a guess.
 - A guess is the same whichever of a man's titles it uses, with or without "the", "your" or "her".
 - She'll react to a guess at the whole name once three letters are found, but it uncovers none.
+  Once two are found, she takes a stray word that fits them for such a guess, and offers no topic.
 - When she's prickly she won't discuss the groom, and when she's giddy she tells all his habits at
   once. A mood passes in 35 minutes, or sooner with a kind word.
 - She waits half an hour for something that she needs, and then turns prickly.

@@ -81,9 +81,11 @@ pub fn Breakfast.status(self) -> Text {
 }
 
 pub fn Breakfast.hear(edit self, line: Str, edit page: Page) {
+  spec heard = Sentence(line)
+
   // Whatever she takes for a promise is remembered, word for word, and nothing else is.
-  claim if promise_words.is_promise(Sentence(line)) {
-    duty = promise_words.duty_stated(Sentence(line)) else :other
+  claim if promise_words.is_promise(heard) {
+    duty = promise_words.duty_stated(heard) else :other
     @memory.promises
       == old @memory.promises
         + [Promise { words: line, at: breakfast_time, duty, is_answer: false }]
@@ -94,6 +96,13 @@ pub fn Breakfast.hear(edit self, line: Str, edit page: Page) {
   // She remembers nothing but this line, and only quotes what she remembers.
   claim @memory.adds_only(old @memory, line, breakfast_time)
   claim before memory.quoted(words) { (old @memory).has_words(words) or words == line }
+
+  // A line that she can't follow gets her suggestions, and isn't counted as an answer to him.
+  claim if intent.command(heard) is none
+      and hints.understand(heard) == :unclear
+      and not promise_words.is_promise(heard) {
+    identical(self, old self) and Page.add(text: suggestion) called
+  }
 
   said = Sentence(line)
 

@@ -158,6 +158,23 @@ pub fn Night.hear(edit self, line: Str, edit page: Page) {
     @puzzle.passages_told(motif) > Int((old self).stain())
   }
 
+  // When she can't follow, she offers a topic. It costs no time or goodwill, and no change of mood.
+  spec might_be_name = heard.words.last() is some(word) and (old self).could_be_name(word)
+  claim if meant == :unclear and answered.is_empty() and not might_be_name {
+    @awaited is [:topic(_)] and identical(self, Night {
+      ..old self,
+      awaited: @awaited,
+      memory: @memory,
+      voice: @voice,
+      last_offered: @last_offered,
+    })
+  }
+
+  // A yes takes her up on it.
+  claim if meant == :yes and old @awaited is [:topic(topic)] {
+    Night.talk_about(topic: topic) called
+  }
+
   // A guess that she refuses gets nothing but the refusal. The clock, her mood and the notes stay
   // as they were, so they can't give it away either.
   claim if (old self).refusal(meant) is some(refusal) and answered.is_empty() {
@@ -269,6 +286,14 @@ fn Night.fresh_topics(self) -> List<Topic> {
 }
 
 fn Night.offer_topic(edit self, edit page: Page) {
+  claim @awaited.size == old @awaited.size + 1 and @awaited.last() is some(:topic(_))
+  claim identical(self, Night {
+    ..old self,
+    awaited: @awaited,
+    voice: @voice,
+    last_offered: @last_offered,
+  })
+
   var topics = @fresh_topics()
   if topics.is_empty() { topics = Motif.all.map(motif => Topic.motif(motif)) }
   at = @last_offered % topics.size

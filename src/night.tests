@@ -631,3 +631,27 @@ test "a guess that she refuses gets the same reply, whether it's right or wrong"
     expect rights.size == 2 and outcomes.size == 1
   }
 }
+
+test "at any time of night, a line that she can't follow is free, and gets the topic that she awaits" (
+  prompts: List<Prompt>,
+) {
+  var night = new_night()
+  for prompt in prompts {
+    _ = night.say(prompt.name)
+    if night.is_over() { return }
+    var asked = copy night
+    reply = asked.say("we are a gazebo")
+    expect asked.awaited is [:topic(topic)] and reply.contains(title(topic))
+    expect asked.status() == night.status()
+  }
+}
+
+test "a stray word is only taken for a name if it fits two or more letters on show" {
+  var night = new_night(7)  // The name is Rajat.
+  places = night.puzzle.secret.hiding_places
+  _ = night.accuse(places[1])
+  expect night.say("salad").contains("Shall I tell you about")
+  _ = night.accuse(places[3])
+  expect night.say("salad").contains("Find three letters first")
+  expect night.say("solid").contains("Ask me about")
+}
