@@ -3,7 +3,7 @@ import ./cast { Kind }
 import ./clock { breakfast_time }
 import ./hints
 import ./intent
-import ./memory { Memory, Promise }
+import ./memory { Duty, Memory, Promise }
 import ./motifs { Motif }
 import ./night { Night }
 import ./notes
@@ -35,13 +35,22 @@ pub type Breakfast {
   pub readonly misled: Bool = false,
   voice: Voice = Voice(),
 }
-  claim every method { @puzzle == old @puzzle }
+  claim not @has_leave or @was_good_company
+  claim every method {
+    @puzzle == old @puzzle and @was_good_company == old @was_good_company
+  }
   claim every method { memory.is_kept_in(old @memory.promises, @memory.promises) }
 
 // Whether this is the start of the breakfast after that night.
 pub spec fn Breakfast.follows(self, night: Night) -> Bool {
-  @puzzle == night.puzzle and identical(@memory, night.memory)
+  @puzzle == night.puzzle
+    and identical(@memory, night.memory)
+    and @was_good_company == night.was_good_company()
+    and not (@has_leave or @has_helped())
 }
+
+// Whether he has had any true hint, open or sly.
+pub spec fn Breakfast.has_helped(self) -> Bool { @helped_openly or not @found.is_empty() }
 
 pub fn Breakfast.after(night: Night, edit page: Page) -> Breakfast {
   claim result.follows(night)
@@ -96,6 +105,32 @@ pub fn Breakfast.hear(edit self, line: Str, edit page: Page) {
   // She remembers nothing but this line, and only quotes what she remembers.
   claim @memory.adds_only(old @memory, line, breakfast_time)
   claim before memory.quoted(words) { (old @memory).has_words(words) or words == line }
+
+  spec is_glance = intent.command(heard) is some(:look | :notes | :ask_promises)
+  spec move = if is_glance { hints.Move.unclear } else { hints.understand(heard) }
+  spec places = old @puzzle.secret.hiding_places
+
+  // She gives her leave when it's asked for by good company, and never takes it back.
+  claim @has_leave == (old @has_leave or (move == :ask_leave and @was_good_company))
+
+  // He finds a letter just when a hint, open or sly, leads him to where one is hidden.
+  claim every motif: Motif {
+    is_hinted = move == :point(motif) or move == :allude(motif)
+    @found.has(motif) == ((old @found).has(motif) or (is_hinted and places.has(motif)))
+  }
+
+  // Open help is naming a picture with a letter that he lacks, or ruling out one that has none.
+  spec helps_openly = match move {
+    :point(motif) => places.has(motif) and not (old @found).has(motif)
+    :rule_out(motif) => not places.has(motif)
+    else => false
+  }
+
+  claim @helped_openly == (old @helped_openly or helps_openly)
+
+  // Without her leave, that breaks every promise not to help him. Nothing else here breaks one.
+  spec is_betrayal = helps_openly and not old @has_leave
+  claim @memory.breaks_only(old @memory, if is_betrayal { Duty.no_hints } else { none })
 
   // A line that she can't follow gets her suggestions, and isn't counted as an answer to him.
   claim if intent.command(heard) is none

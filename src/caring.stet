@@ -6,13 +6,18 @@ const mood_minutes = 35      // how long a mood lasts if it's left alone
 
 pub fn Night.was_good_company(self) -> Bool { @goodwill >= 3 }
 
-// Whether her need, if she has one, is the one that she had before or has come due since.
-spec fn Night.has_no_stray_need(self, before: Night) -> Bool {
-  if @need is some(need) {
+// Whether only the passing of time has touched her need and her goodwill: a need may have come due,
+// and she may have given up on the one that she had.
+spec fn Night.has_only_waited(self, before: Night) -> Bool {
+  is_need_fair = if @need is some(need) {
     before.need == need or house.brings(need, before.now, @now)
   } else {
     true
   }
+
+  is_need_fair
+    and (@goodwill == before.goodwill
+      or (@goodwill == before.goodwill - 1 and before.need is not none))
 }
 
 fn Night.turn(edit self, mood: Mood) {
@@ -21,12 +26,13 @@ fn Night.turn(edit self, mood: Mood) {
 }
 
 fn Night.care(edit self, need: Need, edit page: Page) {
-  claim @has_no_stray_need(old self)
   claim @memory.adds_nothing(old @memory)
   claim before memory.quoted(words) { (old @memory).has_words(words) }
   claim if old @need == need {
     @goodwill == old @goodwill + 1
       and (if @need is some(next) { house.brings(next, old @now, @now) } else { true })
+  } else {
+    @has_only_waited(old self)
   }
 
   if @need == need {

@@ -36,7 +36,7 @@ fn Night.describe(edit self, man: Man, edit page: Page) {
 }
 
 fn Night.guess(edit self, named: Motif?, man: Man, edit page: Page) {
-  claim @has_no_stray_need(old self)
+  claim @has_only_waited(old self)
   claim @memory.adds_nothing(old @memory)
   claim before memory.quoted(words) { (old @memory).has_words(words) }
 

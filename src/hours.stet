@@ -4,9 +4,8 @@ part of night
 fn Night.pass(edit self, minutes: Size, edit page: Page) {
   claim @memory.adds_nothing(old @memory)
   claim before memory.quoted(words) { (old @memory).has_words(words) }
-  claim if old @need is none { @goodwill == old @goodwill }
   claim @now == clock.after(old @now, minutes)
-  claim @has_no_stray_need(old self)
+  claim @has_only_waited(old self)
   claim before Need.when_neglected(need) { old @need == need }
 
   from = @now

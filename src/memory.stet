@@ -31,7 +31,9 @@ pub type Memory {
   pub readonly remarks: List<Remark> = [],
   brought_up: Set<Text> = Set(),  // the words of those that she has quoted
 }
+  claim every position in @broken { 0 <= position < @promises.size }
   claim every method { is_kept_in(old @promises, @promises) }
+  claim every method except [break_promises] { identical(@broken, old @broken) }
 
 pub spec fn is_kept_in(before: [Promise], after: [Promise]) -> Bool {
   before.size <= after.size and after[..before.size] == before
@@ -44,9 +46,9 @@ pub spec fn Memory.has_words(self, words: Str) -> Bool {
     or (any remark in @remarks { remark.words == words })
 }
 
-// Whether both have the same words in them. They may differ in what's broken or brought up.
+// Whether this is the earlier memory, apart from which remarks she has brought up.
 pub spec fn Memory.adds_nothing(self, earlier: Memory) -> Bool {
-  @promises == earlier.promises and @remarks == earlier.remarks
+  identical(self, Memory { ..earlier, brought_up: @brought_up })
 }
 
 // Whether this is the earlier memory with nothing added but that line, said at that time.
@@ -73,12 +75,24 @@ pub fn Memory.has_promised(self, duty: Duty) -> Bool {
 
 pub fn Memory.is_broken(self, position: Int) -> Bool { @broken.has(position) }
 
+// Whether the broken promises are just those that were before, and any with this duty.
+pub spec fn Memory.breaks_only(self, earlier: Memory, duty: Duty?) -> Bool {
+  every position, promise in @promises {
+    @is_broken(position) == (earlier.is_broken(position) or duty == promise.duty)
+  }
+}
+
 // Marks the promises so far with this duty as broken, and returns the latest that wasn't already.
 pub fn Memory.break_promises(edit self, duty: Duty) -> Promise? {
   claim if result is some(promise) { @promises.has(promise) }
+  claim @breaks_only(old self, duty)
 
   var latest: Promise? = none
   for position, promise in @promises {
+    invariant every at, other in @promises {
+      @broken.has(at) == ((old @broken).has(at) or (at < position and other.duty == duty))
+    }
+
     if promise.duty == duty and not @broken.has(position) {
       @broken.add(position)
       latest = promise

@@ -153,6 +153,17 @@ pub fn Night.hear(edit self, line: Str, edit page: Page) {
       or meant == :sleep
   }
 
+  // It only rises by one, for meeting a need or for a word that ends her homesickness.
+  claim if @goodwill > old @goodwill {
+    @goodwill == old @goodwill + 1
+      and ((old @need is not none and meant is :care(_) | :yes)
+        or (old @mood == :homesick and meant is :remark(_)))
+  }
+
+  // Sleep breaks every promise to stay awake. Nothing else breaks a promise during the night.
+  spec has_slept = meant == :sleep and answered.is_empty()
+  claim @memory.breaks_only(old @memory, if has_slept { Duty.stay_awake } else { none })
+
   // Asking for a story gets all of it that the stain allows.
   claim if meant is :ask(:motif(motif)) and answered.is_empty() {
     @puzzle.passages_told(motif) > Int((old self).stain())
@@ -316,7 +327,7 @@ fn title(topic: Topic) -> Text {
 }
 
 fn Night.talk_about(edit self, topic: Topic, edit page: Page) {
-  claim @has_no_stray_need(old self)
+  claim @has_only_waited(old self)
   claim @memory.adds_nothing(old @memory)
   claim before memory.quoted(words) { (old @memory).has_words(words) }
 

@@ -27,6 +27,8 @@ fn Night.ask_for_promise(edit self, duty: Duty, edit page: Page) {
 fn Night.take_promise(edit self, words: Str, stated: Duty?, edit page: Page) {
   claim @memory.promises.size == old @memory.promises.size + 1
   claim @memory.adds_only(old @memory, words, old @now)
+  claim @memory.breaks_only(old @memory, none)
+  claim @has_only_waited(old self)
 
   is_answer = stated is none and @requested is not none
   duty = stated else @requested else :other
@@ -55,9 +57,9 @@ fn Night.take_answer(edit self, words: Str, duties: [Duty], edit page: Page) {
 
   claim @memory.promises.size == old @memory.promises.size + duties.size
   claim @memory.adds_only(old @memory, words, old @now)
+  claim @memory.breaks_only(old @memory, none)
 
-  claim if old @need is none { @goodwill == old @goodwill }
-  claim @has_no_stray_need(old self)
+  claim @has_only_waited(old self)
 
   for duty in duties {
     @remember(Promise { words, at: @now, duty, is_answer: true })
