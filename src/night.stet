@@ -1,5 +1,5 @@
 // The night itself: takes the player's lines one at a time, from midnight until breakfast.
-part asking, caring, guessing, hours, promising, quoting, secrecy
+part asking, caring, guessing, hours, promising, quoting, responding, secrecy
 
 import ./cast { Habit, Man }
 import ./chats { Chat }
@@ -101,154 +101,35 @@ fn Night.has_just_asked_for_care(self) -> Bool { @awaited.any(asked => asked is 
 
 // The promises that she has just asked for, and that this line agrees to.
 fn Night.agreed_to(self, said: Sentence, meaning: Intent) -> List<Duty> {
+  claim every duty: Duty {
+    result.has(duty) == (@awaited.has(:promise(duty)) and intent.agrees(said, meaning, duty))
+  }
+
   Duty.all.filter(duty => @awaited.has(:promise(duty)) and intent.agrees(said, meaning, duty))
 }
 
 pub fn Night.hear(edit self, line: Str, edit page: Page) {
-  spec heard = Sentence(line)
-  spec meant = (old self).meaning_of(heard)
-  spec answered = (old self).agreed_to(heard, meant)
-
-  // Whatever she takes for a promise is remembered word for word: once, or once for each request
-  // that it answers.
-  claim if meant is :promise(_) {
-    @memory.promises.size == old @memory.promises.size + max(answered.size, 1)
-      and @memory.promises[old @memory.promises.size].words == line
+  // She reads the line, responds once, and does nothing else. So the claims on `respond` hold here.
+  claim Night.respond.calls.size == 1
+  claim before Night.respond(night, words, said, meaning, agreed, reply) {
+    identical((night, reply), (old self, old page))
+      and words == line
+      and said == Sentence(line)
+      and meaning == night.meaning_of(said)
+      and agreed == night.agreed_to(said, meaning)
   }
 
-  // So is whatever she takes for a yes to her request, as a promise to do what she asked.
-  claim every duty: Duty {
-    if (old @awaited).has(:promise(duty)) and intent.agrees(heard, meant, duty) {
-      @memory.promises.has(Promise { words: line, at: old @now, duty, is_answer: true })
-    }
+  claim every Night.respond(night, _, _, _, _, reply) returned _ {
+    identical((night, reply), (self, page))
   }
 
-  // She remembers nothing but this line and its time, and only quotes what she remembers.
+  // The game's own claims rely on these two.
   claim @memory.adds_only(old @memory, line, old @now)
   claim before memory.quoted(words) { (old @memory).has_words(words) or words == line }
 
-  // A glance at her hands, the notes or the promises changes nothing, so her requests stay open.
-  claim if meant is :look | :notes | :ask_promises and answered.is_empty() {
-    identical(self, old self)
-  }
-
-  // Whatever she takes for giving her what she needs counts as a kindness, and never as neglect.
-  spec is_cared_for = old @need is some(need)
-    and (meant == :care(need) or (meant == :yes and (old @awaited).last() == :care(need)))
-  claim if is_cared_for { @goodwill == old @goodwill + 1 }
-
-  // That need is then gone, and she has no other until the house's timetable brings one.
-  spec is_unmet = old @need is not none and not is_cared_for
-  claim if @need is some(need) {
-    (is_unmet and old @need == need) or house.brings(need, old @now, @now)
-  }
-
-  // She only complains of a need that's unmet.
-  claim before Need.when_neglected(need) { is_unmet and old @need == need }
-
-  // Her goodwill only falls for that, for a no to what she has just asked for, or for sleep.
-  claim if @goodwill < old @goodwill {
-    is_unmet
-      or (meant is :no | :will_not and (old self).has_just_asked_for_care())
-      or meant == :sleep
-  }
-
-  // It only rises by one, for meeting a need or for a word that ends her homesickness.
-  claim if @goodwill > old @goodwill {
-    @goodwill == old @goodwill + 1
-      and ((old @need is not none and meant is :care(_) | :yes)
-        or (old @mood == :homesick and meant is :remark(_)))
-  }
-
-  // Sleep breaks every promise to stay awake. Nothing else breaks a promise during the night.
-  spec has_slept = meant == :sleep and answered.is_empty()
-  claim @memory.breaks_only(old @memory, if has_slept { Duty.stay_awake } else { none })
-
-  // Asking for a story gets all of it that the stain allows.
-  claim if meant is :ask(:motif(motif)) and answered.is_empty() {
-    @puzzle.passages_told(motif) > Int((old self).stain())
-  }
-
-  // When she can't follow, she offers a topic. It costs no time or goodwill, and no change of mood.
-  spec might_be_name = heard.words.last() is some(word) and (old self).could_be_name(word)
-  claim if meant == :unclear and answered.is_empty() and not might_be_name {
-    @awaited is [:topic(_)] and identical(self, Night {
-      ..old self,
-      awaited: @awaited,
-      memory: @memory,
-      voice: @voice,
-      last_offered: @last_offered,
-    })
-  }
-
-  // A yes takes her up on it.
-  claim if meant == :yes and old @awaited is [:topic(topic)] {
-    Night.talk_about(topic: topic) called
-  }
-
-  // A guess that she refuses gets nothing but the refusal. The clock, her mood and the notes stay
-  // as they were, so they can't give it away either.
-  claim if (old self).refusal(meant) is some(refusal) and answered.is_empty() {
-    page == (old page).with_speech(refusal)
-      and identical(self, Night { ..old self, memory: @memory, in_hand: @in_hand, awaited: [] })
-  }
-
-  // A new letter only comes of naming the groom, in the story where that letter is hidden.
-  claim every at: Position {
-    if @puzzle.letter(at) != old @puzzle.letter(at) {
-      meant is :guess(named, :groom)
-        and (named else old @in_hand) == @puzzle.secret.hiding_places[at]
-    }
-  }
-
   said = Sentence(line)
   meaning = @meaning_of(said)
-  agreed = @agreed_to(said, meaning)
-  if not agreed.is_empty() {
-    if @need is some(need)
-        and (meaning == :care(need) or (meaning == :yes and @has_just_asked_for_care())) {
-      @meet(need, edit page)
-    }
-
-    @awaited.clear()
-    return @take_answer(line, agreed, edit page)
-  }
-
-  if flavor_of(meaning, said) is some(flavor) { @note_remark(line, said, flavor) }
-
-  // A glance at her hands or the notes leaves her question open.
-  awaited = @awaited.last()
-  if meaning is not :look | :notes | :ask_promises { @awaited.clear() }
-  match meaning {
-    :help | :quit => {}  // These are the game's to answer.
-    :look => @show_hands(edit page)
-    :notes => notes.add_clues(edit page, @puzzle, @stain())
-    :ask(topic) => @talk_about(topic, edit page)
-    :ask_more if awaited is some(:topic(topic)) => @talk_about(topic, edit page)
-    :ask_more => @go_on(edit page)
-    :ask_who => page.add_speech("Ah. That's for me to know and you to work out. Say who it was.")
-    :ask_habit(habit) => @trace_habit(habit, edit page)
-    :ask_name => page.add_speech("I can't say it! It's on my hands. Catch him in a story.")
-    :guess(motif, man) => @guess(motif, man, edit page)
-    :guess_several => page.add_speech("One picture and one man at a time. This isn't a raffle.")
-    :doubt => page.add_speech("I'm not telling you who it wasn't. Tell me who it was.")
-    :guess_name(name) => @guess_name(name, edit page)
-    :greet => {
-      page.add_speech("Hello yourself. I'd hug you, but you'd come out patterned.")
-      @offer_topic(edit page)
-    }
-    :care(need) => @care(need, edit page)
-    :remark(tone) => @react(tone, edit page)
-    :promise(duty) => @take_promise(line, duty, edit page)
-    :ask_promises => notes.add_promises(edit page, @memory)
-    :yes => @agree(awaited, edit page)
-    :no | :will_not => @decline(awaited, edit page)
-    :wait => @wait(edit page)
-    :sleep => @sleep(edit page)
-    :unclear if said.words.last() is some(word) and @could_be_name(word) =>
-      @guess_name(word, edit page)
-    :unclear => @drift(edit page)
-  }
+  @respond(line, said, meaning, @agreed_to(said, meaning), edit page)
 }
 
 fn Night.agree(edit self, awaited: Awaited?, edit page: Page) {

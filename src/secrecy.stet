@@ -1,4 +1,4 @@
-// Why a guess that she refuses gives nothing away. Night.hear claims that `refusal` is her whole
+// Why a guess that she refuses gives nothing away. Night.respond claims that `refusal` is her whole
 // reply to one, and the proof here shows that it doesn't depend on the secret.
 part of night
 
