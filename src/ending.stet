@@ -16,6 +16,19 @@ pub table Verdict  | remark: Str {
 pub fn add_ending(edit page: Page, breakfast: Breakfast) {
   claim before memory.quoted(words) { breakfast.memory.has_words(words) }
 
+  // She goes through every promise.
+  claim if not breakfast.memory.promises.is_empty() {
+    Page.add_rows(rows: recital(breakfast)) called
+  }
+
+  // The eleventh picture is for good company who broke no promise, and for nobody else.
+  spec has_earned_it = breakfast.was_good_company
+    and every position, promise in breakfast.memory.promises {
+      not has_failed(breakfast, position, promise)
+    }
+
+  claim if has_earned_it { add_eleventh_picture called } else { add_eleventh_picture never called }
+
   add_search(edit page, breakfast)
   add_reckoning(edit page, breakfast)
   add_farewell(edit page, breakfast)
@@ -50,7 +63,29 @@ fn add_search(edit page: Page, breakfast: Breakfast) {
     """)
 }
 
+// Whether I broke this promise by something that I did, or by never giving the help that it
+// offered.
+spec fn has_failed(breakfast: Breakfast, position: Int, promise: Promise) -> Bool {
+  breakfast.memory.is_broken(position) or (promise.duty == :help_him and not breakfast.has_helped())
+}
+
 fn verdict(breakfast: Breakfast, position: Int, promise: Promise) -> Verdict {
+  claim (result == :broken) == has_failed(breakfast, position, promise)
+
+  // A promise not to help him is plainly kept just when he had no help, and she only says that she
+  // let me off if she did.
+  claim if promise.duty == :no_hints and result != :broken {
+    (result == :kept) == not breakfast.has_helped()
+      and (result == :let_off) == (breakfast.has_leave and breakfast.helped_openly)
+  }
+
+  claim if result is :let_off | :kept_technically { promise.duty == :no_hints }
+
+  // She holds me to just those that can't be kept by breakfast.
+  claim if result != :broken {
+    (result == :outstanding) == (promise.duty is :visit | :other)
+  }
+
   if breakfast.memory.is_broken(position) { return :broken }
   has_helped = breakfast.helped_openly or not breakfast.found.is_empty()
   match promise.duty {
@@ -64,6 +99,9 @@ fn verdict(breakfast: Breakfast, position: Int, promise: Promise) -> Verdict {
 
 fn verdicts(breakfast: Breakfast) -> List<Verdict> {
   claim result.size == breakfast.memory.promises.size
+  claim every position, promise in breakfast.memory.promises {
+    result[position] == verdict(breakfast, position, promise)
+  }
 
   promises = breakfast.memory.promises
   List.filled_by(promises.size, position => verdict(breakfast, position, promises[position]))
@@ -78,12 +116,21 @@ fn add_reckoning(edit page: Page, breakfast: Breakfast) {
   }
 
   page.add("Afterwards she finds you on the stairs, and counts on her beautiful fingers.")
+  page.add_rows(recital(breakfast))
+}
+
+fn recital(breakfast: Breakfast) -> List<Text> {
+  claim result.size == breakfast.memory.promises.size
+  claim every position, promise in breakfast.memory.promises {
+    result[position] == "{promise.recalled()} {verdict(breakfast, position, promise).remark}"
+  }
+
   var rows = List<Text>()
   for position, outcome in verdicts(breakfast) {
     rows.push("{breakfast.memory.promises[position].recalled()} {outcome.remark}")
   }
 
-  page.add_rows(rows)
+  rows
 }
 
 fn add_farewell(edit page: Page, breakfast: Breakfast) {
@@ -97,21 +144,24 @@ fn add_farewell(edit page: Page, breakfast: Breakfast) {
     else => "And you found {breakfast.puzzle.letters_found()} of the five, which is more than he did alone."
   })
 
-  page.add(
-    if breakfast.was_good_company and not verdicts(breakfast).has(:broken) {
-      """
-        She pushes back her sleeve. Inside the elbow, where the aunts didn't look, is an eleventh
-        picture: a school eraser, with a bite out of it. “Class Two,” she says. “That one's you. There's
-        no letter in it. I just wanted it there.” Then she has her hands back, and the first thing that
-        she does with them is hold your face.
-        """
-    } else {
-      """
-        “You were a shocking nurse, and I'd have nobody else,” she says. She tugs her sleeve down over
-        something inside her elbow. “No. That one's for people who look after me and keep their word.”
-        Then she flexes her fingers, and at long last, luxuriously, scratches her own nose.
-        """
-    }
-  )
+  if breakfast.was_good_company and not verdicts(breakfast).has(:broken) {
+    add_eleventh_picture(edit page)
+  } else {
+    page.add("""
+      “You were a shocking nurse, and I'd have nobody else,” she says. She tugs her sleeve down over
+      something inside her elbow. “No. That one's for people who look after me and keep their word.”
+      Then she flexes her fingers, and at long last, luxuriously, scratches her own nose.
+      """)
+  }
+
   page.add("THE END")
+}
+
+fn add_eleventh_picture(edit page: Page) {
+  page.add("""
+    She pushes back her sleeve. Inside the elbow, where the aunts didn't look, is an eleventh
+    picture: a school eraser, with a bite out of it. “Class Two,” she says. “That one's you. There's
+    no letter in it. I just wanted it there.” Then she has her hands back, and the first thing that
+    she does with them is hold your face.
+    """)
 }

@@ -1,0 +1,102 @@
+// These play whole games. On this night the mango hides a letter, and the bicycle doesn't.
+import ./game { Game }
+
+fn play(edit game: Game, lines: [Str]) -> Text {
+  var replies = ""
+  for line in lines { replies.add(game.hear(line).text()) }
+  replies
+}
+
+fn is_showing(game: Game, words: [Str]) -> Bool {
+  game.status() is some(status) and words.any(word => status.contains(word))
+}
+
+// Makes this promise and no other, and meets the first few of her seven needs.
+fn sit_up(promise: Str, needs_met: Int = 7) -> Game {
+  var game = Game(7), met = 0
+  _ = game.hear(promise)
+  while not is_showing(game, ["breakfast"]) {
+    if met < needs_met and is_showing(game, ["tea", "nose", "lemon", "hair", "hungry", "cold"]) {
+      _ = game.hear("here you go")
+      met += 1
+    } else {
+      _ = game.hear("wait")
+    }
+  }
+
+  game
+}
+
+// Gives him these answers and then refuses. Returns the verdict on the first promise, and whether
+// she shows the eleventh picture.
+fn outcome(take game: Game, answers: Str) -> (Verdict, Bool) {
+  var replies = play(edit game, answers.split(';').list())
+  while game.status() is not none { replies.add(play(edit game, ["no"])) }
+  recital = replies.cut_text("beautiful fingers.").1 else panic("no recital")
+  rest = recital.cut_text("’. ").1 else panic("no promise")
+  said = Verdict.all.last_where(each_verdict => rest.starts_with(each_verdict.remark))
+    else panic("no verdict")
+  (said, replies.contains("an eleventh picture"))
+}
+
+// The answers, and the verdicts on a promise not to help him and on one to help him.
+const breakfasts: List<(Text, Verdict, Verdict)> = [
+  ("no", :kept, :broken),
+  ("the bicycle", :kept, :broken),
+  ("not the mango", :kept, :broken),
+  ("I've lost a sandal", :kept, :broken),
+  ("may I?", :kept, :broken),
+  ("may I?; the bicycle", :kept, :broken),
+  ("I had a fever", :kept_technically, :kept),
+  ("may I?; I had a fever", :kept_technically, :kept),
+  ("I had a fever; the mango", :kept_technically, :kept),
+  ("the mango", :broken, :kept),
+  ("not the bicycle", :broken, :kept),
+  ("no; no; the mango", :broken, :kept),
+  ("the mango; may I?", :broken, :kept),
+  ("may I?; the mango", :let_off, :kept),
+  ("may I?; not the bicycle", :let_off, :kept),
+]
+
+test "each way of answering him gets its verdict, and a broken promise loses the picture" {
+  (loyal, helpful) = (sit_up("I won't help him"), sit_up("I'll help him"))
+  for (answers, on_no_hints, on_help) in breakfasts {
+    expect outcome(copy loyal, answers) == (on_no_hints, on_no_hints != :broken)
+    expect outcome(copy helpful, answers) == (on_help, on_help != :broken)
+  }
+}
+
+test "no answer to him changes the verdict on any other promise" {
+  (promise, expected) = each(
+    ("I'll stay awake", Verdict.kept),
+    ("I'll visit", Verdict.outstanding),
+    ("I'll write", Verdict.outstanding),
+  )
+  game = sit_up(promise)
+  for (answers, _, _) in breakfasts { expect outcome(copy game, answers) == (expected, true) }
+}
+
+test "her leave and the picture need three more kindnesses than letdowns" {
+  needs_met = each(0..=7)
+  game = sit_up("I won't help him", needs_met)
+  is_enough = needs_met - (7 - needs_met) >= 3
+  expect outcome(copy game, "no") == (:kept, is_enough)
+  expect outcome(game, "may I?; the mango")
+    == if is_enough { (:let_off, true) } else { (:broken, false) }
+}
+
+test "two more kindnesses than letdowns aren't enough, and comforting her makes a third" {
+  (at_her_tears, is_enough) = each(("notes", false), ("don't cry", true))
+  var game = Game(7)
+  _ = play(edit game, ["I'll write", "wait", "tea", "wait", "wait", "nose"])
+  _ = play(edit game, ["wait", "wait", "wait", "lemon", "wait", at_her_tears])
+  while not is_showing(game, ["hair"]) { _ = game.hear("wait") }
+  _ = play(edit game, ["hair", "sleep", "sleep"])
+  expect outcome(game, "no") == (:outstanding, is_enough)
+}
+
+test "help that came before a promise doesn't break it, but counts toward its verdict" {
+  (promise, expected) =
+    each(("I'll help him", Verdict.kept), ("I won't help him", Verdict.kept_technically))
+  expect outcome(sit_up("notes"), "the mango; {promise}") == (expected, true)
+}
