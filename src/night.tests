@@ -655,3 +655,11 @@ test "a stray word is only taken for a name if it fits two or more letters on sh
   expect night.say("salad").contains("Find three letters first")
   expect night.say("solid").contains("Ask me about")
 }
+
+test "a habit is traced only to the men whose habits she has told" {
+  var night = new_night()
+  habit = night.puzzle.secret.habit(:father, :pocket)
+  expect night.say(habit.label).contains("Noticed that, did you?")
+  _ = night.say("papa")
+  expect night.say(habit.label).contains("That sounds like Papa. From what")
+}

@@ -100,6 +100,21 @@ fn Night.respond(
     }
   }
 
+  // Such a guess always uncovers its letter unless she refuses it, and she shows no other.
+  claim every at: Position {
+    is_caught = meaning is :guess(named, :groom)
+      and (named else old @in_hand) == @puzzle.secret.hiding_places[at]
+    if is_caught and agreed.is_empty() and (old self).refusal(meaning) is none {
+      @puzzle.letter(at) is not none
+    }
+  }
+
+  claim before Night.show_letter(night, motif, position, _) {
+    meaning is :guess(named, :groom)
+      and (named else old @in_hand) == motif
+      and night.puzzle.secret.hiding_places[position] == motif
+  }
+
   if not agreed.is_empty() {
     if @need is some(need)
         and (meaning == :care(need) or (meaning == :yes and @has_just_asked_for_care())) {
