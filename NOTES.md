@@ -10,6 +10,10 @@
   a picture and a man in it, so it gets her no lemon.
 - Should "yes, don't worry" get her the tea that she has asked for? Here it's only comfort. A yes
   outweighs whatever follows only when she has asked for a promise.
+- Should a verdict count help that was given before the promise was made? Here it does. After an open
+  hint, "I'll help him" is kept with no more help, and "I won't help him" is kept technically.
+- Should easing her homesickness count in your favour however you do it? Here it counts only if a
+  remark does it, such as comfort or a joke. A promise or an unasked cup of tea eases it for no credit.
 
 ## Rules that must always hold
 1. The name and its hiding places never change once the night has begun.
@@ -23,6 +27,7 @@
 6. When she quotes me, it's something that I really said.
 7. I'm never stuck: when she can't follow me she offers a topic, and it costs me none of the night.
 8. When I give her what she has asked for, she doesn't blame me for neglect.
+9. A guess that she refuses gets the same reply, whether it's right or wrong.
 
 ## Other rules that a player would notice
 - Everyone calls the groom Bunty. The name on her hands is his formal one, which nobody uses.
@@ -55,7 +60,7 @@
   sleep or give hints, and refuse to visit. "No hints" agrees to the request about hints.
 - She quotes remarks of 3 to 20 words, at least a quarter of an hour later.
 - He begs three times. A false hint or a sly one doesn't break a promise not to help him.
-- You were good company if you met her needs or eased her homesickness at least three more times
-  than you let her down. Then she gives you leave to help him, if you ask. If you also broke no
-  promise, she shows you an eleventh picture.
+- You were good company if you met her needs or talked her out of homesickness at least three more
+  times than you let her down. Then she gives you leave to help him, if you ask. If you also broke no
+  promise, she shows you an eleventh picture. A promise to help him is broken if he had no true hint.
 - The end of input ends the game, as `quit` does. Nothing is saved.
