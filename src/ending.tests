@@ -100,3 +100,8 @@ test "help that came before a promise doesn't break it, but counts toward its ve
     each(("I'll help him", Verdict.kept), ("I won't help him", Verdict.kept_technically))
   expect outcome(sit_up("notes"), "the mango; {promise}") == (expected, true)
 }
+
+test "why not try the mango is a hint to try it" {
+  expect outcome(sit_up("I'll help him"), "why not try the mango?") == (:kept, true)
+  expect outcome(sit_up("I won't help him"), "why don't you try the bicycle?") == (:kept, true)
+}

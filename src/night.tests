@@ -663,3 +663,10 @@ test "a habit is traced only to the men whose habits she has told" {
   _ = night.say("papa")
   expect night.say(habit.label).contains("That sounds like Papa. From what")
 }
+
+test "a guess counts when I tell her not to deny it, and not when I doubt it" {
+  (line, letters) = each(("the mango was Bunty, don't deny it", 1), ("I doubt it was Bunty", 0))
+  var night = new_night(7)
+  for words in ["mango", line] { _ = night.say(words) }
+  expect night.puzzle.letters_found() == letters
+}
