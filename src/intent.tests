@@ -217,3 +217,30 @@ test "a guess is the same whichever title it uses" (before: Pieces, after: Piece
     (before.map(piece => piece.text) + ["#"] + after.map(piece => piece.text)).join(" ")
   )
 }
+
+// These have a "not" or a "never" in them, but deny nothing.
+table Aside | text: Str {
+  worry     | "don't worry"
+  cry       | "don't cry"
+  silly     | "don't be silly"
+  deny      | "don't deny it"
+  lie       | "don't lie"
+  mind      | "never mind"
+  tag       | "isn't it?"
+  past_tag  | "wasn't he?"
+}
+
+test "an aside changes no guess, and no doubt" (motif: Motif, man: Man, aside: Aside) {
+  (picture, him) = (motif.name, man.called)
+  doubts: List<Text> = [
+    "the {picture} wasn't {him}",
+    "the {picture} couldnt be {him}",
+    "I doubt the {picture} was {him}",
+    "no way the {picture} was {him}",
+  ]
+  for line in doubts + ["the {picture} was {him}"] {
+    expected = if doubts.has(line) { Intent.doubt } else { :guess(motif, man) }
+    expect read(line) == expected
+    expect read("{line}, {aside.text}") == expected
+  }
+}
