@@ -145,8 +145,9 @@ fn guess(typed: Sentence) -> Intent? {
   if men.is_empty() and says_him { men = [:groom] }
   if men.is_empty() or (motifs.is_empty() and not is_pointed) { return none }
 
-  // "Wasn't it?" asks for a yes.
-  if said.is_negative() and not said.has("was not it, is not it, was not that") { return :doubt }
+  // "It was Bunty wasn't it" asks for a yes, even with no punctuation.
+  tags = "was not it, is not it, was not that"
+  if said.clauses().any(clause => clause.is_negative() and not clause.has(tags)) { return :doubt }
   if motifs.size > 1 or men.size > 1 { :guess_several } else { :guess(motifs.first(), men[0]) }
 }
 

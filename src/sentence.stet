@@ -34,6 +34,9 @@ const short_forms: Map<Text, Text> = Map.of_pairs([
   ("isnt", "is not"),
   ("wasnt", "was not"),
   ("didnt", "did not"),
+  ("doesnt", "does not"),
+  ("couldnt", "could not"),
+  ("wouldnt", "would not"),
   ("its", "it is"),
   ("thats", "that is"),
   ("whats", "what is"),
@@ -105,7 +108,34 @@ pub fn Sentence.is_question(self) -> Bool {
     or @starts("who, what, why, how, where, when, which, is, was, are, were, did, does, do you")
 }
 
-pub fn Sentence.is_negative(self) -> Bool { @has("not, never, nobody, no one, nothing") }
+// The parts of the line as it was typed, between its stops, commas and "but"s. A question keeps its
+// mark.
+pub fn Sentence.clauses(self) -> List<Sentence> {
+  marked = @typed.replace("?", "?,").replace(" but ", ",").replace(" - ", ",")
+  unicode
+    .split_where(marked, c => c is ',' | ';' | ':' | '.' | '!' | '—' | '–')
+    .map(part => Sentence(part))
+    .filter(clause => not clause.words.is_empty())
+}
+
+const negatives = "not, never, nobody, no one, nothing, no way, i doubt"
+
+// These deny nothing that comes with them.
+const asides = """
+  do not worry, do not cry, do not be, do not deny, do not lie, do not forget, do not tell meher,
+  do not tell her, do not tell anyone, never mind, why not, why do not
+  """
+
+// Nor does a question such as "isn't it?"
+fn Sentence.expects_yes(self) -> Bool {
+  @typed.contains("?") and @starts("is not, was not, are not, have not, did not, do not you")
+}
+
+pub fn Sentence.is_negative(self) -> Bool {
+  @has(negatives)
+    and @clauses()
+      .any(clause => clause.replacing(asides, "").has(negatives) and not clause.expects_yes())
+}
 
 // Whether one letter was added, dropped or changed, or two neighbors were swapped.
 fn is_one_slip(a: [u8], b: [u8]) -> Bool {

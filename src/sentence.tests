@@ -28,3 +28,9 @@ test "phrases are replaced as whole words, even side by side" {
   expect said.replacing("the cup, a", "").words == ["cupboard", "cup"]
   expect said.replacing("cup", "tea").is_just("the tea the tea a cupboard a a tea")
 }
+
+test "a line falls into clauses, and only a question is one" {
+  clauses = Sentence("Cold? No, but I'll see - wait...").clauses()
+  expect clauses.map(clause => clause.words.join(" ")) == ["cold", "no", "i will see", "wait"]
+  expect clauses.map(clause => clause.is_question()) == [true, false, false, false]
+}
