@@ -105,3 +105,11 @@ test "why not try the mango is a hint to try it" {
   expect outcome(sit_up("I'll help him"), "why not try the mango?") == (:kept, true)
   expect outcome(sit_up("I won't help him"), "why don't you try the bicycle?") == (:kept, true)
 }
+
+test "a promise isn't held against me as its opposite" {
+  expect outcome(sit_up("I'll help him, he'll never find it alone"), "the mango") == (:kept, true)
+  expect outcome(sit_up("I'll put in a word with Ma"), "the mango") == (:outstanding, true)
+  var game = Game(7)
+  _ = play(edit game, ["I won't stay awake", "sleep", "sleep", "sleep"])
+  expect outcome(game, "no") == (:outstanding, false)
+}
