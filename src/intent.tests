@@ -244,3 +244,45 @@ test "an aside changes no guess, and no doubt" (motif: Motif, man: Man, aside: A
     expect read("{line}, {aside.text}") == expected
   }
 }
+
+// What "I'll" and "I won't" commit me to, before each deed.
+table Deed | text: Str           | if_done: Duty | if_not: Duty {
+  help     | "help him"          | :help_him     | :no_hints
+  hint     | "give Bunty a hint" | :help_him     | :no_hints
+  quiet    | "keep quiet"        | :no_hints     | :other
+  word     | "say a word"        | :other        | :no_hints
+  awake    | "stay awake"        | :stay_awake   | :other
+  doze     | "nod off soon"      | :other        | :stay_awake
+  visit    | "visit"             | :visit        | :other
+}
+
+// None of these changes what's promised.
+table Rider   | text: Str {
+  none_at_all | ""
+  worry       | ", don't worry"
+  reason      | ", he'll never manage"
+  joke        | ", and that's not a joke"
+  condition   | " if the aunts don't mind"
+  second      | ", and I won't complain"
+  third       | " and I'll never grumble"
+  subject     | ". Now tell me about Bunty"
+}
+
+test "a promise commits me to its own deed, whatever else is said" (deed: Deed, rider: Rider) {
+  for lead in ["", "Don't worry, ", "I'm not joking. ", "I promise, "] {
+    for (opening, duty) in [
+      ("I'll", deed.if_done),
+      ("I won't forget to", deed.if_done),
+      ("I won't", deed.if_not),
+      ("I swear never to", deed.if_not),
+    ] {
+      expect read("{lead}{opening} {deed.text}{rider.text}") == :promise(duty)
+    }
+  }
+}
+
+test "a bare promise takes its deed from the rest of the line" {
+  expect read(each("I'll never, ever tell him", "Help him? Never, I swear")) == :promise(:no_hints)
+  expect read("Sleep? I won't") == :promise(:stay_awake)
+  expect read("I promise: a visit every year") == :promise(:visit)
+}
