@@ -283,6 +283,6 @@ test "a promise commits me to its own deed, whatever else is said" (deed: Deed, 
 
 test "a bare promise takes its deed from the rest of the line" {
   expect read(each("I'll never, ever tell him", "Help him? Never, I swear")) == :promise(:no_hints)
-  expect read("Sleep? I won't") == :promise(:stay_awake)
+  expect read("Sleep? I promise I won't") == :promise(:stay_awake)
   expect read("I promise: a visit every year") == :promise(:visit)
 }

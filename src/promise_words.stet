@@ -107,17 +107,41 @@ pub fn says_nothing_more(said: Sentence) -> Bool { said.words.all(word => filler
 // Returns none if the line is no more than "I promise".
 pub fn duty_stated(said: Sentence) -> Duty? {
   if says_nothing_more(said) { return none }
-  is_about_him = said.has("him, hint, hints, clue, clues") or vocabulary.men_named(said).has(:groom)
-  is_about_telling = said.has("tell, help, hint, hints, clue, clues, show, say")
-  is_denied = said.is_negative() or said.has(no_hints)
-  if said.has("a word, a soul, keep quiet, lips are sealed, mouth shut") { return :no_hints }
-  if is_about_him and is_about_telling and is_denied { return :no_hints }
-  if said.has("help him, help bunty, help the groom, a hint") { return :help_him }
-  if said.has("stay awake, keep awake, stay up") { return :stay_awake }
-  if is_denied and said.has("sleep, asleep, doze, nod off") { return :stay_awake }
-  if not is_denied and said.has("visit, come and see, come to see, come see, pune") {
-    return :visit
+  pledges = said.clauses()
+    .filter(clause => clause.has("{oaths}, {intentions}") and not says_nothing_more(clause))
+
+  // In "Help him? Never, I swear" the deed is outside the promise's own clause.
+  if pledges.is_empty() {
+    return (if is_denied(said) { duty_to_refrain(said) } else { duty_to_act(said) }) else :other
   }
 
-  :other
+  duties = pledges.filter_map(pledge => duty_in(pledge))
+  duties.first() else :other
+}
+
+fn duty_in(pledge: Sentence) -> Duty? {
+  duty_to_act(pledge.before_denial()) else duty_to_refrain(pledge)
+}
+
+fn is_denied(said: Sentence) -> Bool { said.is_negative() or said.has(no_hints) }
+
+fn is_about_him(said: Sentence) -> Bool {
+  said.has("him") or vocabulary.men_named(said).has(:groom)
+}
+
+fn duty_to_act(deed: Sentence) -> Duty? {
+  if deed.has("keep quiet, lips are sealed, mouth shut") { return :no_hints }
+  if deed.has("help him, help bunty, help the groom, give a hint") { return :help_him }
+  if deed.has("a hint") and is_about_him(deed) { return :help_him }
+  if deed.has("stay awake, keep awake, stay up") { return :stay_awake }
+  if deed.has("visit, come and see, come to see, come see, pune") { return :visit }
+  none
+}
+
+fn duty_to_refrain(said: Sentence) -> Duty? {
+  if not is_denied(said) { return none }
+  if said.has("a word, a soul, hint, hints, clue, clues") { return :no_hints }
+  if is_about_him(said) and said.has("tell, help, show, say") { return :no_hints }
+  if said.has("sleep, asleep, doze, nod off") { return :stay_awake }
+  none
 }

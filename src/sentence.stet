@@ -108,10 +108,12 @@ pub fn Sentence.is_question(self) -> Bool {
     or @starts("who, what, why, how, where, when, which, is, was, are, were, did, does, do you")
 }
 
-// The parts of the line as it was typed, between its stops, commas and "but"s. A question keeps its
-// mark.
+// The parts of the line as it was typed, which end at punctuation, "but" or "and I". A question
+// keeps its mark.
 pub fn Sentence.clauses(self) -> List<Sentence> {
-  marked = @typed.replace("?", "?,").replace(" but ", ",").replace(" - ", ",")
+  var marked = @typed.replace("?", "?,").replace(" but ", ",").replace(" - ", ",")
+  marked = marked.replace(" if ", ",if ")
+  for subject in ["i ", "i'"] { marked = marked.replace(" and {subject}", ",{subject}") }
   unicode
     .split_where(marked, c => c is ',' | ';' | ':' | '.' | '!' | '—' | '–')
     .map(part => Sentence(part))
@@ -122,8 +124,8 @@ const negatives = "not, never, nobody, no one, nothing, no way, i doubt"
 
 // These deny nothing that comes with them.
 const asides = """
-  do not worry, do not cry, do not be, do not deny, do not lie, do not forget, do not tell meher,
-  do not tell her, do not tell anyone, never mind, why not, why do not
+  do not worry, do not cry, do not be, do not deny, do not lie, do not tell meher, do not tell her,
+  do not tell anyone, do not forget, not forget to, never forget to, never mind, why not, why do not
   """
 
 // Nor does a question such as "isn't it?"
@@ -135,6 +137,12 @@ pub fn Sentence.is_negative(self) -> Bool {
   @has(negatives)
     and @clauses()
       .any(clause => clause.replacing(asides, "").has(negatives) and not clause.expects_yes())
+}
+
+// The words before the first denial: "I'll visit and" in "I'll visit and never leave".
+pub fn Sentence.before_denial(self) -> Sentence {
+  marked = @replacing(asides, "").replacing(negatives, "not")
+  Sentence(marked.spaced.cut_text(" not ").0)
 }
 
 // Whether one letter was added, dropped or changed, or two neighbors were swapped.
