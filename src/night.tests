@@ -670,3 +670,15 @@ test "a guess counts when I tell her not to deny it, and not when I doubt it" {
   for words in ["mango", line] { _ = night.say(words) }
   expect night.puzzle.letters_found() == letters
 }
+
+test "refusing to promise isn't stored as a promise" {
+  var night = asked_for(:stay_awake)
+  expect night.say(each("can't promise", "I never promise")).contains("that's honest")
+  expect night.say("promises").contains("haven't promised")
+}
+
+test "I promise I won't isn't a promise to visit" {
+  var night = asked_for(:visit)
+  _ = night.say("I promise I won't")
+  expect not night.memory.has_promised(:visit)
+}
