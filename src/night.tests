@@ -682,3 +682,34 @@ test "I promise I won't isn't a promise to visit" {
   _ = night.say("I promise I won't")
   expect not night.memory.has_promised(:visit)
 }
+
+table Reluctance | text: Str {
+  cannot         | "can't"
+  will_not       | "won't"
+  could_not      | "couldn't"
+  do_not         | "don't want to"
+  not_going_to   | "am not going to"
+  rather_not     | "would rather not"
+  not_really     | "can't really"
+  at_no_time     | "never"
+  refuse         | "refuse to"
+}
+
+test "however I refuse to promise, she has no promise from me" (reluctance: Reluctance) {
+  var lines: List<Text> = ["no promise", "I promise nothing", "I make no promises"]
+  for oath in [
+    "promise", "swear to that", "give you my word", "make a promise", "promise I'll do it",
+  ] {
+    for lead in ["", "I ", "Sorry, I ", "ok but I "] {
+      lines.push("{lead}{reluctance.text} {oath}")
+    }
+  }
+
+  for duty in requests {
+    before = asked_for(duty)
+    for line in lines {
+      var night = copy before
+      expect night.say(line).contains("that's honest") and night.memory.promises.is_empty()
+    }
+  }
+}
