@@ -66,7 +66,10 @@ fn is_denial(said: Sentence) -> Bool {
 // Whether a line agrees to the promise that she has just asked for. How it begins outweighs its
 // `meaning`, unless it states a promise of its own or refuses to make one.
 pub fn agrees(said: Sentence, meaning: Intent, duty: Duty) -> Bool {
-  if meaning is :promise(stated) { return stated is none }
+  if meaning is :promise(stated) {
+    return stated is none and promise_words.goes_along(said, duty)
+  }
+
   if promise_words.is_refusal(said) { return false }
   if is_denial(said) { return duty.is_to_refrain() }
   if meaning == :yes or said.starts(vocabulary.yeses) or said.starts(assents) { return true }

@@ -13,6 +13,7 @@ import ./needs { Need }
 import ./notes
 import ./page { Page }
 import ./portraits
+import ./promise_words
 import ./puzzle { Puzzle }
 import ./secret { Position, Secret, name_size }
 import ./sentence { Sentence }

@@ -10,8 +10,25 @@ const intentions = "i will, we will, i am going to, i would never, i am not goin
 
 pub const no_hints = "no hints, no hint, no clues, no help"
 
-pub fn is_refusal(said: Sentence) -> Bool {
-  said.has("i can not promise, i will not promise, i do not promise, not promising, no promises")
+// Whether any part of the line refuses to promise.
+pub fn is_refusal(said: Sentence) -> Bool { said.clauses().any(clause => refuses(clause)) }
+
+// What may come between "not" and "promise".
+const hedges = """
+  going to, able to, want to, give you, give, make, making, be, really, quite, even, honestly,
+  exactly, a, any, more, such
+  """
+
+fn refuses(clause: Sentence) -> Bool {
+  bare = clause.replacing("refuse to, never", "not").replacing(hedges, "")
+  bare.has("not promise, not promises, not promising, not swear, not vow, not my word")
+    or bare.has("no promise, no promises")
+    or clause.is_just("i promise nothing")
+}
+
+// Whether a bare promise is one to do as she asked. "I promise I won't" is no promise to visit.
+pub fn goes_along(said: Sentence, duty: Duty) -> Bool {
+  duty.is_to_refrain() or not said.is_negative()
 }
 
 // "I promise" is always one. So is "I'll …", unless it says no more than a move in the game. `need`

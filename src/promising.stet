@@ -30,8 +30,10 @@ fn Night.take_promise(edit self, words: Str, stated: Duty?, edit page: Page) {
   claim @memory.breaks_only(old @memory, none)
   claim @has_only_waited(old self)
 
-  is_answer = stated is none and @requested is not none
-  duty = stated else @requested else :other
+  is_answer = stated is none
+    and @requested is some(asked)
+    and promise_words.goes_along(Sentence(words), asked)
+  duty = (if is_answer { @requested } else { stated }) else :other
   @remember(Promise { words, at: @now, duty, is_answer })
   page.add_speech(
     if stated is none and not is_answer {
