@@ -713,3 +713,14 @@ test "however I refuse to promise, she has no promise from me" (reluctance: Relu
     }
   }
 }
+
+test "she remembers a promise that follows a question, or a refusal of another" {
+  line = each(
+    "Homesick? I'll visit every month",
+    "If you promise to write, I'll visit",
+    "I can't promise to stay awake, but I promise I'll visit",
+  )
+  var night = new_night()
+  _ = night.say(line)
+  expect night.say("promises").ends_with("‘{line}’.")
+}
