@@ -286,3 +286,32 @@ test "a bare promise takes its deed from the rest of the line" {
   expect read("Sleep? I promise I won't") == :promise(:stay_awake)
   expect read("I promise: a visit every year") == :promise(:visit)
 }
+
+// None of these is a promise of mine.
+table Neighbor | text: Str {
+  question     | "Homesick?"
+  who          | "Who cares,"
+  exclamation  | "What a night."
+  request      | "Promise me you'll write."
+  bargain      | "If you promise to write,"
+  refusal      | "I can't promise much."
+  query        | "Do you think I'll like it?"
+  doubt        | "I don't know if I'll like it."
+}
+
+test "a promise is one beside any other sentence" (deed: Deed, neighbor: Neighbor) {
+  expect read(neighbor.text) is not :promise(_)
+  for opening in ["I'll", "I promise to", "I swear I'll"] {
+    promise = "{opening} {deed.text}"
+    expect read("{neighbor.text} {promise}") == :promise(deed.if_done)
+    expect read("{promise}. {neighbor.text}") == :promise(deed.if_done)
+  }
+}
+
+test "a move or a hedge is still no promise beside one" {
+  expect understand(Sentence("Cold? I'll get the shawl"), need: :shawl) == :care(:shawl)
+  expect read("What next? I'll try the mango") == :ask(:motif(:mango))
+  expect read(each("I can't promise, but I'll try", "no promises, I'll do my best")) == :no
+}
+
+expect read("Sleep? I won't") == :promise(:stay_awake)
