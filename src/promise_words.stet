@@ -34,15 +34,38 @@ pub fn goes_along(said: Sentence, duty: Duty) -> Bool {
 // "I promise" is always one. So is "I'll …", unless it says no more than a move in the game. `need`
 // is what she's waiting for.
 pub fn is_promise(said: Sentence, need: Need? = none) -> Bool {
-  if is_refusal(said) or said.has("did i promise") { return false }
-  if said.has("i promise, i swear, i vow") { return true }
-  if said.has("you promise, promise me, you swear") { return false }
-  if said.is_question() and not said.starts("i will, we will") and not sets_a_scene(said) {
+  pledges = pledges_in(said)
+  if pledges.any(pledge => pledge.has(oaths)) { return true }
+  if pledges.is_empty() or says_nothing_more(said) { return false }
+
+  // "I can't promise, but I'll try" is still a refusal.
+  if is_refusal(said)
+      and pledges.all(pledge => says_only(pledge, intentions, "try, do, my, best")) {
     return false
   }
 
-  if said.has(oaths) { return true }
-  said.has(intentions) and not says_nothing_more(said) and not is_just_a_move(said, need)
+  not is_just_a_move(said, need) and not is_just_a_move(without_questions(said), need)
+}
+
+// The clauses that give the player's word. What's beside them makes no difference.
+fn pledges_in(said: Sentence) -> List<Sentence> {
+  said.clauses().filter(clause => is_pledge(clause))
+}
+
+fn is_pledge(clause: Sentence) -> Bool {
+  if refuses(clause) or clause.has("did i promise") or clause.starts("if i will, if i can") {
+    return false
+  }
+
+  if clause.has("i promise, i swear, i vow") { return true }
+  if clause.has("you promise, promise me, you swear") { return false }
+  clause.has("{oaths}, {intentions}")
+    and (not clause.is_question() or clause.starts("i will, we will") or sets_a_scene(clause))
+}
+
+fn without_questions(said: Sentence) -> Sentence {
+  kept = said.clauses().filter(clause => is_pledge(clause) or not clause.is_question())
+  Sentence(kept.map(clause => clause.words.join(" ")).join(", "))
 }
 
 // "When you're in Pune I'll visit" only begins like a question.
@@ -124,8 +147,7 @@ pub fn says_nothing_more(said: Sentence) -> Bool { said.words.all(word => filler
 // Returns none if the line is no more than "I promise".
 pub fn duty_stated(said: Sentence) -> Duty? {
   if says_nothing_more(said) { return none }
-  pledges = said.clauses()
-    .filter(clause => clause.has("{oaths}, {intentions}") and not says_nothing_more(clause))
+  pledges = pledges_in(said).filter(pledge => not says_nothing_more(pledge))
 
   // In "Help him? Never, I swear" the deed is outside the promise's own clause.
   if pledges.is_empty() {

@@ -108,8 +108,8 @@ pub fn Sentence.is_question(self) -> Bool {
     or @starts("who, what, why, how, where, when, which, is, was, are, were, did, does, do you")
 }
 
-// The parts of the line as it was typed, which end at punctuation, "but" or "and I". A question
-// keeps its mark.
+// The parts of the line as it was typed, which break at punctuation, "but", "if" and "and I". A
+// question keeps its mark.
 pub fn Sentence.clauses(self) -> List<Sentence> {
   var marked = @typed.replace("?", "?,").replace(" but ", ",").replace(" - ", ",")
   marked = marked.replace(" if ", ",if ")
