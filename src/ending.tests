@@ -113,3 +113,17 @@ test "a promise isn't held against me as its opposite" {
   _ = play(edit game, ["I won't stay awake", "sleep", "sleep", "sleep"])
   expect outcome(game, "no") == (:outstanding, false)
 }
+
+test "a hint breaks my promise to her request, and the one that I've just made to him" {
+  var game = Game(7)
+  _ = play(edit game, [
+    "mango",
+    "it was Bunty",
+    "I promise, don't worry",
+    "sleep",
+    "sleep",
+    "sleep",
+  ])
+  expect outcome(game, "the mango").0 == :broken
+  expect outcome(sit_up("notes"), "I won't tell you; the mango") == (:broken, false)
+}
