@@ -74,3 +74,14 @@ test "a promise at breakfast is remembered, whether or not it also answers him" 
   expect breakfast.say("promises")
     .ends_with("At 12:00 you said ‘I'll write’. At 7:00 you said ‘{words}’.")
 }
+
+test "a promise to him at breakfast is the same as one about him" {
+  for frame in ["I won't tell $", "I won't help $", "I'll help $", "I swear I'll give $ a hint"] {
+    var to_him = breakfast_after([]), about_him = breakfast_after([]), to_her = breakfast_after([])
+    _ = to_him.say(frame.replace("$", "you"))
+    _ = about_him.say(frame.replace("$", "him"))
+    _ = to_her.say(frame.replace("$", "you, Meher"))
+    expect to_him.memory.promises[0].duty == about_him.memory.promises[0].duty
+    expect to_him.memory.promises[0].duty != :other and to_her.memory.promises[0].duty == :other
+  }
+}

@@ -724,3 +724,41 @@ test "she remembers a promise that follows a question, or a refusal of another" 
   _ = night.say(line)
   expect night.say("promises").ends_with("‘{line}’.")
 }
+
+// Answers that say no more than she asked, or that say it in other words.
+table echoes(duty: Duty) -> List<Str> {
+  :no_hints   => ["I won't", "I won't tell", "I promise not to say anything", "I'll say nothing"]
+  :stay_awake => ["I won't", "I'll be awake", "yes, I'll stay wide awake"]
+  else        => ["I will", "I'll come", "I promise I'll be there"]
+}
+
+test "a promise to do as she asks is one, whatever follows" (rest: Afterthoughts) {
+  for duty in requests {
+    before = asked_for(duty)
+    for answer in echoes(duty) + ["I promise", "yes I swear", "pinky promise"] {
+      var night = copy before
+      words = followed_by(answer, rest)
+      _ = night.say(words)
+      expect night.memory.promises.map(promise => (promise.words, promise.duty)) == [(words, duty)]
+    }
+  }
+}
+
+test "the opposite of what she asks is no answer to it" {
+  (duty, line) = each(
+    (Duty.no_hints, "I'll tell"),
+    (Duty.no_hints, "I promise, I'll help him"),
+    (Duty.stay_awake, "I won't be awake"),
+    (Duty.visit, "I won't come"),
+    (Duty.visit, "I won't, don't worry"),
+  )
+  var night = asked_for(duty)
+  _ = night.say(line)
+  expect not night.memory.has_promised(duty)
+}
+
+test "sealed lips agree to her request about hints" {
+  var night = asked_for(:no_hints)
+  _ = night.say(each("my lips are sealed", "not a word"))
+  expect night.memory.has_promised(:no_hints)
+}
