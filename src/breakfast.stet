@@ -94,7 +94,7 @@ pub fn Breakfast.hear(edit self, line: Str, edit page: Page) {
 
   // Whatever she takes for a promise is remembered, word for word, and nothing else is.
   claim if promise_words.is_promise(heard) {
-    duty = promise_words.duty_stated(heard) else :other
+    duty = promise_words.duty_at_breakfast(heard)
     @memory.promises
       == old @memory.promises
         + [Promise { words: line, at: breakfast_time, duty, is_answer: false }]
@@ -144,7 +144,7 @@ pub fn Breakfast.hear(edit self, line: Str, edit page: Page) {
   // A line can be both a promise and an answer to him, as "I won't tell you" is.
   is_promise = promise_words.is_promise(said)
   if is_promise {
-    duty = promise_words.duty_stated(said) else :other
+    duty = promise_words.duty_at_breakfast(said)
     @memory.add_promise(Promise { words: line, at: breakfast_time, duty, is_answer: false })
     page.add("“Another promise,” Meher murmurs. “I'm still counting.”")
   }

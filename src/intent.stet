@@ -67,15 +67,16 @@ fn is_denial(said: Sentence) -> Bool {
 // `meaning`, unless it states a promise of its own or refuses to make one.
 pub fn agrees(said: Sentence, meaning: Intent, duty: Duty) -> Bool {
   if meaning is :promise(stated) {
-    return stated is none and promise_words.goes_along(said, duty)
+    return stated is none | some(:other) and promise_words.echoes(said, duty)
   }
 
   if promise_words.is_refusal(said) { return false }
+  if promise_words.echoes(said, duty) { return true }
   if is_denial(said) { return duty.is_to_refrain() }
   if meaning == :yes or said.starts(vocabulary.yeses) or said.starts(assents) { return true }
   if meaning == :will_not { return duty.is_to_refrain() }
   duty == :no_hints
-    and said.has_unbroken(promise_words.no_hints)
+    and said.has_unbroken("{promise_words.no_hints}, not a word, lips are sealed")
     and (said.starts("no") or not said.is_question())
 }
 

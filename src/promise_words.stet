@@ -138,31 +138,67 @@ const filler: Set<Text> = Set.of(
   """
     i you we my your it that this to on do does have give will would not never no yes yeah ok okay of
     course sure fine all right well oh then promise swear vow word cross heart solemnly really meher
+    pinky
     """.words()
     .map(word => Text(word))
 )
 
 pub fn says_nothing_more(said: Sentence) -> Bool { said.words.all(word => filler.has(word)) }
 
-// Returns none if the line is no more than "I promise".
-pub fn duty_stated(said: Sentence) -> Duty? {
-  if says_nothing_more(said) { return none }
-  pledges = pledges_in(said).filter(pledge => not says_nothing_more(pledge))
+// The words in which she might be promised just what she has asked.
+table echo_words(duty: Duty) -> Str {
+  :no_hints   => "tell, say, help, anyone, anything, nothing, a thing"
+  :stay_awake => "be, stay, keep, wide, awake"
+  else        => "come, be there"
+}
 
-  // In "Help him? Never, I swear" the deed is outside the promise's own clause.
-  if pledges.is_empty() {
-    return (if is_denied(said) { duty_to_refrain(said) } else { duty_to_act(said) }) else :other
+// Whether the line promises what she has asked and nothing else, whatever other remarks it makes.
+pub fn echoes(said: Sentence, duty: Duty) -> Bool {
+  if says_nothing_more(said) and not goes_along(said, duty) { return false }
+  pledges = pledges_in(said)
+  not pledges.is_empty() and pledges.all(pledge => {
+    if says_nothing_more(pledge) { return goes_along(pledge, duty) }
+    says_nothing_more(pledge.replacing(echo_words(duty), ""))
+      and pledge.is_negative() == (duty == :no_hints)
+  })
+}
+
+// At breakfast, "I won't tell you" is said to him, unless it names her.
+pub fn duty_at_breakfast(said: Sentence) -> Duty {
+  if said.has("meher") { return duty_stated(said) else :other }
+  if said.is_negative() and echoes(said, :no_hints) { return :no_hints }
+  duty_stated(said, is_to_him: true) else :other
+}
+
+// Returns none if the line is no more than "I promise".
+pub fn duty_stated(said: Sentence, is_to_him: Bool = false) -> Duty? {
+  if says_nothing_more(said) { return none }
+  var deeds = pledges_in(said).filter(pledge => not says_nothing_more(pledge)), is_forsworn = false
+
+  // In "Help him? Never, I swear" the deed and its denial each have a clause to themselves.
+  if deeds.is_empty() {
+    deeds = said.clauses()
+    is_forsworn = deeds.any(clause => says_nothing_more(clause) and clause.is_negative())
   }
 
-  duties = pledges.filter_map(pledge => duty_in(pledge))
+  if is_to_him { deeds = deeds.map(deed => about_him(deed)) }
+  duties = deeds.filter_map(deed => if is_forsworn { duty_to_refrain(deed) } else { duty_in(deed) })
   duties.first() else :other
 }
 
-fn duty_in(pledge: Sentence) -> Duty? {
-  duty_to_act(pledge.before_denial()) else duty_to_refrain(pledge)
+fn about_him(deed: Sentence) -> Sentence {
+  var turned = deed
+  for verb in ["tell", "help", "give", "show"] {
+    turned = turned.replacing("{verb} you", "{verb} him")
+  }
+
+  turned
 }
 
-fn is_denied(said: Sentence) -> Bool { said.is_negative() or said.has(no_hints) }
+fn duty_in(clause: Sentence) -> Duty? {
+  if duty_to_act(clause.before_denial()) is some(duty) { return duty }
+  if clause.is_negative() or clause.has(no_hints) { duty_to_refrain(clause) } else { none }
+}
 
 fn is_about_him(said: Sentence) -> Bool {
   said.has("him") or vocabulary.men_named(said).has(:groom)
@@ -177,10 +213,9 @@ fn duty_to_act(deed: Sentence) -> Duty? {
   none
 }
 
-fn duty_to_refrain(said: Sentence) -> Duty? {
-  if not is_denied(said) { return none }
-  if said.has("a word, a soul, hint, hints, clue, clues") { return :no_hints }
-  if is_about_him(said) and said.has("tell, help, show, say") { return :no_hints }
-  if said.has("sleep, asleep, doze, nod off") { return :stay_awake }
+fn duty_to_refrain(deed: Sentence) -> Duty? {
+  if deed.has("a word, a soul, hint, hints, clue, clues") { return :no_hints }
+  if is_about_him(deed) and deed.has("tell, help, show, say") { return :no_hints }
+  if deed.has("sleep, asleep, doze, nod off") { return :stay_awake }
   none
 }
