@@ -765,3 +765,9 @@ test "sealed lips agree to her request about hints" {
   _ = night.say(each("my lips are sealed", "not a word"))
   expect night.memory.has_promised(:no_hints)
 }
+
+test "scoffing at sleep doesn't send me to sleep" {
+  var night = asked_for(:stay_awake)
+  _ = night.say(each("Sleep? No chance!", "sleep is for the weak"))
+  expect night.stain() == :pale
+}
