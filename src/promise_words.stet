@@ -103,7 +103,7 @@ const nursing = """
 // These might mean another day, unless she's waiting for the thing.
 const fetching = "bring, get, fetch, make, give, put, fix, pass, pour"
 
-const resting = """
+pub const resting = """
   go to, take, have, for, bit, little, while, moment, minute, until, till, two, four, breakfast
   """
 
