@@ -771,3 +771,16 @@ test "scoffing at sleep doesn't send me to sleep" {
   _ = night.say(each("Sleep? No chance!", "sleep is for the weak"))
   expect night.stain() == :pale
 }
+
+test "she has her tea when I give it with a compliment, and not when I refuse it" {
+  (line, is_given) =
+    each(("You look lovely, here's your tea", true), ("no, get your own tea", false))
+  var night = needing(:tea)
+  expect night.say(line).contains("like a heron") == is_given
+}
+
+test "yes, thanks takes her up on a topic" {
+  var night = new_night()
+  _ = night.say("xyzzy")
+  expect night.say("yes, thanks").contains(night.passage(:peacock, :pale))
+}
