@@ -784,3 +784,32 @@ test "yes, thanks takes her up on a topic" {
   _ = night.say("xyzzy")
   expect night.say("yes, thanks").contains(night.passage(:peacock, :pale))
 }
+
+// A remark in each tone that has nothing to do with her needs.
+table Pleasantry | text: Str {
+  compliment     | "you look lovely"
+  tease          | "you silly thing"
+  soothing       | "don't worry"
+  sympathy       | "you poor thing"
+  apology        | "sorry"
+  laugh          | "ha ha"
+}
+
+test "care is care with any remark, and a refusal never is" (need: Need, remark: Pleasantry) {
+  before = needing(need)
+  var given = ["yes", "of course", "here you go"].map(yes => "{yes}, {remark.text}")
+  var refused: List<Text> = ["no thanks", "do it yourself"]
+  for deed in ways_to_give(need) {
+    if deed != "hold it" {
+      given.append(["{remark.text}, {deed}", "{deed}, {remark.text}"])
+    }
+
+    refused.append(["I can't {deed}", "I'd rather not {deed}", "no, {deed} yourself"])
+  }
+
+  for line in given + refused {
+    var night = copy before
+    _ = night.say(line)
+    expect (line, night.goodwill - before.goodwill) == (line, if given.has(line) { 1 } else { -1 })
+  }
+}
