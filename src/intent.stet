@@ -46,6 +46,7 @@ pub fn understand(said: Sentence, need: Need? = none, has_just_asked: Bool = fal
     else naming(said)
     else guess(said)
     else tending(said, need, has_just_asked)
+    else polite_reply(said)
     else opinion(said)
     else subject(said)
     else rest(said)
@@ -157,18 +158,19 @@ fn guess(typed: Sentence) -> Intent? {
 
 const handing_over = "here, there you, hold it, hold still"
 
-// Giving her what she's waiting for outweighs a mention of her hands, a picture, a man or another
-// need.
+// Giving her what she's waiting for outweighs a remark, or a mention of her hands, a picture, a man
+// or another need.
 fn tending(said: Sentence, need: Need?, has_just_asked: Bool) -> Intent? {
   wanted = try need
   if promise_words.is_offer(said, wanted) { return :care(wanted) }
+  if promise_words.withholds(said, wanted) { return :no }
   bare = said.replacing("{vocabulary.yeses}, please, now, so, meher, can you, could you", "")
   if said.is_question() or bare.starts("tell, describe, show, ask") { return none }
-  if attention(said) is some(reading) {
-    is_given = reading is :care(_) and said.has(vocabulary.need_words(wanted))
-    return if is_given { :care(wanted) } else { none }
-  }
-
+  is_given = said.clauses().any(
+    clause => attention(clause) is some(:care(_)) and clause.has(vocabulary.need_words(wanted))
+  )
+  if is_given { return :care(wanted) }
+  if attention(said) is some(:care(_) | :ask(_)) { return none }
   is_yes = said.starts(handing_over)
     or (has_just_asked and said.starts(vocabulary.yeses) and not is_denial(said))
   if not is_yes or (subject(said) is none and reply(said) != :yes) { return none }
@@ -179,6 +181,12 @@ fn tending(said: Sentence, need: Need?, has_just_asked: Bool) -> Intent? {
   }
 
   :care(wanted)
+}
+
+// "No thanks" is an answer, and not a compliment.
+fn polite_reply(said: Sentence) -> Intent? {
+  short = said.replacing("thanks, thank you, please", "")
+  if short.is_just("{vocabulary.yeses}, no") { reply(short) } else { none }
 }
 
 // "The peacock looks like a chicken" is a remark, and not a request for its story.

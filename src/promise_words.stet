@@ -119,12 +119,23 @@ fn is_a_guess(said: Sentence) -> Bool {
 
 // Whether the line says that the player will give her what she's waiting for, and no more.
 pub fn is_offer(said: Sentence, need: Need) -> Bool {
-  said.has(intentions)
-    and says_only(
-      said,
-      "hold it, get it, fetch it, fix it, do it, {vocabulary.need_words(need)}",
-      "{nursing}, {fetching}, hands, palms, {vocabulary.pictures_and_men()}, is",
-    )
+  said.has(intentions) and is_only_about(said, need)
+}
+
+// Whether it says that she can't have it, and no more.
+pub fn withholds(said: Sentence, need: Need) -> Bool {
+  denials = "i can not, i would rather not, your own, yourself"
+  none_of_it = vocabulary.need_words(need).split(',').map(word => "no {word.trim()}").join(",")
+  (said.has(denials) or said.has_unbroken(none_of_it))
+    and is_only_about(said.replacing("{denials}, no", ""), need)
+}
+
+fn is_only_about(said: Sentence, need: Need) -> Bool {
+  says_only(
+    said,
+    "hold it, get it, fetch it, fix it, do it, {vocabulary.need_words(need)}",
+    "{nursing}, {fetching}, hands, palms, {vocabulary.pictures_and_men()}, is",
+  )
 }
 
 // Whether the line picks something for her to talk about, and no more.
