@@ -813,3 +813,9 @@ test "care is care with any remark, and a refusal never is" (need: Need, remark:
     expect (line, night.goodwill - before.goodwill) == (line, if given.has(line) { 1 } else { -1 })
   }
 }
+
+test "refusing to promise isn't refusing her tea" {
+  var night = new_night(7)
+  for line in ["mango", "how are you?", "the mango was Bunty"] { _ = night.say(line) }
+  expect night.say("I can't promise").contains("that's honest") and night.need == :tea
+}
