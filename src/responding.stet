@@ -52,7 +52,15 @@ fn Night.respond(
       or meaning == :sleep
   }
 
-  // It only rises by one, for meeting a need or for a word that ends her homesickness.
+  // A no to her request for a promise is nothing against what she needs, or against me.
+  claim if meaning == :no
+      and agreed.is_empty()
+      and promise_words.is_refusal(said)
+      and (any asked in old @awaited { asked is :promise(_) }) {
+    @goodwill == old @goodwill and @need == old @need
+  }
+
+  // Her goodwill only rises by one, for meeting a need or for a word that ends her homesickness.
   claim if @goodwill > old @goodwill {
     @goodwill == old @goodwill + 1
       and ((old @need is not none and meaning is :care(_) | :yes)
