@@ -137,6 +137,7 @@ fn Night.respond(
 
   // A glance at her hands or the notes leaves her question open.
   awaited = @awaited.last()
+  last_request = @awaited.last_where(asked => asked is :promise(_))
   if meaning is not :look | :notes | :ask_promises { @awaited.clear() }
   match meaning {
     :help | :quit => {}  // These are the game's to answer.
@@ -161,6 +162,8 @@ fn Night.respond(
     :promise(duty) => @take_promise(line, duty, edit page)
     :ask_promises => notes.add_promises(edit page, @memory)
     :yes => @agree(awaited, edit page)
+    :no if last_request is some(:promise(duty)) and promise_words.is_refusal(said) =>
+      @refuse_promise(duty, edit page)
     :no | :will_not => @decline(awaited, edit page)
     :wait => @wait(edit page)
     :sleep => @sleep(edit page)
