@@ -819,3 +819,16 @@ test "refusing to promise isn't refusing her tea" {
   for line in ["mango", "how are you?", "the mango was Bunty"] { _ = night.say(line) }
   expect night.say("I can't promise").contains("that's honest") and night.need == :tea
 }
+
+test "she offers a topic, for free, after a word that happens to fit his name" {
+  var night = new_night(7)  // The name is Rajat.
+  for at in [0, 4] { _ = night.accuse(night.puzzle.secret.hiding_places[at]) }
+  _ = night.say("you're right")
+  expect night.awaited is [:topic(_)]
+
+  night = new_night(7)
+  for at in [1, 3, 4] { _ = night.accuse(night.puzzle.secret.hiding_places[at]) }
+  before = night.now
+  _ = night.say("one carat")
+  expect night.awaited is [:topic(_)] and night.now == before
+}
