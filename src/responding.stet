@@ -77,8 +77,7 @@ fn Night.respond(
   }
 
   // When she can't follow, she offers a topic. It costs no time or goodwill, and no change of mood.
-  spec might_be_name = said.words.last() is some(word) and (old self).could_be_name(word)
-  claim if meaning == :unclear and agreed.is_empty() and not might_be_name {
+  claim if meaning == :unclear and agreed.is_empty() {
     @awaited is [:topic(_)] and identical(self, Night {
       ..old self,
       awaited: @awaited,
