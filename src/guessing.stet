@@ -135,7 +135,15 @@ fn Night.guess_name(edit self, name: Str, edit page: Page) {
   @pass(word_minutes, edit page)
 }
 
-// A word that means nothing else to her is taken for a name if it fits the letters on show.
+// She knows every name that he might have, so a word that only fits the letters isn't his.
+fn Night.query_name(edit self, edit page: Page) {
+  is_too_soon = @puzzle.letters_found() < letters_before_naming
+  answer = if is_too_soon { "Find three letters first." } else { "Who's he? He sounds nice." }
+  page.add_speech("Was that meant to be a name? {answer}")
+  @offer_topic(edit page)
+}
+
+// A word that means nothing else to her may be a try at the name, if it fits the letters on show.
 fn Night.could_be_name(self, word: Str) -> Bool {
   upper = word.upper_ascii()
   if upper.size != name_size or @puzzle.letters_found() < 2 { return false }

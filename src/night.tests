@@ -653,7 +653,7 @@ test "a stray word is only taken for a name if it fits two or more letters on sh
   expect night.say("salad").contains("Shall I tell you about")
   _ = night.accuse(places[3])
   expect night.say("salad").contains("Find three letters first")
-  expect night.say("solid").contains("Ask me about")
+  expect night.say("solid").starts_with("She yawns")
 }
 
 test "a habit is traced only to the men whose habits she has told" {

@@ -166,8 +166,7 @@ fn Night.respond(
     :no | :will_not => @decline(awaited, edit page)
     :wait => @wait(edit page)
     :sleep => @sleep(edit page)
-    :unclear if said.words.last() is some(word) and @could_be_name(word) =>
-      @guess_name(word, edit page)
+    :unclear if said.words.last() is some(word) and @could_be_name(word) => @query_name(edit page)
     :unclear => @drift(edit page)
   }
 }
