@@ -85,3 +85,10 @@ test "a promise to him at breakfast is the same as one about him" {
     expect to_him.memory.promises[0].duty != :other and to_her.memory.promises[0].duty == :other
   }
 }
+
+test "asking for the pickle is a sly hint, and of course not is a refusal" {
+  var breakfast = breakfast_after([])
+  expect breakfast.say("Can I have the pickle?").contains("his eyes slide to the key")
+  expect breakfast.say("of course not").contains("help yourself to a puri")
+  expect breakfast.say("I'm not allowed to tell you").contains("incorruptible")
+}
