@@ -31,3 +31,37 @@ test "a hint goes the way that I meant it, whatever aside comes with it" (motif:
     }
   }
 }
+
+// Something from each story.
+const things: [Str] = [
+  "samosa", "ballpoint", "guava", "string", "lunch box", "paratha", "pickle", "dal", "flask",
+  "hibiscus",
+]
+
+test "table talk is a sly hint, unless it's about telling him" (motif: Motif) {
+  thing = things[Int(motif)]
+  for frame in [
+    "pass the $",
+    "can I have the $?",
+    "may I borrow the $?",
+    "let me get the $",
+    "help yourself to the $",
+    "I can't find the $",
+    "good luck with the $",
+  ] {
+    expect read(frame.replace("$", thing)) == :allude(motif)
+  }
+
+  for word in [thing, motif.name] {
+    expect read("may I tell him about the {word}?") == :ask_leave
+    expect read("can I mention the {word}?") == :ask_leave
+    for refusal in ["I won't", "I'll never", "I promise not to", "I'm not allowed to"] {
+      expect read("{refusal} mention the {word}") == :refuse
+    }
+  }
+}
+
+test "every yes agrees, and its denial refuses" {
+  for yes in vocabulary.yeses.split(',') { expect read(yes) == :agree }
+  expect read("{each("of course", "absolutely", "definitely", "certainly")} not") == :refuse
+}
