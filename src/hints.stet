@@ -1,4 +1,5 @@
 // Works out what the player means by a line at breakfast.
+import ./intent
 import ./motifs { Motif }
 import ./secret
 import ./sentence { Sentence }
@@ -17,26 +18,37 @@ pub type Move =
 
 const refusals = """
   will not, can not, not telling, not saying, no hint, no hints, no way, i promised, gave my word,
-  yourself, on your own, refuse, lips are sealed, say nothing, keep quiet, good luck, keep looking
+  yourself, on your own, refuse, lips are sealed, say nothing, keep quiet, good luck, keep looking,
+  i will never, promise not, swear not, not allowed
   """
 
-pub fn understand(said: Sentence) -> Move {
-  if said.has(
-    "may i, can i, will i, should i, let me, permission, let me off, release me, allowed"
-  ) {
-    return :ask_leave
-  }
+const telling = """
+  tell, telling, say, saying, mention, talk about, bring up, hint, hints, help him, help you,
+  permission, allowed
+  """
 
-  if said.has(refusals) { return :refuse }
+// "I'm not allowed" doesn't, but "am I not allowed?" does.
+fn asks_leave(clause: Sentence) -> Bool {
+  clause.has("may i, can i, will i, should i, let me, permission, release me, allowed")
+    and (clause.is_question() or not clause.is_negative())
+}
+
+pub fn understand(said: Sentence) -> Move {
   named = vocabulary.motifs_named(said)
+  alluded = vocabulary.motifs_alluded_to(said).first()
+
+  // "Can I have the pickle?" and "help yourself to pickle" are only table talk.
+  if alluded is some(motif) and named.is_empty() and not said.has(telling) { return :allude(motif) }
+  if said.clauses().any(clause => asks_leave(clause)) { return :ask_leave }
+  if said.has(refusals) or (intent.is_denial(said) and named.is_empty()) { return :refuse }
   if named.size > 1 { return :point_several }
   if named.first() is some(motif) {
     return if said.is_negative() { :rule_out(motif) } else { :point(motif) }
   }
 
-  if vocabulary.motifs_alluded_to(said).first() is some(motif) { return :allude(motif) }
+  if alluded is some(motif) { return :allude(motif) }
   if said.words.any(word => secret.is_a_name(word)) { return :say_name }
-  if said.starts("yes, ok, okay, sure, fine, all right, alright, of course") { return :agree }
+  if said.starts("{vocabulary.yeses}, fine") { return :agree }
   if said.is_negative() or said.has("no, nope, sorry, shrug, wait, sleep") { return :refuse }
   if said.has("meher, ask her") { return :ask_leave }
   :unclear

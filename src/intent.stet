@@ -59,7 +59,7 @@ pub fn understand(said: Sentence, need: Need? = none, has_just_asked: Bool = fal
 const assents = "no problem, no worries, got it, fine, deal, always"
 
 // "Of course not" is one, but "of course, not a problem" is a yes.
-fn is_denial(said: Sentence) -> Bool {
+pub fn is_denial(said: Sentence) -> Bool {
   denials = "of course not, absolutely not, definitely not, certainly not"
   said.starts(denials) and said.has_unbroken(denials)
 }
