@@ -92,3 +92,9 @@ test "asking for the pickle is a sly hint, and of course not is a refusal" {
   expect breakfast.say("of course not").contains("help yourself to a puri")
   expect breakfast.say("I'm not allowed to tell you").contains("incorruptible")
 }
+
+test "a not beside a bare promise doesn't make it one about hints" {
+  var breakfast = breakfast_after([])
+  _ = breakfast.say("I promise, it's not too late")
+  expect breakfast.memory.promises[0].duty == :other
+}

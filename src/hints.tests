@@ -65,3 +65,5 @@ test "every yes agrees, and its denial refuses" {
   for yes in vocabulary.yeses.split(',') { expect read(yes) == :agree }
   expect read("{each("of course", "absolutely", "definitely", "certainly")} not") == :refuse
 }
+
+expect read("May I? It's only about the pickle") == :ask_leave

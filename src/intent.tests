@@ -337,3 +337,11 @@ test "I sleep only if the line says no more than that, and for how long" (slumbe
     expect read(slumber.text + rest) != :sleep
   }
 }
+
+test "a hint may be promised or forsworn with no mention of him" {
+  expect read("No hints. I'll be good") == :promise(:no_hints)
+  expect read("I'll drop a hint") == :promise(:help_him)
+  expect read("I'll give you a hint about my news") == :promise(:other)
+}
+
+expect read(each("sleep till 4am", "sleep until it's darker", "sleep a while longer")) == :sleep

@@ -832,3 +832,15 @@ test "she offers a topic, for free, after a word that happens to fit his name" {
   _ = night.say("one carat")
   expect night.awaited is [:topic(_)] and night.now == before
 }
+
+test "I will is no answer to her request after a no, or when it's about her tea" {
+  var night = asked_for(:stay_awake)
+  _ = night.say(each("no, I will", "No. I will, sorry", "Hold your tea? Of course I will"))
+  expect not night.memory.has_promised(:stay_awake)
+}
+
+test "here's a hug is no answer to her need" {
+  var night = needing(:tea)
+  _ = night.say(each("here's a hug", "here is a joke"))
+  expect night.need == :tea
+}
