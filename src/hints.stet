@@ -27,26 +27,31 @@ const telling = """
   permission, allowed
   """
 
+// "Can I have the pickle?" and "help yourself to pickle" neither ask her leave nor refuse him.
+fn is_table_talk(said: Sentence) -> Bool {
+  not vocabulary.motifs_alluded_to(said).is_empty()
+    and vocabulary.motifs_named(said).is_empty()
+    and not said.has(telling)
+}
+
 // "I'm not allowed" doesn't, but "am I not allowed?" does.
 fn asks_leave(clause: Sentence) -> Bool {
   clause.has("may i, can i, will i, should i, let me, permission, release me, allowed")
+    and not is_table_talk(clause)
     and (clause.is_question() or not clause.is_negative())
 }
 
 pub fn understand(said: Sentence) -> Move {
-  named = vocabulary.motifs_named(said)
-  alluded = vocabulary.motifs_alluded_to(said).first()
-
-  // "Can I have the pickle?" and "help yourself to pickle" are only table talk.
-  if alluded is some(motif) and named.is_empty() and not said.has(telling) { return :allude(motif) }
   if said.clauses().any(clause => asks_leave(clause)) { return :ask_leave }
-  if said.has(refusals) or (intent.is_denial(said) and named.is_empty()) { return :refuse }
+  named = vocabulary.motifs_named(said)
+  is_refusal = said.has(refusals) or (intent.is_denial(said) and named.is_empty())
+  if is_refusal and not is_table_talk(said) { return :refuse }
   if named.size > 1 { return :point_several }
   if named.first() is some(motif) {
     return if said.is_negative() { :rule_out(motif) } else { :point(motif) }
   }
 
-  if alluded is some(motif) { return :allude(motif) }
+  if vocabulary.motifs_alluded_to(said).first() is some(motif) { return :allude(motif) }
   if said.words.any(word => secret.is_a_name(word)) { return :say_name }
   if said.starts("{vocabulary.yeses}, fine") { return :agree }
   if said.is_negative() or said.has("no, nope, sorry, shrug, wait, sleep") { return :refuse }

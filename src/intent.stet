@@ -72,7 +72,7 @@ pub fn agrees(said: Sentence, meaning: Intent, duty: Duty) -> Bool {
   }
 
   if promise_words.is_refusal(said) { return false }
-  if promise_words.echoes(said, duty) { return true }
+  if said.starts("i will") and promise_words.echoes(said, duty) { return true }
   if is_denial(said) { return duty.is_to_refrain() }
   if meaning == :yes or said.starts(vocabulary.yeses) or said.starts(assents) { return true }
   if meaning == :will_not { return duty.is_to_refrain() }
@@ -170,7 +170,12 @@ fn tending(said: Sentence, need: Need?, has_just_asked: Bool) -> Intent? {
     clause => attention(clause) is some(:care(_)) and clause.has(vocabulary.need_words(wanted))
   )
   if is_given { return :care(wanted) }
-  if attention(said) is some(:care(_) | :ask(_)) { return none }
+
+  // "Here you go, silly" hands it over, but "here's a hug" is only a remark.
+  if attention(said) is some(reading) and (reading is not :remark(_) or said.starts("here is")) {
+    return none
+  }
+
   is_yes = said.starts(handing_over)
     or (has_just_asked and said.starts(vocabulary.yeses) and not is_denial(said))
   if not is_yes or (subject(said) is none and reply(said) != :yes) { return none }
@@ -238,7 +243,7 @@ const going_to_sleep = """
 
 const how_long = """
   {promise_words.resting}, a, an, the, some, few, more, again, off, now, then, please, hour, hours,
-  morning, dawn, seven, 2, 4, 7, am, o'clock
+  longer, it is darker, morning, dawn, seven, 2, 4, 7, am, 2am, 4am, 7am, o'clock
   """
 
 fn rest(said: Sentence) -> Intent? {

@@ -166,6 +166,10 @@ table echo_words(duty: Duty) -> Str {
 // Whether the line promises what she has asked and nothing else, whatever other remarks it makes.
 pub fn echoes(said: Sentence, duty: Duty) -> Bool {
   if says_nothing_more(said) and not goes_along(said, duty) { return false }
+
+  // "No, I will" contradicts her, but "no, I won't" agrees.
+  is_contrary = said.clauses().first() is some(opening) and opening.is_just("no")
+  if is_contrary and not said.is_negative() and not said.has(oaths) { return false }
   pledges = pledges_in(said)
   not pledges.is_empty() and pledges.all(pledge => {
     if says_nothing_more(pledge) { return goes_along(pledge, duty) }
@@ -177,7 +181,10 @@ pub fn echoes(said: Sentence, duty: Duty) -> Bool {
 // At breakfast, "I won't tell you" is said to him, unless it names her.
 pub fn duty_at_breakfast(said: Sentence) -> Duty {
   if said.has("meher") { return duty_stated(said) else :other }
-  if said.is_negative() and echoes(said, :no_hints) { return :no_hints }
+  if pledges_in(said).any(pledge => pledge.is_negative()) and echoes(said, :no_hints) {
+    return :no_hints
+  }
+
   duty_stated(said, is_to_him: true) else :other
 }
 
@@ -194,7 +201,7 @@ pub fn duty_stated(said: Sentence, is_to_him: Bool = false) -> Duty? {
 
   if is_to_him { deeds = deeds.map(deed => about_him(deed)) }
   duties = deeds.filter_map(deed => if is_forsworn { duty_to_refrain(deed) } else { duty_in(deed) })
-  duties.first() else :other
+  duties.first() else (if said.starts(no_hints) { :no_hints } else { :other })
 }
 
 fn about_him(deed: Sentence) -> Sentence {
@@ -217,8 +224,11 @@ fn is_about_him(said: Sentence) -> Bool {
 
 fn duty_to_act(deed: Sentence) -> Duty? {
   if deed.has("keep quiet, lips are sealed, mouth shut") { return :no_hints }
-  if deed.has("help him, help bunty, help the groom, give a hint") { return :help_him }
-  if deed.has("a hint") and is_about_him(deed) { return :help_him }
+  if deed.has("help him, help bunty, help the groom") { return :help_him }
+  if deed.has("give a hint, drop a hint") or (deed.has("a hint") and is_about_him(deed)) {
+    return :help_him
+  }
+
   if deed.has("stay awake, keep awake, stay up") { return :stay_awake }
   if deed.has("visit, come and see, come to see, come see, pune") { return :visit }
   none
