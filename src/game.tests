@@ -143,6 +143,30 @@ fn quotations(text: Str) -> List<Text> {
   text.split_text("‘")[1..].map(rest => Text(rest.cut_text("’").0))
 }
 
+// A line that answers two requests is recited once for each, with the same time.
+fn lines_recited(recital: Str) -> List<Text> {
+  var lines = List<Text>(), last_answer: (Text, List<Text>)? = none
+  for row in recital.split_text("At ") {
+    quotes = quotations(row)
+    answer = row.cut_text(" I asked you ").1.map(_ => (Text(row.cut(' ').0), quotes))
+    if answer is none or answer != last_answer { lines.extend(quotes) }
+    last_answer = answer
+  }
+
+  lines
+}
+
+test "one I promise to two requests is recited for each" {
+  var game = Game(0)
+  for line in ["sleep", "sleep", "kite", "wait", "mango", "tea", "I promise", "you are lovely"] {
+    _ = game.say(line)
+  }
+
+  for line in ["was him", "I promise"] { _ = game.say(line) }
+  recital = game.say("promises")
+  expect quotations(recital).size == 3 and lines_recited(recital) == ["I promise", "I promise"]
+}
+
 test "in any game she answers every line, quotes truly, and ends with every promise" (
   seed: Int,
   lines: List<Line>,
@@ -162,7 +186,7 @@ test "in any game she answers every line, quotes truly, and ends with every prom
 
   // If the last hint broke a promise, she has already quoted that one earlier in this reply.
   recital = reply.cut_text("Afterwards she finds you").1 else panic("no recital")
-  expect quotations(recital).filter(quote => quote.contains("I promise")) == promises
+  expect lines_recited(recital).filter(quote => quote.contains("I promise")) == promises
   expect reply.upper_ascii().contains("“{secret.deal(seed).name},”")
 }
 
