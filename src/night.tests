@@ -844,3 +844,12 @@ test "here's a hug is no answer to her need" {
   _ = night.say(each("here's a hug", "here is a joke"))
   expect night.need == :tea
 }
+
+test "talk about a man isn't a guess at the story in hand" {
+  var night = new_night(7)
+  for line in ["mango", each("I guess Bunty is asleep", "is it Papa's birthday?")] {
+    _ = night.say(line)
+  }
+
+  expect night.puzzle.letters_found() == 0 and night.puzzle.wrong_guesses.is_empty()
+}
