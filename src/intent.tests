@@ -345,3 +345,15 @@ test "a hint may be promised or forsworn with no mention of him" {
 }
 
 expect read(each("sleep till 4am", "sleep until it's darker", "sleep a while longer")) == :sleep
+
+test "pointing at a man is a guess, but not pointing at something of his" (man: Man) {
+  for opening in ["it was", "is it", "that's", "I guess", "sounds like", "it must be"] {
+    for ending in ["", "?", "'s", "'s story", " again", " who did it", ", isn't it?", " isn't it"] {
+      expect read("{opening} {man.called}{ending}") == :guess(none, man)
+    }
+
+    for ending in ["'s birthday", "'s big day too", " is asleep"] {
+      expect read("{opening} {man.called}{ending}") is not :guess(_, _)
+    }
+  }
+}
