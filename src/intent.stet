@@ -136,17 +136,22 @@ fn is_inquiry(said: Sentence) -> Bool {
     or (said.has("about the, about your") and said.starts("was, is, did"))
 }
 
+// "Is it Papa's birthday?" and "I guess Papa is asleep" go on to be about something else.
+fn points_at(said: Sentence, man: Man) -> Bool {
+  name = man.called.lower_ascii()
+  goes_on = said.words.find(name) is some(at)
+    and said.words[at..] is [_, "is", next, ..]
+    and not ["the", "it", "him", "in", "story", "one", "not"].has(next)
+  not goes_on and pointing.split(',').any(phrase => said.has("{phrase} {name}"))
+}
+
 fn guess(typed: Sentence) -> Intent? {
   said = vocabulary.with_usual_names(typed)
   if is_inquiry(said) { return none }
   motifs = vocabulary.motifs_guessed(said)
   var men = vocabulary.men_named(said)
   says_him = said.has(him_as_groom) or motifs.any(motif => said.has("{motif.name} him"))
-  is_pointed = says_him
-    or said.has("was in it, is in it")
-    or men.any(
-      man => pointing.split(',').any(phrase => said.has("{phrase} {man.called.lower_ascii()}"))
-    )
+  is_pointed = says_him or said.has("was in it, is in it") or men.any(man => points_at(said, man))
   if men.is_empty() and says_him { men = [:groom] }
   if men.is_empty() or (motifs.is_empty() and not is_pointed) { return none }
 
