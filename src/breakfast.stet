@@ -178,7 +178,7 @@ fn Breakfast.point(edit self, motif: Motif, edit page: Page) {
 }
 
 fn Breakfast.allude(edit self, motif: Motif, edit page: Page) {
-  if @search(motif, "He frowns. Then his eyes slide to the {motif.name}", edit page) {
+  if @search(motif, "He frowns. Then he lets his eyes slide to the {motif.name}", edit page) {
     page.add(@voice.pick([
       "Meher narrows her eyes. “That,” she says slowly, “was technically conversation.”",
       "“What a lot of things you find to chat about,” says Meher. Her mouth is twitching.",
