@@ -5,11 +5,17 @@
   not", it works as "of course not" does, so it refuses to visit. "Of course, not a problem" is a yes.
 - She can ask for a promise and for her tea, or for two promises, in one reply. Which does a yes
   answer? Here it answers both, so that no promise is lost, and a bare "I promise" makes both
-  promises. A no answers only the last.
+  promises. A no answers only the last, but "I can't promise" always answers the promise.
 - Is "dab lemon on the peacock before Bunty comes" a guess? Here it is, like any statement with both
   a picture and a man in it, so it gets her no lemon.
-- Should "yes, don't worry" get her the tea that she has asked for? Here it's only comfort. A yes
-  outweighs whatever follows only when she has asked for a promise.
+- Is "I won't tell Bunty you cried" a promise not to help him? Here any promise not to tell him
+  something is, so an open hint breaks it. It could be a general promise, which nothing breaks.
+- How long does her request for a promise stay open? Here a bare "I promise" answers her latest one
+  even hours later, and she then recalls asking at the time of the answer. It could lapse.
+- Is "I'll hold your tea like a butler" care as well as a promise? Here it's only a promise, so she
+  may go on to complain of neglect. "I'll feed you" is only care. Each could be both.
+- Is "I'll visit by train" a hint at breakfast? Here it names a picture, so it's an open one and can
+  break a promise not to help him. A promise could count as no answer to him.
 - Should a verdict count help that was given before the promise was made? Here it does. After an open
   hint, "I'll help him" is kept with no more help, and "I won't help him" is kept technically.
 - Should easing her homesickness count in your favour however you do it? Here it counts only if a
@@ -40,26 +46,39 @@
   minutes, after a second for 40, and so on. Naming the right relative gets his side of the story.
 - In a guess, "the" and whatever she calls the man stand for his story, as in "the fool was Bunty",
   unless the line names a picture or says which fool. "Bunty is a genius" isn't a guess.
+- "Is it Papa?" is a guess at the story in hand, but "is it Papa's birthday?" isn't. "I doubt …" and
+  "no way …" deny a guess or a hint. "Don't worry", "why not" and "isn't it?" deny nothing.
 - A guess is the same whichever of a man's titles it uses, with or without "the", "your" or "her".
 - She'll react to a guess at the whole name once three letters are found, but it uncovers none.
-  Once two are found, she takes a stray word that fits them for such a guess, and offers no topic.
+  Once two are found, she asks if a stray word that fits them was a name, and then offers a topic.
 - When she's prickly she won't discuss the groom, and when she's giddy she tells all his habits at
   once. A mood passes in 35 minutes, or sooner with a kind word.
 - She waits half an hour for something that she needs, and then turns prickly.
-- While she needs something, a line that would meet the need still does if it also mentions her
-  hands, a picture, a man or another need. Questions, guesses and promises don't, and "tell me about
-  Nanaji's laddoos" or "ok, let me see your hands" counts as a question.
+- While she needs something, a line that would meet the need still does if it also makes a remark, or
+  mentions her hands, a picture, a man or another need. Questions, guesses and promises don't, and
+  "tell me about Nanaji's laddoos" or "ok, let me see your hands" counts as a question.
+- "No tea", "I can't hold it" and "get your own tea" are a no, if the line says nothing more.
 - `sleep` skips to two, to four or to breakfast. It annoys her, and breaks a promise to stay awake.
+  The line may say for how long, but any other word or a question mark makes it only talk.
 - A promise is "I promise …", "I swear …", a yes when she asks for one, or "I'll …" or "I won't …".
   README.md says when "I'll …" isn't one. That holds at breakfast too.
+- A promise counts whatever sentences are beside it, and its own clause says what it's about. If a line
+  makes several, she holds you to the first that's about hints, sleep or visiting. "Can't promise" and
+  the like are refusals, even with "but I'll try".
+- "I promise, …" or "I won't, …" answers her request, as does an echo of it such as "I won't tell" or
+  "I'll come". "I promise I won't" is no promise to visit.
 - While her request awaits an answer, a line that begins with a yes makes that promise, whatever
   follows, unless it states its own promise or says "I can't promise". If the line also gives her what
   she needs, she has both. A glance at her hands, the notes or the promises leaves the request open.
 - The first letter comes with a request not to give him hints, unless it ends the night.
 - "Absolutely", "definitely" and "certainly" are yeses. "I won't" and "of course not" agree not to
-  sleep or give hints, and refuse to visit. "No hints" agrees to the request about hints.
+  sleep or give hints, and refuse to visit. "No hints", "not a word" and "my lips are sealed" agree
+  to the request about hints.
 - She quotes remarks of 3 to 20 words, at least a quarter of an hour later.
 - He begs three times. A false hint or a sly one doesn't break a promise not to help him.
+- At breakfast, "I won't tell you" and "I'll help you" are promises about him, unless the line names
+  her. A thing from a story is a sly hint even in "can I have the pickle?", unless the line is about
+  telling him. Naming a picture whose letter he already has isn't open help.
 - You were good company if you met her needs or talked her out of homesickness at least three more
   times than you let her down. Then she gives you leave to help him, if you ask. If you also broke no
   promise, she shows you an eleventh picture. A promise to help him is broken if he had no true hint.
