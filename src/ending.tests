@@ -127,3 +127,27 @@ test "a hint breaks my promise to her request, and the one that I've just made t
   expect outcome(game, "the mango").0 == :broken
   expect outcome(sit_up("notes"), "I won't tell you; the mango") == (:broken, false)
 }
+
+test "a hint doesn't break my promise to keep her secret" {
+  promise = each(
+    "I won't tell Bunty you cried",
+    "I promise I won't tell him you let the kite go",
+    "I promise I won't tell Ma a word",
+  )
+  expect outcome(sit_up(promise), "peacock") == (:outstanding, true)
+}
+
+test "of three promises not to tell, a hint breaks the one about the letters" {
+  var game = Game(7)
+  _ = play(edit game, [
+    "I promise I won't tell Ma a word",
+    "I promise I won't tell him you let the kite go",
+    "I won't tell him where the letters are",
+  ])
+  _ = play(edit game, ["sleep", "sleep", "sleep", "peacock"])
+  expect play(edit game, ["promises"]).ends_with(
+    "At 12:00 you said ‘I promise I won't tell Ma a word’. "
+      + "At 12:05 you said ‘I promise I won't tell him you let the kite go’. "
+      + "At 12:10 you said ‘I won't tell him where the letters are’. Broken."
+  )
+}
