@@ -98,3 +98,17 @@ test "a not beside a bare promise doesn't make it one about hints" {
   _ = breakfast.say("I promise, it's not too late")
   expect breakfast.memory.promises[0].duty == :other
 }
+
+test "what I won't tell him to his face is about hints just when it would be behind his back" {
+  (words, duty) = each(
+    ("I won't say a word to you", Duty.no_hints),
+    ("I won't tell you where your name is", Duty.no_hints),
+    ("No hints for you, I swear", Duty.no_hints),
+    ("I won't tell you she cried", Duty.other),
+    ("I won't tell Meher", Duty.other),
+    ("No hints for Golu, I swear", Duty.other),
+  )
+  var breakfast = breakfast_after([])
+  _ = breakfast.say(words)
+  expect breakfast.memory.promises.map(promise => promise.duty) == [duty]
+}

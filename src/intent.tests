@@ -357,3 +357,85 @@ test "pointing at a man is a guess, but not pointing at something of his" (man: 
     }
   }
 }
+
+// Ways of promising not to tell. `#` stands for who isn't told.
+table Silence | text: Str {
+  tell        | "I won't tell #"
+  sworn       | "I promise I'll never tell #"
+  anything    | "I swear not to tell # anything"
+  nothing     | "I'll tell # nothing"
+  word        | "I won't say a word to #"
+  breath      | "Don't worry, I won't breathe a word to #"
+  clipped     | "I promise, not a word to #"
+  forsworn    | "I'll never, ever tell #"
+  hint        | "I won't give # a hint"
+}
+
+// Some of these have words that would make another promise, if they were the deed.
+table Confidence | text: Str {
+  tears          | "that you cried"
+  kite           | "about the kite"
+  story          | "that you let the kite go"
+  vague          | "about that"
+  nap            | "that you fell asleep"
+  city           | "about Pune"
+  favor          | "that I had to help him"
+  post           | "about your love letters"
+  opinion        | "that you hate his name"
+  lost           | "that you have no clue"
+  sweets         | "where the laddoos are"
+}
+
+const the_groom: [Str] = ["him", "Bunty", "the groom", "your fiancé", "anyone", "a soul"]
+const other_people: [Str] = ["Ma", "Papa", "Golu", "the aunts", "his mother", "Bunty's aunt", "you"]
+
+const his_quarry: [Str] = [
+  "",
+  "about the clues",
+  "about the letters",
+  "where the letters are",
+  "about his name",
+  "what his real name is",
+  "where you hid his name",
+  "where to look",
+  "about the letter in the mango",
+]
+
+test "not telling is about hints just when it keeps them, or nothing else, from him" (
+  silence: Silence,
+  confidence: Confidence,
+) {
+  for hearer in the_groom + other_people {
+    promise = silence.text.replace("#", hearer)
+    for quarry in his_quarry {
+      line = "{promise} {quarry}"
+      duty = if the_groom.has(hearer) { Duty.no_hints } else { Duty.other }
+      expect (line, read(line)) == (line, :promise(duty))
+    }
+
+    // A hint about a picture is a hint.
+    is_hint = silence == :hint and confidence == :kite and the_groom.has(hearer)
+    line = "{promise} {confidence.text}"
+    expect (line, read(line)) == (line, :promise(if is_hint { :no_hints } else { :other }))
+  }
+}
+
+test "not telling is about hints when it names nobody, unless it says what" (
+  confidence: Confidence,
+) {
+  for promise in [
+    "I won't tell",
+    "I won't say a word",
+    "I'll say nothing",
+    "I'll keep quiet",
+    "I'll keep my mouth shut",
+    "I swear my lips are sealed",
+  ] {
+    for rest in ["", " at breakfast", " about the letters", " even if he begs"] {
+      expect (promise + rest, read(promise + rest)) == (promise + rest, :promise(:no_hints))
+    }
+
+    line = "{promise} {confidence.text}"
+    expect (line, read(line)) == (line, :promise(:other))
+  }
+}

@@ -853,3 +853,11 @@ test "talk about a man isn't a guess at the story in hand" {
 
   expect night.puzzle.letters_found() == 0 and night.puzzle.wrong_guesses.is_empty()
 }
+
+test "an echo of her request about hints is recalled as an answer to it" {
+  answer = each(echoes(:no_hints) + ["I won't tell anyone", "yes, I won't say a thing"])
+  var night = asked_for(:no_hints)
+  _ = night.say(answer)
+  expect night.say("promises")
+    .ends_with("At 12:15 I asked you not to help him, and you said ‘{answer}’.")
+}
