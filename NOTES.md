@@ -8,8 +8,8 @@
   promises. A no answers only the last, but "I can't promise" always answers the promise.
 - Is "dab lemon on the peacock before Bunty comes" a guess? Here it is, like any statement with both
   a picture and a man in it, so it gets her no lemon.
-- Is "I won't tell Bunty you cried" a promise not to help him? Here any promise not to tell him
-  something is, so an open hint breaks it. It could be a general promise, which nothing breaks.
+- Is "yes, I won't tell him about the mango" a yes to her request about hints? Here it isn't, as no
+  line is that states its own promise. That one is general, so no hint breaks it. It could be both.
 - How long does her request for a promise stay open? Here a bare "I promise" answers her latest one
   even hours later, and she then recalls asking at the time of the answer. It could lapse.
 - Is "I'll hold your tea like a butler" care as well as a promise? Here it's only a promise, so she
@@ -34,6 +34,7 @@
 7. I'm never stuck: when she can't follow me she offers a topic, and it costs me none of the night.
 8. When I give her what she has asked for, she doesn't blame me for neglect.
 9. A guess that she refuses gets the same reply, whether it's right or wrong.
+10. A hint breaks only a promise not to help him.
 
 ## Other rules that a player would notice
 - Everyone calls the groom Bunty. The name on her hands is his formal one, which nobody uses.

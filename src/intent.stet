@@ -68,7 +68,7 @@ pub fn is_denial(said: Sentence) -> Bool {
 // `meaning`, unless it states a promise of its own or refuses to make one.
 pub fn agrees(said: Sentence, meaning: Intent, duty: Duty) -> Bool {
   if meaning is :promise(stated) {
-    return stated is none | some(:other) and promise_words.echoes(said, duty)
+    return promise_words.leaves_it_open(said, stated) and promise_words.echoes(said, duty)
   }
 
   if promise_words.is_refusal(said) { return false }

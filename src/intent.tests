@@ -59,8 +59,9 @@ test "care and kind words" {
 }
 
 test "promises, and what they promise" {
-  secrecy = each("I won't tell him about the kite", "I promise: no hints", "I swear, not a word")
+  secrecy = each("I won't tell him where to look", "I promise: no hints", "I swear, not a word")
   expect read(secrecy) == :promise(:no_hints)
+  expect read("I won't tell him about the kite") == :promise(:other)
   expect read("I'll help Bunty") == :promise(:help_him)
   expect read("I promise not to fall asleep") == :promise(:stay_awake)
   expect read("I'll visit you in Pune") == :promise(:visit)
@@ -438,4 +439,17 @@ test "not telling is about hints when it names nobody, unless it says what" (
     line = "{promise} {confidence.text}"
     expect (line, read(line)) == (line, :promise(:other))
   }
+}
+
+test "a promise that only has the words of one about hints is a general promise" {
+  line = each(
+    "I'll never find the letters",
+    "I won't have a clue",
+    "I won't keep the letters from him",
+    "I won't keep quiet about his name",
+    "I won't say no to him",
+    "I won't tell anyone I'll help him",
+    "I'll keep quiet and not tell him you cried",
+  )
+  expect read(line) == :promise(:other)
 }

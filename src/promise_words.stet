@@ -178,6 +178,12 @@ pub fn echoes(said: Sentence, duty: Duty) -> Bool {
   })
 }
 
+// Whether a promise leaves it to her request to say what it's about, as "I won't tell" may.
+pub fn leaves_it_open(said: Sentence, stated: Duty?) -> Bool {
+  stated is none | some(:other)
+    or (stated == :no_hints and not pledges_in(said).all(pledge => says_nothing_more(pledge)))
+}
+
 // At breakfast, "I won't tell you" is said to him, unless it names her.
 pub fn duty_at_breakfast(said: Sentence) -> Duty {
   if said.has("meher") { return duty_stated(said) else :other }
@@ -201,20 +207,28 @@ pub fn duty_stated(said: Sentence, is_to_him: Bool = false) -> Duty? {
 
   if is_to_him { deeds = deeds.map(deed => about_him(deed)) }
   duties = deeds.filter_map(deed => if is_forsworn { duty_to_refrain(deed) } else { duty_in(deed) })
-  duties.first() else (if said.starts(no_hints) { :no_hints } else { :other })
+  duties.first() else (if opens_with_no_hints(said) { :no_hints } else { :other })
+}
+
+fn opens_with_no_hints(said: Sentence) -> Bool {
+  said.starts(no_hints) and said.clauses().first() is some(opening) and keeps_only_hints(opening)
 }
 
 fn about_him(deed: Sentence) -> Sentence {
-  var turned = deed
-  for verb in ["tell", "help", "give", "show"] {
-    turned = turned.replacing("{verb} you", "{verb} him")
+  var turned = deed.replacing("your name", "his name")
+  for word in ["tell", "telling", "help", "give", "giving", "show", "to", "for"] {
+    turned = turned.replacing("{word} you", "{word} him")
   }
 
   turned
 }
 
 fn duty_in(clause: Sentence) -> Duty? {
-  if duty_to_act(clause.before_denial()) is some(duty) { return duty }
+  deed = clause.before_denial()
+  if deed.has(hushing) and keeps_only_hints(clause) { return :no_hints }
+
+  // "I'll keep quiet about Pune" isn't about visiting.
+  if duty_to_act(deed.up_to(hushing)) is some(duty) { return duty }
   if clause.is_negative() or clause.has(no_hints) { duty_to_refrain(clause) } else { none }
 }
 
@@ -223,7 +237,6 @@ fn is_about_him(said: Sentence) -> Bool {
 }
 
 fn duty_to_act(deed: Sentence) -> Duty? {
-  if deed.has("keep quiet, lips are sealed, mouth shut") { return :no_hints }
   if deed.has("help him, help bunty, help the groom") { return :help_him }
   if deed.has("give a hint, drop a hint") or (deed.has("a hint") and is_about_him(deed)) {
     return :help_him
@@ -234,9 +247,60 @@ fn duty_to_act(deed: Sentence) -> Duty? {
   none
 }
 
-fn duty_to_refrain(deed: Sentence) -> Duty? {
-  if deed.has("a word, a soul, hint, hints, clue, clues") { return :no_hints }
-  if is_about_him(deed) and deed.has("tell, help, show, say") { return :no_hints }
+fn duty_to_refrain(clause: Sentence) -> Duty? {
+  deed = clause.up_to(telling)  // "I won't tell him you fell asleep" isn't about staying awake.
+  if keeps_only_hints(clause) and not deed.has(hushing) { return :no_hints }
+  if is_about_him(deed) and deed.has("help") { return :no_hints }
   if deed.has("sleep, asleep, doze, nod off") { return :stay_awake }
   none
+}
+
+const telling = """
+  tell, telling, say, saying, mention, reveal, show him, show bunty, let him know, let bunty know,
+  a word, one word, a single word, a soul, a single soul, a living soul
+  """
+
+const hushing = "keep quiet, my lips are sealed, lips are sealed, mouth shut"
+
+const hinting = "hint, hints, clue, clues, no help"
+
+// What he's after at breakfast.
+const quarry = """
+  {hinting}, letter, letters, his name, the name, bunty is name, real name, where to look,
+  which picture, which pictures, which story, which stories, hiding places
+  """
+
+// These say neither what's kept quiet, nor that it's kept from anyone but him.
+const trimmings = """
+  do not worry, trust me, you know, promise you, give you my word, you have my word, on my life,
+  that is a promise, that i, no i, yes i, yeah i, meher i, him meher, cross my heart, my word,
+  not forget to, never forget to, he will not get, he will get, he gets, from me, out of me,
+  or help, help or, no matter what, no matter how much, however much, when he, he begs, he asks,
+  begs, asks, at breakfast, in the morning, tomorrow, tonight, at all, so much as, of course,
+  all right, ok, okay, sure, fine, oh, well, so, then, and, or, honestly, obviously, really,
+  absolutely, definitely, certainly, solemnly, pinky, promise, swear, vow, i, we, am, going, will,
+  would, be, to, not, never, ever, even, just, give, breathe, keep my, for, him, bunty, anyone,
+  anybody, no one, nobody, anything, nothing, a, single, thing
+  """
+
+// These may say more about the quarry, as in "where you hid the letter in the mango".
+const whereabouts = """
+  you hid, you have hidden, your hands, her hands, look at, about, what, where, which, how, find,
+  is, are, has, have, hidden, hiding, in, on, of, the, his, any, no, one, more, little, tiny,
+  smallest, slightest, drop, giving, show, away, picture, pictures
+  """
+
+// Whether a promise not to tell says no more than that, or keeps nothing but his quarry from him.
+// A word that isn't listed leaves room for doubt, and so makes it a general promise.
+fn keeps_only_hints(clause: Sentence) -> Bool {
+  is_about_telling = clause.has("{telling}, {hushing}, {hinting}")
+    or (clause.has("give, giving, show") and clause.has(quarry))
+  if not is_about_telling or clause.has("have a clue, have no clue") { return false }
+  said = vocabulary.with_usual_names(clause)
+  var listed = "{telling}, {hushing}, {trimmings}"
+  if said.has(quarry) {
+    listed = "{quarry}, {listed}, {whereabouts}, {vocabulary.pictures()}"
+  }
+
+  said.replacing(listed, "").words.is_empty()
 }

@@ -139,11 +139,13 @@ pub fn Sentence.is_negative(self) -> Bool {
       .any(clause => clause.replacing(asides, "").has(negatives) and not clause.expects_yes())
 }
 
-// The words before the first denial: "I'll visit and" in "I'll visit and never leave".
-pub fn Sentence.before_denial(self) -> Sentence {
-  marked = @replacing(asides, "").replacing(negatives, "not")
-  Sentence(marked.spaced.cut_text(" not ").0)
+// The words before the first of these phrases, or all of them if it has none.
+pub fn Sentence.up_to(self, phrases: Str) -> Sentence {
+  Sentence(@replacing(phrases, "|").spaced.cut('|').0)
 }
+
+// The words before the first denial: "I'll visit and" in "I'll visit and never leave".
+pub fn Sentence.before_denial(self) -> Sentence { @replacing(asides, "").up_to(negatives) }
 
 // Whether one letter was added, dropped or changed, or two neighbors were swapped.
 fn is_one_slip(a: [u8], b: [u8]) -> Bool {

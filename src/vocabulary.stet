@@ -151,10 +151,13 @@ pub fn need_meant(said: Sentence) -> Need? {
   Need.all.first_where(need => said.has(need_words(need)))
 }
 
-// Every word for a picture or a man.
+// Every word for a picture.
+pub fn pictures() -> Text {
+  Motif.all.map(motif => "{motif.name}, {other_names(motif)}").join(", ")
+}
+
 pub fn pictures_and_men() -> Text {
-  pictures = Motif.all.map(motif => "{motif.name}, {other_names(motif)}")
-  (pictures + Man.all.map(man => Text(titles(man)))).join(", ")
+  ([pictures()] + Man.all.map(man => Text(titles(man)))).join(", ")
 }
 
 // The things in her stories, and her small talk by the titles that she gives it.
