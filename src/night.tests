@@ -861,3 +861,28 @@ test "an echo of her request about hints is recalled as an answer to it" {
   expect night.say("promises")
     .ends_with("At 12:15 I asked you not to help him, and you said ‘{answer}’.")
 }
+
+test "I promise doesn't answer a request from hours ago" {
+  var night = asked_for(:stay_awake)
+  while night.now < 240 { _ = night.say("wait") }
+  expect night.say("kite").contains("He must never know")
+  expect night.say("I promise").starts_with("“Promise what?")
+  expect not night.say("sleep").contains("I only mention it")
+  expect night.say("promises").ends_with("by heart. At 4:10 you said ‘I promise’.")
+}
+
+test "I promise answers her in the thirtieth minute, and she recalls when she asked" {
+  var night = asked_for(:stay_awake)
+  for line in ["wait", "mango"] { _ = night.say(line) }
+  expect night.say("I promise").starts_with("“I'll hold you to that. Not literally.”")
+  expect night.say("promises")
+    .ends_with("At 1:40 I asked you to stay awake, and you said ‘I promise’.")
+}
+
+test "five minutes later it's a general promise" {
+  var night = asked_for(:stay_awake)
+  for line in ["wait", "mango", "sorry"] { _ = night.say(line) }
+  expect night.say("I promise").starts_with("“Promise what?")
+  _ = night.say("sleep")
+  expect night.say("promises").ends_with("by heart. At 2:15 you said ‘I promise’.")
+}
