@@ -886,3 +886,73 @@ test "five minutes later it's a general promise" {
   _ = night.say("sleep")
   expect night.say("promises").ends_with("by heart. At 2:15 you said ‘I promise’.")
 }
+
+// Ways to let time pass, to bring on the request that comes with the first letter, and to answer.
+table Turn | text: Str = name {
+  wait
+  sleep
+  kite
+  notes
+  yes
+  sorry
+  caught   | "the mango was Bunty"
+  promise  | "I promise"
+}
+
+fn Night.shown_time(self) -> Text { @status().cut_text(" am").0.trim_prefix("[ ") }
+
+test "she recalls just the requests that she made, and a late I promise answers none" (
+  turns: List<Turn>,
+) {
+  for waits in [0, 4, 14, 18] {
+    var night = new_night(7), truths = List<Text>(), latest: (Duty, Int, Text)? = none
+    lines = ["mango"] + List.filled(waits, "wait") + turns.map(turn => turn.text)
+    var has_just_asked = false
+    for line in lines {
+      if night.is_over() { break }
+      (now, shown) = (night.now, night.shown_time())
+      reply = night.say(line)
+      if line == "I promise" {
+        expected = if latest is some((duty, at, time)) and now - at <= 30 {
+          "At {time} I asked you {duty.wording}, and you said ‘I promise’."
+        } else {
+          "At {shown} you said ‘I promise’."
+        }
+
+        // If she has just asked for two, the line makes both.
+        expect night.memory.promises.last_items(if has_just_asked { 2 } else { 1 })
+          .any(promise => promise.recalled() == expected)
+      }
+
+      if latest is some((duty, _, _)) and night.memory.has_promised(duty) { latest = none }
+      has_just_asked = has_just_asked and line == "notes"
+      for duty in requests {
+        if reply.contains(request(duty)) {
+          truths.push("At {night.shown_time()} I asked you {duty.wording},")
+          latest = (duty, night.now, night.shown_time())
+          has_just_asked = true
+        }
+      }
+
+      for promise in night.memory.promises {
+        recalled = promise.recalled()
+        expect not recalled.contains("I asked you")
+          or truths.any(truth => recalled.starts_with(truth))
+      }
+    }
+  }
+}
+
+test "the request that comes with a letter is timed from the status line after it" {
+  delay = each(0, 5, 30, 35)
+  var night = asked_for(:no_hints)
+  for _ in 0..delay by 5 { _ = night.say("sorry") }
+  _ = night.say("I promise")
+  expect night.say("promises").ends_with(
+    if delay <= 30 {
+      "At 12:15 I asked you not to help him, and you said ‘I promise’."
+    } else {
+      "At 12:50 you said ‘I promise’."
+    }
+  )
+}
