@@ -10,8 +10,8 @@
   a picture and a man in it, so it gets her no lemon.
 - Is "yes, I won't tell him about the mango" a yes to her request about hints? Here it isn't, as no
   line is that states its own promise. That one is general, so no hint breaks it. It could be both.
-- How long does her request for a promise stay open? Here a bare "I promise" answers her latest one
-  even hours later, and she then recalls asking at the time of the answer. It could lapse.
+- Does a bare "I promise" at breakfast answer a request from the night's last half hour? Here it
+  doesn't, since he has begged in between and it may be said to him. It's a general promise.
 - Is "I'll hold your tea like a butler" care as well as a promise? Here it's only a promise, so she
   may go on to complain of neglect. "I'll feed you" is only care. Each could be both.
 - Is "I'll visit by train" a hint at breakfast? Here it names a picture, so it's an open one and can
@@ -35,6 +35,7 @@
 8. When I give her what she has asked for, she doesn't blame me for neglect.
 9. A guess that she refuses gets the same reply, whether it's right or wrong.
 10. A hint breaks only a promise not to help him.
+11. When she says that she asked me something at a certain time, she did.
 
 ## Other rules that a player would notice
 - Everyone calls the groom Bunty. The name on her hands is his formal one, which nobody uses.
@@ -71,6 +72,9 @@
 - While her request awaits an answer, a line that begins with a yes makes that promise, whatever
   follows, unless it states its own promise or says "I can't promise". If the line also gives her what
   she needs, she has both. A glance at her hands, the notes or the promises leaves the request open.
+- A bare "I promise" answers her latest request for 30 minutes, up to and including the thirtieth.
+  After that it's a general promise. The minutes count from the status line that followed the request,
+  and that's the time in "At … I asked you".
 - The first letter comes with a request not to give him hints, unless it ends the night.
 - "Absolutely", "definitely" and "certainly" are yeses. "I won't" and "of course not" agree not to
   sleep or give hints, and refuse to visit. "No hints", "not a word" and "my lips are sealed" agree

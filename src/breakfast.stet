@@ -95,9 +95,7 @@ pub fn Breakfast.hear(edit self, line: Str, edit page: Page) {
   // Whatever she takes for a promise is remembered, word for word, and nothing else is.
   claim if promise_words.is_promise(heard) {
     duty = promise_words.duty_at_breakfast(heard)
-    @memory.promises
-      == old @memory.promises
-        + [Promise { words: line, at: breakfast_time, duty, is_answer: false }]
+    @memory.promises == old @memory.promises + [Promise { words: line, at: breakfast_time, duty }]
   } else {
     @memory.promises == old @memory.promises
   }
@@ -145,7 +143,7 @@ pub fn Breakfast.hear(edit self, line: Str, edit page: Page) {
   is_promise = promise_words.is_promise(said)
   if is_promise {
     duty = promise_words.duty_at_breakfast(said)
-    @memory.add_promise(Promise { words: line, at: breakfast_time, duty, is_answer: false })
+    @memory.add_promise(Promise { words: line, at: breakfast_time, duty })
     page.add("“Another promise,” Meher murmurs. “I'm still counting.”")
   }
 

@@ -72,7 +72,7 @@ fn Night.witness(edit self, event: Event, edit page: Page) {
   if event.text is some(text) { page.add(text) }
   match event.effect {
     :turns(mood) => @turn(mood)
-    :asks(duty) => @ask_for_promise(duty, edit page)
+    :asks(duty) => @ask_for_promise(duty, @now, edit page)
     :needs(need) => {
       @need = need
       @need_since = @now

@@ -108,8 +108,11 @@ fn Night.show_letter(edit self, motif: Motif, position: Position, edit page: Pag
     """)
 
   // If this guess ends the night, an answer would be taken for one to him.
-  has_time = clock.after(@now, word_minutes) < breakfast_time
-  if @puzzle.letters_found() == 1 and has_time { @ask_for_promise(:no_hints, edit page) }
+  ends_at = clock.after(@now, word_minutes)
+  if @puzzle.letters_found() == 1 and ends_at < breakfast_time {
+    @ask_for_promise(:no_hints, ends_at, edit page)
+  }
+
   if @puzzle.letters_found() == name_size {
     page.add("""
       That's all five. You say it aloud, since she can't: {@puzzle.secret.name}. She shuts her eyes.

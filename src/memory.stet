@@ -18,7 +18,7 @@ pub data Promise {
   words: Text,  // just as they were typed
   at: Minute,
   duty: Duty,
-  is_answer: Bool,  // the words only agree to what she asked, as "yes" does
+  asked_at: Minute? = none,  // when she asked for it, if the words only agree, as "yes" does
 }
 
 pub type Flavor = kind | rude | accusing | nosy | plain
@@ -131,8 +131,8 @@ pub fn quoted(words: Str) -> Text {
 }
 
 pub fn Promise.recalled(self) -> Text {
-  asked = if @is_answer { " I asked you {@duty.wording}, and" } else { "" }
-  "At {clock.on_the_clock(@at)}{asked} you said {quoted(@words)}"
+  asked = if @asked_at is not none { " I asked you {@duty.wording}, and" } else { "" }
+  "At {clock.on_the_clock(@asked_at else @at)}{asked} you said {quoted(@words)}"
 }
 
 pub fn Remark.recalled(self) -> Text { "At {clock.on_the_clock(@at)} you said {quoted(@words)}" }

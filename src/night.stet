@@ -29,6 +29,9 @@ const word_minutes = 5
 // What she has just asked, which a "yes" or a "no" would answer.
 type Awaited = topic(Topic) | care(Need) | promise(Duty)
 
+// A promise that she has asked for, and the time on the status line after she did.
+data Request { duty: Duty, at: Minute }
+
 pub type Night {
   pub readonly puzzle: Puzzle,
   pub readonly memory: Memory = Memory(),
@@ -42,7 +45,7 @@ pub type Night {
   in_hand: Motif? = none,       // the story that "it" refers to
   last_topic: Topic? = none,    // what "go on" refers to
   awaited: List<Awaited> = [],  // a reply can end with two questions
-  requested: Duty? = none,      // what a bare "I promise" would promise
+  requested: Request? = none,   // her latest, until it's granted or refused
   last_quoted: Minute = 0,
   last_offered: Size = 0,
   sulks_until: Minute = 0,  // she hears no guess before this

@@ -318,7 +318,8 @@ test "a yes to her request is that promise, in my words, whatever follows" (rest
       var night = copy before
       words = followed_by(yes, rest)
       _ = night.say(words)
-      expect night.memory.promises == [Promise { words, at: before.now, duty, is_answer: true }]
+      expect night.memory.promises
+        == [Promise { words, at: before.now, duty, asked_at: before.now }]
       expect night.puzzle == before.puzzle and night.now == before.now + 5
     }
   }
@@ -564,7 +565,7 @@ test "whenever the first letter is found, a yes answers all that she has just as
       var after = copy night
       _ = after.say(words)
       expect after.memory.promises
-        == wanted.map(duty => Promise { words, at: night.now, duty, is_answer: true })
+        == wanted.map(duty => Promise { words, at: night.now, duty, asked_at: night.now })
       if is_in_need {
         expect after.need is none and after.goodwill == night.goodwill + 1
       }

@@ -1,6 +1,8 @@
 // Promises, asked for and offered.
 part of night
 
+const request_minutes = 30  // how long a bare "I promise" still answers her
+
 table request(duty: Duty) -> Str {
   :no_hints   => "“Listen. He'll come crawling to you at breakfast. Promise you won't give him a hint.”"
   :stay_awake => "You yawn, and she sees it. “Promise me you won't fall asleep. I mean it. Promise.”"
@@ -16,10 +18,11 @@ table thanks(duty: Duty) -> Str {
   :other      => "That's a promise, you know. I'm keeping it with the others."
 }
 
-fn Night.ask_for_promise(edit self, duty: Duty, edit page: Page) {
+// `at` is what the clock will say when her reply ends.
+fn Night.ask_for_promise(edit self, duty: Duty, at: Minute, edit page: Page) {
   if @memory.has_promised(duty) or @awaited.has(:promise(duty)) { return }
   page.add(request(duty))
-  @requested = duty
+  @requested = Request { duty, at }
   @awaited.push(:promise(duty))
 }
 
@@ -30,13 +33,11 @@ fn Night.take_promise(edit self, words: Str, stated: Duty?, edit page: Page) {
   claim @memory.breaks_only(old @memory, none)
   claim @has_only_waited(old self)
 
-  is_answer = stated is none
-    and @requested is some(asked)
-    and promise_words.goes_along(Sentence(words), asked)
-  duty = (if is_answer { @requested } else { stated }) else :other
-  @remember(Promise { words, at: @now, duty, is_answer })
+  answered = if stated is none { @request_answered_by(words) } else { none }
+  duty = answered?.duty else stated else :other
+  @remember(Promise { words, at: @now, duty, asked_at: answered?.at })
   page.add_speech(
-    if stated is none and not is_answer {
+    if stated is none and answered is none {
       "Promise what? No, never mind, I'll take it. I'll fill in the amount later."
     } else if duty == :other {
       @voice.pick([
@@ -51,10 +52,17 @@ fn Night.take_promise(edit self, words: Str, stated: Duty?, edit page: Page) {
   @pass(word_minutes, edit page)
 }
 
-// The words agree to what she has just asked.
+// `words` are a bare promise.
+fn Night.request_answered_by(self, words: Str) -> Request? {
+  asked = try @requested
+  is_recent = @now - asked.at <= request_minutes
+  if is_recent and promise_words.goes_along(Sentence(words), asked.duty) { asked } else { none }
+}
+
+// The words agree to what she has just asked, so the clock hasn't moved since.
 fn Night.take_answer(edit self, words: Str, duties: [Duty], edit page: Page) {
   claim every duty in duties {
-    @memory.promises.has(Promise { words, at: old @now, duty, is_answer: true })
+    @memory.promises.has(Promise { words, at: old @now, duty, asked_at: old @now })
   }
 
   claim @memory.promises.size == old @memory.promises.size + duties.size
@@ -64,7 +72,7 @@ fn Night.take_answer(edit self, words: Str, duties: [Duty], edit page: Page) {
   claim @has_only_waited(old self)
 
   for duty in duties {
-    @remember(Promise { words, at: @now, duty, is_answer: true })
+    @remember(Promise { words, at: @now, duty, asked_at: @now })
     page.add_speech(thanks(duty))
   }
 
@@ -72,7 +80,7 @@ fn Night.take_answer(edit self, words: Str, duties: [Duty], edit page: Page) {
 }
 
 fn Night.remember(edit self, promise: Promise) {
-  if @requested == promise.duty { @requested = none }
+  if @requested?.duty == promise.duty { @requested = none }
   @memory.add_promise(promise)
   if @mood != :giddy and promise.duty != :help_him { @turn(:easy) }
 }

@@ -19,7 +19,7 @@ fn Night.respond(
 
   // So is whatever she takes for a yes to her request, as a promise to do what she asked.
   claim every duty in agreed {
-    @memory.promises.has(Promise { words: line, at: old @now, duty, is_answer: true })
+    @memory.promises.has(Promise { words: line, at: old @now, duty, asked_at: old @now })
   }
 
   // She remembers nothing but this line and its time, and only quotes what she remembers.
