@@ -112,3 +112,14 @@ test "what I won't tell him to his face is about hints just when it would be beh
   _ = breakfast.say(words)
   expect breakfast.memory.promises.map(promise => promise.duty) == [duty]
 }
+
+test "let me think asks nothing, and no mango rules it out" {
+  var night = Night(secrets.deal(7)), page = Page()
+  while not night.is_over() { night.hear("sleep", edit page) }
+  var breakfast = Breakfast.after(night, edit page)
+  expect breakfast.say("let me think").starts_with("Meher yawns enormously.")
+  expect breakfast.say("let me see, try the kite").starts_with("He dives for the kite. “A!”")
+  expect breakfast.say("no mango").starts_with("“Not the mango,” he repeats")
+  expect breakfast.say("let me help him").ends_with("“So can he. No.”")
+  expect breakfast.say("No, mango").starts_with("He dives for the mango.")
+}

@@ -957,3 +957,9 @@ test "the request that comes with a letter is timed from the status line after i
     }
   )
 }
+
+test "let me think is no promise" {
+  var night = asked_for(:stay_awake)
+  _ = night.say("let me think")
+  expect night.memory.promises.is_empty()
+}
