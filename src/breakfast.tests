@@ -123,3 +123,36 @@ test "let me think asks nothing, and no mango rules it out" {
   expect breakfast.say("let me help him").ends_with("“So can he. No.”")
   expect breakfast.say("No, mango").starts_with("He dives for the mango.")
 }
+
+// Between them, these make every move at breakfast.
+table Answer | text: Str = name {
+  silence    | ""
+  point      | "try the kite"
+  hopeful    | "isn't the kite lovely?"
+  allude     | "pass the pickle"
+  rule_out   | "not the mango"
+  several    | "kite, moon"
+  no
+  denial     | "of course not"
+  promise    | "I won't tell you"
+  leave      | "may I?"
+  let_me     | "let me help him"
+  kabir
+  yes
+  notes
+  xyzzy
+}
+
+test "playing for time changes no answer to him" (answer: Answer) {
+  before = breakfast_after_devotion()
+  for pause in ["Let me think", "let me see", "let me just think"] {
+    for frame in ["# $", "#, $", "#... $", "$. #"] {
+      var plain = copy before, paused = copy before
+      line = frame.replace("#", pause).replace("$", answer.text)
+      expect (line, paused.say(line)) == (line, plain.say(answer.text))
+      expect paused.has_leave == plain.has_leave and paused.answers == plain.answers
+      expect paused.memory.promises.map(promise => promise.duty)
+        == plain.memory.promises.map(promise => promise.duty)
+    }
+  }
+}

@@ -67,3 +67,25 @@ test "every yes agrees, and its denial refuses" {
 }
 
 expect read("May I? It's only about the pickle") == :ask_leave
+
+test "no before a picture rules it out, and no with a pause doesn't" (motif: Motif) {
+  var names: List<Text> = [motif.name, motif.place]
+  names.extend(match motif {
+    :bicycle => ["bike", "bycycle"]
+    :mango => ["mangoes"]
+    :peacock => ["bird", "peacok"]
+    else => []
+  })
+
+  for name in names {
+    for frame in ["no $", "No $!", "sorry, no $", "no, no $", "there's no letter in the $"] {
+      line = frame.replace("$", name)
+      expect (line, read(line)) == (line, :rule_out(motif))
+    }
+
+    for frame in ["No, $", "no. $", "no - $", "no! the $", "no try the $", "no problem, $"] {
+      line = frame.replace("$", name)
+      expect (line, read(line)) == (line, :point(motif))
+    }
+  }
+}

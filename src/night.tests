@@ -963,3 +963,14 @@ test "let me think is no promise" {
   _ = night.say("let me think")
   expect night.memory.promises.is_empty()
 }
+
+test "playing for time makes her promise just when the rest of the line does" {
+  (duty, rest) = (each(requests), each("", "about it", "no", "yes", "all right", "of course not"))
+  before = asked_for(duty)
+  for pause in ["Let me think", "let me see,"] {
+    var plain = copy before, paused = copy before
+    _ = plain.say(rest)
+    _ = paused.say("{pause} {rest}")
+    expect paused.memory.has_promised(duty) == plain.memory.has_promised(duty)
+  }
+}
