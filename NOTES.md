@@ -84,6 +84,10 @@
 - At breakfast, "I won't tell you" and "I'll help you" are promises about him, unless the line names
   her. A thing from a story is a sly hint even in "can I have the pickle?", unless the line is about
   telling him. Naming a picture whose letter he already has isn't open help.
+- At breakfast, "let me think" and "let me see" ask nothing. Alone they get her suggestions, and
+  otherwise the rest of the line counts. "Let me help him" asks her leave. At night they're no yes to
+  a request for a promise, though what follows may be.
+- "No mango" and "no letter in the mango" rule it out, but "no, mango" points at it.
 - You were good company if you met her needs or talked her out of homesickness at least three more
   times than you let her down. Then she gives you leave to help him, if you ask. If you also broke no
   promise, she shows you an eleventh picture. A promise to help him is broken if he had no true hint.

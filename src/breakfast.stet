@@ -11,7 +11,6 @@ import ./page { Page }
 import ./portraits
 import ./promise_words
 import ./puzzle { Puzzle }
-import ./sentence { Sentence }
 import ./stories
 import ./voice { Voice }
 
@@ -90,7 +89,7 @@ pub fn Breakfast.status(self) -> Text {
 }
 
 pub fn Breakfast.hear(edit self, line: Str, edit page: Page) {
-  spec heard = Sentence(line)
+  spec heard = hints.heard(line)
 
   // Whatever she takes for a promise is remembered, word for word, and nothing else is.
   claim if promise_words.is_promise(heard) {
@@ -137,7 +136,7 @@ pub fn Breakfast.hear(edit self, line: Str, edit page: Page) {
     identical(self, old self) and Page.add(text: suggestion) called
   }
 
-  said = Sentence(line)
+  said = hints.heard(line)
 
   // A line can be both a promise and an answer to him, as "I won't tell you" is.
   is_promise = promise_words.is_promise(said)

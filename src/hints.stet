@@ -41,6 +41,9 @@ fn asks_leave(clause: Sentence) -> Bool {
     and (clause.is_question() or not clause.is_negative())
 }
 
+// The part of a line that counts.
+pub fn heard(line: Str) -> Sentence { Sentence(line).without(vocabulary.musing) }
+
 pub fn understand(said: Sentence) -> Move {
   if said.clauses().any(clause => asks_leave(clause)) { return :ask_leave }
   named = vocabulary.motifs_named(said)
@@ -48,7 +51,8 @@ pub fn understand(said: Sentence) -> Move {
   if is_refusal and not is_table_talk(said) { return :refuse }
   if named.size > 1 { return :point_several }
   if named.first() is some(motif) {
-    return if said.is_negative() { :rule_out(motif) } else { :point(motif) }
+    is_denied = said.is_negative() or vocabulary.says_no_to(said, motif)
+    return if is_denied { :rule_out(motif) } else { :point(motif) }
   }
 
   if vocabulary.motifs_alluded_to(said).first() is some(motif) { return :allude(motif) }

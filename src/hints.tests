@@ -1,4 +1,4 @@
-fn read(line: Str) -> Move { understand(Sentence(line)) }
+fn read(line: Str) -> Move { understand(heard(line)) }
 
 // Ways to send him to a picture, and ways to send him away from it. `$` stands for its name.
 const toward: [Str] = [

@@ -71,6 +71,13 @@ pub fn agrees(said: Sentence, meaning: Intent, duty: Duty) -> Bool {
     return promise_words.leaves_it_open(said, stated) and promise_words.echoes(said, duty)
   }
 
+  // "Let me think" agrees to nothing, though what follows it may.
+  if not said.starts(vocabulary.musing) { return assents_to(said, meaning, duty) }
+  remainder = said.without(vocabulary.musing)
+  assents_to(remainder, understand(remainder), duty)
+}
+
+fn assents_to(said: Sentence, meaning: Intent, duty: Duty) -> Bool {
   if promise_words.is_refusal(said) { return false }
   if said.starts("i will") and promise_words.echoes(said, duty) { return true }
   if is_denial(said) { return duty.is_to_refrain() }

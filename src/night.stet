@@ -140,6 +140,7 @@ fn Night.agree(edit self, awaited: Awaited?, edit page: Page) {
   match awaited {
     some(:topic(topic)) => @talk_about(topic, edit page)
     some(:care(need)) => @care(need, edit page)
+    some(:promise(_)) => @drift(edit page)  // "Let me think" would do for tea, but not for this.
     _ if @need is some(need) => @care(need, edit page)
     else => @offer_topic(edit page)
   }

@@ -98,6 +98,17 @@ pub fn Sentence.replacing(self, phrases: Str, by: Str) -> Sentence {
   Sentence { spaced: " {words.join(" ")} ", words, typed: @typed }
 }
 
+// The line as if a comma had been typed in place of each of these phrases.
+pub fn Sentence.without(self, phrases: Str) -> Sentence {
+  if not @has(phrases) { return self }
+  var kept = copy @typed
+  for phrase in phrases.split(',') {
+    if @has(phrase) { kept = kept.replace(phrase.trim(), ",") }
+  }
+
+  Sentence(kept)
+}
+
 // Like `has` for one word, but forgives a typing slip if the word is long enough to survive it.
 pub fn Sentence.has_roughly(self, word: Str) -> Bool {
   @words.any(typed => typed == word or (word.size >= 6 and is_one_slip(typed.bytes, word.bytes)))

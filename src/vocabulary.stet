@@ -11,6 +11,9 @@ pub const yeses = """
   certainly
   """
 
+// These only play for time.
+pub const musing = "let me think, let me see, let me just think, let me just see"
+
 table other_names(motif: Motif) -> Str {
   :peacock  => "bird, peahen"
   :mango    => "mangoes, mangos, paisley"
@@ -42,6 +45,16 @@ pub fn motifs_named(said: Sentence) -> List<Motif> {
   Motif.all.filter(
     motif => said.has_roughly(motif.name) or said.has(other_names(motif)) or said.has(motif.place)
   )
+}
+
+// "No mango" does, but "no, mango" doesn't.
+pub fn says_no_to(said: Sentence, motif: Motif) -> Bool {
+  var names = Set.of(said.words).keys().filter(word => Sentence(word).has_roughly(motif.name))
+  for name in "{other_names(motif)}, {motif.place}, letter, letters".split(',') {
+    names.push(name.trim())
+  }
+
+  names.any(name => said.has_unbroken("no {name}"))
 }
 
 pub fn motifs_alluded_to(said: Sentence) -> List<Motif> {
