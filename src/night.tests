@@ -974,3 +974,11 @@ test "playing for time makes her promise just when the rest of the line does" {
     expect paused.memory.has_promised(duty) == plain.memory.has_promised(duty)
   }
 }
+
+test "sure, that would be lovely takes her up on a topic" {
+  var night = new_night(7)
+  expect night.say("xyzzy").ends_with("“Shall I tell you about the peacock?”")
+  expect night.say("sure, that would be lovely").contains(night.passage(:peacock, :pale))
+  expect night.say("xyzzy").contains("Ask me about Bunty.")
+  expect night.say("ok, what about the kite?").contains(night.passage(:kite, :pale))
+}
