@@ -982,3 +982,67 @@ test "sure, that would be lovely takes her up on a topic" {
   expect night.say("xyzzy").contains("Ask me about Bunty.")
   expect night.say("ok, what about the kite?").contains(night.passage(:kite, :pale))
 }
+
+table Compliment | text: Str {
+  lovely         | "that would be lovely"
+  one_word       | "wonderful"
+  eager          | "I'd love that"
+  grateful       | "that sounds nice, thank you, Meher"
+  looks          | "you look beautiful"
+  hair           | "your hair is gorgeous"
+  picture        | "the peacock is so pretty"
+  urging         | "go on, you're the best"
+}
+
+// A night on which she has just offered a topic, after these lines.
+fn offering(lines: List<Prompt>) -> Night {
+  var night = new_night(7)
+  for prompt in lines {
+    if night.stain() != :dark { _ = night.say(prompt.name) }
+  }
+
+  _ = night.say("xyzzy")
+  night
+}
+
+test "after an offer, a yes with praise does all that yes does" (
+  prompts: List<Prompt>,
+  praise: Compliment,
+) {
+  before = offering(prompts)
+  var plain = copy before
+  expected = plain.say("yes")
+  for yes in ["Yes, ", "sure ", "OK! ", "of course, ", "absolutely ", "yes please, ", "fine, "] {
+    var night = copy before
+    expect (yes, night.say(yes + praise.text)) == (yes, expected)
+    expect night.status() == plain.status() and night.memory.remarks == plain.memory.remarks
+  }
+}
+
+test "an offer changes no line that adds more than praise, or begins with no yes" (
+  praise: Compliment,
+) {
+  (before, unasked) = (offering([]), new_night(7))
+  for frame in [
+    "$",
+    "no, $",
+    "of course not, $",
+    "yeah, no thanks, $",
+    "ok, $, but later",
+    "ok, $, you silly thing",
+    "ok, $. What about the kite?",
+    "ok, $. How are you?",
+    "ok, $, have some tea",
+    "ok, $, I'll visit",
+    "ok, $, the mango was Bunty",
+  ] {
+    said = Sentence(frame.replace("$", praise.text))
+    expect (frame, before.meaning_of(said)) == (frame, unasked.meaning_of(said))
+  }
+}
+
+test "with no offer, a yes with praise is a compliment" {
+  var night = new_night(7)
+  for line in ["xyzzy", "kite"] { _ = night.say(line) }
+  expect night.meaning_of(Sentence("sure, that would be lovely")) == :remark(:praise)
+}
