@@ -59,6 +59,9 @@
 - While she needs something, a line that would meet the need still does if it also makes a remark, or
   mentions her hands, a picture, a man or another need. Questions, guesses and promises don't, and
   "tell me about Nanaji's laddoos" or "ok, let me see your hands" counts as a question.
+- Straight after she offers a topic, a line that begins with a yes and only adds praise works as "yes"
+  does, whatever it praises. "Ok, what about the kite?" gets the kite, and "ok, lovely, but later" is
+  a compliment.
 - "No tea", "I can't hold it" and "get your own tea" are a no, if the line says nothing more.
 - `sleep` skips to two, to four or to breakfast. It annoys her, and breaks a promise to stay awake.
   The line may say for how long, but any other word or a question mark makes it only talk.

@@ -39,14 +39,24 @@ pub type Intent =
   | unclear
 
 // The first reading that fits wins. `need` is what she's waiting for, and `has_just_asked` is
-// whether a yes would answer her request for it.
-pub fn understand(said: Sentence, need: Need? = none, has_just_asked: Bool = false) -> Intent {
+// whether a yes would answer her request for it. `has_just_offered` is whether a yes would take her
+// up on a topic.
+pub fn understand(
+  said: Sentence,
+  need: Need? = none,
+  has_just_asked: Bool = false,
+  has_just_offered: Bool = false,
+) -> Intent {
   promise(said, need)
     else command(said)
     else naming(said)
     else guess(said)
     else tending(said, need, has_just_asked)
-    else polite_reply(said)
+    else (if has_just_offered and is_glad_yes(said) { :yes } else { conversation(said) })
+}
+
+fn conversation(said: Sentence) -> Intent {
+  polite_reply(said)
     else opinion(said)
     else subject(said)
     else rest(said)
@@ -200,6 +210,26 @@ fn tending(said: Sentence, need: Need?, has_just_asked: Bool) -> Intent? {
   :care(wanted)
 }
 
+// These are yeses only when they stand alone.
+const go_aheads = "y, please, fine, do, tell me, tell, go ahead, always, deal, i will, i do"
+
+const demurs = "no, nope, nah, but, later, another time, instead, rather"
+
+// Whether the line begins with a yes and only adds praise, as "sure, that would be lovely" does.
+fn is_glad_yes(said: Sentence) -> Bool {
+  clauses = said.clauses()
+  opening = clauses.first() else return false
+  is_yes = opening.starts(vocabulary.yeses) or opening.is_just(go_aheads)
+  if not is_yes or is_denial(said) or said.has(demurs) { return false }
+  readings = clauses.map(
+    clause => conversation(
+      if clause.starts(vocabulary.yeses) { clause.replacing(vocabulary.yeses, "") } else { clause }
+    )
+  )
+  readings.has(:remark(:praise))
+    and readings.all(reading => reading is :remark(:praise) | :yes | :ask_more | :unclear)
+}
+
 // "No thanks" is an answer, and not a compliment.
 fn polite_reply(said: Sentence) -> Intent? {
   short = said.replacing("thanks, thank you, please", "")
@@ -287,10 +317,6 @@ fn reply(said: Sentence) -> Intent? {
 
   if is_denial(said) { return :will_not }
   if said.starts("no, nope, nah, not now, not yet, i can not, i would rather not") { return :no }
-  if said.starts(vocabulary.yeses)
-      or said.is_just("y, please, fine, do, tell me, tell, go ahead, always, deal, i will, i do") {
-    return :yes
-  }
-
+  if said.starts(vocabulary.yeses) or said.is_just(go_aheads) { return :yes }
   none
 }

@@ -98,7 +98,12 @@ pub fn Night.status(self) -> Text {
 }
 
 fn Night.meaning_of(self, said: Sentence) -> Intent {
-  intent.understand(said, @need, has_just_asked: @has_just_asked_for_care())
+  intent.understand(
+    said,
+    @need,
+    has_just_asked: @has_just_asked_for_care(),
+    has_just_offered: @awaited.last() is some(:topic(_)),
+  )
 }
 
 fn Night.has_just_asked_for_care(self) -> Bool { @awaited.any(asked => asked is :care(_)) }
