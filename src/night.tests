@@ -1046,3 +1046,12 @@ test "with no offer, a yes with praise is a compliment" {
   for line in ["xyzzy", "kite"] { _ = night.say(line) }
   expect night.meaning_of(Sentence("sure, that would be lovely")) == :remark(:praise)
 }
+
+test "a question about his name isn't a try at it" {
+  var night = new_night(7)
+  for line in ["what's his name?", "is his name on your hands?", "is his name very short?"] {
+    expect night.say(line) == "“I can't say it! It's on my hands. Catch him in a story.”"
+  }
+
+  expect night.say("is his name Sunil?") == "“{too_soon_for_names}”"
+}
