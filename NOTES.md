@@ -53,6 +53,8 @@
 - A guess is the same whichever of a man's titles it uses, with or without "the", "your" or "her".
 - She'll react to a guess at the whole name once three letters are found, but it uncovers none.
   Once two are found, she asks if a stray word that fits them was a name, and then offers a topic.
+- "Is his name Sunil?" is a try, as is any word of five letters that's put forward as his name, apart
+  from a list of ordinary ones such as "short". "Is his name on your hands?" only asks what it is.
 - When she's prickly she won't discuss the groom, and when she's giddy she tells all his habits at
   once. A mood passes in 35 minutes, or sooner with a kind word.
 - She waits half an hour for something that she needs, and then turns prickly.

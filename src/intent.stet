@@ -125,15 +125,34 @@ pub fn command(said: Sentence) -> Intent? {
   none
 }
 
+const name_words = "his name, the name, real name, is name, he called, he is called"
+
+// What may stand beside a name when it's said to be his.
+const linking = """
+  by any chance, has to, i think, i guess, i bet, is, was, it, be, must, might, could, would, not,
+  really, actually, maybe, perhaps, probably, just, spelled, spelt, mr, or, then, right, meher
+  """
+
+// These are as long as his name, and might stand where it would.
+const not_names = """
+  bunty, short, small, brief, funny, silly, weird, fancy, grand, royal, plain, sweet, awful,
+  usual, known, hindi, there, under, above, below, close, shown, drawn, found, ready, still, again,
+  aloud, first, later, today, yours, wrong, rhyme, exist, hands, palms, wrist, thumb, henna
+  """
+
 fn naming(said: Sentence) -> Intent? {
   if said.words.first_where(word => secret.is_a_name(word)) is some(name) {
     return :guess_name(name)
   }
 
-  if not said.has("his name, the name, real name, is name, he called, he is called") { return none }
-  last = try said.words.last()
-  is_a_try = last.size == secret.name_size and not said.starts("what, where, why, tell, say")
-  if is_a_try and last != "bunty" { :guess_name(last) } else { :ask_name }
+  if not said.has(name_words) { return none }
+
+  // A try puts forward nothing but names, unlike "is his name on your hands?"
+  offered = said.after(name_words).replacing(linking, "")
+  is_a_try = offered.words.all(word => word.size == secret.name_size)
+    and not offered.has(not_names)
+    and not said.starts("what, where, why, tell, say")
+  if is_a_try and offered.words.last() is some(name) { :guess_name(name) } else { :ask_name }
 }
 
 // What comes before a man's name when he's said to be the one in the story.

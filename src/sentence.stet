@@ -155,6 +155,12 @@ pub fn Sentence.up_to(self, phrases: Str) -> Sentence {
   Sentence(@replacing(phrases, "|").spaced.cut('|').0)
 }
 
+// The words after the first of these phrases, or no words if it has none.
+pub fn Sentence.after(self, phrases: Str) -> Sentence {
+  marked = @replacing(phrases, "|")
+  Sentence(marked.spaced.cut('|').1 else "")
+}
+
 // The words before the first denial: "I'll visit and" in "I'll visit and never leave".
 pub fn Sentence.before_denial(self) -> Sentence { @replacing(asides, "").up_to(negatives) }
 
