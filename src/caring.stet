@@ -28,6 +28,7 @@ fn Night.turn(edit self, mood: Mood) {
 fn Night.care(edit self, need: Need, edit page: Page) {
   claim @memory.adds_nothing(old @memory)
   claim before memory.quoted(words) { (old @memory).has_words(words) }
+  claim @times_her_request(old self)
   claim if old @need == need {
     @goodwill == old @goodwill + 1
       and (if @need is some(next) { house.brings(next, old @now, @now) } else { true })

@@ -37,6 +37,7 @@ fn Night.describe(edit self, man: Man, edit page: Page) {
 
 fn Night.guess(edit self, named: Motif?, man: Man, edit page: Page) {
   claim @has_only_waited(old self)
+  claim @times_her_request(old self)
   claim @memory.adds_nothing(old @memory)
   claim before memory.quoted(words) { (old @memory).has_words(words) }
 

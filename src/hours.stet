@@ -6,6 +6,7 @@ fn Night.pass(edit self, minutes: Size, edit page: Page) {
   claim before memory.quoted(words) { (old @memory).has_words(words) }
   claim @now == clock.after(old @now, minutes)
   claim @has_only_waited(old self)
+  claim @times_her_request(old self)
   claim before Need.when_neglected(need) { old @need == need }
 
   from = @now

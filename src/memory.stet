@@ -131,6 +131,13 @@ pub fn quoted(words: Str) -> Text {
 }
 
 pub fn Promise.recalled(self) -> Text {
+  claim result
+    == if @asked_at is some(at) {
+      "At {clock.on_the_clock(at)} I asked you {@duty.wording}, and you said {quoted(@words)}"
+    } else {
+      "At {clock.on_the_clock(@at)} you said {quoted(@words)}"
+    }
+
   asked = if @asked_at is not none { " I asked you {@duty.wording}, and" } else { "" }
   "At {clock.on_the_clock(@asked_at else @at)}{asked} you said {quoted(@words)}"
 }

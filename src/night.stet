@@ -75,6 +75,16 @@ pub type Night {
     }
   }
 
+  // She only has a request open if she made it.
+  claim every method {
+    every duty: Duty {
+      if @awaited.has(:promise(duty)) { (old @awaited).has(:promise(duty)) or request(duty) called }
+    }
+  }
+  claim every method {
+    if @requested is some(latest) { @requested == old @requested or request(latest.duty) called }
+  }
+
   // She asks for no promise in the reply that ends the night, since I couldn't answer.
   claim every method {
     if @is_over() and not (old self).is_over() { request never called }
@@ -219,6 +229,7 @@ fn title(topic: Topic) -> Text {
 
 fn Night.talk_about(edit self, topic: Topic, edit page: Page) {
   claim @has_only_waited(old self)
+  claim @times_her_request(old self)
   claim @memory.adds_nothing(old @memory)
   claim before memory.quoted(words) { (old @memory).has_words(words) }
 

@@ -26,12 +26,22 @@ fn Night.ask_for_promise(edit self, duty: Duty, at: Minute, edit page: Page) {
   @awaited.push(:promise(duty))
 }
 
+// Whether any request that's new since then has the time that's now on the clock.
+spec fn Night.times_her_request(self, before: Night) -> Bool {
+  if @requested is some(latest) {
+    @requested == before.requested or latest.at == @now
+  } else {
+    true
+  }
+}
+
 // `stated` is none if the words don't say what's promised.
 fn Night.take_promise(edit self, words: Str, stated: Duty?, edit page: Page) {
   claim @memory.promises.size == old @memory.promises.size + 1
   claim @memory.adds_only(old @memory, words, old @now)
   claim @memory.breaks_only(old @memory, none)
   claim @has_only_waited(old self)
+  claim @times_her_request(old self)
 
   answered = if stated is none { @request_answered_by(words) } else { none }
   duty = answered?.duty else stated else :other
@@ -65,11 +75,16 @@ fn Night.take_answer(edit self, words: Str, duties: [Duty], edit page: Page) {
     @memory.promises.has(Promise { words, at: old @now, duty, asked_at: old @now })
   }
 
+  claim every promise in @memory.promises[old @memory.promises.size..] {
+    duties.has(promise.duty) and promise.asked_at == old @now
+  }
+
   claim @memory.promises.size == old @memory.promises.size + duties.size
   claim @memory.adds_only(old @memory, words, old @now)
   claim @memory.breaks_only(old @memory, none)
 
   claim @has_only_waited(old self)
+  claim @times_her_request(old self)
 
   for duty in duties {
     @remember(Promise { words, at: @now, duty, asked_at: @now })

@@ -22,6 +22,34 @@ fn Night.respond(
     @memory.promises.has(Promise { words: line, at: old @now, duty, asked_at: old @now })
   }
 
+  // A yes can only answer a request from this reply, unless nothing has changed. The time that she
+  // keeps for a request is the one on the status line after the reply that made it.
+  claim every duty: Duty {
+    if @awaited.has(:promise(duty)) { request(duty) called or identical(self, old self) }
+  }
+
+  claim @times_her_request(old self)
+
+  // A promise only says that she asked for it if it answers an open request, whose time it has.
+  claim every promise in @memory.promises[old @memory.promises.size..] {
+    if promise.asked_at is some(at) {
+      (agreed.has(promise.duty) and at == old @now)
+        or old @requested == Request { duty: promise.duty, at }
+    }
+  }
+
+  // A bare promise answers her latest request for 30 minutes. After that it's a general one.
+  claim if meaning == :promise(none) and agreed.is_empty() {
+    made = @memory.promises[old @memory.promises.size]
+    if old @requested is some(latest)
+        and old @now <= latest.at + 30
+        and promise_words.goes_along(Sentence(line), latest.duty) {
+      made.duty == latest.duty and made.asked_at == latest.at
+    } else {
+      made.duty == :other and made.asked_at is none
+    }
+  }
+
   // She remembers nothing but this line and its time, and only quotes what she remembers.
   claim @memory.adds_only(old @memory, line, old @now)
   claim before memory.quoted(words) { (old @memory).has_words(words) or words == line }
