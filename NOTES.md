@@ -1,25 +1,10 @@
 # Notes
 
 ## Open questions about the spec
-- Does "absolutely not" begin with a yes? Here it doesn't. Like "definitely not" and "certainly
-  not", it works as "of course not" does, so it refuses to visit. "Of course, not a problem" is a yes.
-- She can ask for a promise and for her tea, or for two promises, in one reply. Which does a yes
-  answer? Here it answers both, so that no promise is lost, and a bare "I promise" makes both
-  promises. A no answers only the last, but "I can't promise" always answers the promise.
-- Is "dab lemon on the peacock before Bunty comes" a guess? Here it is, like any statement with both
-  a picture and a man in it, so it gets her no lemon.
 - Is "yes, I won't tell him about the mango" a yes to her request about hints? Here it isn't, as no
   line is that states its own promise. That one is general, so no hint breaks it. It could be both.
 - Does a bare "I promise" at breakfast answer a request from the night's last half hour? Here it
   doesn't, since he has begged in between and it may be said to him. It's a general promise.
-- Is "I'll hold your tea like a butler" care as well as a promise? Here it's only a promise, so she
-  may go on to complain of neglect. "I'll feed you" is only care. Each could be both.
-- Is "I'll visit by train" a hint at breakfast? Here it names a picture, so it's an open one and can
-  break a promise not to help him. A promise could count as no answer to him.
-- Should a verdict count help that was given before the promise was made? Here it does. After an open
-  hint, "I'll help him" is kept with no more help, and "I won't help him" is kept technically.
-- Should easing her homesickness count in your favour however you do it? Here it counts only if a
-  remark does it, such as comfort or a joke. A promise or an unasked cup of tea eases it for no credit.
 
 ## Rules that must always hold
 1. The name and its hiding places never change once the night has begun.
@@ -28,8 +13,7 @@
 3. A later telling never takes back anything from an earlier one.
 4. The puzzle is fair: every clue is true of the man in the story, and by four the clues tell the
    groom's stories from the others.
-5. She remembers every promise that I make. If I say yes when she asks for one, she remembers it, in
-   my words.
+5. She remembers every promise that I make, in my words. That includes a yes when she asks for one.
 6. When she quotes me, it's something that I really said.
 7. I'm never stuck: when she can't follow me she offers a topic, and it costs me none of the night.
 8. When I give her what she has asked for, she doesn't blame me for neglect.
@@ -50,6 +34,8 @@
   unless the line names a picture or says which fool. "Bunty is a genius" isn't a guess.
 - "Is it Papa?" is a guess at the story in hand, but "is it Papa's birthday?" isn't. "I doubt …" and
   "no way …" deny a guess or a hint. "Don't worry", "why not" and "isn't it?" deny nothing.
+- A statement with both a picture and a man in it is a guess, even "dab lemon on the peacock before
+  Bunty comes".
 - A guess is the same whichever of a man's titles it uses, with or without "the", "your" or "her".
 - She'll react to a guess at the whole name once three letters are found, but it uncovers none.
   Once two are found, she asks if a stray word that fits them was a name, and then offers a topic.
@@ -68,7 +54,8 @@
 - `sleep` skips to two, to four or to breakfast. It annoys her, and breaks a promise to stay awake.
   The line may say for how long, but any other word or a question mark makes it only talk.
 - A promise is "I promise …", "I swear …", a yes when she asks for one, or "I'll …" or "I won't …".
-  README.md says when "I'll …" isn't one. That holds at breakfast too.
+  README.md says when "I'll …" isn't one. That holds at breakfast too. Such a line is a promise or
+  care, and never both.
 - A promise counts whatever sentences are beside it, and its own clause says what it's about. If a line
   makes several, she holds you to the first that's about hints, sleep or visiting. "Can't promise" and
   the like are refusals, even with "but I'll try".
@@ -77,13 +64,16 @@
 - While her request awaits an answer, a line that begins with a yes makes that promise, whatever
   follows, unless it states its own promise or says "I can't promise". If the line also gives her what
   she needs, she has both. A glance at her hands, the notes or the promises leaves the request open.
+- If one reply asks for two things, a yes answers both, and a bare "I promise" makes both promises. A
+  no answers only the last, but "I can't promise" always answers the promise.
 - A bare "I promise" answers her latest request for 30 minutes, up to and including the thirtieth.
   After that it's a general promise. The minutes count from the status line that followed the request,
   and that's the time in "At … I asked you".
 - The first letter comes with a request not to give him hints, unless it ends the night.
 - "Absolutely", "definitely" and "certainly" are yeses. "I won't" and "of course not" agree not to
   sleep or give hints, and refuse to visit. "No hints", "not a word" and "my lips are sealed" agree
-  to the request about hints.
+  to the request about hints. "Absolutely not", "definitely not" and "certainly not" work as "of course
+  not" does, but "of course, not a problem" is a yes.
 - She quotes remarks of 3 to 20 words, at least a quarter of an hour later.
 - He begs three times. A false hint or a sly one doesn't break a promise not to help him.
 - At breakfast, "I won't tell you" and "I'll help you" are promises about him, unless the line names
@@ -92,8 +82,13 @@
 - At breakfast, "let me think" and "let me see" ask nothing. Alone they get her suggestions, and
   otherwise the rest of the line counts. "Let me help him" asks her leave. At night they're no yes to
   a request for a promise, though what follows may be.
+- A promise that names a picture at breakfast, such as "I'll visit by train", is a hint too.
+- A verdict counts help that was given before the promise. After an open hint, "I'll help him" is kept,
+  and "I won't help him" is kept technically.
 - "No mango" and "no letter in the mango" rule it out, but "no, mango" points at it.
 - You were good company if you met her needs or talked her out of homesickness at least three more
   times than you let her down. Then she gives you leave to help him, if you ask. If you also broke no
   promise, she shows you an eleventh picture. A promise to help him is broken if he had no true hint.
+- Only a remark earns credit for easing her homesickness. A promise or an unasked cup of tea eases it
+  for none.
 - The end of input ends the game, as `quit` does. Nothing is saved.
