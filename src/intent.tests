@@ -511,6 +511,8 @@ test "a name that's put forward as his is a try" {
     "I think # is $",
     "could # be $?",
     "# must be $",
+    "# is definitely $",
+    "is # something like $?",
     "#: $",
     "I know #, it's $!",
   ] {

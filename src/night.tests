@@ -991,6 +991,9 @@ table Compliment | text: Str {
   looks          | "you look beautiful"
   hair           | "your hair is gorgeous"
   picture        | "the peacock is so pretty"
+  hands          | "your hands are lovely"
+  mild           | "that would be rather nice"
+  easy           | "no problem, that sounds great"
   urging         | "go on, you're the best"
 }
 
