@@ -130,14 +130,16 @@ const name_words = "his name, the name, real name, is name, he called, he is cal
 // What may stand beside a name when it's said to be his.
 const linking = """
   by any chance, has to, i think, i guess, i bet, is, was, it, be, must, might, could, would, not,
-  really, actually, maybe, perhaps, probably, just, spelled, spelt, mr, or, then, right, meher
+  really, actually, maybe, perhaps, possibly, probably, surely, definitely, certainly, obviously,
+  something like, just, also, spelled, spelt, mr, or, then, right, meher
   """
 
 // These are as long as his name, and might stand where it would.
 const not_names = """
   bunty, short, small, brief, funny, silly, weird, fancy, grand, royal, plain, sweet, awful,
   usual, known, hindi, there, under, above, below, close, shown, drawn, found, ready, still, again,
-  aloud, first, later, today, yours, wrong, rhyme, exist, hands, palms, wrist, thumb, henna
+  lucky, aloud, first, later, today, yours, wrong, rhyme, exist, hands, palms, wrist, thumb,
+  henna
   """
 
 fn naming(said: Sentence) -> Intent? {
@@ -232,21 +234,30 @@ fn tending(said: Sentence, need: Need?, has_just_asked: Bool) -> Intent? {
 // These are yeses only when they stand alone.
 const go_aheads = "y, please, fine, do, tell me, tell, go ahead, always, deal, i will, i do"
 
-const demurs = "no, nope, nah, but, later, another time, instead, rather"
+const demurs = "no, nope, nah, but, later, another time, instead, would rather"
 
 // Whether the line begins with a yes and only adds praise, as "sure, that would be lovely" does.
 fn is_glad_yes(said: Sentence) -> Bool {
   clauses = said.clauses()
   opening = clauses.first() else return false
   is_yes = opening.starts(vocabulary.yeses) or opening.is_just(go_aheads)
-  if not is_yes or is_denial(said) or said.has(demurs) { return false }
-  readings = clauses.map(
-    clause => conversation(
-      if clause.starts(vocabulary.yeses) { clause.replacing(vocabulary.yeses, "") } else { clause }
-    )
-  )
+  if not is_yes or is_denial(said) or said.replacing(assents, "").has(demurs) { return false }
+  readings = clauses.map(clause => added_to_yes(clause))
   readings.has(:remark(:praise))
     and readings.all(reading => reading is :remark(:praise) | :yes | :ask_more | :unclear)
+}
+
+fn added_to_yes(clause: Sentence) -> Intent {
+  added = if clause.starts(vocabulary.yeses) {
+    clause.replacing(vocabulary.yeses, "")
+  } else {
+    clause
+  }
+
+  reading = conversation(added)
+
+  // "Your hands are lovely" doesn't ask to see them.
+  if reading == :look and vocabulary.tone_of(added) == :praise { :remark(:praise) } else { reading }
 }
 
 // "No thanks" is an answer, and not a compliment.
