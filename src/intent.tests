@@ -448,6 +448,8 @@ test "a promise that only has the words of one about hints is a general promise"
     "I won't keep the letters from him",
     "I won't keep quiet about his name",
     "I won't say no to him",
+    "I won't give him a hint that I had to help him",
+    "I won't give him a clue that you fell asleep",
     "I won't tell anyone I'll help him",
     "I'll keep quiet and not tell him you cried",
   )

@@ -1058,3 +1058,10 @@ test "a question about his name isn't a try at it" {
 
   expect night.say("is his name Sunil?") == "“{too_soon_for_names}”"
 }
+
+test "a yes that praises her hair gets the topic, even while her hair needs pinning" {
+  var night = needing(:hair)
+  _ = night.say("xyzzy")
+  expect night.meaning_of(Sentence("sure your hair is gorgeous")) == :yes
+  expect night.meaning_of(Sentence("sure, you look lovely, let me pin your hair")) == :care(:hair)
+}
