@@ -51,8 +51,9 @@ pub fn understand(
     else command(said)
     else naming(said)
     else guess(said)
+    else (if has_just_offered and is_glad_yes(said) { Intent.yes } else { none })
     else tending(said, need, has_just_asked)
-    else (if has_just_offered and is_glad_yes(said) { :yes } else { conversation(said) })
+    else conversation(said)
 }
 
 fn conversation(said: Sentence) -> Intent {

@@ -248,7 +248,8 @@ fn duty_to_act(deed: Sentence) -> Duty? {
 }
 
 fn duty_to_refrain(clause: Sentence) -> Duty? {
-  deed = clause.up_to(telling)  // "I won't tell him you fell asleep" isn't about staying awake.
+  // "I won't tell him you fell asleep" isn't about staying awake.
+  deed = clause.up_to("{telling}, {hinting}")
   if keeps_only_hints(clause) and not deed.has(hushing) { return :no_hints }
   if is_about_him(deed) and deed.has("help") { return :no_hints }
   if deed.has("sleep, asleep, doze, nod off") { return :stay_awake }
