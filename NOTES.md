@@ -1,10 +1,10 @@
 # Notes
 
 ## Open questions about the spec
-- Is "yes, I won't tell him about the mango" a yes to her request about hints? Here it isn't, as no
-  line is that states its own promise. That one is general, so no hint breaks it. It could be both.
-- Does a bare "I promise" at breakfast answer a request from the night's last half hour? Here it
-  doesn't, since he has begged in between and it may be said to him. It's a general promise.
+- Does repeating an answer make its thing "the one answered last" at breakfast? Here it doesn't. Only a
+  new answer counts, as it does toward the ten in her farewell.
+- Is "yes, I won't come" a yes to her request to visit? Here it is, since it's a yes followed by a
+  general promise. "Yes, but I can't promise" is still a refusal.
 
 ## Rules that must always hold
 1. The name and its hiding places never change once the night has begun.
@@ -20,14 +20,33 @@
 9. A guess that she refuses gets the same reply, whether it's right or wrong.
 10. A hint breaks only a promise not to help him.
 11. When she says that she asked me something at a certain time, she did.
+12. Asking about things spoils nothing. She never answers, lists or offers a thing before she has told
+    its passage, and no answer gives away a later one.
+13. What she says about a thing is the same whoever the man is.
+14. An answer about a thing never uncovers a letter or adds a clue.
 
 ## Other rules that a player would notice
 - Everyone calls the groom Bunty. The name on her hands is his formal one, which nobody uses.
 - Each night deals its own name and hiding places, so the bicycle needn't be his story.
 - Breakfast is at seven. A story or a man's habits take ten minutes, `wait` takes twenty, and a
-  guess, a kindness, a promise or small talk takes five. Anything that tells you nothing new is free.
+  guess, a kindness, a promise, small talk or a new answer about a thing takes five. Anything that
+  tells you nothing new is free.
 - Every man has three habits, and each part of a story lets one slip. The groom shares two of his
   with relatives, and the third with nobody.
+- Each passage has three things to ask about. An answer fits all three passages, mentions no habit and
+  earns no standing. Asked again, she repeats it after "I told you." Either way its story is then in
+  hand, for "was it Bunty?" and "go on". She may quote the question later.
+- While she's prickly she refuses a new thing, for free, and the story in hand stays as it was.
+- Once its passage is told, a thing is asked about by a question that mentions it, by "tell me about …"
+  or by its name alone. It comes before a picture, a man or small talk, but not before a promise, a
+  guess, care, a yes to her request or a remark that isn't a question. "What a lovely dance!" and
+  "don't cry, ok?" are remarks.
+- If the line names a picture, only that story's things count. Of several that fit, she prefers the
+  story in hand, then one that she hasn't answered, then the order of `things`.
+- `things` lists those that you could ask about and haven't had answered, in the order of `hands`,
+  earlier passages first. It's free, and only works at night.
+- When she can't follow a question, and isn't prickly, she offers the first of those from the story in
+  hand, or a topic if it has none.
 - She takes a guess only at a story that she has begun. After a wrong one she takes no more for 20
   minutes, after a second for 40, and so on. Naming the right relative gets his side of the story.
 - In a guess, "the" and whatever she calls the man stand for his story, as in "the fool was Bunty",
@@ -62,13 +81,15 @@
 - "I promise, …" or "I won't, …" answers her request, as does an echo of it such as "I won't tell" or
   "I'll come". "I promise I won't" is no promise to visit.
 - While her request awaits an answer, a line that begins with a yes makes that promise, whatever
-  follows, unless it states its own promise or says "I can't promise". If the line also gives her what
-  she needs, she has both. A glance at her hands, the notes or the promises leaves the request open.
+  follows, unless it states its own promise about hints, sleep or visiting, or says "I can't promise".
+  A general promise after the yes, or after an "of course not" that agrees, makes no second one. If
+  the line also gives her what she needs, she has both. A glance at her hands, the notes, the things or
+  the promises leaves the request open.
 - If one reply asks for two things, a yes answers both, and a bare "I promise" makes both promises. A
   no answers only the last, but "I can't promise" always answers the promise.
 - A bare "I promise" answers her latest request for 30 minutes, up to and including the thirtieth.
   After that it's a general promise. The minutes count from the status line that followed the request,
-  and that's the time in "At … I asked you".
+  and that's the time in "At … I asked you". At breakfast it's always general.
 - The first letter comes with a request not to give him hints, unless it ends the night.
 - "Absolutely", "definitely" and "certainly" are yeses. "I won't" and "of course not" agree not to
   sleep or give hints, and refuse to visit. "No hints", "not a word" and "my lips are sealed" agree
@@ -79,6 +100,8 @@
 - At breakfast, "I won't tell you" and "I'll help you" are promises about him, unless the line names
   her. A thing from a story is a sly hint even in "can I have the pickle?", unless the line is about
   telling him. Naming a picture whose letter he already has isn't open help.
+- At breakfast, a line that would only get her suggestions is a sly hint if it mentions a thing that
+  she has answered. If it mentions several, it's the one answered last.
 - At breakfast, "let me think" and "let me see" ask nothing. Alone they get her suggestions, and
   otherwise the rest of the line counts. "Let me help him" asks her leave. At night they're no yes to
   a request for a promise, though what follows may be.
@@ -89,6 +112,7 @@
 - You were good company if you met her needs or talked her out of homesickness at least three more
   times than you let her down. Then she gives you leave to help him, if you ask. If you also broke no
   promise, she shows you an eleventh picture. A promise to help him is broken if he had no true hint.
+- If she has answered ten things or more, her farewell thanks you for asking about the little things.
 - Only a remark earns credit for easing her homesickness. A promise or an unasked cup of tea eases it
   for none.
 - The end of input ends the game, as `quit` does. Nothing is saved.
