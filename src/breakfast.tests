@@ -156,3 +156,11 @@ test "playing for time changes no answer to him" (answer: Answer) {
     }
   }
 }
+
+test "a bare promise at breakfast is general, even straight after her last request" {
+  var night = Night(secrets.deal(1)), page = Page()
+  while not night.is_over() { night.hear("wait", edit page) }
+  var breakfast = Breakfast.after(night, edit page)
+  _ = breakfast.say("I promise")
+  expect breakfast.memory.promises.map(promise => promise.duty) == [:other]
+}

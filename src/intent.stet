@@ -40,14 +40,15 @@ pub type Intent =
 
 // The first reading that fits wins. `need` is what she's waiting for, and `has_just_asked` is
 // whether a yes would answer her request for it. `has_just_offered` is whether a yes would take her
-// up on a topic.
+// up on a topic, and `awaits_promise` is whether it would make a promise that she has asked for.
 pub fn understand(
   said: Sentence,
   need: Need? = none,
   has_just_asked: Bool = false,
   has_just_offered: Bool = false,
+  awaits_promise: Bool = false,
 ) -> Intent {
-  promise(said, need)
+  promise(said, need, awaits_promise)
     else command(said)
     else naming(said)
     else guess(said)
@@ -79,6 +80,8 @@ pub fn is_denial(said: Sentence) -> Bool {
 // `meaning`, unless it states a promise of its own or refuses to make one.
 pub fn agrees(said: Sentence, meaning: Intent, duty: Duty) -> Bool {
   if meaning is :promise(stated) {
+    // "Of course not, I'll keep you company" agrees just when "of course not" does.
+    if stated == :other and is_denial(said) and assents_to(said, meaning, duty) { return true }
     return promise_words.leaves_it_open(said, stated) and promise_words.echoes(said, duty)
   }
 
@@ -99,8 +102,20 @@ fn assents_to(said: Sentence, meaning: Intent, duty: Duty) -> Bool {
     and (said.starts("no") or not said.is_question())
 }
 
-fn promise(said: Sentence, need: Need?) -> Intent? {
-  if promise_words.is_promise(said, need) { return :promise(promise_words.duty_stated(said)) }
+fn begins_with_yes(said: Sentence) -> Bool {
+  answer = if said.starts(vocabulary.musing) { said.without(vocabulary.musing) } else { said }
+  answer.starts("{vocabulary.yeses}, {assents}")
+    and not is_denial(answer)
+    and not promise_words.is_refusal(answer)
+}
+
+fn promise(said: Sentence, need: Need?, awaits_promise: Bool) -> Intent? {
+  if promise_words.is_promise(said, need) {
+    stated = promise_words.duty_stated(said)
+    is_answer = awaits_promise and stated == :other and begins_with_yes(said)
+    return if is_answer { :yes } else { :promise(stated) }
+  }
+
   if promise_words.is_refusal(said) { return :no }
   if said.has("promises, promised, did i promise") { return :ask_promises }
   if promise_words.says_nothing_more(said) and said.has("will not, never") { return :will_not }

@@ -113,6 +113,7 @@ fn Night.meaning_of(self, said: Sentence) -> Intent {
     @need,
     has_just_asked: @has_just_asked_for_care(),
     has_just_offered: @awaited.last() is some(:topic(_)),
+    awaits_promise: @awaited.any(asked => asked is :promise(_)),
   )
 }
 

@@ -343,10 +343,10 @@ test "when I give her what she needs as I say yes, she has both" {
   expect night.memory.has_promised(:stay_awake) and night.need is none and night.now == 105
 }
 
-test "a line that states its own promise, or refuses one, isn't a yes to hers" {
+test "a line that states a promise that she can judge, or refuses one, isn't a yes to hers" {
   var night = asked_for(:visit), refused = asked_for(:visit)
-  _ = night.say("yes, and I'll write")
-  expect night.memory.promises.map(promise => promise.duty) == [:other]
+  _ = night.say("yes, and I'll help him")
+  expect night.memory.promises.map(promise => promise.duty) == [:help_him]
   expect refused.say(each("yes, but I can't promise", "no hints")).contains("that's honest")
   expect refused.memory.promises.is_empty()
 }
@@ -1064,4 +1064,43 @@ test "a yes that praises her hair gets the topic, even while her hair needs pinn
   _ = night.say("xyzzy")
   expect night.meaning_of(Sentence("sure your hair is gorgeous")) == :yes
   expect night.meaning_of(Sentence("sure, you look lovely, let me pin your hair")) == :care(:hair)
+}
+
+const general_promises: [Str] = [
+  "and I'll bring you laddoos from London",
+  "I won't tell him about the mango",
+  "I promise I'll write",
+]
+
+test "a yes followed by a general promise makes just the promise that she asked for" {
+  (duty, general) = (each(requests), each(general_promises))
+  before = asked_for(duty)
+  for yes in ["yes,", "OK", "of course!", "no problem,", "let me think... yes,"] {
+    var night = copy before, plain = copy before
+    words = "{yes} {general}"
+    expect night.say(words) == plain.say("yes")
+    expect night.memory.promises == [Promise { words, at: before.now, duty, asked_at: before.now }]
+  }
+}
+
+test "a general promise stays one unless it follows a yes to an open request" {
+  (duty, general) = (each(requests), each(general_promises))
+  for (lead, line, expected) in [
+    ("notes", general, Duty.other),
+    ("notes", "no, {general}", Duty.other),
+    ("notes", "ok, I can't promise that, {general}", Duty.other),
+    ("notes", "of course not, {general}", if duty == :visit { Duty.other } else { duty }),
+    ("kite", "yes, {general}", Duty.other),
+  ] {
+    var night = asked_for(duty)
+    for words in [lead, line] { _ = night.say(words) }
+    expect night.memory.promises.map(promise => (promise.words, promise.duty)) == [(line, expected)]
+  }
+}
+
+test "a yes followed by a general promise answers both of her requests" {
+  var night = new_night(7)
+  for line in ["mango", "how are you?", "the mango was Bunty"] { _ = night.say(line) }
+  expect night.say("yes, I won't tell him about the mango").contains("like a heron")
+  expect night.memory.promises.map(promise => promise.duty) == [:no_hints]
 }
