@@ -185,6 +185,7 @@ fn add_help(edit page: Page) {
     "hold her tea             - or whatever she needs. Kind words help too",
     "I promise ...            - she'll remember. Type promises to hear them",
     "hands, notes             - the pictures, and the clues that you've heard",
+    "things                   - what you could still ask about in her stories",
     "wait, sleep              - let a little time pass, or a lot",
     "quit",
   ])

@@ -206,7 +206,10 @@ test "a promise that the last hint breaks is quoted then, and again in her recit
 test "her request is still open after a glance at her hands, the notes or the help" {
   var game = Game(7)
   while not game.say("wait").contains("Promise me you won't fall asleep") {}
-  for _ in 0..2 { _ = game.say(each("hands", "notes", "promises", "help")) }
+  for _ in 0..2 {
+    _ = game.say(each("hands", "notes", "things", "promises", "help"))
+  }
+
   _ = game.say("yes")
   expect game.say("promises").ends_with("I asked you to stay awake, and you said ‘yes’.")
 }
@@ -222,4 +225,10 @@ test "whenever the first letter is found, a yes makes every promise that she ask
     expect game.say("promises").count(", and you said ‘{answer}’") == asked
     _ = before.say("you look lovely")  // This takes five minutes.
   }
+}
+
+test "things is a command at night, and not at breakfast" {
+  var night = Game(7), morning = at_breakfast(["bicycle"])
+  expect night.say("help").contains(" things - ") and not morning.say("help").contains("things")
+  expect morning.say("things").starts_with("Meher yawns enormously.")
 }

@@ -17,6 +17,7 @@ pub type Intent =
   | quit
   | look
   | notes
+  | things
   | ask(Topic)
   | ask_more  // about the last topic
   | ask_who
@@ -50,6 +51,8 @@ pub fn understand(
 ) -> Intent {
   promise(said, need, awaits_promise)
     else command(said)
+    // Breakfast has no such command.
+    else (if said.is_just("things") { Intent.things } else { none })
     else naming(said)
     else guess(said)
     else (if has_just_offered and is_glad_yes(said) { Intent.yes } else { none })

@@ -1,5 +1,5 @@
 // The night itself: takes the player's lines one at a time, from midnight until breakfast.
-part asking, caring, guessing, hours, promising, quoting, responding, secrecy
+part asking, caring, following_up, guessing, hours, promising, quoting, responding, secrecy
 
 import ./cast { Habit, Man }
 import ./chats { Chat }
@@ -19,6 +19,7 @@ import ./secret { Position, Secret, name_size }
 import ./sentence { Sentence }
 import ./stories
 import ./tellings
+import ./things { Thing }
 import ./vocabulary
 import ./voice { Voice }
 

@@ -5,6 +5,7 @@ import ./memory { Memory }
 import ./motifs { Motif }
 import ./page { Page }
 import ./puzzle { Puzzle }
+import ./things { Thing }
 
 pub fn add_hands(edit page: Page) {
   page.add_rows(Motif.all.map(motif => "{motif.name.pad_end(10)}{motif.place}"))
@@ -30,6 +31,21 @@ fn on_story(puzzle: Puzzle, motif: Motif, stain: Stain) -> Text {
   }
 
   notes.join(", ")
+}
+
+pub fn add_things(edit page: Page, listed: [Thing]) {
+  if listed.is_empty() {
+    return page.add_speech("Get a story out of me. Then you can pick holes in it.")
+  }
+
+  page.add("You could still ask about:")
+  var rows = List<Text>()
+  for motif in Motif.all {
+    titles = listed.filter(thing => thing.motif == motif).map(thing => thing.title())
+    if not titles.is_empty() { rows.push("{motif.name.pad_end(10)}{titles.join(", ")}") }
+  }
+
+  page.add_rows(rows)
 }
 
 pub fn add_promises(edit page: Page, memory: Memory) {

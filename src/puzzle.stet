@@ -4,6 +4,7 @@ import ./clock { Stain }
 import ./motifs { Motif }
 import ./secret { Position, Secret, name_size }
 import ./tellings
+import ./things { Thing }
 
 // A number of a story's passages, or of a man's habits.
 type Heard = Int where 0 <= it <= 3
@@ -30,6 +31,9 @@ pub fn Puzzle.new(take secret: Secret) -> Puzzle {
 pub spec fn Puzzle.passages_told(self, motif: Motif) -> Int { @heard[Int(motif)] }
 
 pub fn Puzzle.has_begun(self, motif: Motif) -> Bool { @heard[Int(motif)] > 0 }
+
+// Whether she has told the passage that this thing is in.
+pub fn Puzzle.has_told(self, thing: Thing) -> Bool { @heard[Int(thing.motif)] > Int(thing.stain()) }
 
 pub fn Puzzle.has_more(self, motif: Motif, stain: Stain) -> Bool {
   @heard[Int(motif)] <= Int(stain)

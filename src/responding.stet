@@ -54,8 +54,9 @@ fn Night.respond(
   claim @memory.adds_only(old @memory, line, old @now)
   claim before memory.quoted(words) { (old @memory).has_words(words) or words == line }
 
-  // A glance at her hands, the notes or the promises changes nothing, so her requests stay open.
-  claim if meaning is :look | :notes | :ask_promises and agreed.is_empty() {
+  // A glance at her hands, the notes, the things or the promises changes nothing, so her requests
+  // stay open.
+  claim if meaning is :look | :notes | :things | :ask_promises and agreed.is_empty() {
     identical(self, old self)
   }
 
@@ -165,11 +166,12 @@ fn Night.respond(
   // A glance at her hands or the notes leaves her question open.
   awaited = @awaited.last()
   last_request = @awaited.last_where(asked => asked is :promise(_))
-  if meaning is not :look | :notes | :ask_promises { @awaited.clear() }
+  if meaning is not :look | :notes | :things | :ask_promises { @awaited.clear() }
   match meaning {
     :help | :quit => {}  // These are the game's to answer.
     :look => @show_hands(edit page)
     :notes => notes.add_clues(edit page, @puzzle, @stain())
+    :things => notes.add_things(edit page, @things_told())
     :ask(topic) => @talk_about(topic, edit page)
     :ask_more if awaited is some(:topic(topic)) => @talk_about(topic, edit page)
     :ask_more => @go_on(edit page)
