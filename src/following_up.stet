@@ -1,5 +1,30 @@
 // Following up the things in her stories.
 part of night
 
+const no_footnotes = "I'm not doing footnotes. You might try being nice to me first."
+
 // The things that the player could ask about, in the order of `things.all`.
 fn Night.things_told(self) -> List<Thing> { things.all.filter(thing => @puzzle.has_told(thing)) }
+
+fn Night.unanswered(self) -> List<Thing> {
+  @things_told().filter(thing => not @answered.has(thing))
+}
+
+// `usual` is what the line would mean if it mentioned no thing.
+fn Night.thing_asked_about(self, said: Sentence, usual: Intent) -> Thing? {
+  if intent.outranks_things(said, usual, @need, @has_just_asked_for_care()) { return none }
+  if not @agreed_to(said, usual).is_empty() { return none }
+  intent.things_asked_about(said, @things_told())
+    .min_by(thing => (@in_hand != thing.motif, @answered.has(thing)))
+}
+
+fn Night.follow_up(edit self, thing: Thing, edit page: Page) {
+  is_new = not @answered.has(thing)
+  if is_new and @mood == :prickly { return page.add_speech(no_footnotes) }
+  @in_hand = thing.motif
+  @last_topic = :motif(thing.motif)
+  if not is_new { return page.add_speech("I told you. {thing.answer()}") }
+  @answered.push(thing)
+  page.add_speech(thing.answer())
+  @pass(word_minutes, edit page)
+}

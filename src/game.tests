@@ -108,6 +108,8 @@ table Phrase | text: Str = name {
   kite
   mango
   sandal
+  things
+  what       | "what about the"
   bunty
   papa
   was_him    | "was him"

@@ -8,9 +8,10 @@ import ./needs { Need }
 import ./promise_words
 import ./secret
 import ./sentence { Sentence }
+import ./things { Thing }
 import ./vocabulary
 
-pub type Topic = motif(Motif) | man(Man) | chat(Chat)
+pub type Topic = motif(Motif) | man(Man) | chat(Chat) | thing(Thing)
 
 pub type Intent =
   | help
@@ -68,6 +69,44 @@ fn conversation(said: Sentence) -> Intent {
     else attention(said)
     else reply(said)
     else :unclear
+}
+
+// Whether a line keeps this meaning even if it asks about a thing.
+pub fn outranks_things(said: Sentence, meaning: Intent, need: Need?, has_just_asked: Bool) -> Bool {
+  match meaning {
+    :promise(_) | :ask_promises | :care(_) => true
+    :guess(_, _) | :guess_several | :guess_name(_) | :doubt => true
+    :remark(_) => not wants_to_know(said)
+    :no => promise_words.is_refusal(said)
+    :yes => has_just_asked or (need is not none and said.starts(handing_over))
+    else => false
+  }
+}
+
+// Which of the things that she has told the line might be asking about.
+pub fn things_asked_about(said: Sentence, told: [Thing]) -> List<Thing> {
+  pictures = vocabulary.motifs_named(said)
+  among = told.filter(thing => pictures.is_empty() or pictures.has(thing.motif))
+  if wants_to_know(said) { things.mentioned_in(said, among) } else { things.named_by(said, among) }
+}
+
+fn wants_to_know(said: Sentence) -> Bool {
+  is_real_question(said)
+    or said.has("tell me about, tell me more about")
+    or said.replacing(vocabulary.lead_ins, "").starts("tell me, describe, ask about, ask her about")
+}
+
+// "So what did he say" is one, but "what a dance" and "don't worry, ok?" aren't.
+pub fn is_real_question(said: Sentence) -> Bool {
+  is_tagged = said.clauses() is [_, .., last] and last.is_just("ok, okay, all right, alright")
+  if said.has_question_mark() and not is_tagged { return true }
+  bare = said.replacing(vocabulary.lead_ins, "")
+  match bare.words {
+    ["what", "a" | "an", ..] | ["when", "i" | "you" | "he" | "the", ..] => false
+    ["how", quality, ..] if vocabulary.tone_of(Sentence(quality)) is not none =>
+      bare.words is [_, _, "is" | "was" | "were", ..]
+    else => bare.starts_like_a_question() or bare.starts("whose, can you, could you, have you")
+  }
 }
 
 // These are yeses at the start of an answer to her request, but not at the start of every line.

@@ -37,6 +37,7 @@ pub type Night {
   pub readonly puzzle: Puzzle,
   pub readonly memory: Memory = Memory(),
   pub readonly now: Minute = 0,
+  pub readonly answered: List<Thing> = [],  // in the order that she first answered them
   mood: Mood = :easy,
   mood_since: Minute = 0,
   need: Need? = none,
@@ -109,13 +110,14 @@ pub fn Night.status(self) -> Text {
 }
 
 fn Night.meaning_of(self, said: Sentence) -> Intent {
-  intent.understand(
+  usual = intent.understand(
     said,
     @need,
     has_just_asked: @has_just_asked_for_care(),
     has_just_offered: @awaited.last() is some(:topic(_)),
     awaits_promise: @awaited.any(asked => asked is :promise(_)),
   )
+  if @thing_asked_about(said, usual) is some(thing) { :ask(:thing(thing)) } else { usual }
 }
 
 fn Night.has_just_asked_for_care(self) -> Bool { @awaited.any(asked => asked is :care(_)) }
@@ -226,6 +228,7 @@ fn title(topic: Topic) -> Text {
     :motif(motif) => "the {motif.name}"
     :man(man) => man.called
     :chat(chat) => chat.title
+    :thing(thing) => thing.title()
   }
 }
 
@@ -235,10 +238,11 @@ fn Night.talk_about(edit self, topic: Topic, edit page: Page) {
   claim @memory.adds_nothing(old @memory)
   claim before memory.quoted(words) { (old @memory).has_words(words) }
 
-  @last_topic = topic
+  if topic is not :thing(_) { @last_topic = topic }  // After a thing, "go on" means its story.
   match topic {
     :motif(motif) => @tell_story(motif, edit page)
     :man(man) => @describe(man, edit page)
     :chat(chat) => @chat(chat, edit page)
+    :thing(thing) => @follow_up(thing, edit page)
   }
 }

@@ -1104,3 +1104,53 @@ test "a yes followed by a general promise answers both of her requests" {
   expect night.say("yes, I won't tell him about the mango").contains("like a heron")
   expect night.memory.promises.map(promise => promise.duty) == [:no_hints]
 }
+
+// The same night, once she has told the first passages of these stories.
+fn Night.having_told(self, motifs: [Motif]) -> Night {
+  var night = copy self
+  for motif in motifs { _ = night.puzzle.tell(motif, :pale) }
+  night
+}
+
+test "a promise, a guess, care or a remark is heard the same once she has told the thing in it" {
+  line = each(
+    "I'll buy you new sandals",
+    "what dance? I promise I won't laugh",
+    "I can't promise. What dance?",
+    "what did I promise about the dance?",
+    "the sandal was Golu",
+    "was it Bunty who danced?",
+    "it wasn't Papa who danced, was it?",
+    "did Kabir dance?",
+    "did the dance make you thirsty?",
+    "the sandal story is lovely",
+    "I like the dance",
+    "what a lovely dance!",
+    "oh, how funny that he danced",
+    "when he danced it was so funny",
+    "never mind the sandal, ok?",
+    "don't cry, will you?",
+    "tears",
+  )
+  for night in [new_night(7), needing(:tea), asked_for(:stay_awake)] {
+    told = night.having_told([:peacock, :bicycle, :kite])
+    expect told.meaning_of(Sentence(line)) == night.meaning_of(Sentence(line))
+  }
+}
+
+test "a yes to her request comes before the thing that it goes on to ask about" {
+  line = each("yes, what dance?", "ok, the dance", "here you go. What dance?")
+  var thirsty = needing(:tea).having_told([:kite])
+  var sleepy = asked_for(:stay_awake).having_told([:kite])
+  expect thirsty.say(line).contains("like a heron") and thirsty.answered.is_empty()
+  _ = sleepy.say(line)
+  expect sleepy.memory.has_promised(:stay_awake) and sleepy.answered.is_empty()
+}
+
+test "once her request has passed, ok only leads in to a question, but here you go is still tea" {
+  (line, expected) =
+    each(("ok, what dance?", "bhangra"), ("here you go. What dance?", "like a heron"))
+  var night = needing(:tea)
+  _ = night.say("kite")
+  expect night.say(line).contains(expected)
+}

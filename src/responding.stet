@@ -171,7 +171,7 @@ fn Night.respond(
     :help | :quit => {}  // These are the game's to answer.
     :look => @show_hands(edit page)
     :notes => notes.add_clues(edit page, @puzzle, @stain())
-    :things => notes.add_things(edit page, @things_told())
+    :things => notes.add_things(edit page, @unanswered())
     :ask(topic) => @talk_about(topic, edit page)
     :ask_more if awaited is some(:topic(topic)) => @talk_about(topic, edit page)
     :ask_more => @go_on(edit page)

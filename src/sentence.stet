@@ -114,9 +114,12 @@ pub fn Sentence.has_roughly(self, word: Str) -> Bool {
   @words.any(typed => typed == word or (word.size >= 6 and is_one_slip(typed.bytes, word.bytes)))
 }
 
-pub fn Sentence.is_question(self) -> Bool {
-  @typed.contains("?")
-    or @starts("who, what, why, how, where, when, which, is, was, are, were, did, does, do you")
+pub fn Sentence.is_question(self) -> Bool { @has_question_mark() or @starts_like_a_question() }
+
+pub fn Sentence.has_question_mark(self) -> Bool { @typed.contains("?") }
+
+pub fn Sentence.starts_like_a_question(self) -> Bool {
+  @starts("who, what, why, how, where, when, which, is, was, are, were, did, does, do you")
 }
 
 // The parts of the line as it was typed, which break at punctuation, "but", "if" and "and I". A

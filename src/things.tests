@@ -1,5 +1,6 @@
 // These play whole games, and know only what a player would see.
 import ./game { Game }
+import ./page { one_line }
 
 // Says these lines, and returns her reply to the last.
 fn say(edit game: Game, lines: [Str]) -> Text {
@@ -23,4 +24,91 @@ test "things lists what she has told, in the order of her hands, for free" {
     "",
   ]
   expect status(game) == before
+}
+
+fn titled(title: Str) -> Thing {
+  all.first_where(thing => thing.title() == title) else panic("none")
+}
+
+fn answer_on(title: Str) -> Text { "“{one_line(titled(title).answer())}”" }
+
+test "a new answer takes five minutes and leaves the list, and a repeat is free" {
+  var game = Game(7)
+  answer =
+    "It was red, with a little gold tassel, and I'd had it four days. The cobbler took off his cap."
+  expect say(edit game, ["bicycle", "what happened to the sandal?"]) == "“{answer}”"
+  expect say(edit game, ["things"]).ends_with("bicycle the post office, the guava man")
+  expect say(edit game, ["the sandal"]) == "“I told you. {answer}”"
+  expect status(game) == "[ 12:15 am | pale orange | _ _ _ _ _ ]"
+}
+
+test "a thing is asked about by a question, by tell me about, or by its name alone" {
+  line = each(
+    "what dance?",
+    "so why did he dance",
+    "can you show me the dance",
+    "wasn't the dancing funny?",
+    "how silly was the dance",
+    "who danced?",
+    "did Bunty dance?",
+    "did the aunts see the dance?",
+    "what's the name of the dance?",
+    "no, what about the kite dance?",
+    "tell me about the silly dance",
+    "ok, tell me how he danced",
+    "dance",
+    "And his dance!",
+    "yes, the dance please",
+  )
+  var game = Game(7)
+  expect say(edit game, ["kite", line])
+    == "“A sort of bhangra, by a man who had only read about it. Somebody's grandmother took her washing in.”"
+}
+
+test "while she's prickly she refuses a new thing for free, but repeats an old one" {
+  var game = Game(7)
+  expect say(edit game, ["bicycle", "the sandal", "sleep", "what did the guava man say?"])
+    == "“I'm not doing footnotes. You might try being nice to me first.”"
+  expect say(edit game, ["the sandal"]).starts_with("“I told you.")
+  expect status(game) == "[ 2:00 am | rust red | _ _ _ _ _ | prickly ]"
+  expect say(edit game, ["sorry", "what did the guava man say?"])
+    == "“He said that he'd seen the whole thing, and would say so in court. Then he charged me double for a guava.”"
+  expect say(edit game, ["go on"]).contains("put me on the carrier")
+}
+
+test "an answer puts its story in hand, and so does a repeat" {
+  var game = Game(6)
+  _ = say(edit game, ["bicycle", each("notes", "the post office"), "kite"])
+  expect say(edit game, ["what were you doing at the post office?"]).contains("Buying stamps.")
+  var guessing = copy game
+  expect say(edit guessing, ["was it Bunty?"]).contains("the back wheel: a tiny N.")
+  expect say(edit game, ["go on"]).contains("He did ring the bell.")
+}
+
+test "she may quote the question later" {
+  var game = Game(7)
+  expect say(edit game, ["peacock", "why were you crying?"])
+    == "“Never mind why. Ask how. Like a pressure cooker, for twenty minutes. A school party had to be led away.”"
+  expect say(edit game, ["sleep", "sleep", "sorry"])
+    .contains("At 12:10 you said ‘why were you crying?’ Nobody else has asked me")
+}
+
+test "of several things she prefers the story in hand, then one not answered, then the list's order" {
+  var game = Game(7)
+  line = "what about the dance, the guavas and the sandal?"
+  _ = say(edit game, ["kite", "bicycle", "mango"])
+  var in_hand = copy game
+  expect say(edit game, [line]).starts_with(answer_on("the sandal"))
+  expect say(edit game, [line]).starts_with(answer_on("the guava man"))
+  expect say(edit game, [line]).starts_with("“I told you. It was red")
+  expect say(edit game, ["mango", line]).starts_with(answer_on("the dance"))
+  expect say(edit in_hand, ["kite", line]).starts_with(answer_on("the dance"))
+}
+
+test "if the line names a picture, only that story's things count" {
+  var game = Game(7)
+  _ = say(edit game, ["bicycle", "kite"])
+  expect say(edit game, ["did the bicycle dance on your sandal?"])
+    .starts_with(answer_on("the sandal"))
+  expect say(edit game, ["did the peacock dance?"]).contains("That peacock is a thief.")
 }

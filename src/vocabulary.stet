@@ -11,6 +11,9 @@ pub const yeses = """
   certainly
   """
 
+// These may come before a question, and add nothing to it.
+pub const lead_ins = "{yeses}, and, so, but, well, oh, now, then, wait, hey, please, meher"
+
 // These only play for time.
 pub const musing = "let me think, let me see, let me just think, let me just see"
 
