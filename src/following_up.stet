@@ -18,6 +18,12 @@ fn Night.thing_asked_about(self, said: Sentence, usual: Intent) -> Thing? {
     .min_by(thing => (@in_hand != thing.motif, @answered.has(thing)))
 }
 
+// What she offers in place of a topic, when she can't follow this line.
+fn Night.thing_to_offer(self, said: Sentence) -> Thing? {
+  if @mood == :prickly or not intent.is_real_question(said) { return none }
+  @unanswered().first_where(thing => @in_hand == thing.motif)
+}
+
 fn Night.follow_up(edit self, thing: Thing, edit page: Page) {
   is_new = not @answered.has(thing)
   if is_new and @mood == :prickly { return page.add_speech(no_footnotes) }

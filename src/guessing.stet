@@ -140,11 +140,11 @@ fn Night.guess_name(edit self, name: Str, edit page: Page) {
 }
 
 // She knows every name that he might have, so a word that only fits the letters isn't his.
-fn Night.query_name(edit self, edit page: Page) {
+fn Night.query_name(edit self, said: Sentence, edit page: Page) {
   is_too_soon = @puzzle.letters_found() < letters_before_naming
   answer = if is_too_soon { "Find three letters first." } else { "Who's he? He sounds nice." }
   page.add_speech("Was that meant to be a name? {answer}")
-  @offer_topic(edit page)
+  @offer_in_place_of(said, edit page)
 }
 
 // A word that means nothing else to her may be a try at the name, if it fits the letters on show.

@@ -155,11 +155,11 @@ pub fn Night.hear(edit self, line: Str, edit page: Page) {
   @respond(line, said, meaning, @agreed_to(said, meaning), edit page)
 }
 
-fn Night.agree(edit self, awaited: Awaited?, edit page: Page) {
+fn Night.agree(edit self, said: Sentence, awaited: Awaited?, edit page: Page) {
   match awaited {
     some(:topic(topic)) => @talk_about(topic, edit page)
     some(:care(need)) => @care(need, edit page)
-    some(:promise(_)) => @drift(edit page)  // "Let me think" would do for tea, but not for this.
+    some(:promise(_)) => @drift(said, edit page)  // "Let me think" would only do for tea.
     _ if @need is some(need) => @care(need, edit page)
     else => @offer_topic(edit page)
   }
@@ -179,13 +179,19 @@ fn Night.decline(edit self, awaited: Awaited?, edit page: Page) {
 }
 
 // What she does when she can't follow.
-fn Night.drift(edit self, edit page: Page) {
+fn Night.drift(edit self, said: Sentence, edit page: Page) {
   page.add(@voice.pick([
     "“Mm?” Her eyes had closed. “Sorry. That went in one ear and lay down.”",
     "She yawns, with no hand to put in front of it. “I didn't follow a word of that.”",
     "“You sound like someone talking in the next room,” she says drowsily.",
     "She nods wisely, and the nod keeps going until her chin hits her necklace. “What? I'm awake.”",
   ]))
+  @offer_in_place_of(said, edit page)
+}
+
+// `said` is a line that she can't follow.
+fn Night.offer_in_place_of(edit self, said: Sentence, edit page: Page) {
+  if @thing_to_offer(said) is some(thing) { return @offer(:thing(thing), edit page) }
   @offer_topic(edit page)
 }
 
@@ -214,13 +220,17 @@ fn Night.offer_topic(edit self, edit page: Page) {
   if topics.is_empty() { topics = Motif.all.map(motif => Topic.motif(motif)) }
   at = @last_offered % topics.size
   @last_offered = at + 1
-  @awaited.push(:topic(topics[at]))
+  @offer(topics[at], edit page)
+}
+
+fn Night.offer(edit self, topic: Topic, edit page: Page) {
+  @awaited.push(:topic(topic))
   frame = @voice.pick([
     "Shall I tell you about $topic?",
     "Ask me about $topic. I could do that one in my sleep.",
     "There's always $topic. Do you want $topic?",
   ])
-  page.add_speech(frame.replace("$topic", title(topics[at])))
+  page.add_speech(frame.replace("$topic", title(topic)))
 }
 
 fn title(topic: Topic) -> Text {

@@ -43,7 +43,7 @@ test "pressing her gets an aside, and costs nothing" {
 test "when she can't follow she offers a new topic, and yes takes her up on it" {
   var night = new_night()
   _ = night.say("peacock")
-  expect night.say(each("", "xyzzy", "???")).contains("Shall I tell you about the mango?")
+  expect night.say(each("", "xyzzy", "!!!")).contains("Shall I tell you about the mango?")
   expect night.now == 10
   expect night.say("yes").contains(night.passage(:mango, :pale))
 }

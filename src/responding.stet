@@ -190,13 +190,14 @@ fn Night.respond(
     :remark(tone) => @react(tone, edit page)
     :promise(duty) => @take_promise(line, duty, edit page)
     :ask_promises => notes.add_promises(edit page, @memory)
-    :yes => @agree(awaited, edit page)
+    :yes => @agree(said, awaited, edit page)
     :no if last_request is some(:promise(duty)) and promise_words.is_refusal(said) =>
       @refuse_promise(duty, edit page)
     :no | :will_not => @decline(awaited, edit page)
     :wait => @wait(edit page)
     :sleep => @sleep(edit page)
-    :unclear if said.words.last() is some(word) and @could_be_name(word) => @query_name(edit page)
-    :unclear => @drift(edit page)
+    :unclear if said.words.last() is some(word) and @could_be_name(word) =>
+      @query_name(said, edit page)
+    :unclear => @drift(said, edit page)
   }
 }

@@ -112,3 +112,26 @@ test "if the line names a picture, only that story's things count" {
     .starts_with(answer_on("the sandal"))
   expect say(edit game, ["did the peacock dance?"]).contains("That peacock is a thief.")
 }
+
+test "when she can't follow a question she offers a thing, and a yes takes her up on it" {
+  var game = Game(7)
+  expect say(edit game, ["bicycle", each("what colour?", "???", "so where next")])
+    .ends_with("lay down.” “Shall I tell you about the post office?”")
+  expect status(game) == "[ 12:10 am | pale orange | _ _ _ _ _ ]"
+  _ = say(edit game, ["things"])
+  expect say(edit game, [each("yes", "go on", "sure, that would be lovely", "ok, the post office")])
+    == "“Buying stamps. It's the only place in Lucknow where a person can stand about for an hour and nobody asks why.”"
+  expect say(edit game, ["what colour?"]).contains("Ask me about the sandal.")
+}
+
+test "she offers a topic if it's no question, she's prickly or the story in hand has no thing left" {
+  (lines, topic) = each(
+    ("what colour?", "the peacock"),
+    ("bicycle; what a colour", "the peacock"),
+    ("bicycle; you idiot; what colour?", "the peacock"),
+    ("peacock; bicycle; post office; sandal; guavas; what colour?", "the mango"),
+    ("peacock; the kite was Bunty; what colour?", "the mango"),
+  )
+  var game = Game(7)
+  expect say(edit game, lines.split(';').list()).ends_with("“Shall I tell you about {topic}?”")
+}
