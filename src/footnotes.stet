@@ -9,7 +9,7 @@ pub data Footnote {
   answer: Str,
 }
 
-pub const per_story = 3
+pub const per_story = 6
 
 type Footnotes = [Footnote; per_story]
 
@@ -53,6 +53,33 @@ const peacock: Footnotes = [
       led away.
       """,
   },
+  Footnote {
+    title: "the pigeons",
+    words: "pigeon, pigeons, birds, terrified, cross the road, crosses the road",
+    answer: """
+      One got inside his mosquito net when he was six. He says it isn't fear. He says he just knows
+      what they're capable of.
+      """,
+  },
+  Footnote {
+    title: "the chutney",
+    words: "chutney",
+    answer: """
+      Tamarind, in a little leaf bowl. Any sensible person would have handed it over. We carried it
+      home, undefeated and leaking.
+      """,
+  },
+  Footnote {
+    title: "the stand-off",
+    words: """
+      stand off, standoff, stand in front, stood in front, shake, shaking, shook, he move,
+      he not move, protect, protected
+      """,
+    answer: """
+      A full minute, eye to eye. Then the peacock put up his whole tail, like a man producing his
+      lawyer, and the hero said Shoo. It came out as a question.
+      """,
+  },
 ]
 
 const mango: Footnotes = [
@@ -82,6 +109,32 @@ const mango: Footnotes = [
       on his heels.
       """,
   },
+  Footnote {
+    title: "Malihabad",
+    words: "malihabad, orchard, orchards, season",
+    answer: """
+      Nothing but orchards, and every one picked bare. He went from tree to tree like a man looking
+      for a goat, and the growers brought their children out to see him.
+      """,
+  },
+  Footnote {
+    title: "the buses",
+    words: "bus, buses, busses, two buses, his knee",
+    answer: """
+      One had no seats left, and one had no floor to speak of. Somebody offered to put the mango up
+      on the rack, and he said it was a nervous traveller.
+      """,
+  },
+  Footnote {
+    title: "the sour mango",
+    words: """
+      sour, sourest, sour mango, sour one, green mango, green one, cricket ball, taste, tasted
+      """,
+    answer: """
+      My whole face went in, like a drawstring bag. He asked how it was. I said Interesting, and
+      didn't get my mouth back until evening.
+      """,
+  },
 ]
 
 const bicycle: Footnotes = [
@@ -106,6 +159,30 @@ const bicycle: Footnotes = [
     answer: """
       He said that he'd seen the whole thing, and would say so in court. Then he charged me double
       for a guava.
+      """,
+  },
+  Footnote {
+    title: "the carrier",
+    words: "carrier, basket, wheeled, wheel you, ride home",
+    answer: """
+      It was built for a tiffin box. I sat sideways, like a queen on her way to the block, and I had
+      the pattern on me until Friday.
+      """,
+  },
+  Footnote {
+    title: "the two miles",
+    words: "two miles, 2 miles, mile, miles",
+    answer: """
+      Uphill, most of it, and he wouldn't stop for breath. We hardly said ten words. It was the best
+      talk I'd had all year.
+      """,
+  },
+  Footnote {
+    title: "the foot",
+    words: "foot, toe, toes, limp, limped, limping, hurt, hurting",
+    answer: """
+      One toe went the colour of a brinjal. I kept up the limp for a week, only I could never
+      remember which side.
       """,
   },
 ]
@@ -135,6 +212,30 @@ const kite: Footnotes = [
       used to be brought round to look at me.
       """,
   },
+  Footnote {
+    title: "the neem tree",
+    words: "neem, neem tree, tree, climb, climbed, climbing",
+    answer: """
+      Forty feet, with red ants. Going up took him five minutes. Coming down took a ladder, two
+      neighbours and a great deal of advice.
+      """,
+  },
+  Footnote {
+    title: "the trousers",
+    words: "trousers, good trousers, pants",
+    answer: """
+      Cream. I mean, they had been. The tailor turned them over for a while, and asked if he'd ever
+      thought of shorts.
+      """,
+  },
+  Footnote {
+    title: "the electricity bill",
+    words: "bill, electricity, electricity bill, patch, patched, torn, crooked",
+    answer: """
+      Eleven hundred and forty rupees, unpaid, right across the middle. He says it's the only time
+      he's enjoyed seeing it go up.
+      """,
+  },
 ]
 
 const umbrella: Footnotes = [
@@ -160,6 +261,30 @@ const umbrella: Footnotes = [
     answer: """
       Moths, I think, or a mouse with a plan. It gathered up the rain from the whole of the rest of
       the umbrella, and delivered it to one address.
+      """,
+  },
+  Footnote {
+    title: "the handle",
+    words: "handle, umbrella handle, turning, turn it",
+    answer: """
+      Cane, with a squeak in it. That's how I caught him. Every time it squeaked, he took a great
+      interest in something across the street.
+      """,
+  },
+  Footnote {
+    title: "his cold",
+    words: "his cold, a cold, what cold, that cold, catch cold, three weeks, 3 weeks",
+    answer: """
+      He sounded like a harmonium with a mouse in it. I sent in ginger and honey every evening, and
+      neither of us mentioned the weather.
+      """,
+  },
+  Footnote {
+    title: "the ceiling fan",
+    words: "fan, ceiling fan, blame, blamed",
+    answer: """
+      He had a man in to look at it. The man found nothing wrong, so he got a second opinion. It's
+      been kept on speed one ever since, in disgrace.
       """,
   },
 ]
@@ -189,6 +314,30 @@ const train: Footnotes = [
       told everyone about the window.
       """,
   },
+  Footnote {
+    title: "platform four",
+    words: "platform, platform four, platform 4, three hours, 3 hours",
+    answer: """
+      It has one bench, and a family had been living on that since Holi. By the third hour people
+      were asking us about connections, and we were telling them.
+      """,
+  },
+  Footnote {
+    title: "the parathas",
+    words: "paratha, parathas, parantha, paranthas",
+    answer: """
+      Twelve, for a seven-hour journey. Potato, radish, and one that he wouldn't explain. They were
+      all different shapes, like states.
+      """,
+  },
+  Footnote {
+    title: "the other trains",
+    words: "other trains, next train, later trains, more trains, two trains, two more",
+    answer: """
+      The 9:40 and the 11:15. Each time he got to his feet and looked at me, and each time I
+      happened to have my mouth full.
+      """,
+  },
 ]
 
 const key: Footnotes = [
@@ -214,6 +363,33 @@ const key: Footnotes = [
     answer: """
       He looked up, and we looked down, and he said, One litre or two? Twenty years he's been
       coming, and he's never asked a question that wasn't about milk.
+      """,
+  },
+  Footnote {
+    title: "the shouting",
+    words: "shout, shouts, shouted, shouting, yell, yelled, call for help",
+    answer: """
+      The first was Help. The second was more of an Excuse Me. A donkey answered from Aminabad, and
+      we felt we'd done what we could.
+      """,
+  },
+  Footnote {
+    title: "the water tank",
+    words: "tank, water tank",
+    answer: """
+      It keeps the sun in it until about two, like a big warm buffalo. Whenever anyone downstairs
+      ran a tap, it cleared its throat.
+      """,
+  },
+  Footnote {
+    title: "the fears",
+    words: """
+      fear, fears, afraid of, he afraid, he scared of, he frightened of, you scared of,
+      you frightened of
+      """,
+    answer: """
+      Never mind his. Mine is that people only keep me because I'm entertaining. He said I'd been
+      dull for hours, and he was still there. I pointed out that he was locked in.
       """,
   },
 ]
@@ -243,6 +419,30 @@ const radio: Footnotes = [
       so nobody liked to complain.
       """,
   },
+  Footnote {
+    title: "the Rafi song",
+    words: "rafi, rafi song, song, old song",
+    answer: """
+      The one where he begs her not to go just yet, because his heart isn't full. It's four minutes
+      long. I'd always thought that was plenty.
+      """,
+  },
+  Footnote {
+    title: "the waltz",
+    words: "waltz, waltzed, dance, danced, dancing, kitchen",
+    answer: """
+      There's room for three steps and a turn, if somebody shuts the fridge. He counted under his
+      breath, and brought me round the gas cylinder like a ship.
+      """,
+  },
+  Footnote {
+    title: "the dal",
+    words: "dal, daal, dhal, lentils, burn, burned, burnt",
+    answer: """
+      Welded to the pan. Ma still holds it up to the light sometimes, and asks how two people could
+      be in the same room and not notice.
+      """,
+  },
 ]
 
 const moon: Footnotes = [
@@ -270,6 +470,30 @@ const moon: Footnotes = [
       and I said it was making several things clearer.
       """,
   },
+  Footnote {
+    title: "the coat",
+    words: "coat, jacket",
+    answer: """
+      It came down to my shins, and it was still warm. He said he'd been meaning to take it off
+      anyway. You could hear his teeth from the other bank.
+      """,
+  },
+  Footnote {
+    title: "the torch",
+    words: "torch, flashlight, flask, lid, thermos",
+    answer: """
+      The torch was the sun, the lid was the earth, and I was the moon, and had to keep still. There
+      was some tea left in the earth, so we had tides.
+      """,
+  },
+  Footnote {
+    title: "the commentary",
+    words: "commentary",
+    answer: """
+      In English and Hindi, like the Republic Day parade. He thanked the sun for coming. There was
+      an interval.
+      """,
+  },
 ]
 
 const fish: Footnotes = [
@@ -295,6 +519,30 @@ const fish: Footnotes = [
     answer: """
       Black, just behind the left fin, like a full stop. I asked where it had gone, and he said that
       it might turn up.
+      """,
+  },
+  Footnote {
+    title: "the confession",
+    words: "confession, confess, confessed, confessing, stairs",
+    answer: """
+      I'd only said good morning. He sat down on the fourth stair as if I'd shown him a warrant, and
+      told me everything, including something about a vase.
+      """,
+  },
+  Footnote {
+    title: "the eleven shops",
+    words: "shop, shops, eleven shops, 11 shops, photograph, photo",
+    answer: """
+      He made them hold each fish up beside the photograph, in profile. One man asked if it was a
+      police matter.
+      """,
+  },
+  Footnote {
+    title: "the hibiscus",
+    words: "hibiscus, bury, buried, burial, funeral, grave, few words",
+    answer: """
+      In a sweet box, with full honours. He said that the Collector had served the district without
+      fear or favour. It's flowered like mad ever since.
       """,
   },
 ]

@@ -1105,10 +1105,10 @@ test "a yes followed by a general promise answers both of her requests" {
   expect night.memory.promises.map(promise => promise.duty) == [:no_hints]
 }
 
-// The same night, once she has told the first passages of these stories.
-fn Night.having_told(self, motifs: [Motif]) -> Night {
+// The same night, once she has told these stories as far as this stain.
+fn Night.having_told(self, motifs: [Motif], stain: Stain = :pale) -> Night {
   var night = copy self
-  for motif in motifs { _ = night.puzzle.tell(motif, :pale) }
+  for motif in motifs { _ = night.puzzle.tell(motif, stain) }
   night
 }
 
@@ -1153,4 +1153,33 @@ test "once her request has passed, ok only leads in to a question, but here you 
   var night = needing(:tea)
   _ = night.say("kite")
   expect night.say(line).contains(expected)
+}
+
+test "any thing can be asked about by its title, whichever story is in hand" {
+  var night = new_night().having_told(Motif.all, :dark)
+  night.in_hand = each(Motif.all)
+  for thing in things.all {
+    // She danced in the radio's story too.
+    if thing.title() == "the dance" and night.in_hand == :radio { continue }
+    for frame in ["$", "what about $?", "tell me about $"] {
+      line = frame.replace("$", thing.title())
+      expect (line, night.meaning_of(Sentence(line))) == (line, :ask(:thing(thing)))
+    }
+  }
+}
+
+test "no thing gets in the way of a topic, a habit or a command" {
+  (before, told) = (new_night(), new_night().having_told(Motif.all, :dark))
+  subjects = Motif.all.map(motif => title(:motif(motif)))
+    + Motif.all.map(motif => "your {motif.place}")
+    + Man.all.map(man => title(:man(man)))
+    + Chat.all.map(chat => title(:chat(chat)))
+    + Habit.all.map(habit => Text(habit.label))
+    + ["notes", "letters", "hands", "time", "his name", "where you hid the letters"]
+  for subject in subjects {
+    for frame in ["$", "what about $?", "tell me about $"] {
+      line = frame.replace("$", subject)
+      expect (line, told.meaning_of(Sentence(line))) == (line, before.meaning_of(Sentence(line)))
+    }
+  }
 }

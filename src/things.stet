@@ -25,7 +25,7 @@ pub fn Thing.title(self) -> Text { @footnote().title }
 pub fn Thing.answer(self) -> Text { @footnote().answer }
 
 // These have a thing's word in them, but aren't about it.
-const look_alikes = "do not cry"
+const look_alikes = "do not cry, bus ticket, bus tickets"
 
 pub fn mentioned_in(said: Sentence, among: [Thing]) -> List<Thing> {
   plain = said.replacing(look_alikes, "|")

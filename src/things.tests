@@ -1,6 +1,7 @@
-// These play whole games, and know only what a player would see.
 import ./game { Game }
 import ./page { one_line }
+import ./secret { is_a_name }
+import ./stories
 
 // Says these lines, and returns her reply to the last.
 fn say(edit game: Game, lines: [Str]) -> Text {
@@ -134,4 +135,47 @@ test "she offers a topic if it's no question, she's prickly or the story in hand
   )
   var game = Game(7)
   expect say(edit game, lines.split(';').list()).ends_with("“Shall I tell you about {topic}?”")
+}
+
+test "the word that two stories share goes to the one in hand" {
+  var game = Game(7)
+  _ = say(edit game, ["sleep", "sorry", "kite", "radio"])
+  expect say(edit game, ["what dance?"]).starts_with(answer_on("the waltz"))
+  expect say(edit game, ["kite", "what dance?"]).starts_with(answer_on("the dance"))
+}
+
+test "no answer or title names a man, a name or a habit" {
+  habit_words = """
+    pocket, pockets, ticket, biscuit, biscuits, hum, hummed, ear, ears, apologise, apology, button,
+    watch, wrist
+    """
+  for thing in all {
+    said = Sentence("{thing.title()} {thing.answer()}")
+    expect (thing.title(), vocabulary.habit_meant(said), said.has(habit_words))
+      == (thing.title(), none, false)
+    expect vocabulary.men_named(said).is_empty() and not said.words.any(word => is_a_name(word))
+    expect not ["‘", "’", "“", "$"].any(mark => thing.answer().contains(mark))
+  }
+}
+
+test "no answer or title mentions a thing that's new in a later passage of its story" {
+  for thing in all {
+    story = stories.story(thing.motif)
+    so_far = Sentence([story.pale, story.rust, story.dark][..Int(thing.stain()) + 1].join(" "))
+    later =
+      all.filter(other => other.motif == thing.motif and Int(other.stain()) > Int(thing.stain()))
+    spoiled = mentioned_in(Sentence("{thing.title()} {thing.answer()}"), later)
+      .filter(other => not mentioned_in(so_far, later).has(other))
+    expect (thing.title(), spoiled) == (thing.title(), [])
+  }
+}
+
+test "each thing is in its own passage, and has its own title and answer" {
+  for thing in all {
+    story = stories.story(thing.motif)
+    passage = Sentence([story.pale, story.rust, story.dark][Int(thing.stain())])
+    expect (thing.title(), mentioned_in(passage, [thing])) == (thing.title(), [thing])
+    expect all.count(other => other.title() == thing.title() or other.answer() == thing.answer())
+      == 1
+  }
 }
