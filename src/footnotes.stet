@@ -9,7 +9,7 @@ pub data Footnote {
   answer: Str,
 }
 
-pub const per_story = 6
+pub const per_story = 9
 
 type Footnotes = [Footnote; per_story]
 
@@ -80,6 +80,33 @@ const peacock: Footnotes = [
       lawyer, and the hero said Shoo. It came out as a question.
       """,
   },
+  Footnote {
+    title: "the interview",
+    words: """
+      interview, interviews, interviewers, scholarship interview, professors, fail, failed,
+      failing
+      """,
+    answer: """
+      Three professors and a jug of water. They asked me what I hoped to achieve, and I knocked over
+      the jug.
+      """,
+  },
+  Footnote {
+    title: "the scholarship",
+    words: "scholarship, scholarships, study, studying",
+    answer: """
+      Two years in Edinburgh, to study drains. I'd already bought the mittens. It went to a boy from
+      Kanpur, and I hope his hands were cold.
+      """,
+  },
+  Footnote {
+    title: "the gates",
+    words: "gate, gates, locked, sit by you, sat by you, sit with you, sat with you",
+    answer: """
+      The chowkidar blew his whistle at us three times. Then he came and had a look at my face, and
+      went off to lock all the other gates first.
+      """,
+  },
 ]
 
 const mango: Footnotes = [
@@ -121,8 +148,8 @@ const mango: Footnotes = [
     title: "the buses",
     words: "bus, buses, busses, two buses, his knee",
     answer: """
-      One had no seats left, and one had no floor to speak of. Somebody offered to put the mango up
-      on the rack, and he said it was a nervous traveller.
+      One had no seats left, and one had no floor to speak of. Somebody tried to put the mango up on
+      the rack, and he said it was a nervous traveller.
       """,
   },
   Footnote {
@@ -133,6 +160,33 @@ const mango: Footnotes = [
     answer: """
       My whole face went in, like a drawstring bag. He asked how it was. I said Interesting, and
       didn't get my mouth back until evening.
+      """,
+  },
+  Footnote {
+    title: "the fever",
+    words: "fever, ill, illness, sick, temperature",
+    answer: """
+      A hundred and three, and he went so polite. That's what frightened me. He kept thanking
+      people.
+      """,
+  },
+  Footnote {
+    title: "the five days",
+    words: "five days, 5 days, offer, offered, eaten nothing, he not eat, not he eat",
+    answer: """
+      I tried khichdi, I tried soup, I tried a jelly in the shape of a rabbit. He looked at the
+      rabbit for a long time, and turned to the wall.
+      """,
+  },
+  Footnote {
+    title: "the ambush",
+    words: """
+      ambush, behind the door, what door, which door, hid behind, hide behind, hiding behind,
+      long did you hide, why did you hide, robbed
+      """,
+    answer: """
+      Forty minutes, with the broom, and one eye to the hinge. He read my name, and glanced left and
+      right, and for the first time that week he looked like himself.
       """,
   },
 ]
@@ -183,6 +237,36 @@ const bicycle: Footnotes = [
     answer: """
       One toe went the colour of a brinjal. I kept up the limp for a week, only I could never
       remember which side.
+      """,
+  },
+  Footnote {
+    title: "the top of the road",
+    words: "top of the road, the road, what road, which road, him coming",
+    answer: """
+      You can see a quarter of a mile from there. I had time to put my stamps away, straighten my
+      plait, and think better of it twice.
+      """,
+  },
+  Footnote {
+    title: "stepping out",
+    words: """
+      stepping out, stepping, stepped, step in, step out, you step, in his way, on purpose,
+      deliberately
+      """,
+    answer: """
+      I'd meant to do it gracefully, with one hand raised, like a policewoman in a film. In the
+      event I shut my eyes and stuck out a leg.
+      """,
+  },
+  Footnote {
+    title: "stopping him",
+    words: """
+      stopping him, stop him, stopped him, call out, call to him, wave, ride past, riding past,
+      straight past
+      """,
+    answer: """
+      People say, why not just call out? I did try. I opened my mouth, and my whole character was in
+      the way.
       """,
   },
 ]
@@ -236,6 +320,36 @@ const kite: Footnotes = [
       he's enjoyed seeing it go up.
       """,
   },
+  Footnote {
+    title: "the slack",
+    words: """
+      slack, open your fingers, opened your fingers, let go, let it go, letting go, let him win,
+      on purpose
+      """,
+    answer: """
+      It's much harder to lose well than to win. I had to give it an inch at a time, and swear
+      convincingly. I've never flown better.
+      """,
+  },
+  Footnote {
+    title: "the rotten year",
+    words: """
+      rotten year, bad year, his year, we regret, what letters, those letters, rejection,
+      rejections
+      """,
+    answer: """
+      Seven of those letters. He could tell by the thinness. He'd taken to meeting the postman at
+      the corner, so as to have his face ready by the time he got home.
+      """,
+  },
+  Footnote {
+    title: "the laughing",
+    words: "laughing, laughed, he laugh, his laugh, the laugh, spring",
+    answer: """
+      Like a tap that's been off all summer. It coughed a bit, and then it all came at once. And I
+      had to stand there and look furious.
+      """,
+  },
 ]
 
 const umbrella: Footnotes = [
@@ -281,10 +395,37 @@ const umbrella: Footnotes = [
   },
   Footnote {
     title: "the ceiling fan",
-    words: "fan, ceiling fan, blame, blamed",
+    words: "fan, ceiling fan",
     answer: """
       He had a man in to look at it. The man found nothing wrong, so he got a second opinion. It's
       been kept on speed one ever since, in disgrace.
+      """,
+  },
+  Footnote {
+    title: "the folding umbrella",
+    words: """
+      folding umbrella, own umbrella, other umbrella, good umbrella, second umbrella, folds,
+      your bag, the bag, what bag
+      """,
+    answer: """
+      It opens by itself if you knock it. I walked the whole way with my elbow clamped on that bag,
+      like a woman smuggling a hen.
+      """,
+  },
+  Footnote {
+    title: "the lunch box",
+    words: "lunch box, lunchbox, lunch, tiffin",
+    answer: """
+      Steel, three tiers, with a padlock against Accounts. It sat on that umbrella like an aunt on a
+      secret.
+      """,
+  },
+  Footnote {
+    title: "the long way home",
+    words: "long way, long way home, way home, detour",
+    answer: """
+      Round by the zoo. I said the short way would be under water. So was the long way, but there
+      was more of it.
       """,
   },
 ]
@@ -336,6 +477,36 @@ const train: Footnotes = [
     answer: """
       The 9:40 and the 11:15. Each time he got to his feet and looked at me, and each time I
       happened to have my mouth full.
+      """,
+  },
+  Footnote {
+    title: "the minute in hand",
+    words: "minute in hand, the minute, that minute, what minute, last minute",
+    answer: """
+      It's a long time, a minute. I read the whole reservation chart. There I was, between a Mr
+      Saxena and a Mrs Saxena, and I thought, I mustn't come between them.
+      """,
+  },
+  Footnote {
+    title: "the carriage step",
+    words: """
+      carriage step, the step, what step, one foot, foot down, change your mind,
+      changed your mind
+      """,
+    answer: """
+      It was very high, and somebody had spilt tea on it. The guard said, Madam, in or out? Nobody
+      had ever put it so clearly.
+      """,
+  },
+  Footnote {
+    title: "taking the blame",
+    words: """
+      taking the blame, blame him, blamed him, blaming him, blame, blamed, blaming, correct you,
+      corrected
+      """,
+    answer: """
+      About once a month I say, I could have been in Delhi. He says, It was a heavy case. Then he
+      passes me something nice. It's our way of saying grace.
       """,
   },
 ]
@@ -392,6 +563,29 @@ const key: Footnotes = [
       dull for hours, and he was still there. I pointed out that he was locked in.
       """,
   },
+  Footnote {
+    title: "the dupatta",
+    words: "dupatta, scarf, knot, knotted",
+    answer: """
+      The yellow one. I knot everything into it, and forget. I was feeling for somewhere to wipe my
+      fingers, and there it was, like a stone in the rice.
+      """,
+  },
+  Footnote {
+    title: "the sentence",
+    words: "sentence, never told anyone",
+    answer: """
+      It took him until half past eleven to get to the end of it. There were a lot of commas. I've
+      never been so careful not to sneeze.
+      """,
+  },
+  Footnote {
+    title: "the mark",
+    words: "mark, bruise, nine hours, 9 hours, sit on it, sat on it",
+    answer: """
+      You could have had a spare cut from it. It lasted four days, and I shan't be saying where.
+      """,
+  },
 ]
 
 const radio: Footnotes = [
@@ -441,6 +635,32 @@ const radio: Footnotes = [
     answer: """
       Welded to the pan. Ma still holds it up to the light sometimes, and asks how two people could
       be in the same room and not notice.
+      """,
+  },
+  Footnote {
+    title: "the Saturday nights",
+    words: """
+      saturday, saturdays, saturday night, saturday nights, sunday, sundays, back off, sabotage
+      """,
+    answer: """
+      With a nail file, when the house was asleep. By the fourth week I could have the back off in
+      eleven seconds. I'm the only one of us who learned anything about radios.
+      """,
+  },
+  Footnote {
+    title: "the blue wire",
+    words: "wire, wires, blue wire, blue one",
+    answer: """
+      I've no idea what it does. I chose it because it looked as if it wouldn't mind. It came out
+      like a milk tooth.
+      """,
+  },
+  Footnote {
+    title: "the note",
+    words: "note, his writing, red one",
+    answer: """
+      It's in my jewellery box, under the jewellery. Neither of us has ever mentioned it. I did try
+      the red one, just to see, and he was quite right.
       """,
   },
 ]
@@ -494,6 +714,30 @@ const moon: Footnotes = [
       an interval.
       """,
   },
+  Footnote {
+    title: "the wrong night",
+    words: "wrong night, right night, paper, you knew",
+    answer: """
+      It was on page five, with a diagram. I took out page five, lined the vegetable drawer with it,
+      and put the cauliflower on top.
+      """,
+  },
+  Footnote {
+    title: "the rugs",
+    words: "rug, rugs, whole family",
+    answer: """
+      Nineteen of us, the next night, and a stove. Pinky Masi had her back to it the whole time, and
+      Bua-ji said that they were darker in her day.
+      """,
+  },
+  Footnote {
+    title: "the alarm",
+    words: "alarm, alarm clock, surprised, wake you, woke you",
+    answer: """
+      Half past two, under the pillow. I did my hair, and then I undid it, so as to look asleep. I
+      said, What? Who's there? It's the best acting I've ever done.
+      """,
+  },
 ]
 
 const fish: Footnotes = [
@@ -543,6 +787,30 @@ const fish: Footnotes = [
     answer: """
       In a sweet box, with full honours. He said that the Collector had served the district without
       fear or favour. It's flowered like mad ever since.
+      """,
+  },
+  Footnote {
+    title: "the twelve years",
+    words: "twelve, twelve years, 12 years, old was he, old was the fish",
+    answer: """
+      I won him at a fair, with a hoop, and they said he'd last until Monday. He saw me through
+      school, college and a fringe.
+      """,
+  },
+  Footnote {
+    title: "swimming sideways",
+    words: "sideways, swimming sideways, swim, swimming, dying, last the week",
+    answer: """
+      He did it with great dignity, as if it were the room that was wrong. I used to tilt my head
+      when I said good night, so that he wouldn't feel it.
+      """,
+  },
+  Footnote {
+    title: "owning up",
+    words: "owning up, own up, owned up, did you tell him, you told him, he guess, guessed",
+    answer: """
+      It took me a month, and I waited for a power cut. He let me get right to the end. Then he
+      asked if I'd like to see the hibiscus, and we went and stood there.
       """,
   },
 ]

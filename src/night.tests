@@ -1183,3 +1183,33 @@ test "no thing gets in the way of a topic, a habit or a command" {
     }
   }
 }
+
+test "she neither answers, lists nor offers a thing before she has told its passage" {
+  stain = each(Stain.pale, Stain.rust)
+  before = new_night().having_told(Motif.all, stain)
+  for thing in things.all.filter(later => Int(later.stain()) > Int(stain)) {
+    var night = copy before
+    night.in_hand = thing.motif
+    night.answered = night.things_told().filter(earlier => earlier.motif == thing.motif)
+    name = Sentence(thing.title()).words.join(" ")
+    for line in ["things", "what colour?"] { expect not Sentence(night.say(line)).has(name) }
+    for line in ["yes", thing.title(), "what about {thing.title()}?"] {
+      expect not night.say(line).contains(pages.one_line(thing.answer()))
+    }
+  }
+}
+
+test "an answer is the same whoever the man is, and changes neither the notes nor my standing" {
+  motif = each(Motif.all)
+  var replies = Set<Text>(), men = Set<Man>()
+  for seed in 0..12 {
+    var night = new_night(seed).having_told([motif], :dark), reply = ""
+    men.add(night.puzzle.secret.star(motif))
+    notes_before = night.say("notes")
+    for thing in night.things_told() { reply.add(night.say(thing.title()) + night.status()) }
+    replies.add(reply)
+    expect night.now == 45 and night.goodwill == 0 and night.say("notes") == notes_before
+  }
+
+  expect men.size == 2 and replies.size == 1
+}

@@ -179,3 +179,17 @@ test "each thing is in its own passage, and has its own title and answer" {
       == 1
   }
 }
+
+test "a thing from a later passage is read as before, until she has told it" {
+  var game = Game(7)
+  expect say(edit game, ["peacock", "what interview?"]).starts_with("“It was the sports page.")
+  expect say(edit game, ["sleep", "sleep", "sorry", "things"])
+    .ends_with("peacock the samosa, the newspaper, the crying")
+  expect say(edit game, ["peacock", "what interview?"])
+    == "“Three professors and a jug of water. They asked me what I hoped to achieve, and I knocked over the jug.”"
+}
+
+test "each of the thirty passages has three things" {
+  (motif, stain) = (each(Motif.all), each(Stain.all))
+  expect all.count(thing => thing.motif == motif and thing.stain() == stain) == 3
+}
