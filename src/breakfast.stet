@@ -12,6 +12,7 @@ import ./portraits
 import ./promise_words
 import ./puzzle { Puzzle }
 import ./stories
+import ./things { Thing }
 import ./voice { Voice }
 
 const pleas: [Str] = [
@@ -27,6 +28,7 @@ pub type Breakfast {
   pub readonly puzzle: Puzzle,
   pub readonly memory: Memory,
   pub readonly was_good_company: Bool,
+  pub readonly things_answered: List<Thing>,
   pub readonly answers: Size = 0,
   pub readonly found: List<Motif> = [],  // where the player's hints have led him to a letter
   pub readonly has_leave: Bool = false,  // she has said that the player may help
@@ -38,6 +40,7 @@ pub type Breakfast {
   claim every method {
     @puzzle == old @puzzle and @was_good_company == old @was_good_company
   }
+  claim every method { @things_answered == old @things_answered }
   claim every method { memory.is_kept_in(old @memory.promises, @memory.promises) }
 
 // Whether this is the start of the breakfast after that night.
@@ -45,6 +48,7 @@ pub spec fn Breakfast.follows(self, night: Night) -> Bool {
   @puzzle == night.puzzle
     and identical(@memory, night.memory)
     and @was_good_company == night.was_good_company()
+    and @things_answered == night.answered
     and not (@has_leave or @has_helped())
 }
 
@@ -79,6 +83,7 @@ pub fn Breakfast.after(night: Night, edit page: Page) -> Breakfast {
     puzzle: copy night.puzzle,
     memory: copy night.memory,
     was_good_company: night.was_good_company(),
+    things_answered: copy night.answered,
   }
 }
 
@@ -104,7 +109,12 @@ pub fn Breakfast.hear(edit self, line: Str, edit page: Page) {
   claim before memory.quoted(words) { (old @memory).has_words(words) or words == line }
 
   spec is_glance = intent.command(heard) is some(:look | :notes | :ask_promises)
-  spec move = if is_glance { hints.Move.unclear } else { hints.understand(heard) }
+  spec move = if is_glance {
+    hints.Move.unclear
+  } else {
+    hints.understand(heard, old @things_answered)
+  }
+
   spec places = old @puzzle.secret.hiding_places
 
   // She gives her leave when it's asked for by good company, and never takes it back.
@@ -131,7 +141,7 @@ pub fn Breakfast.hear(edit self, line: Str, edit page: Page) {
 
   // A line that she can't follow gets her suggestions, and isn't counted as an answer to him.
   claim if intent.command(heard) is none
-      and hints.understand(heard) == :unclear
+      and hints.understand(heard, old @things_answered) == :unclear
       and not promise_words.is_promise(heard) {
     identical(self, old self) and Page.add(text: suggestion) called
   }
@@ -150,7 +160,7 @@ pub fn Breakfast.hear(edit self, line: Str, edit page: Page) {
     some(:look) => notes.add_hands(edit page)
     some(:notes) => notes.add_clues(edit page, @puzzle, :dark)
     some(:ask_promises) => notes.add_promises(edit page, @memory)
-    else => match hints.understand(said) {
+    else => match hints.understand(said, @things_answered) {
       :point(motif) => @point(motif, edit page)
       :allude(motif) => @allude(motif, edit page)
       :rule_out(motif) => @rule_out(motif, edit page)

@@ -164,3 +164,39 @@ test "a bare promise at breakfast is general, even straight after her last reque
   _ = breakfast.say("I promise")
   expect breakfast.memory.promises.map(promise => promise.duty) == [:other]
 }
+
+test "a thing that she has answered is a sly hint, which breaks no promise" {
+  var night = Night(secrets.deal(7)), page = Page()
+  for line in ["I won't help him", "kite", "what dance?", "sleep", "sleep", "sleep"] {
+    night.hear(line, edit page)
+  }
+
+  var breakfast = Breakfast.after(night, edit page)
+  reply = breakfast.say("do your dance")
+  expect reply.starts_with("He frowns. Then he lets his eyes slide to the kite. “A!” he shouts.")
+  expect reply.contains("technically conversation") and not breakfast.memory.is_broken(0)
+  expect breakfast.found == [:kite] and breakfast.answers == 1
+}
+
+test "one that she has only told, offered or refused is no hint" {
+  var breakfast = breakfast_after(["kite", "the string", "what colour?", "sleep", "what dance?"])
+  expect breakfast.say("do your dance").starts_with("Meher yawns enormously.")
+}
+
+test "of several things it's the one answered last, and a repeat doesn't count" {
+  (first, last, motif) = each(("dance", "crying", Motif.peacock), ("crying", "dance", Motif.kite))
+  var breakfast = breakfast_after(["kite", "peacock", first, last, first])
+  expect breakfast.say("she cried and you danced").contains("his eyes slide to the {motif.name}")
+}
+
+test "a thing changes no line that would get more than her suggestions" (answer: Answer) {
+  for line in ["{answer.text}, the dance", "I'll dance at the wedding", "don't dance"] {
+    var asked = breakfast_after(["kite", "what dance?"]), unasked = breakfast_after(["kite", "hi"])
+    (reply, usual) = (asked.say(line), unasked.say(line))
+    if usual.starts_with("Meher yawns enormously.") {
+      expect reply.contains("his eyes slide to the kite")
+    } else {
+      expect reply == usual
+    }
+  }
+}

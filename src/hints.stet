@@ -1,8 +1,10 @@
 // Works out what the player means by a line at breakfast.
 import ./intent
 import ./motifs { Motif }
+import ./promise_words
 import ./secret
 import ./sentence { Sentence }
+import ./things { Thing }
 import ./vocabulary
 
 pub type Move =
@@ -44,7 +46,8 @@ fn asks_leave(clause: Sentence) -> Bool {
 // The part of a line that counts.
 pub fn heard(line: Str) -> Sentence { Sentence(line).without(vocabulary.musing) }
 
-pub fn understand(said: Sentence) -> Move {
+// `answered` is the things that she answered in the night, in order.
+pub fn understand(said: Sentence, answered: [Thing] = []) -> Move {
   if said.clauses().any(clause => asks_leave(clause)) { return :ask_leave }
   named = vocabulary.motifs_named(said)
   is_refusal = said.has(refusals) or (intent.is_denial(said) and named.is_empty())
@@ -60,7 +63,12 @@ pub fn understand(said: Sentence) -> Move {
   if said.starts("{vocabulary.yeses}, fine") { return :agree }
   if said.is_negative() or said.has("no, nope, sorry, shrug, wait, sleep") { return :refuse }
   if said.has("meher, ask her") { return :ask_leave }
-  :unclear
+  if promise_words.is_promise(said) { return :unclear }
+  if things.mentioned_in(said, answered).last() is some(thing) {
+    :allude(thing.motif)
+  } else {
+    :unclear
+  }
 }
 
 test "the ways to answer him" {

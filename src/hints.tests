@@ -33,13 +33,13 @@ test "a hint goes the way that I meant it, whatever aside comes with it" (motif:
 }
 
 // Something from each story.
-const things: [Str] = [
+const props: [Str] = [
   "samosa", "ballpoint", "guava", "string", "lunch box", "paratha", "pickle", "dal", "flask",
   "hibiscus",
 ]
 
 test "table talk is a sly hint, unless it's about telling him" (motif: Motif) {
-  thing = things[Int(motif)]
+  thing = props[Int(motif)]
   for frame in [
     "pass the $",
     "can I have the $?",
