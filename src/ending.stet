@@ -29,6 +29,13 @@ pub fn add_ending(edit page: Page, breakfast: Breakfast) {
 
   claim if has_earned_it { add_eleventh_picture called } else { add_eleventh_picture never called }
 
+  // She thanks me for asking just when she has answered ten things or more.
+  claim if breakfast.things_answered.size >= 10 {
+    add_thanks_for_asking called
+  } else {
+    add_thanks_for_asking never called
+  }
+
   add_search(edit page, breakfast)
   add_reckoning(edit page, breakfast)
   add_farewell(edit page, breakfast)
@@ -133,6 +140,8 @@ fn recital(breakfast: Breakfast) -> List<Text> {
   rows
 }
 
+const things_worth_thanks = 10
+
 fn add_farewell(edit page: Page, breakfast: Breakfast) {
   if breakfast.memory.remarks.last_where(remark => remark.flavor == :kind) is some(remark) {
     page.add_speech("And another thing. {remark.recalled()} I'm keeping that too.")
@@ -144,6 +153,7 @@ fn add_farewell(edit page: Page, breakfast: Breakfast) {
     else => "And you found {breakfast.puzzle.letters_found()} of the five, which is more than he did alone."
   })
 
+  if breakfast.things_answered.size >= things_worth_thanks { add_thanks_for_asking(edit page) }
   if breakfast.was_good_company and not verdicts(breakfast).has(:broken) {
     add_eleventh_picture(edit page)
   } else {
@@ -155,6 +165,10 @@ fn add_farewell(edit page: Page, breakfast: Breakfast) {
   }
 
   page.add("THE END")
+}
+
+fn add_thanks_for_asking(edit page: Page) {
+  page.add_speech("And thank you for asking about the little things. That's where I keep it all.")
 }
 
 fn add_eleventh_picture(edit page: Page) {

@@ -193,3 +193,14 @@ test "each of the thirty passages has three things" {
   (motif, stain) = (each(Motif.all), each(Stain.all))
   expect all.count(thing => thing.motif == motif and thing.stain() == stain) == 3
 }
+
+test "her farewell thanks me for asking if she has answered ten, and repeats don't count" {
+  count = each(0, 9, 10, 11)
+  var game = Game(7)
+  _ = say(edit game, ["sleep", "sleep", "peacock", "mango"])
+  for thing in all[..count] { _ = say(edit game, ["sorry", thing.title(), thing.title()]) }
+  finale = say(edit game, ["sleep", "no", "no", "no"])
+  expect finale.ends_with("THE END")
+  expect finale.count("thank you for asking about the little things")
+    == if count >= 10 { 1 } else { 0 }
+}
