@@ -39,13 +39,13 @@ pub fn add_things(edit page: Page, listed: [Thing]) {
   }
 
   page.add("You could still ask about:")
-  var rows = List<Text>()
+  var entries = List<(Text, Text)>()
   for motif in Motif.all {
     titles = listed.filter(thing => thing.motif == motif).map(thing => thing.title())
-    if not titles.is_empty() { rows.push("{motif.name.pad_end(10)}{titles.join(", ")}") }
+    if not titles.is_empty() { entries.push((motif.name, titles.join(", "))) }
   }
 
-  page.add_rows(rows)
+  page.add_entries(entries)
 }
 
 pub fn add_promises(edit page: Page, memory: Memory) {

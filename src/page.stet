@@ -2,7 +2,7 @@
 import unicode
 import unicode/wrapping
 
-type Block = prose(Text) | rows(List<Text>)
+type Block = prose(Text) | rows(List<Text>) | entries(List<(Text, Text)>)
 
 pub type Page { blocks: List<Block> = [] }
 
@@ -24,6 +24,11 @@ pub fn Page.with_speech(self, text: Str) -> Page {
 // Adds an indented list.
 pub fn Page.add_rows(edit self, take rows: List<Text>) { @blocks.push(:rows(rows)) }
 
+// Adds an indented list of headings and their text, which stays in its own column if it's wrapped.
+pub fn Page.add_entries(edit self, take entries: List<(Text, Text)>) {
+  @blocks.push(:entries(entries))
+}
+
 pub fn one_line(text: Str) -> Text { text.words().list().join(" ") }
 
 // Lays the page out, with a blank line after each block.
@@ -33,6 +38,9 @@ pub fn Page.lines(self, width: Size) -> List<Text> {
     match block {
       :prose(text) => lines.append(wrap(text, width))
       :rows(rows) => for row in rows { lines.append(hang(row, width)) }
+      :entries(entries) => for (heading, text) in entries {
+        lines.append(beside(heading, text, width))
+      }
     }
 
     lines.push("")
@@ -52,6 +60,18 @@ fn hang(row: Str, width: Size) -> List<Text> {
   lines
 }
 
+const heading_width = 10
+
+fn beside(heading: Str, text: Str, width: Size) -> List<Text> {
+  var lines = List<Text>()
+  for at, line in wrap(text, width - heading_width - 2) {
+    margin = if at == 0 { heading } else { "" }
+    lines.push("  {margin.pad_end(heading_width)}{line}")
+  }
+
+  lines
+}
+
 fn wrap(text: Str, width: Int) -> List<Text> {
   wrapping.at_spaces(text, F64(width), word => F64(unicode.display_width(word)))
 }
@@ -63,6 +83,7 @@ pub fn Page.text(self) -> Text {
       .map(block => match block {
         :prose(text) => text
         :rows(rows) => rows.join(" ")
+        :entries(entries) => entries.map(((heading, text)) => "{heading} {text}").join(" ")
       })
       .join(" ")
   )
@@ -74,4 +95,12 @@ test "prose is wrapped, and long rows hang" {
   page.add_rows(["a   b", "one two three four"])
   expect page.lines(16)
     == ["“one two three", "four five”", "", "  a   b", "  one two", "      three four", ""]
+}
+
+test "an entry keeps its column, however narrow the page" {
+  var page = Page()
+  page.add_entries([("key", "one two three")])
+  expect page.lines(20) == ["  key       one two", "            three", ""]
+  expect page.lines(each(0, 5, 12))
+    == ["  key       one", "            two", "            three", ""]
 }
