@@ -3,8 +3,17 @@ part of night
 
 const no_footnotes = "I'm not doing footnotes. You might try being nice to me first."
 
+spec fn Night.may_discuss(self, topic: Topic) -> Bool {
+  if topic is :thing(thing) { @puzzle.has_told(thing) } else { true }
+}
+
 // The things that the player could ask about, in the order of `things.all`.
-fn Night.things_told(self) -> List<Thing> { things.all.filter(thing => @puzzle.has_told(thing)) }
+fn Night.things_told(self) -> List<Thing> {
+  claim every thing: Thing { result.has(thing) == @puzzle.has_told(thing) }
+
+  proof things.all_are_listed()
+  things.all.filter(thing => @puzzle.has_told(thing))
+}
 
 fn Night.unanswered(self) -> List<Thing> {
   @things_told().filter(thing => not @answered.has(thing))
@@ -12,6 +21,8 @@ fn Night.unanswered(self) -> List<Thing> {
 
 // `usual` is what the line would mean if it mentioned no thing.
 fn Night.thing_asked_about(self, said: Sentence, usual: Intent) -> Thing? {
+  claim if result is some(thing) { @puzzle.has_told(thing) }
+
   if intent.outranks_things(said, usual, @need, @has_just_asked_for_care()) { return none }
   if not @agreed_to(said, usual).is_empty() { return none }
   intent.things_asked_about(said, @things_told())
@@ -25,6 +36,31 @@ fn Night.thing_to_offer(self, said: Sentence) -> Thing? {
 }
 
 fn Night.follow_up(edit self, thing: Thing, edit page: Page) {
+  proved require @puzzle.has_told(thing)
+
+  // No letter, clue, habit or passage comes of it.
+  claim identical(@puzzle, old @puzzle)
+
+  // What she says depends on the thing alone, and so not on who the man is.
+  spec is_repeat = (old @answered).has(thing)
+  claim if is_repeat {
+    page == (old page).with_speech("I told you. {thing.answer()}") and identical(self, Night {
+      ..old self,
+      in_hand: thing.motif,
+      last_topic: :motif(thing.motif),
+    })
+  } else if old @mood == :prickly {
+    page == (old page).with_speech(no_footnotes) and identical(self, old self)
+  } else {
+    @answered == old @answered + [thing]
+      and @now == clock.after(old @now, 5)
+      and @in_hand == thing.motif
+      and @last_topic == :motif(thing.motif)
+      and Night.pass called
+  }
+
+  claim before Night.pass(_, _, reply) { reply == (old page).with_speech(thing.answer()) }
+
   is_new = not @answered.has(thing)
   if is_new and @mood == :prickly { return page.add_speech(no_footnotes) }
   @in_hand = thing.motif

@@ -50,6 +50,8 @@ pub fn understand(
   has_just_offered: Bool = false,
   awaits_promise: Bool = false,
 ) -> Intent {
+  claim result is not :ask(:thing(_))  // Only the night knows which things she has told.
+
   promise(said, need, awaits_promise)
     else command(said)
     // Breakfast has no such command.
@@ -85,6 +87,8 @@ pub fn outranks_things(said: Sentence, meaning: Intent, need: Need?, has_just_as
 
 // Which of the things that she has told the line might be asking about.
 pub fn things_asked_about(said: Sentence, told: [Thing]) -> List<Thing> {
+  claim every thing in result { told.has(thing) }
+
   pictures = vocabulary.motifs_named(said)
   among = told.filter(thing => pictures.is_empty() or pictures.has(thing.motif))
   if wants_to_know(said) { things.mentioned_in(said, among) } else { things.named_by(said, among) }

@@ -6,6 +6,7 @@ import ./page { Page }
 import ./puzzle
 import ./secret
 import ./tellings
+import ./things
 
 // A run deals just one secret.
 claim before secret.deal(_) { secret.deal never called }
@@ -14,6 +15,9 @@ claim before secret.deal(_) { secret.deal never called }
 claim never uses tellings.passage except [puzzle.Puzzle.tell]
 claim never uses puzzle.Puzzle.tell except [night.Night.tell_story]
 claim never uses night.recite except [night.Night.tell_story]
+
+// An answer about a thing only comes out by way of follow_up, which needs its passage to be told.
+claim never uses things.Thing.answer except [night.Night.follow_up]
 
 // Keep a bride company through the night, and find the name that's hidden in her henna.
 data Options {

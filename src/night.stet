@@ -67,6 +67,16 @@ pub type Night {
     }
   }
 
+  // She has only answered or offered things whose passages she has told, and counts each answer
+  // once.
+  claim every thing in @answered {
+    @puzzle.has_told(thing) and @answered.count(other => other == thing) == 1
+  }
+  claim every asked in @awaited {
+    if asked is :topic(topic) { @may_discuss(topic) }
+  }
+  claim @last_topic is not some(:thing(_))
+
   // When her reply ends, she's waiting for an answer to every request that it made.
   claim every method {
     every request(duty) returned _ { @awaited.has(:promise(duty)) }
@@ -110,6 +120,8 @@ pub fn Night.status(self) -> Text {
 }
 
 fn Night.meaning_of(self, said: Sentence) -> Intent {
+  claim if result is :ask(topic) { @may_discuss(topic) }
+
   usual = intent.understand(
     said,
     @need,
@@ -156,6 +168,8 @@ pub fn Night.hear(edit self, line: Str, edit page: Page) {
 }
 
 fn Night.agree(edit self, said: Sentence, awaited: Awaited?, edit page: Page) {
+  proved require if awaited is some(:topic(topic)) { @may_discuss(topic) }
+
   match awaited {
     some(:topic(topic)) => @talk_about(topic, edit page)
     some(:care(need)) => @care(need, edit page)
@@ -224,6 +238,8 @@ fn Night.offer_topic(edit self, edit page: Page) {
 }
 
 fn Night.offer(edit self, topic: Topic, edit page: Page) {
+  proved require @may_discuss(topic)
+
   @awaited.push(:topic(topic))
   frame = @voice.pick([
     "Shall I tell you about $topic?",
@@ -243,6 +259,7 @@ fn title(topic: Topic) -> Text {
 }
 
 fn Night.talk_about(edit self, topic: Topic, edit page: Page) {
+  proved require @may_discuss(topic)
   claim @has_only_waited(old self)
   claim @times_her_request(old self)
   claim @memory.adds_nothing(old @memory)

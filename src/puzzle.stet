@@ -33,7 +33,11 @@ pub spec fn Puzzle.passages_told(self, motif: Motif) -> Int { @heard[Int(motif)]
 pub fn Puzzle.has_begun(self, motif: Motif) -> Bool { @heard[Int(motif)] > 0 }
 
 // Whether she has told the passage that this thing is in.
-pub fn Puzzle.has_told(self, thing: Thing) -> Bool { @heard[Int(thing.motif)] > Int(thing.stain()) }
+pub fn Puzzle.has_told(self, thing: Thing) -> Bool {
+  claim result == (thing.place < 3 * @passages_told(thing.motif))
+
+  @heard[Int(thing.motif)] > Int(thing.stain())
+}
 
 pub fn Puzzle.has_more(self, motif: Motif, stain: Stain) -> Bool {
   @heard[Int(motif)] <= Int(stain)

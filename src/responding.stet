@@ -10,6 +10,8 @@ fn Night.respond(
   agreed: [Duty],
   edit page: Page,
 ) {
+  proved require if meaning is :ask(topic) { @may_discuss(topic) }
+
   // Whatever she takes for a promise is remembered word for word: once, or once for each request
   // that it answers.
   claim if meaning is :promise(_) {
@@ -119,6 +121,25 @@ fn Night.respond(
   // A yes takes her up on it.
   claim if meaning == :yes and agreed.is_empty() and old @awaited is [:topic(topic)] {
     Night.talk_about(topic: topic) called
+  }
+
+  // A line that asks about a thing is followed up, and no other line adds to what she has answered.
+  claim if meaning is :ask(:thing(thing)) and agreed.is_empty() {
+    Night.follow_up(thing: thing) called
+  }
+
+  claim if @answered != old @answered { Night.follow_up called }
+
+  // A reply about a thing uncovers no letter, adds no clue and earns no standing.
+  claim if Night.follow_up called {
+    identical(@puzzle, old @puzzle) and @goodwill <= old @goodwill
+  }
+
+  // She lists just the things whose passages she has told, and that she hasn't answered.
+  claim before notes.add_things(_, listed) {
+    every thing: Thing {
+      listed.has(thing) == ((old @puzzle).has_told(thing) and not (old @answered).has(thing))
+    }
   }
 
   // A guess that she refuses gets nothing but the refusal. The clock, her mood and the notes stay

@@ -15,6 +15,14 @@ pub data Thing { motif: Motif, place: Place }
 pub const all: List<Thing> =
   Motif.all.flat_map(motif => List.filled_by(footnotes.per_story, place => Thing { motif, place }))
 
+pub proof fn all_are_listed() {
+  claim every thing: Thing { all.has(thing) }
+
+  prove every thing: Thing {
+    all[Int(thing.motif) * footnotes.per_story + thing.place] == thing
+  }
+}
+
 // The stain that brings out its passage.
 pub fn Thing.stain(self) -> Stain { Stain.all[@place / per_passage] }
 
