@@ -15,7 +15,8 @@
    groom's stories from the others.
 5. She remembers every promise that I make, in my words. That includes a yes when she asks for one.
 6. When she quotes me, it's something that I really said.
-7. I'm never stuck: when she can't follow me she offers a topic, and it costs me none of the night.
+7. I'm never stuck: when she can't follow me she offers a topic or a thing, and it costs me none of the
+   night.
 8. When I give her what she has asked for, she doesn't blame me for neglect.
 9. A guess that she refuses gets the same reply, whether it's right or wrong.
 10. A hint breaks only a promise not to help him.
@@ -57,7 +58,8 @@
   Bunty comes".
 - A guess is the same whichever of a man's titles it uses, with or without "the", "your" or "her".
 - She'll react to a guess at the whole name once three letters are found, but it uncovers none.
-  Once two are found, she asks if a stray word that fits them was a name, and then offers a topic.
+  Once two are found, she asks if a stray word that fits them was a name, and then offers a topic or a
+  thing, as for any line that she can't follow.
 - "Is his name Sunil?" is a try, as is any word of five letters that's put forward as his name, apart
   from a list of ordinary ones such as "short". "Is his name on your hands?" only asks what it is.
 - When she's prickly she won't discuss the groom, and when she's giddy she tells all his habits at

@@ -22,3 +22,13 @@ cat short.txt | "$PROGRAM" --seed 7 | cmp - first.txt
 "$PROGRAM" --seed 7 < long.txt > second.txt
 grep -q "faithfully" second.txt
 test "$(tail -n 2 second.txt)" = "THE END"
+
+# With every passage told, a question of a megabyte is answered by its last word.
+{
+  printf '%s\n' sleep sleep peacock mango bicycle kite umbrella train key radio moon fish sorry
+  printf 'what about the '
+  yes 'very' | head -n 200000 | tr '\n' ' '
+  echo 'milkman?'
+} > asking.txt
+"$PROGRAM" --seed 7 < asking.txt > third.txt
+grep -q "One litre" third.txt
