@@ -1,10 +1,11 @@
 # Notes
 
 ## Open questions about the spec
-- Does repeating an answer make its thing "the one answered last" at breakfast? Here it doesn't. Only a
-  new answer counts, as it does toward the ten in her farewell.
-- Is "yes, I won't come" a yes to her request to visit? Here it is, since it's a yes followed by a
-  general promise. "Yes, but I can't promise" is still a refusal.
+- Should `oops` take back a promise? Here it doesn't, and she says "Oops nothing". The ticket for `oops`
+  only excepts guesses, but it doesn't mention promises, and SPEC.md and rule 5 say that she remembers
+  every one. Keeping the promise and taking back the rest of its line would break rule 15.
+- Is a stray word that gets "Was that meant to be a name?" a guess, for `oops`? Here it's a line that
+  she couldn't follow, and can be taken back. It's never his name, and it's free in any case.
 
 ## Rules that must always hold
 1. The name and its hiding places never change once the night has begun.
@@ -25,6 +26,9 @@
     its passage, and no answer gives away a later one.
 13. What she says about a thing is the same whoever the man is.
 14. An answer about a thing never uncovers a letter or adds a clue.
+15. Once a line has been taken back, the game goes on word for word as if I had never typed it, except
+    that `oops` can't then reach the line before it.
+16. `oops` never gets me a free guess.
 
 ## Other rules that a player would notice
 - Everyone calls the groom Bunty. The name on her hands is his formal one, which nobody uses.
@@ -74,6 +78,14 @@
 - "No tea", "I can't hold it" and "get your own tea" are a no, if the line says nothing more.
 - `sleep` skips to two, to four or to breakfast. It annoys her, and breaks a promise to stay awake.
   The line may say for how long, but any other word or a question mark makes it only talk.
+- At night, `oops` or `undo` takes back my last line, even one that she couldn't follow or a blank one.
+  The word has to stand alone, apart from capitals and punctuation. It reaches past `help` and a glance
+  at her hands, the notes, the things or the promises, however that's worded.
+- `oops` changes nothing if there's no line yet, if the last one has been taken back already, or if it
+  was a guess that she answered or made a promise, as a yes to her request does. A guess that names no
+  story, names several or only says who it wasn't counts as refused, and can be taken back.
+- Taking back `sleep` mends the promise that it broke. The line that ends the night can't be taken back,
+  since at breakfast `oops` is only a line that she can't follow.
 - A promise is "I promise …", "I swear …", a yes when she asks for one, or "I'll …" or "I won't …".
   README.md says when "I'll …" isn't one. That holds at breakfast too. Such a line is a promise or
   care, and never both.
@@ -86,7 +98,7 @@
   follows, unless it states its own promise about hints, sleep or visiting, or says "I can't promise".
   A general promise after the yes, or after an "of course not" that agrees, makes no second one. If
   the line also gives her what she needs, she has both. A glance at her hands, the notes, the things or
-  the promises leaves the request open.
+  the promises leaves the request open. "Yes, I won't come" is a yes to visiting.
 - If one reply asks for two things, a yes answers both, and a bare "I promise" makes both promises. A
   no answers only the last, but "I can't promise" always answers the promise.
 - A bare "I promise" answers her latest request for 30 minutes, up to and including the thirtieth.
@@ -103,7 +115,7 @@
   her. A thing from a story is a sly hint even in "can I have the pickle?", unless the line is about
   telling him. Naming a picture whose letter he already has isn't open help.
 - At breakfast, a line that would only get her suggestions is a sly hint if it mentions a thing that
-  she has answered. If it mentions several, it's the one answered last.
+  she has answered. If it mentions several, it's the one answered last. A repeat doesn't count.
 - At breakfast, "let me think" and "let me see" ask nothing. Alone they get her suggestions, and
   otherwise the rest of the line counts. "Let me help him" asks her leave. At night they're no yes to
   a request for a promise, though what follows may be.
