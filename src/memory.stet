@@ -1,4 +1,5 @@
-// What she remembers of the player's words. Things are only ever added to it.
+// What she remembers of the player's words. Things are only ever added to it, so a bookmark is
+// enough to tell what it was before.
 import ./clock { Minute }
 import ./motifs { Motif }
 
@@ -120,6 +121,23 @@ pub fn Memory.bring_up(edit self, latest: Int, weigh: fn(Remark) -> Int) -> Rema
   chosen = @remarks[try best]
   @brought_up.add(chosen.words)
   chosen
+}
+
+// It leaves out the promises and the remarks, which are too long to copy for every line.
+pub type Bookmark { remark_count: Size, broken: Set<Int>, brought_up: Set<Text> }
+
+pub fn Memory.bookmark(self) -> Bookmark {
+  Bookmark { remark_count: @remarks.size, broken: @broken, brought_up: @brought_up }
+}
+
+// What she remembered when the bookmark was made. There must have been no promise since.
+pub fn Memory.as_at(self, bookmark: Bookmark) -> Memory {
+  Memory {
+    promises: @promises,
+    broken: bookmark.broken,
+    remarks: @remarks[..bookmark.remark_count],
+    brought_up: bookmark.brought_up,
+  }
 }
 
 // The player's words, ready to end a sentence. Nothing else is printed in single quotes.

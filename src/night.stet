@@ -1,5 +1,6 @@
 // The night itself: takes the player's lines one at a time, from midnight until breakfast.
 part asking, caring, following_up, guessing, hours, promising, quoting, responding, secrecy
+part taking_back
 
 import ./cast { Habit, Man }
 import ./chats { Chat }

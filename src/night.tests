@@ -1213,3 +1213,14 @@ test "an answer is the same whoever the man is, and changes neither the notes no
 
   expect men.size == 2 and replies.size == 1
 }
+
+test "a bookmark brings back the night, with what she had noted, quoted and held against me" {
+  var night = new_night()
+  for line in ["I'll stay awake", "you look lovely"] { _ = night.say(line) }
+  (before, bookmark) = (copy night, night.bookmark())
+  for line in ["I am a gazebo", "kite", "tea"] { _ = night.say(line) }
+  expect ["wait"; 5].any(line => night.say(line).contains("you said ‘"))
+  _ = night.say("sleep")
+  expect night.memory.is_broken(0)
+  expect night.as_at(bookmark) == before
+}
