@@ -3,8 +3,8 @@ import ./secret as secrets
 // Says these lines to her, and then dozes until breakfast.
 fn breakfast_after(lines: [Str]) -> Breakfast {
   var night = Night(secrets.deal(1)), page = Page()
-  for line in lines { night.hear(line, edit page) }
-  while not night.is_over() { night.hear("sleep", edit page) }
+  for line in lines { _ = night.hear(line, edit page) }
+  while not night.is_over() { _ = night.hear("sleep", edit page) }
   Breakfast.after(night, edit page)
 }
 
@@ -12,7 +12,7 @@ fn breakfast_after(lines: [Str]) -> Breakfast {
 fn breakfast_after_devotion() -> Breakfast {
   var night = Night(secrets.deal(1)), page = Page()
   while not night.is_over() {
-    for line in ["wait", "yes"] { night.hear(line, edit page) }
+    for line in ["wait", "yes"] { _ = night.hear(line, edit page) }
   }
 
   Breakfast.after(night, edit page)
@@ -115,7 +115,7 @@ test "what I won't tell him to his face is about hints just when it would be beh
 
 test "let me think asks nothing, and no mango rules it out" {
   var night = Night(secrets.deal(7)), page = Page()
-  while not night.is_over() { night.hear("sleep", edit page) }
+  while not night.is_over() { _ = night.hear("sleep", edit page) }
   var breakfast = Breakfast.after(night, edit page)
   expect breakfast.say("let me think").starts_with("Meher yawns enormously.")
   expect breakfast.say("let me see, try the kite").starts_with("He dives for the kite. “A!”")
@@ -159,7 +159,7 @@ test "playing for time changes no answer to him" (answer: Answer) {
 
 test "a bare promise at breakfast is general, even straight after her last request" {
   var night = Night(secrets.deal(1)), page = Page()
-  while not night.is_over() { night.hear("wait", edit page) }
+  while not night.is_over() { _ = night.hear("wait", edit page) }
   var breakfast = Breakfast.after(night, edit page)
   _ = breakfast.say("I promise")
   expect breakfast.memory.promises.map(promise => promise.duty) == [:other]
@@ -168,7 +168,7 @@ test "a bare promise at breakfast is general, even straight after her last reque
 test "a thing that she has answered is a sly hint, which breaks no promise" {
   var night = Night(secrets.deal(7)), page = Page()
   for line in ["I won't help him", "kite", "what dance?", "sleep", "sleep", "sleep"] {
-    night.hear(line, edit page)
+    _ = night.hear(line, edit page)
   }
 
   var breakfast = Breakfast.after(night, edit page)

@@ -132,7 +132,7 @@ fn Game.play(edit self, line: Str, edit page: Page) {
   claim before memory.quoted(words) { (old @said).has(words) }
 
   if edit @scene is :night(night) {
-    night.hear(line, edit page)
+    _ = night.hear(line, edit page)
     if night.is_over() { @scene = :breakfast(Breakfast.after(night, edit page)) }
   } else if edit @scene is :breakfast(breakfast) {
     breakfast.hear(line, edit page)

@@ -144,7 +144,7 @@ fn Night.agreed_to(self, said: Sentence, meaning: Intent) -> List<Duty> {
   Duty.all.filter(duty => @awaited.has(:promise(duty)) and intent.agrees(said, meaning, duty))
 }
 
-pub fn Night.hear(edit self, line: Str, edit page: Page) {
+pub fn Night.hear(edit self, line: Str, edit page: Page) -> Move {
   // She reads the line, responds once, and does nothing else. So the claims on `respond` hold here.
   claim Night.respond.calls.size == 1
   claim before Night.respond(night, words, said, meaning, agreed, reply) {
@@ -165,7 +165,10 @@ pub fn Night.hear(edit self, line: Str, edit page: Page) {
 
   said = Sentence(line)
   meaning = @meaning_of(said)
-  @respond(line, said, meaning, @agreed_to(said, meaning), edit page)
+  agreed = @agreed_to(said, meaning)
+  move = @move_made_by(meaning, agreed)
+  @respond(line, said, meaning, agreed, edit page)
+  move
 }
 
 fn Night.agree(edit self, said: Sentence, awaited: Awaited?, edit page: Page) {

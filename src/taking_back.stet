@@ -1,6 +1,25 @@
 // Taking a line back.
 part of night
 
+// What a line is to "oops", which reaches past a glance and can't take back a binding move.
+pub type Move = glance | retractable | binding
+
+// `agreed` is the promises that she has just asked for, and that the line says yes to.
+fn Night.move_made_by(self, meaning: Intent, agreed: [Duty]) -> Move {
+  if not agreed.is_empty() { return :binding }
+  match meaning {
+    :look | :notes | :things | :ask_promises => :glance
+    :promise(_) => :binding  // She remembers every promise.
+    :guess(named, man) if @will_take_guess(named, man) => :binding
+    :guess_name(_) if @puzzle.letters_found() >= letters_before_naming => :binding
+    else => :retractable
+  }
+}
+
+fn Night.will_take_guess(self, named: Motif?, man: Man) -> Bool {
+  (named else @in_hand) is some(motif) and @objection_to(motif, man) is none
+}
+
 // A moment to go back to. Her memory has a bookmark of its own, and is blank in `rest`.
 pub type Bookmark { rest: Night, memory: memory.Bookmark }
 
