@@ -4,7 +4,7 @@ import ./breakfast { Breakfast }
 import ./ending
 import ./intent
 import ./memory { Memory }
-import ./night { Night }
+import ./night { Bookmark, Night }
 import ./page { Page, one_line }
 import ./puzzle { Puzzle }
 import ./secret
@@ -14,6 +14,7 @@ type Scene = night(Night) | breakfast(Breakfast) | over
 
 pub type Game {
   scene: Scene,
+  bookmark: Bookmark? = none,  // from just before my last line, if that can be taken back
   said: ProofOnly<List<Text>> = proof_only([]),  // every line so far, which only claims read
 }
   // She remembers nothing that I haven't said.
@@ -117,14 +118,25 @@ pub fn Game.hear(edit self, typed: Str) -> Page {
   line = tidied(typed)
   @said = proof_only(@said + [line])
   var page = Page()
-  match intent.command(Sentence(line)) {
+  words = Sentence(line)
+  match intent.command(words) {
     some(:help) if @scene is :breakfast(_) => add_breakfast_help(edit page)
     some(:help) => add_help(edit page)
     some(:quit) => return @leave()
+    _ if @scene is :night(_) and intent.is_oops(words) => @take_back(edit page)
     else => @play(line, edit page)
   }
 
   page
+}
+
+fn Game.take_back(edit self, edit page: Page) {
+  if @bookmark.take() is some(bookmark) and @scene is :night(night) {
+    @scene = :night(night.as_at(bookmark))
+    page.add("“I didn't hear a thing,” she says. “It's that drum.”")
+  } else {
+    page.add("“Oops nothing,” she says. “We are where we are.”")
+  }
 }
 
 fn Game.play(edit self, line: Str, edit page: Page) {
@@ -132,7 +144,13 @@ fn Game.play(edit self, line: Str, edit page: Page) {
   claim before memory.quoted(words) { (old @said).has(words) }
 
   if edit @scene is :night(night) {
-    _ = night.hear(line, edit page)
+    before = night.bookmark()
+    match night.hear(line, edit page) {
+      :glance => {}
+      :retractable => @bookmark = before
+      :binding => @bookmark = none
+    }
+
     if night.is_over() { @scene = :breakfast(Breakfast.after(night, edit page)) }
   } else if edit @scene is :breakfast(breakfast) {
     breakfast.hear(line, edit page)
@@ -187,6 +205,7 @@ fn add_help(edit page: Page) {
     "hands, notes             - the pictures, and the clues that you've heard",
     "things                   - what you could still ask about in her stories",
     "wait, sleep              - let a little time pass, or a lot",
+    "oops                     - take back your last line",
     "quit",
   ])
 }

@@ -234,3 +234,107 @@ test "things is a command at night, and not at breakfast" {
   expect night.say("help").contains(" things - ") and not morning.say("help").contains("things")
   expect morning.say("things").starts_with("Meher yawns enormously.")
 }
+
+const taken_back = "“I didn't hear a thing,” she says. “It's that drum.”"
+const not_taken_back = "“Oops nothing,” she says. “We are where we are.”"
+
+fn after(lines: [Str], seed: Int = 7) -> Game {
+  var game = Game(seed)
+  for line in lines { _ = game.say(line) }
+  game
+}
+
+test "oops takes back a slip, and her mood with it" {
+  var game = after(["what's the bicycle?", "what an idiot"])
+  expect game.say(each("oops", "undo", "OOPS", "Undo!", " ...oops?! ", "‘oops’")) == taken_back
+  expect game.status() == "[ 12:10 am | pale orange | _ _ _ _ _ ]"
+  expect game.say("what happened to the sandal?").starts_with("“It was red, with a little gold")
+}
+
+test "oops reaches past help and glances, to take back a sleep" {
+  var game = after(["mango", "sleep", "help", each("hands", "notes", "things", "promises")])
+  expect game.say("Undo!") == taken_back
+  expect game.status() == "[ 12:10 am | pale orange | _ _ _ _ _ ]"
+  expect game.say("mango").starts_with("“Both sides.")
+}
+
+test "her question is open again once a no, or a line that she couldn't follow, is taken back" {
+  var game = after(["bicycle", "kite", "no"])
+  expect game.say("oops") == taken_back
+  expect game.say("oops") == not_taken_back
+  expect game.status() == "[ 12:20 am | pale orange | _ _ _ _ _ | wants tea ]"
+  expect game.say("gladly").ends_with("“Shall I tell you about the peacock?”")
+  expect game.say("OOPS") == taken_back
+  expect game.say("yes").starts_with("You hold the cup")
+}
+
+test "oops goes back one line, with the notes, the things and the story in hand" {
+  var game = Game(6)
+  expect game.say("oops") == not_taken_back
+  for line in ["train", "key", "notes", "things"] { _ = game.say(line) }
+  expect game.say("oops") == taken_back
+  expect game.say("undo") == not_taken_back
+  expect game.say("notes").contains("train apologises to things key (ask her)")
+  expect game.say("things").ends_with("about: train the suitcase, the footbridge, the job")
+  _ = game.say("was it Bunty?")
+  expect game.status() == "[ 12:15 am | pale orange | _ _ _ I _ | giddy ]"
+}
+
+test "a refused guess can be taken back, but not a wrong one" {
+  var game = after(["the kite was Bunty"])
+  expect game.say("oops") == taken_back
+  for line in ["bicycle", "the bicycle was Bunty", "notes"] { _ = game.say(line) }
+  expect game.say("oops") == not_taken_back
+  expect game.say("the bicycle was Golu").starts_with("“I said no more guessing until 12:35.")
+  expect game.say("oops") == taken_back
+  expect game.status() == "[ 12:15 am | pale orange | _ _ _ _ _ | prickly ]"
+}
+
+test "a right guess stands, and a story that's taken back is heard afresh" {
+  var game = after(["bicycle", "the bicycle was Golu"])
+  expect game.say("oops") == not_taken_back
+  story = game.say("kite")
+  expect game.say("oops") == taken_back
+  expect game.status() == "[ 12:15 am | pale orange | _ _ _ _ _ | homesick ]"
+  expect game.say("kite") == story
+}
+
+test "she doesn't quote a line that was taken back, and oops with another word is only talk" {
+  var game = after(["you are a silly goose", "oops", "what's the bicycle?", "wait", "hold her tea"])
+  expect quotations(game.say("the sandal")) == ["what's the bicycle?"]
+  _ = game.say("wait")
+  expect game.say("oops, sorry").starts_with("“What for?")
+  expect game.say(each("undo that", "oops oops", "whoops")).starts_with("“Mm?”")
+  expect game.status() == "[ 1:05 am | pale orange | _ _ _ _ _ | giddy ]"
+}
+
+test "oops is a command at night, and not at breakfast" {
+  var game = after(["sleep", "sleep"])
+  expect game.say("help").ends_with("or a lot oops - take back your last line quit")
+  expect game.say("oops") == taken_back
+  expect game.status() == "[ 2:00 am | rust red | _ _ _ _ _ | prickly ]"
+  _ = game.say("fish")
+  expect game.say("sleep").contains("You snore in a foreign accent now.")
+  expect game.say("sleep").contains("BREAKFAST")
+  expect game.say("oops").starts_with("Meher yawns enormously.")
+  expect not game.say("help").contains("oops")
+}
+
+test "a promise can't be taken back" {
+  promise = each("yes", "I promise", "I'll write", "ok, show me your hands")
+  var game = after(["mango", "it was Bunty", promise])
+  expect game.say("oops") == not_taken_back
+  expect quotations(game.say("promises")) == [promise]
+}
+
+test "a refusal to promise can be taken back, and her request is then open again" {
+  var game = after(["mango", "it was Bunty", "oops", "no", "oops", "yes"])
+  expect game.say("promises").ends_with("At 12:15 I asked you not to help him, and you said ‘yes’.")
+}
+
+test "taking back a sleep mends the promise that it broke" {
+  var game = after(["I'll stay awake", "sleep", "oops"])
+  while game.is_night() { _ = game.say("wait") }
+  for _ in 0..2 { _ = game.say("no") }
+  expect game.say("no").contains("‘I'll stay awake’. Kept")
+}

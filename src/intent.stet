@@ -187,6 +187,9 @@ pub fn command(said: Sentence) -> Intent? {
   none
 }
 
+// This isn't one of `command`'s, since breakfast has no such command.
+pub fn is_oops(said: Sentence) -> Bool { said.is_just("oops, undo") }
+
 const name_words = "his name, the name, real name, is name, he called, he is called"
 
 // What may stand beside a name when it's said to be his.
