@@ -128,6 +128,7 @@ table Phrase | text: Str = name {
   may_i      | "may I"
   name       | "his name is Kabir"
   more
+  oops
   nonsense   | "I am a gazebo"
   blank      | ""
 }
@@ -337,4 +338,67 @@ test "taking back a sleep mends the promise that it broke" {
   while game.is_night() { _ = game.say("wait") }
   for _ in 0..2 { _ = game.say("no") }
   expect game.say("no").contains("‘I'll stay awake’. Kept")
+}
+
+// All that's printed in answer to a line.
+fn Game.screen(edit self, line: Str) -> (Text, Text?) { (@say(line), @status()) }
+
+// Plays both games to the end.
+fn expect_same_game(take one: Game, take other: Game, lines: [Line]) {
+  expect one.status() == other.status()
+  for line in lines { expect one.screen(line.text()) == other.screen(line.text()) }
+  while one.status() is not none {
+    filler = if one.is_night() { "wait" } else { "no" }
+    expect one.screen(filler) == other.screen(filler)
+  }
+}
+
+test "any game goes on as if a line that's taken back, or an oops that's refused, was never typed" (
+  seed: Int,
+  earlier: List<Line>,
+  slip: Line,
+  later: List<Line>,
+) {
+  var game = Game(seed), before_last_line = Game(seed)
+  for line in earlier + [slip] {
+    before = copy game
+    reply = game.say(line.text())
+    if not game.is_night() {
+      game = before
+      break
+    }
+
+    var glancing = copy before
+    is_glance =
+      ["help", "hands", "notes", "things", "promises"].any(word => glancing.say(word) == reply)
+    if not is_glance { before_last_line = before }
+  }
+
+  without_oops = copy game
+  if game.say("oops") == not_taken_back { return expect_same_game(game, without_oops, later) }
+
+  // The one difference is that oops can't go back any further, until I've said something else.
+  expect game.say("oops") == not_taken_back
+  before_last_line.bookmark = none
+  expect_same_game(game, before_last_line, later)
+}
+
+// What the notes say of the guesses that she has answered.
+fn Game.verdicts(edit self) -> List<Int> {
+  noted = @say("notes")
+  Man.all.map(man => noted.count(man.called))
+}
+
+test "in any game, oops leaves every verdict on a guess and every promise" (
+  seed: Int,
+  lines: List<Line>,
+) {
+  var game = after(["kite", "mango"], seed)
+  for line in lines {
+    _ = game.say(line.text())
+    if not game.is_night() { return }
+    var undone = copy game
+    _ = undone.say("oops")
+    expect undone.verdicts() == game.verdicts() and undone.say("promises") == game.say("promises")
+  }
 }

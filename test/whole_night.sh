@@ -32,3 +32,17 @@ test "$(tail -n 2 second.txt)" = "THE END"
 } > asking.txt
 "$PROGRAM" --seed 7 < asking.txt > third.txt
 grep -q "One litre" third.txt
+
+# A line of a megabyte is taken back by an oops of a megabyte, and then so are 5,000 sleeps.
+{
+  yes 'is it a gazebo?' | head -n 5000
+  printf 'you are '
+  yes 'very' | head -n 200000 | tr '\n' ' '
+  printf 'silly\noops'
+  yes '!!!!' | head -n 200000 | tr '\n' ' '
+  echo
+  yes 'sleep oops' | head -n 5000 | tr ' ' '\n'
+} > slips.txt
+"$PROGRAM" --seed 7 < slips.txt > fourth.txt
+test "$(grep -c "It's that drum" fourth.txt)" = 5001
+test "$(grep '^\[' fourth.txt | tail -n 1)" = "[ 12:00 am | pale orange | _ _ _ _ _ ]"
