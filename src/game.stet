@@ -23,6 +23,11 @@ pub type Game {
       and (every remark in remembered.remarks { @said.has(remark.words) })
   }
 
+  // Oops can never reach back past a promise, or past a guess at a story that she has answered.
+  claim if @scene is :night(night) and @bookmark is some(bookmark) {
+    night.can_return_to(bookmark.original)
+  }
+
   // Until the game is over, it has the same secret and every promise. Then it stays over.
   claim every method {
     if @standing() is some((puzzle, remembered)) { (old self).carries_on_to(puzzle, remembered) }
@@ -45,6 +50,7 @@ spec fn Game.carries_on_to(self, puzzle: Puzzle, remembered: Memory) -> Bool {
 
 pub fn Game.new(seed: Int) -> Game {
   claim result.said.is_empty()
+  claim result.bookmark is none
 
   Game { scene: :night(Night(secret.deal(seed))) }
 }
@@ -63,10 +69,13 @@ fn tidied(typed: Str) -> Text { printf.replace_control_chars(one_line(typed)) }
 
 pub fn Game.hear(edit self, typed: Str) -> Page {
   spec command = intent.command(Sentence(tidied(typed)))
+  spec is_play = command is not some(:help | :quit)
+  spec is_oops = is_play and old @scene is :night(_) and intent.is_oops(Sentence(tidied(typed)))
 
-  // Any line but "help" or "quit" is heard once, by the scene that's under way. The game keeps what
-  // comes of it, so the claims on Night.hear and Breakfast.hear hold of the whole game.
-  claim if command is not some(:help | :quit) {
+  // Any line but "help", "quit" or the night's "oops" is heard once, by the scene that's under way.
+  // The game keeps what comes of it unless it's taken back, so the claims on Night.hear and
+  // Breakfast.hear hold of the whole game.
+  claim if is_play and not is_oops {
     match old @scene {
       :night(_) => Night.hear.calls.size == 1 and Breakfast.hear never called
       :breakfast(_) => Breakfast.hear.calls.size == 1 and Night.hear never called
@@ -98,12 +107,31 @@ pub fn Game.hear(edit self, typed: Str) -> Page {
     }
   }
 
+  // The bookmark is of the night just before my last line that wasn't a glance, unless that line
+  // was binding.
+  claim every Night.hear(_, _, _) returned move {
+    match move {
+      :glance => identical(@bookmark, old @bookmark)
+      :retractable =>
+        @bookmark is some(bookmark) and identical(old @scene, Scene.night(bookmark.original))
+      :binding => @bookmark is none
+    }
+  }
+
+  // Oops brings back that very night, once. With no bookmark, it changes nothing.
+  claim if is_oops {
+    @bookmark is none and match old @bookmark {
+      some(bookmark) => identical(@scene, Scene.night(bookmark.original))
+      none => identical(@scene, old @scene)
+    }
+  }
+
   // She only quotes a whole line that I've typed.
   claim @said == old @said + [tidied(typed)]
   claim before memory.quoted(words) { (old @said).has(words) or words == tidied(typed) }
 
   // Asking for help changes nothing.
-  claim if command is some(:help) { identical(@scene, old @scene) }
+  claim if command is some(:help) { identical((@scene, @bookmark), (old @scene, old @bookmark)) }
 
   // Unless I quit, the game only stops at its ending, which has the same secret and every promise.
   claim if @scene is :over and old @scene is not :over and command is not some(:quit) {

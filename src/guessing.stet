@@ -127,7 +127,7 @@ fn Night.guess_name(edit self, name: Str, edit page: Page) {
   if @puzzle.letters_found() < letters_before_naming { return page.add_speech(too_soon_for_names) }
 
   page.add(
-    if name.upper_ascii() == @puzzle.secret.name {
+    if @puzzle.is_his_name(name) {
       """
         “I couldn't possibly say,” she says, glowing like a stove. “But knowing it isn't finding it. He
         has to point to every letter.”

@@ -124,14 +124,35 @@ pub fn Memory.bring_up(edit self, latest: Int, weigh: fn(Remark) -> Int) -> Rema
 }
 
 // It leaves out the promises and the remarks, which are too long to copy for every line.
-pub type Bookmark { remark_count: Size, broken: Set<Int>, brought_up: Set<Text> }
+pub type Bookmark {
+  remark_count: Size,
+  broken: Set<Int>,
+  brought_up: Set<Text>,
+  pub readonly original: ProofOnly<Memory>,
+}
+  claim @remark_count == @original.remarks.size
+  claim identical((@broken, @brought_up), (@original.broken, @original.brought_up))
 
 pub fn Memory.bookmark(self) -> Bookmark {
-  Bookmark { remark_count: @remarks.size, broken: @broken, brought_up: @brought_up }
+  claim identical(result.original, self)
+
+  Bookmark {
+    remark_count: @remarks.size,
+    broken: @broken,
+    brought_up: @brought_up,
+    original: proof_only(self),
+  }
 }
 
-// What she remembered when the bookmark was made. There must have been no promise since.
+pub spec fn Memory.can_return_to(self, earlier: Memory) -> Bool {
+  @promises == earlier.promises and earlier.remarks.is_prefix_of(@remarks)
+}
+
+// What she remembered when the bookmark was made.
 pub fn Memory.as_at(self, bookmark: Bookmark) -> Memory {
+  proved require @can_return_to(bookmark.original)
+  claim identical(result, bookmark.original)
+
   Memory {
     promises: @promises,
     broken: bookmark.broken,

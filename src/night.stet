@@ -159,6 +159,20 @@ pub fn Night.hear(edit self, line: Str, edit page: Page) -> Move {
     identical((night, reply), (self, page))
   }
 
+  // A line is binding just when she answers a guess, at a story or at his name, or stores a
+  // promise.
+  claim (result == :binding)
+    == (Puzzle.guess called
+      or Puzzle.is_his_name called
+      or @memory.promises != old @memory.promises)
+  claim if result != :binding { @can_return_to(old self) }
+
+  // Oops reaches past just the glances, which change nothing.
+  claim (result == :glance)
+    == (result != :binding
+      and (old self).meaning_of(Sentence(line)) is :look | :notes | :things | :ask_promises)
+  claim if result == :glance { identical(self, old self) }
+
   // The game's own claims rely on these two.
   claim @memory.adds_only(old @memory, line, old @now)
   claim before memory.quoted(words) { (old @memory).has_words(words) or words == line }

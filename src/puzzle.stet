@@ -95,6 +95,15 @@ pub fn Puzzle.guess(edit self, motif: Motif, man: Man) -> Bool {
   true
 }
 
+pub fn Puzzle.is_his_name(self, name: Str) -> Bool { name.upper_ascii() == @secret.name }
+
+// Whether these differ only in how much she has told.
+pub spec fn Puzzle.has_same_verdicts(self, other: Puzzle) -> Bool {
+  @secret == other.secret
+    and @is_solved == other.is_solved
+    and @wrong_guesses == other.wrong_guesses
+}
+
 pub fn Puzzle.man_named_in(self, motif: Motif) -> Man? {
   if @is_solved[Int(motif)] { @secret.star(motif) } else { none }
 }

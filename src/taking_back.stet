@@ -21,13 +21,30 @@ fn Night.will_take_guess(self, named: Motif?, man: Man) -> Bool {
 }
 
 // A moment to go back to. Her memory has a bookmark of its own, and is blank in `rest`.
-pub type Bookmark { rest: Night, memory: memory.Bookmark }
+pub type Bookmark { rest: Night, memory: memory.Bookmark, pub readonly original: ProofOnly<Night> }
+  claim identical(@original, Night { ..@rest, memory: @memory.original })
 
 pub fn Night.bookmark(self) -> Bookmark {
-  Bookmark { rest: Night { ..self, memory: Memory() }, memory: @memory.bookmark() }
+  claim identical(result.original, self)
+
+  Bookmark {
+    rest: Night { ..self, memory: Memory() },
+    memory: @memory.bookmark(),
+    original: proof_only(self),
+  }
+}
+
+// Whether going back would lose no promise, no answer to a guess at a story and no sulk.
+pub spec fn Night.can_return_to(self, earlier: Night) -> Bool {
+  @memory.can_return_to(earlier.memory)
+    and @puzzle.has_same_verdicts(earlier.puzzle)
+    and @sulks_until == earlier.sulks_until
 }
 
 // The night as it was when the bookmark was made.
 pub fn Night.as_at(self, bookmark: Bookmark) -> Night {
+  proved require @can_return_to(bookmark.original)
+  claim identical(result, bookmark.original)
+
   Night { ..bookmark.rest, memory: @memory.as_at(bookmark.memory) }
 }
