@@ -389,6 +389,9 @@ fn Game.verdicts(edit self) -> List<Int> {
   Man.all.map(man => noted.count(man.called))
 }
 
+// Whether a promise is broken is left out, since a sleep can be taken back.
+fn Game.promises_made(edit self) -> Text { @say("promises").replace(" Broken.", "") }
+
 test "in any game, oops leaves every verdict on a guess and every promise" (
   seed: Int,
   lines: List<Line>,
@@ -399,6 +402,18 @@ test "in any game, oops leaves every verdict on a guess and every promise" (
     if not game.is_night() { return }
     var undone = copy game
     _ = undone.say("oops")
-    expect undone.verdicts() == game.verdicts() and undone.say("promises") == game.say("promises")
+    expect undone.verdicts() == game.verdicts() and undone.promises_made() == game.promises_made()
   }
+}
+
+test "a yes to staying awake outlasts a sleep that's taken back, and is no longer broken" {
+  lines = """
+    kite, mango, what about the, more, I am a gazebo, bunty, was him, papa, I am a gazebo, wait, ,
+    more, I am a gazebo, yes, sleep
+    """
+  var game = after(lines.split_text(","), 0)
+  recital = "She has them by heart. At 1:35 I asked you to stay awake, and you said ‘yes’."
+  expect game.say("promises") == "{recital} Broken."
+  expect game.say("oops") == taken_back
+  expect game.say("promises") == recital
 }
