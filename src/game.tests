@@ -300,6 +300,38 @@ test "a right guess stands, and a story that's taken back is heard afresh" {
   expect game.say("kite") == story
 }
 
+// The night once these pictures have given up their letters. His name is Rajat.
+fn with_letters_from(pictures: [Str]) -> Game {
+  var game = Game(7)
+  for picture in pictures {
+    for line in [picture, "it was Bunty"] { _ = game.say(line) }
+  }
+
+  game
+}
+
+test "a try at his name can be taken back if it came too soon, and not once she has answered it" {
+  (name, answer) = each(("Rajat", "glowing like a stove"), ("is his name Sunil?", "Who's he?"))
+  var early = with_letters_from(["mango", "kite"])
+  expect early.say(name).contains("Find three letters first")
+  expect early.say("oops") == taken_back
+
+  var game = with_letters_from(["mango", "kite", "peacock"])
+  expect game.say(name).contains(answer)
+  _ = game.say("notes")
+  expect game.say("oops") == not_taken_back
+  expect (game.status() else "").starts_with("[ 12:50 am | pale orange | _ _ J A T")
+}
+
+test "a stray word that fits his letters is free, and can be taken back" {
+  var game = with_letters_from(["mango", "kite", "peacock"][..each(2, 3)])
+  before = copy game
+  expect game.say("hojat").starts_with("“Was that meant to be a name?")
+  expect game.status() == before.status()
+  expect game.say("oops") == taken_back
+  expect_same_game(game, before, [:one(:yes)])
+}
+
 test "she doesn't quote a line that was taken back, and oops with another word is only talk" {
   var game = after(["you are a silly goose", "oops", "what's the bicycle?", "wait", "hold her tea"])
   expect quotations(game.say("the sandal")) == ["what's the bicycle?"]
