@@ -1083,6 +1083,13 @@ test "a yes followed by a general promise makes just the promise that she asked 
   }
 }
 
+test "yes, I won't come is a yes to visiting" {
+  var night = asked_for(:visit)
+  _ = night.say("yes, I won't come")
+  expect night.memory.promises.map(promise => (promise.words, promise.duty))
+    == [("yes, I won't come", Duty.visit)]
+}
+
 test "a general promise stays one unless it follows a yes to an open request" {
   (duty, general) = (each(requests), each(general_promises))
   for (lead, line, expected) in [
