@@ -83,3 +83,102 @@ README.md or NOTES.md names each of these gaps. I tried them, and they could hur
 - **A blank line uses up `oops`.** After `what an idiot` and a stray Enter, the insult can't be reached.
 - **Only a promise's own clause counts.** A hint breaks `You cried, but I won't tell him`, and doesn't
   break `I won't let him have a hint`.
+
+## 2027-01-07, a second review, at 4adbe66
+I read all of the game's code and prose, and played the built program where the review above hadn't.
+No code was changed, so its six bugs still stand, and aren't repeated here.
+
+### What I tried
+- Seeds 0 to 499, solved from the printed prose alone. Every story showed three habits, `notes` agreed
+  with them, just five stories fitted Bunty, and their letters spelled the name in the ending.
+- A whole game in a terminal, at ten widths from 1 to 200. Each reply came before the next line was
+  typed, and from 40 columns up the replies fitted.
+- The stories, asides, answers and both endings of each, read against one another. I found no contradiction.
+- About 120 lines in a player's own words: compliments, comfort, answers to her requests, guesses with
+  a reason, talk about the family, and promises with a time limit.
+
+### Bugs, worst first
+Each is with `--seed 7`, where the peacock and the mango are Bunty, and the key is Golu. A `/` comes
+between lines. For 1 and 2 I also played the night giving her all that she needed. The line lost me the
+eleventh picture, which the same night wins without it.
+
+1. **"Let me help him" is stored as a promise not to help him.**
+   - Input: `mango / the mango was Bunty`, and she asks me not to give him a hint. Then
+     `let me help him`, and `try the mango / no / no` at breakfast.
+   - Right: no promise, as after `no`. I asked for the opposite, and at breakfast these words ask her leave.
+   - It did: "Good. He'll do the eyes." `oops` gets "Oops nothing", and the ending says "At 12:15 I asked
+     you not to help him, and you said ‘let me help him’. Broken."
+   - Also taken for a yes: `let me decide at breakfast`, `let me guess another one`, `no hints? that's
+     unfair`, `here's the thing, I want to help him` and `hold it, I never agreed to that`.
+
+2. **A promise to stay awake is called broken when I kept it.**
+   - Input: `I'll stay awake until two`, `wait` seven times, and `sleep`, which is at 2:25.
+   - Right: not broken. I was awake until after two.
+   - It did: she quotes it back with "I only mention it", and `promises` and the ending say "Broken."
+   - The same: `I won't fall asleep at the wedding / sleep`, which is no promise about tonight.
+
+3. **Talk that has no story in it is taken for a guess, which is final.**
+   - Input: `peacock / is that Papa downstairs?`
+   - Right: no guess. NOTES.md says that "is it Papa's birthday?" isn't one.
+   - It did: "Papa? In the peacock? No!" She turns prickly, takes no guess until 12:35, and refuses `oops`.
+   - The same: `is it Nanaji snoring?`, and after `key`, `I'm so glad it's Bunty you're marrying` and
+     `are you sure it's him you want?`. And `peacock / is that Bunty downstairs?` uncovers the J, though
+     I never said that the story was his (rule 2).
+
+4. **"Was it him?" is a guess at Bunty, even straight after she has described another man.**
+   - Input: `key / what's Golu like? / was it him?`
+   - Right: "Yes. Golu.", as for `was it Golu?`, or a free question about which man I mean.
+   - It did: "Bunty? In the key? No! Were you listening at all?", with a sulk that `oops` can't undo.
+   - The other way round: `peacock / Papa / was it him?` is a wrong guess, and wins the J.
+
+5. **I give her what she asked for, and she blames me for neglect** (rule 8).
+   - Input: `wait`, and she asks me to hold her tea. Then `yes, mind your hair / wait / wait`.
+   - Right: she gets her tea. NOTES.md says that a line that would meet her need still does if it
+     mentions another need.
+   - It did: "You smooth her hair", and later "My tea has grown a skin", and she turns prickly.
+   - No tea either: `sure, don't smudge your henna` gets small talk, and `here's the tea I promised` gets
+     "You haven't promised me a thing."
+   - The other way round: `no, I don't want to hold your tea` and `I'm not holding your tea` give it to her.
+
+6. **A compliment offends her, and an insult delights her.**
+   - Input: `I can't believe how beautiful you look`.
+   - Right: she's pleased, as by `you look lovely`.
+   - It did: "On my wedding night. Well, the night before. Noted." She turns prickly. `oops` can take it back.
+   - The same: `you couldn't look more beautiful`, `I can't thank you enough`, `you look lovely, don't
+     move`, `you look like a goddess` and `Bunty is crazy about you`.
+   - The other way round: `I don't care, you're an idiot` makes her giddy, and her farewell quotes it
+     fondly, with "I'm keeping that too."
+
+7. **A right guess gets no letter if I add a few words to it.**
+   - Input: `peacock / the peacock was Bunty, not Papa`.
+   - Right: the J. I said who it was, and NOTES.md only refuses a guess that "only says who it wasn't".
+   - It did: "I'm not telling you who it wasn't. Tell me who it was."
+   - The same: `the peacock was Bunty, his socks didn't match`. With `, I can tell` or `, how sweet` she
+     doesn't answer the guess at all, and nothing says that it wasn't heard.
+
+8. **Some plain lines get the answer to a different one.** These cost little.
+   - `moon / eclipse / what had he promised?` gets "You haven't promised me a thing", just after she has
+     said "He'd promised me". Right: an answer about the story, or an offer.
+   - `fish / what's the fish's name?` gets "I can't say it! It's on my hands." Right: Collector Sahib.
+   - `your hands are beautiful` gets the table of pictures. Right: a compliment. It counts as a glance,
+     so `mango / your hands are beautiful / oops` takes back the mango.
+
+9. **Confiding in her, or giving advice, makes a bad mood last longer.**
+   - Input: `sleep / wait / I had a long flight / aunts / Ma`. She turned prickly at 2:00.
+   - Right: it's over at 2:35, as with `henna` for the third line. NOTES.md says that a mood passes in
+     35 minutes.
+   - It did: she's still prickly at 2:35. `you should rest` does the same.
+
+### For the owner to decide
+- **A false hint can be a broken promise.** At breakfast, `I'll give you a hint: try the key` is stored
+  as a promise to help him, and is "Broken", which loses the eleventh picture. `try the key` wins it.
+  NOTES.md has both rules, but a player who is teasing him won't expect this.
+- **At breakfast, `notes` still says "(ask her)".** Doing so, with `Meher, tell me about the mango`, is
+  open help, and breaks `I won't help him`. So does `I'm over the moon for you both`.
+- **She can give away a later passage outside her answers about things,** so rule 12 doesn't cover it.
+  `fish / go on` gets "The new one is called Deputy Collector" at 12:10, though it's only at two that she
+  admits to a different fish. `bicycle / the bicycle was Golu` gets her four o'clock confession at 12:15.
+- **Comfort that names a man or a picture may be no comfort.** While she's homesick, `don't cry, Bunty
+  loves you` gets his habits, takes ten minutes and leaves her homesick. `don't cry` mends it.
+- **Any broken promise makes me "a shocking nurse",** even if I met every need, and she has just said
+  "You did look after me."
