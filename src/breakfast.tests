@@ -1,8 +1,8 @@
 import ./secret as secrets
 
 // Says these lines to her, and then dozes until breakfast.
-fn breakfast_after(lines: [Str]) -> Breakfast {
-  var night = Night(secrets.deal(1)), page = Page()
+fn breakfast_after(lines: [Str], seed: Int = 1) -> Breakfast {
+  var night = Night(secrets.deal(seed)), page = Page()
   for line in lines { _ = night.hear(line, edit page) }
   while not night.is_over() { _ = night.hear("sleep", edit page) }
   Breakfast.after(night, edit page)
@@ -199,4 +199,25 @@ test "a thing changes no line that would get more than her suggestions" (answer:
       expect reply == usual
     }
   }
+}
+
+test "he hears my hint the way that I meant it, and a false one leaves my promise unbroken" {
+  var breakfast = breakfast_after(["I won't help him"], 7)
+  expect breakfast.say("don't panic, try the key").starts_with("He dives for the key, and goes")
+  expect breakfast.say(each("anything but the mango", "avoid the mango", "don't try the mango"))
+    .starts_with("“Not the mango,” he repeats")
+  expect breakfast.say("I won't say it's the mango").contains("You help yourself to a puri")
+  expect not breakfast.memory.is_broken(0)
+}
+
+test "a true hint isn't lost among other words" {
+  line = each(
+    "Don't give up, try the mango",
+    "I don't know, maybe the mango",
+    "good luck, try the mango",
+    "keep looking at the mango",
+    "I can't tell you, but look at the mango",
+  )
+  var breakfast = breakfast_after([], 7)
+  expect breakfast.say(line).starts_with("He dives for the mango. “T!” he shouts.")
 }
