@@ -221,3 +221,21 @@ test "a true hint isn't lost among other words" {
   var breakfast = breakfast_after([], 7)
   expect breakfast.say(line).starts_with("He dives for the mango. “T!” he shouts.")
 }
+
+test "no false hint breaks my promise not to help him" (seed: Int, motif: Motif) {
+  before = breakfast_after(["I won't help him"], seed)
+  lies = if before.puzzle.secret.star(motif) == :groom {
+    ["not the $", "anything but the $", "skip the $", "the $ is empty"]
+  } else {
+    ["try the $", "maybe the $", "keep looking at the $", "don't miss the $"]
+  }
+
+  for frame in ["#", "don't panic, #", "I shouldn't, but #", "good luck! #", "#, I'm not joking"] {
+    for lie in lies {
+      var breakfast = copy before
+      line = frame.replace("#", lie).replace("$", motif.name)
+      _ = breakfast.say(line)
+      expect (line, breakfast.misled, breakfast.memory.is_broken(0)) == (line, true, false)
+    }
+  }
+}

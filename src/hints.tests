@@ -9,6 +9,15 @@ const toward: [Str] = [
   "isn't the $ lovely?",
   "haven't you seen the $?",
   "it's the $, isn't it?",
+  "maybe the $",
+  "the $",
+  "keep looking at the $",
+  "don't skip the $",
+  "don't give up on the $",
+  "don't look at anything but the $",
+  "ignore her and try the $",
+  "don't panic try the $",
+  "try the $ if you don't mind",
 ]
 
 const away: [Str] = [
@@ -18,6 +27,25 @@ const away: [Str] = [
   "the $? Don't bother",
   "there's nothing in the $",
   "I doubt it's the $",
+  "anything but the $",
+  "try any picture but the $",
+  "look everywhere except the $",
+  "avoid the $",
+  "forget the $",
+  "stay away from the $",
+  "never mind the $",
+  "don't keep looking at the $",
+  "the $ is a dead end",
+  "the $? No",
+  "the $? Don't waste your time",
+  "try the $. Actually, don't",
+]
+
+const withheld: [Str] = [
+  "I won't say it's the $",
+  "I can't tell you if it's the $",
+  "I won't talk, not even about the $",
+  "is it the $? I can't tell you",
 ]
 
 test "a hint goes the way that I meant it, whatever aside comes with it" (motif: Motif) {
@@ -30,6 +58,46 @@ test "a hint goes the way that I meant it, whatever aside comes with it" (motif:
       expect read(aside + frame.replace("$", motif.name)) == :rule_out(motif)
     }
   }
+}
+
+// None of these says anything about a picture.
+table Chatter | text: Str {
+  calm        | "don't panic"
+  urging      | "don't give up"
+  unsure      | "I don't know"
+  luck        | "good luck"
+  onward      | "keep looking"
+  secrecy     | "I can't tell you"
+  scruple     | "I'm not allowed to say"
+  oath        | "I promised"
+  easy        | "it's not hard"
+  nerve       | "nobody is watching"
+  regret      | "you won't regret it"
+  aunts       | "forget the aunts"
+}
+
+test "the talk around a hint changes nothing" (motif: Motif, before: Chatter, after: Chatter) {
+  for (frames, meant) in [
+    (toward, Move.point(motif)),
+    (away, Move.rule_out(motif)),
+    (withheld, Move.refuse),
+  ] {
+    for frame in frames {
+      hint = frame.replace("$", motif.name)
+      var lines = [", ", ". ", ", but ", " - "].map(pause => before.text + pause + hint)
+
+      // What follows "the kite?" is its answer.
+      if not frame.starts_with("the $?") {
+        lines.append(["{hint}, {after.text}", "{before.text}! {hint}. {after.text}"])
+      }
+
+      for line in lines { expect (line, read(line)) == (line, meant) }
+    }
+  }
+}
+
+test "with no picture, good luck is still a refusal" {
+  expect read(each("good luck", "keep looking", "I can't tell you, but good luck")) == :refuse
 }
 
 // Something from each story.
