@@ -29,6 +29,7 @@
 15. Once a line has been taken back, the game goes on word for word as if I had never typed it, except
     that `oops` can't then reach the line before it.
 16. `oops` never gets me a free guess.
+17. A false hint never breaks a promise not to help him.
 
 ## Other rules that a player would notice
 - Everyone calls the groom Bunty. The name on her hands is his formal one, which nobody uses.
@@ -110,7 +111,7 @@
   to the request about hints. "Absolutely not", "definitely not" and "certainly not" work as "of course
   not" does, but "of course, not a problem" is a yes.
 - She quotes remarks of 3 to 20 words, at least a quarter of an hour later.
-- He begs three times. A false hint or a sly one doesn't break a promise not to help him.
+- He begs three times. A sly hint doesn't break a promise not to help him.
 - At breakfast, "I won't tell you" and "I'll help you" are promises about him, unless the line names
   her. A thing from a story is a sly hint even in "can I have the pickle?", unless the line is about
   telling him. Naming a picture whose letter he already has isn't open help.
@@ -122,7 +123,8 @@
 - A promise that names a picture at breakfast, such as "I'll visit by train", is a hint too.
 - A verdict counts help that was given before the promise. After an open hint, "I'll help him" is kept,
   and "I won't help him" is kept technically.
-- "No mango" and "no letter in the mango" rule it out, but "no, mango" points at it.
+- "No mango" and "no letter in the mango" rule it out, but "no, mango" points at it. "Good luck"
+  and "keep looking" refuse him only if the line names no picture.
 - You were good company if you met her needs or talked her out of homesickness at least three more
   times than you let her down. Then she gives you leave to help him, if you ask. If you also broke no
   promise, she shows you an eleventh picture. A promise to help him is broken if he had no true hint.

@@ -20,9 +20,12 @@ pub type Move =
 
 const refusals = """
   will not, can not, not telling, not saying, no hint, no hints, no way, i promised, gave my word,
-  yourself, on your own, refuse, lips are sealed, say nothing, keep quiet, good luck, keep looking,
-  i will never, promise not, swear not, not allowed
+  yourself, on your own, refuse, lips are sealed, say nothing, keep quiet, i will never,
+  promise not, swear not, not allowed
   """
+
+// These only refuse him when there's no picture.
+const send_offs = "good luck, keep looking"
 
 const telling = """
   tell, telling, say, saying, mention, talk about, bring up, hint, hints, help him, help you,
@@ -32,9 +35,11 @@ const telling = """
 // "Can I have the pickle?" and "help yourself to pickle" neither ask her leave nor refuse him.
 fn is_table_talk(said: Sentence) -> Bool {
   not vocabulary.motifs_alluded_to(said).is_empty()
-    and vocabulary.motifs_named(said).is_empty()
+    and not names_a_picture(said)
     and not said.has(telling)
 }
+
+fn names_a_picture(said: Sentence) -> Bool { not vocabulary.motifs_named(said).is_empty() }
 
 // "I'm not allowed" doesn't, but "am I not allowed?" does.
 fn asks_leave(clause: Sentence) -> Bool {
@@ -49,15 +54,9 @@ pub fn heard(line: Str) -> Sentence { Sentence(line).without(vocabulary.musing) 
 // `answered` is the things that she answered in the night, in order.
 pub fn understand(said: Sentence, answered: [Thing] = []) -> Move {
   if said.clauses().any(clause => asks_leave(clause)) { return :ask_leave }
-  named = vocabulary.motifs_named(said)
-  is_refusal = said.has(refusals) or (intent.is_denial(said) and named.is_empty())
+  if names_a_picture(said) { return open_hint(said) }
+  is_refusal = said.has("{refusals}, {send_offs}") or intent.is_denial(said)
   if is_refusal and not is_table_talk(said) { return :refuse }
-  if named.size > 1 { return :point_several }
-  if named.first() is some(motif) {
-    is_denied = said.is_negative() or vocabulary.says_no_to(said, motif)
-    return if is_denied { :rule_out(motif) } else { :point(motif) }
-  }
-
   if vocabulary.motifs_alluded_to(said).first() is some(motif) { return :allude(motif) }
   if said.words.any(word => secret.is_a_name(word)) { return :say_name }
   if said.starts("{vocabulary.yeses}, fine") { return :agree }
@@ -69,6 +68,75 @@ pub fn understand(said: Sentence, answered: [Thing] = []) -> Move {
   } else {
     :unclear
   }
+}
+
+// `said` names a picture.
+fn open_hint(said: Sentence) -> Move {
+  clauses = about_the_picture(said)
+  if clauses.any(clause => clause.has(refusals)) { return :refuse }
+  [motif] = vocabulary.motifs_named(said) else return :point_several
+  if is_an_exception(said) or clauses.any(clause => sends_away(clause, motif)) {
+    :rule_out(motif)
+  } else {
+    :point(motif)
+  }
+}
+
+// The clauses that name a picture, and any later one that only takes it back.
+fn about_the_picture(said: Sentence) -> List<Sentence> {
+  clauses = said.clauses()
+  at = clauses.find_where(clause => names_a_picture(clause)) else return [said]
+  first = clauses[at]
+
+  // "If it's the mango" can't be told apart from the "I won't say" before it.
+  if first.starts("if it, if the, if there, whether, not even") { return [said] }
+
+  // What follows "the mango?" is its answer.
+  is_awaiting_answer = first.has_question_mark()
+    and first.replacing("{vocabulary.pictures()}, is it, the", "").words.is_empty()
+  clauses[at..].filter(
+    clause => is_awaiting_answer or names_a_picture(clause) or clause.is_bare_denial()
+  )
+}
+
+// "Anything but the mango" is one, unlike "don't look at anything but the mango".
+fn is_an_exception(said: Sentence) -> Bool {
+  clauses = said.clauses()
+  at = clauses.find_where(clause => names_a_picture(clause)) else return false
+  before = clauses.get(at - 1) else return false
+  before.has("any, anything, anywhere, every, everything, everywhere, all")
+    and not before.is_negative()
+    and before.words.last() is some(word)
+    and said.has_unbroken("{word} but")
+    and not clauses[at].starts("try, look, check, maybe")
+}
+
+// These come before a picture, and send him away from it.
+const shunning = """
+  avoid, skip, forget, ignore, except, apart from, other than, away from, steer clear, give up on,
+  stop, rule out, cross off, no point, no need
+  """
+
+// These do so wherever they come.
+const dismissals = """
+  never mind the, not worry about, skip it, forget it, is empty, is wrong, dead end, red herring,
+  a waste, no good, no use
+  """
+
+// These have a "not", and still urge him on.
+const urging = """
+  not avoid, not skip, not forget, not ignore, not stop, not rule out, not cross off, not miss,
+  not overlook, not give up, never give up, not panic, not know maybe
+  """
+
+fn sends_away(clause: Sentence, motif: Motif) -> Bool {
+  plain = clause.replacing(urging, "")
+  plain.is_negative()
+    or plain.is_no()
+    or plain.has(dismissals)
+    or vocabulary.says_no_to(plain, motif)
+    // "Ignore her and try the mango" shuns something else.
+    or names_a_picture(plain.after(shunning).up_to("and, then, just, try, look, check"))
 }
 
 test "the ways to answer him" {

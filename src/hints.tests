@@ -28,6 +28,7 @@ const away: [Str] = [
   "there's nothing in the $",
   "I doubt it's the $",
   "anything but the $",
+  "anything but $",
   "try any picture but the $",
   "look everywhere except the $",
   "avoid the $",
@@ -39,6 +40,7 @@ const away: [Str] = [
   "the $? No",
   "the $? Don't waste your time",
   "try the $. Actually, don't",
+  "the $, I think not",
 ]
 
 const withheld: [Str] = [
@@ -65,6 +67,8 @@ table Chatter | text: Str {
   calm        | "don't panic"
   urging      | "don't give up"
   unsure      | "I don't know"
+  hedge       | "I'm not sure"
+  hurry       | "don't wait"
   luck        | "good luck"
   onward      | "keep looking"
   secrecy     | "I can't tell you"

@@ -153,6 +153,22 @@ pub fn Sentence.is_negative(self) -> Bool {
       .any(clause => clause.replacing(asides, "").has(negatives) and not clause.expects_yes())
 }
 
+// "No?" asks for a yes, and so isn't one.
+pub fn Sentence.is_no(self) -> Bool { @is_just("no, nope, nah") and not @has_question_mark() }
+
+// These don't say what a denial is about.
+const vague_words = """
+  think so, think it, think not, at all, a chance, of course, i, it, that, this, one, there, is, was,
+  be, have, been, do, can, could, would, bother, try, look, true, likely, possible, really, actually,
+  maybe, perhaps, probably, surely, definitely, certainly, absolutely, no, oh, well, in
+  """
+
+// Whether a clause can only be denying what's beside it, as "no way" and "I don't think so" are.
+pub fn Sentence.is_bare_denial(self) -> Bool {
+  @is_negative()
+    and @replacing(negatives, "not").replacing("{vague_words}, not", "").words.is_empty()
+}
+
 // The words before the first of these phrases, or all of them if it has none.
 pub fn Sentence.up_to(self, phrases: Str) -> Sentence {
   Sentence(@replacing(phrases, "|").spaced.cut('|').0)
