@@ -449,3 +449,32 @@ test "a yes to staying awake outlasts a sleep that's taken back, and is no longe
   expect game.say("oops") == taken_back
   expect game.say("promises") == recital
 }
+
+test "let me help him answers her request as no does, so a hint breaks nothing" {
+  var game = after(["mango", "the mango was Bunty"]), refused = copy game
+  expect game.screen("let me help him") == refused.screen("no")
+  expect game.say("promises").contains("haven't promised")
+  while game.is_night() { _ = game.say("sleep") }
+  for line in ["try the peacock", "no"] { _ = game.say(line) }
+  expect game.say("no").contains("you never promised me a thing")
+}
+
+test "a line that never said yes promises nothing, and can be taken back" {
+  (line, reply) = each(
+    ("let me guess another one", "Shall I tell you about the peacock?"),
+    ("hold it, I never agreed to that", "Shall I tell you about the peacock?"),
+    ("no hints? that's unfair", "that's honest"),
+  )
+  var game = after(["mango", "the mango was Bunty"])
+  expect game.say(line).contains(reply)
+  expect game.say("promises").contains("haven't promised")
+  expect game.say("oops") == taken_back
+  expect game.say("no hints").starts_with("“Good. He'll do the eyes.")
+}
+
+test "asked for tea and a promise, here you go is only tea, unless it follows a yes" {
+  (line, promised) = each(("here you go", 0), ("Yes, here you go", 1))
+  var game = after(["mango", "how are you?", "the mango was Bunty"])
+  expect game.say(line).contains("like a heron")
+  expect quotations(game.say("promises")).size == promised
+}
