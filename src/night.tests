@@ -1283,3 +1283,74 @@ test "a promise is binding, and so is a yes to her request, even with a glance i
   expect last_move(["mango", "it was Bunty", each("yes", "ok, show me your hands")]) == :binding
   expect last_move(["mango", "it was Bunty", "I can't promise"]) == :retractable
 }
+
+// A night on which one reply has just asked for the promise about hints, and then for her tea.
+fn asked_for_both() -> Night {
+  var night = new_night(7)
+  for line in ["mango", "how are you?", "the mango was Bunty"] { _ = night.say(line) }
+  night
+}
+
+// None of these gives my word, though most would do to hand over her tea.
+const not_my_word: [Str] = [
+  "let me",
+  "Let me try",
+  "here",
+  "here you go",
+  "here's the thing",
+  "there you go",
+  "hold it",
+  "hold still",
+  "let me think, here",
+  "let me see... let me",
+  "no hints?",
+  "No clues at all?",
+  "no hints!?",
+  "no hints...?",
+  "hold it, no help?",
+]
+
+test "she has no promise from me unless I say yes, whatever follows" (rest: Afterthoughts) {
+  for before in requests.map(duty => asked_for(duty)) + [asked_for_both()] {
+    for opening in not_my_word {
+      var night = copy before
+      line = followed_by(opening, rest)
+      move = night.make_move(line)
+      expect (line, night.memory.promises.size) == (line, 0)
+      expect move != :binding or night.puzzle != before.puzzle  // Only a guess may be final.
+    }
+  }
+}
+
+test "asking to help him turns down the promise about hints, and never her tea" {
+  line = each(
+    "let me help him",
+    "Let me help Bunty!",
+    "oh please let me give him a hint",
+    "no, let me help him",
+    "let me think... let me help him",
+    "no hints? that's unfair",
+  )
+  for before in [asked_for(:no_hints), asked_for_both()] {
+    var night = copy before, refused = copy before
+    expect night.say(line) == refused.say("I can't promise") and night == refused
+  }
+}
+
+test "asking to help him is no answer to any other request" {
+  var night = asked_for(each(Duty.stay_awake, Duty.visit))
+  _ = night.say("let me help him")
+  expect night.memory.promises.is_empty() and night.awaited is [:topic(_)]
+}
+
+test "no hints is a promise about hints only without its own question mark" {
+  (line, duty) = each(
+    ("no hints, ok?", Duty.no_hints),
+    ("No hints. What about the kite?", Duty.no_hints),
+    ("no hints? I promise", Duty.no_hints),
+    ("no hints? I'll think about it", Duty.other),
+  )
+  var night = asked_for(:no_hints)
+  _ = night.say(line)
+  expect night.memory.promises.map(promise => promise.duty) == [duty]
+}
