@@ -30,6 +30,7 @@
     that `oops` can't then reach the line before it.
 16. `oops` never gets me a free guess.
 17. A false hint never breaks a promise not to help him.
+18. "Let me", "here" and "hold it" never agree to a promise for me.
 
 ## Other rules that a player would notice
 - Everyone calls the groom Bunty. The name on her hands is his formal one, which nobody uses.
@@ -101,7 +102,11 @@
   the line also gives her what she needs, she has both. A glance at her hands, the notes, the things or
   the promises leaves the request open. "Yes, I won't come" is a yes to visiting.
 - If one reply asks for two things, a yes answers both, and a bare "I promise" makes both promises. A
-  no answers only the last, but "I can't promise" always answers the promise.
+  no answers only the last, but "I can't promise", "let me help him" and "no hints?" always answer the
+  promise. "Here you go" gives her only what she needs, and "yes, here you go" answers both.
+- "Let me", "here", "there you go", "hold it" and "hold still" are a yes to what she needs, and not to a
+  request for a promise. "Let me help him" is a no to the request about hints. So is "no hints?" with its
+  question mark, even if "fine" follows. "No hints, ok?" still agrees.
 - A bare "I promise" answers her latest request for 30 minutes, up to and including the thirtieth.
   After that it's a general promise. The minutes count from the status line that followed the request,
   and that's the time in "At … I asked you". At breakfast it's always general.

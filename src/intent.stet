@@ -42,17 +42,17 @@ pub type Intent =
 
 // The first reading that fits wins. `need` is what she's waiting for, and `has_just_asked` is
 // whether a yes would answer her request for it. `has_just_offered` is whether a yes would take her
-// up on a topic, and `awaits_promise` is whether it would make a promise that she has asked for.
+// up on a topic, and `requested` is the promises that it would make.
 pub fn understand(
   said: Sentence,
   need: Need? = none,
   has_just_asked: Bool = false,
   has_just_offered: Bool = false,
-  awaits_promise: Bool = false,
+  requested: [Duty] = [],
 ) -> Intent {
   claim result is not :ask(:thing(_))  // Only the night knows which things she has told.
 
-  promise(said, need, awaits_promise)
+  promise(said, need, awaits_promise: not requested.is_empty())
     else command(said)
     // Breakfast has no such command.
     else (if said.is_just("things") { Intent.things } else { none })
@@ -60,6 +60,7 @@ pub fn understand(
     else guess(said)
     else (if has_just_offered and is_glad_yes(said) { Intent.yes } else { none })
     else tending(said, need, has_just_asked)
+    else (if requested.has(:no_hints) and is_plea_for_him(said) { Intent.no } else { none })
     else conversation(said)
 }
 
@@ -141,11 +142,18 @@ fn assents_to(said: Sentence, meaning: Intent, duty: Duty) -> Bool {
   if promise_words.is_refusal(said) { return false }
   if said.starts("i will") and promise_words.echoes(said, duty) { return true }
   if is_denial(said) { return duty.is_to_refrain() }
-  if meaning == :yes or said.starts(vocabulary.yeses) or said.starts(assents) { return true }
+  if said.starts(vocabulary.yeses) or said.starts(assents) { return true }
+  if meaning == :yes and not said.starts(lending_a_hand) { return true }
   if meaning == :will_not { return duty.is_to_refrain() }
+  silence = "{promise_words.no_hints}, not a word, lips are sealed"
   duty == :no_hints
-    and said.has_unbroken("{promise_words.no_hints}, not a word, lips are sealed")
+    and said.clauses()
+      .any(clause => clause.has_unbroken(silence) and not clause.has_question_mark())
     and (said.starts("no") or not said.is_question())
+}
+
+fn is_plea_for_him(said: Sentence) -> Bool {
+  promise_words.asks_to_help(said) and not begins_with_yes(said)
 }
 
 fn begins_with_yes(said: Sentence) -> Bool {
@@ -264,7 +272,10 @@ fn guess(typed: Sentence) -> Intent? {
   if motifs.size > 1 or men.size > 1 { :guess_several } else { :guess(motifs.first(), men[0]) }
 }
 
-const handing_over = "here, there you, hold it, hold still"
+pub const handing_over = "here, there you, hold it, hold still"
+
+// These are a yes to what she needs, but they promise nothing.
+const lending_a_hand = "{handing_over}, let me"
 
 // Giving her what she's waiting for outweighs a remark, or a mention of her hands, a picture, a man
 // or another need.
@@ -406,10 +417,7 @@ fn reply(said: Sentence) -> Intent? {
     return :ask_more
   }
 
-  if said.starts(handing_over) or said.starts("no problem, no worries, let me, got it") {
-    return :yes
-  }
-
+  if said.starts("{lending_a_hand}, no problem, no worries, got it") { return :yes }
   if is_denial(said) { return :will_not }
   if said.starts("no, nope, nah, not now, not yet, i can not, i would rather not") { return :no }
   if said.starts(vocabulary.yeses) or said.is_just(go_aheads) { return :yes }

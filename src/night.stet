@@ -128,7 +128,7 @@ fn Night.meaning_of(self, said: Sentence) -> Intent {
     @need,
     has_just_asked: @has_just_asked_for_care(),
     has_just_offered: @awaited.last() is some(:topic(_)),
-    awaits_promise: @awaited.any(asked => asked is :promise(_)),
+    requested: Duty.all.filter(duty => @awaited.has(:promise(duty))),
   )
   if @thing_asked_about(said, usual) is some(thing) { :ask(:thing(thing)) } else { usual }
 }
@@ -191,7 +191,9 @@ fn Night.agree(edit self, said: Sentence, awaited: Awaited?, edit page: Page) {
   match awaited {
     some(:topic(topic)) => @talk_about(topic, edit page)
     some(:care(need)) => @care(need, edit page)
-    some(:promise(_)) => @drift(said, edit page)  // "Let me think" would only do for tea.
+    // "Let me think" would only do for tea, but "here you go" still gives her what she needs.
+    some(:promise(_)) if @need is none or not said.starts(intent.handing_over) =>
+      @drift(said, edit page)
     _ if @need is some(need) => @care(need, edit page)
     else => @offer_topic(edit page)
   }

@@ -1151,7 +1151,9 @@ test "a yes to her request comes before the thing that it goes on to ask about" 
   var sleepy = asked_for(:stay_awake).having_told([:kite])
   expect thirsty.say(line).contains("like a heron") and thirsty.answered.is_empty()
   _ = sleepy.say(line)
-  expect sleepy.memory.has_promised(:stay_awake) and sleepy.answered.is_empty()
+  is_yes = not line.starts_with("here")  // That only scratches her nose.
+  expect sleepy.memory.has_promised(:stay_awake) == is_yes and sleepy.answered.is_empty()
+  expect is_yes or sleepy.need is none
 }
 
 test "once her request has passed, ok only leads in to a question, but here you go is still tea" {
@@ -1348,6 +1350,7 @@ test "no hints is a promise about hints only without its own question mark" {
     ("no hints, ok?", Duty.no_hints),
     ("No hints. What about the kite?", Duty.no_hints),
     ("no hints? I promise", Duty.no_hints),
+    ("no hints? My lips are sealed", Duty.no_hints),
     ("no hints? I'll think about it", Duty.other),
   )
   var night = asked_for(:no_hints)

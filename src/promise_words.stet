@@ -13,6 +13,24 @@ pub const no_hints = "no hints, no hint, no clues, no help"
 // Whether any part of the line refuses to promise.
 pub fn is_refusal(said: Sentence) -> Bool { said.clauses().any(clause => refuses(clause)) }
 
+// Whether a no is about the promise that she wants, whatever else she has asked for.
+pub fn is_objection(said: Sentence) -> Bool {
+  is_refusal(said) or asks_to_help(said) or queries_no_hints(said)
+}
+
+// "Let me help him" does.
+pub fn asks_to_help(said: Sentence) -> Bool {
+  said.clauses().any(clause => {
+    plea = clause.replacing(vocabulary.lead_ins, "")
+    plea.starts("let me") and duty_to_act(plea.before_denial()) == :help_him
+  })
+}
+
+// "No hints?" does, but "no hints, ok?" doesn't.
+fn queries_no_hints(said: Sentence) -> Bool {
+  said.clauses().any(clause => clause.has(no_hints) and clause.has_question_mark())
+}
+
 // What may come between "not" and "promise".
 const hedges = """
   going to, able to, want to, give you, give, make, making, be, really, quite, even, honestly,
@@ -211,7 +229,10 @@ pub fn duty_stated(said: Sentence, is_to_him: Bool = false) -> Duty? {
 }
 
 fn opens_with_no_hints(said: Sentence) -> Bool {
-  said.starts(no_hints) and said.clauses().first() is some(opening) and keeps_only_hints(opening)
+  said.starts(no_hints)
+    and not queries_no_hints(said)
+    and said.clauses().first() is some(opening)
+    and keeps_only_hints(opening)
 }
 
 fn about_him(deed: Sentence) -> Sentence {

@@ -86,7 +86,7 @@ fn Night.respond(
   // A no to her request for a promise is nothing against what she needs, or against me.
   claim if meaning == :no
       and agreed.is_empty()
-      and promise_words.is_refusal(said)
+      and promise_words.is_objection(said)
       and (any asked in old @awaited { asked is :promise(_) }) {
     @goodwill == old @goodwill and @need == old @need
   }
@@ -212,7 +212,7 @@ fn Night.respond(
     :promise(duty) => @take_promise(line, duty, edit page)
     :ask_promises => notes.add_promises(edit page, @memory)
     :yes => @agree(said, awaited, edit page)
-    :no if last_request is some(:promise(duty)) and promise_words.is_refusal(said) =>
+    :no if last_request is some(:promise(duty)) and promise_words.is_objection(said) =>
       @refuse_promise(duty, edit page)
     :no | :will_not => @decline(awaited, edit page)
     :wait => @wait(edit page)

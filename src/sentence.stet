@@ -125,8 +125,8 @@ pub fn Sentence.starts_like_a_question(self) -> Bool {
 // The parts of the line as it was typed, which break at punctuation, "but", "if" and "and I". A
 // question keeps its mark.
 pub fn Sentence.clauses(self) -> List<Sentence> {
-  var marked = @typed.replace("?", "?,").replace(" but ", ",").replace(" - ", ",")
-  marked = marked.replace(" if ", ",if ")
+  var marked = @typed.replace("...?", "?").replace("!?", "?").replace("?", "?,")
+  marked = marked.replace(" but ", ",").replace(" - ", ",").replace(" if ", ",if ")
   for subject in ["i ", "i'"] { marked = marked.replace(" and {subject}", ",{subject}") }
   unicode
     .split_where(marked, c => c is ',' | ';' | ':' | '.' | '!' | '—' | '–')
