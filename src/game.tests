@@ -478,3 +478,28 @@ test "asked for tea and a promise, here you go is only tea, unless it follows a 
   expect game.say(line).contains("like a heron")
   expect quotations(game.say("promises")).size == promised
 }
+
+test "talk about the house isn't a guess at the story in hand" {
+  var game = after(["peacock"]), plain = copy game
+  for man in ["Papa", "Bunty"] {
+    expect game.screen("is that {man} downstairs?") == plain.screen("is {man} downstairs?")
+  }
+
+  expect game.say("was it Bunty who made you laugh?").contains("a tiny J.")
+}
+
+test "nor is talk about a man who's only pointed at in passing" {
+  line = each(
+    "Is it Nanaji snoring?",
+    "I'm so glad it's Bunty you're marrying",
+    "are you sure it's him you want?",
+  )
+  var game = after(["peacock", line])
+  expect game.say("oops") == taken_back
+}
+
+test "a plain guess at the story in hand still finds its letter" {
+  line = each("Was it Bunty?", "I think it was Bunty", "was it Bunty with the samosa?")
+  var game = after(["peacock"])
+  expect game.say(line).contains("a tiny J.")
+}
