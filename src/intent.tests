@@ -525,3 +525,100 @@ test "a name that's put forward as his is a try" {
     expect (line, read(line)) == (line, :guess_name(name.lower_ascii()))
   }
 }
+
+// Ways to point at a man. `#` stands for him.
+const pointers: [Str] = [
+  "is that #", "is it #", "was that #", "was it #", "it's #", "that's #", "I think it was #",
+  "it must be #", "sounds like #",
+]
+
+// None of these is about a story.
+table Elsewhere | text: Str {
+  downstairs    | " downstairs"
+  snoring       | " snoring"
+  door          | " at the door"
+  chairs        | " with the chairs"
+  marrying      | " you're marrying"
+  wanting       | " you want"
+  calling       | " who's calling"
+  habitually    | " who keeps coughing"
+  chosen        | " that you love"
+  singer        | " who was singing downstairs"
+  pause         | ", downstairs"
+}
+
+fn is_guess(meaning: Intent) -> Bool { meaning is :guess(_, _) | :guess_several | :doubt }
+
+test "a line that names no story is no guess if it goes on about something else" (
+  man: Man,
+  elsewhere: Elsewhere,
+) {
+  for pointer in pointers {
+    for name in [man.called, "him", ways_to_name(man)[0]] {
+      for mark in ["", "?"] {
+        line = pointer.replace("#", name) + elsewhere.text + mark
+        expect (line, is_guess(read(line))) == (line, false)
+      }
+    }
+  }
+}
+
+test "nor is it one after other words, however plainly it points" (man: Man) {
+  for frame in [
+    "I'm so glad it's #",
+    "are you sure it's #?",
+    "I hope that's #",
+    "thank goodness it was #",
+    "are you nervous because it's #?",
+    "is that #? I heard a noise",
+    "was that #? Someone coughed",
+    "who's that? Is it #?",
+    "that's #, I can hear him",
+  ] {
+    line = frame.replace("#", man.called)
+    expect (line, is_guess(read(line))) == (line, false)
+  }
+}
+
+test "a word that she doesn't know never leaves a guess with no story" (word: Text, man: Man) {
+  for pointer in pointers {
+    pointed = pointer.replace("#", man.called)
+    stray = "zq{Sentence(word).words.join("")}"
+    for line in ["{pointed} {stray}?", "{stray} {pointed}?"] {
+      expect (line, is_guess(read(line))) == (line, false)
+    }
+  }
+}
+
+test "a line that only says who it was is a guess at the story in hand" (man: Man) {
+  for pointer in pointers {
+    for lead in ["", "ok so ", "Aha! ", "I'm pretty sure ", "I bet ", "let me guess, "] {
+      for ending in [
+        "",
+        "?",
+        " then",
+        ", right?",
+        " for sure",
+        " in this one",
+        " who made you laugh?",
+        " that saved you",
+        "! I knew it",
+        ", you lucky thing",
+      ] {
+        line = lead + pointer.replace("#", man.called) + ending
+        expect (line, read(line)) == (line, :guess(none, man))
+      }
+    }
+  }
+
+  for frame in [
+    "it was... #!",
+    "I wonder if it was #",
+    "was it # with the inky cuff?",
+    "# was in it",
+    "it was #, you're blushing",
+  ] {
+    line = frame.replace("#", man.called)
+    expect (line, read(line)) == (line, :guess(none, man))
+  }
+}
