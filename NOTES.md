@@ -58,8 +58,7 @@
   minutes, after a second for 40, and so on. Naming the right relative gets his side of the story.
 - In a guess, "the" and whatever she calls the man stand for his story, as in "the fool was Bunty",
   unless the line names a picture or says which fool. "Bunty is a genius" isn't a guess.
-- "Is it Papa?" is a guess at the story in hand, but "is it Papa's birthday?" isn't. "I doubt …" and
-  "no way …" deny a guess or a hint. "Don't worry", "why not" and "isn't it?" deny nothing.
+- "I doubt …" and "no way …" deny a guess or a hint. "Don't worry", "why not" and "isn't it?" deny nothing.
 - A statement with both a picture and a man in it is a guess, even "dab lemon on the peacock before
   Bunty comes".
 - A guess is the same whichever of a man's titles it uses, with or without "the", "your" or "her".

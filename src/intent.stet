@@ -1,6 +1,7 @@
 // Works out what the player means by a line.
 import ./cast { Habit, Man }
 import ./chats { Chat }
+import ./guess_words
 import ./memory { Duty }
 import ./moods { Tone }
 import ./motifs { Motif }
@@ -230,45 +231,15 @@ fn naming(said: Sentence) -> Intent? {
   if is_a_try and offered.words.last() is some(name) { :guess_name(name) } else { :ask_name }
 }
 
-// What comes before a man's name when he's said to be the one in the story.
-const pointing = """
-  it was, it is, that was, that is, this is, was it, is it, was that, is that, is this, he was,
-  he is, was he, is he, one is, one was, must be, has to be, must have been, it be, guess,
-  sounds like, it was not, it is not, that was not, that is not, can not be
-  """
-
-const him_as_groom = "is him, was him, it him, that him, be him, been him, stars him, not him"
-
-// A wrong guess is costly, so a line that might only be a question about a story isn't one.
-fn is_inquiry(said: Sentence) -> Bool {
-  said.starts("who, which, do you know")
-    or said.has("why, what, how, where, when, tell, does")
-    or (said.has("like, likes") and not said.has("sounds like"))
-    or (said.has("about the, about your") and said.starts("was, is, did"))
-}
-
-// "Is it Papa's birthday?" and "I guess Papa is asleep" go on to be about something else.
-fn points_at(said: Sentence, man: Man) -> Bool {
-  name = man.called.lower_ascii()
-  goes_on = said.words.find(name) is some(at)
-    and said.words[at..] is [_, "is", next, ..]
-    and not ["the", "it", "him", "in", "story", "one", "not"].has(next)
-  not goes_on and pointing.split(',').any(phrase => said.has("{phrase} {name}"))
-}
-
 fn guess(typed: Sentence) -> Intent? {
   said = vocabulary.with_usual_names(typed)
-  if is_inquiry(said) { return none }
-  motifs = vocabulary.motifs_guessed(said)
-  var men = vocabulary.men_named(said)
-  says_him = said.has(him_as_groom) or motifs.any(motif => said.has("{motif.name} him"))
-  is_pointed = says_him or said.has("was in it, is in it") or men.any(man => points_at(said, man))
-  if men.is_empty() and says_him { men = [:groom] }
-  if men.is_empty() or (motifs.is_empty() and not is_pointed) { return none }
+  if guess_words.is_inquiry(said) { return none }
+  (motifs, men) = (vocabulary.motifs_guessed(said), guess_words.men_meant(said))
+  if men.is_empty() or (motifs.is_empty() and not guess_words.means_story_in_hand(said)) {
+    return none
+  }
 
-  // "It was Bunty wasn't it" asks for a yes, even with no punctuation.
-  tags = "was not it, is not it, was not that"
-  if said.clauses().any(clause => clause.is_negative() and not clause.has(tags)) { return :doubt }
+  if said.clauses().any(clause => guess_words.is_doubting(clause)) { return :doubt }
   if motifs.size > 1 or men.size > 1 { :guess_several } else { :guess(motifs.first(), men[0]) }
 }
 
