@@ -503,3 +503,34 @@ test "a plain guess at the story in hand still finds its letter" {
   var game = after(["peacock"])
   expect game.say(line).contains("a tiny J.")
 }
+
+test "a guess with a reason or a remark is heard as the bare guess is" {
+  line = each(
+    "The peacock was #, not Golu",
+    "the peacock was #, his socks didn't match",
+    "the peacock was #, I can tell",
+    "the peacock was #, how sweet",
+    "it wasn't Golu, it was #",
+  )
+  for (man, reply) in [("Bunty", "a tiny J."), ("Papa", "Papa? In the peacock? No!")] {
+    var game = after(["peacock"]), plain = copy game
+    (said, status) = game.screen(line.replace("#", man))
+    expect said.contains(reply) and (said, status) == plain.screen("the peacock was {man}")
+  }
+}
+
+test "a guess that's only a denial, is hedged or is taken back is still refused" {
+  (line, refusal) = each(
+    ("The peacock wasn't Papa", "I'm not telling you who it wasn't."),
+    ("the peacock was Bunty, or Papa", "One picture and one man at a time."),
+    ("the peacock was Bunty? no way", "I'm not telling you who it wasn't."),
+  )
+  var game = after(["peacock"])
+  expect game.say(line).contains(refusal)
+  expect game.say("the peacock was Bunty, not Papa").contains("a tiny J.")
+}
+
+test "a relative can be named after the man who it wasn't" {
+  var game = after(["key"])
+  expect game.say("it wasn't Papa, it was Golu").starts_with("She laughs. “Yes. Golu.")
+}
