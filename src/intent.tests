@@ -622,3 +622,107 @@ test "a line that only says who it was is a guess at the story in hand" (man: Ma
     expect (line, read(line)) == (line, :guess(none, man))
   }
 }
+
+// What I might add to a guess. `%` stands for another man.
+table Reason | text: Str {
+  contrast   | "not %"
+  ruled_out  | "it can't have been %"
+  his_habit  | "% doesn't hum"
+  other_way  | "% has dog biscuits"
+  socks      | "his socks didn't match"
+  chalk      | "that's why he had chalk"
+  sure       | "I can tell"
+  sweet      | "how sweet"
+  fond       | "what a lovely man"
+  alone      | "I don't doubt it"
+}
+
+// Ways to say who it was. `$` stands for the picture, and `#` for the man.
+const verdicts: [Str] = [
+  "the $ was #",
+  "I think the $ is #",
+  "was the $ #?",
+  "# was in the $",
+  "it was # in the $",
+  "$ #",
+  "the man who made you laugh in the $ must be #",
+]
+
+fn other_than(man: Man) -> Man {
+  if man == :father { :brother } else { :father }
+}
+
+test "a reason or a remark changes no guess" (
+  motif: Motif,
+  man: Man,
+  first: Reason,
+  second: Reason,
+) {
+  for verdict in verdicts + ["it was #", "it's #", "was it #?"] {
+    expected = Intent.guess(if verdict.contains("$") { motif } else { none }, man)
+    for frame in [
+      "{verdict}, {first.text}",
+      "{verdict} because {first.text}",
+      "{first.text}, so {verdict}",
+      "{first.text}. {verdict}! {second.text}",
+    ] {
+      line =
+        frame.replace("$", motif.name).replace("#", man.called).replace("%", other_than(man).called)
+      expect (line, read(line)) == (line, expected)
+    }
+  }
+}
+
+test "a guess keeps its story, however the rest of the line is put" (motif: Motif, man: Man) {
+  for frame in [
+    "the $ wasn't %, it was #",
+    "the $ was # not %",
+    "the $ was # and not %",
+    "I can tell the $ was #",
+    "the $ was # how sweet",
+    "the $ was #, why didn't you tell me?",
+    "the $ was #, nobody else would",
+    "the $ was #, if I'm not mistaken",
+    "the $ was #, and I like him",
+    "it was # because he was in the $",
+  ] {
+    line =
+      frame.replace("$", motif.name).replace("#", man.called).replace("%", other_than(man).called)
+    expect (line, read(line)) == (line, :guess(motif, man))
+  }
+}
+
+test "no reason makes a guess of a line that denies it, hedges it or only asks" (
+  motif: Motif,
+  man: Man,
+  reason: Reason,
+) {
+  for frame in [
+    "the $ wasn't #",
+    "I don't think the $ was #",
+    "I don't know if the $ was #",
+    "the $ was #? no way",
+    "the $ was #? No",
+    "the $ was #? That can't be right",
+    "no way, the $ was #",
+    "the $ was #, I don't think so",
+    "the $ was #. No, not #",
+    "the $ was #, or not",
+    "the $ was #, or %",
+    "the $ was #, but it could be %",
+    "the $ was #, if it wasn't %",
+    "the $ was #, and so was the {if motif == :kite { "moon" } else { "kite" }}",
+    "it was #, but not in the $",
+    "what if the $ was #?",
+    "# loves the $, doesn't he?",
+    "the $ and #, tell me about them",
+  ] {
+    for rest in ["", ", {reason.text}"] {
+      line = (frame + rest)
+        .replace("$", motif.name)
+        .replace("#", man.called)
+        .replace("%", other_than(man).called)
+      expect (line, read(line) is :guess(_, _)) == (line, false)
+    }
+  }
+}
