@@ -232,15 +232,19 @@ fn naming(said: Sentence) -> Intent? {
 }
 
 fn guess(typed: Sentence) -> Intent? {
-  said = vocabulary.with_usual_names(typed)
+  if vocabulary.men_named(typed).is_empty() and not typed.has("him") { return none }
+  clauses = guess_words.clauses_of(typed)
+  counted = guess_words.that_count(clauses)
+  said = sentence.joined(counted)
   if guess_words.is_inquiry(said) { return none }
   (motifs, men) = (vocabulary.motifs_guessed(said), guess_words.men_meant(said))
-  if men.is_empty() or (motifs.is_empty() and not guess_words.means_story_in_hand(said)) {
+  if men.is_empty() or (motifs.is_empty() and not guess_words.means_story_in_hand(clauses)) {
     return none
   }
 
-  if said.clauses().any(clause => guess_words.is_doubting(clause)) { return :doubt }
-  if motifs.size > 1 or men.size > 1 { :guess_several } else { :guess(motifs.first(), men[0]) }
+  if counted.any(clause => guess_words.is_doubting(clause)) { return :doubt }
+  if motifs.size > 1 or men.size > 1 { return :guess_several }
+  if guess_words.is_taken_back(clauses) { :doubt } else { :guess(motifs.first(), men[0]) }
 }
 
 pub const handing_over = "here, there you, hold it, hold still"

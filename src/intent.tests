@@ -678,6 +678,8 @@ test "a guess keeps its story, however the rest of the line is put" (motif: Moti
     "the $ wasn't %, it was #",
     "the $ was # not %",
     "the $ was # and not %",
+    "the $ was # and his socks didn't match",
+    "the $ wasn't % so it must be #",
     "I can tell the $ was #",
     "the $ was # how sweet",
     "the $ was #, why didn't you tell me?",

@@ -82,8 +82,7 @@ fn is_pledge(clause: Sentence) -> Bool {
 }
 
 fn without_questions(said: Sentence) -> Sentence {
-  kept = said.clauses().filter(clause => is_pledge(clause) or not clause.is_question())
-  Sentence(kept.map(clause => clause.words.join(" ")).join(", "))
+  sentence.joined(said.clauses().filter(clause => is_pledge(clause) or not clause.is_question()))
 }
 
 // "When you're in Pune I'll visit" only begins like a question.

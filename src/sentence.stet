@@ -109,6 +109,17 @@ pub fn Sentence.without(self, phrases: Str) -> Sentence {
   Sentence(kept)
 }
 
+// The line as if a comma had been typed before each of these phrases.
+pub fn Sentence.pausing_before(self, phrases: Str) -> Sentence {
+  if not @has(phrases) { return self }
+  var marked = copy @typed
+  for phrase in phrases.split(',') {
+    marked = marked.replace(" {phrase.trim()} ", ", {phrase.trim()} ")
+  }
+
+  Sentence(marked)
+}
+
 // Like `has` for one word, but forgives a typing slip if the word is long enough to survive it.
 pub fn Sentence.has_roughly(self, word: Str) -> Bool {
   @words.any(typed => typed == word or (word.size >= 6 and is_one_slip(typed.bytes, word.bytes)))
@@ -134,12 +145,18 @@ pub fn Sentence.clauses(self) -> List<Sentence> {
     .filter(clause => not clause.words.is_empty())
 }
 
+// The clauses as one line, with commas for punctuation.
+pub fn joined(clauses: [Sentence]) -> Sentence {
+  Sentence(clauses.map(clause => clause.words.join(" ")).join(", "))
+}
+
 const negatives = "not, never, nobody, no one, nothing, no way, i doubt"
 
 // These deny nothing that comes with them.
 const asides = """
   do not worry, do not cry, do not be, do not deny, do not lie, do not tell meher, do not tell her,
-  do not tell anyone, do not forget, not forget to, never forget to, never mind, why not, why do not
+  do not tell anyone, do not forget, not forget to, never forget to, never mind, why not, why do not,
+  not doubt
   """
 
 // Nor does a question such as "isn't it?"

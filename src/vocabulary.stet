@@ -172,6 +172,12 @@ pub fn pictures() -> Text {
   Motif.all.map(motif => "{motif.name}, {other_names(motif)}").join(", ")
 }
 
+// Every word that may stand for a story in a guess.
+pub fn stories() -> Text {
+  Motif.all.map(motif => "{motif.place}, {story_words(motif)}, {nickname(motif)}").join(", ")
+    + ", {pictures()}"
+}
+
 pub fn pictures_and_men() -> Text {
   ([pictures()] + Man.all.map(man => Text(titles(man)))).join(", ")
 }
