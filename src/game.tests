@@ -534,3 +534,12 @@ test "a relative can be named after the man who it wasn't" {
   var game = after(["key"])
   expect game.say("it wasn't Papa, it was Golu").starts_with("She laughs. “Yes. Golu.")
 }
+
+test "until three letters are found, his name is heard as any other that fits them" {
+  var right = Game(7), wrong = Game(7)
+  expect right.screen("Rajat") == wrong.screen("Rajan")
+  var game = after(["umbrella", "it was Bunty", "no", "peacock", "it was Bunty"])
+  expect game.say("is it Rajan?").starts_with("“Was that meant to be a name? Find three letters")
+  expect game.say("is it Rajat?").starts_with("“Was that meant to be a name? Find three letters")
+  expect game.say("is his name Rajat?").starts_with("“Oh no. Find three letters first.")
+}
