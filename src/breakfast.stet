@@ -11,6 +11,7 @@ import ./page { Page }
 import ./portraits
 import ./promise_words
 import ./puzzle { Puzzle }
+import ./secret
 import ./stories
 import ./things { Thing }
 import ./voice { Voice }
@@ -107,6 +108,9 @@ pub fn Breakfast.hear(edit self, line: Str, edit page: Page) {
   // She remembers nothing but this line, and only quotes what she remembers.
   claim @memory.adds_only(old @memory, line, breakfast_time)
   claim before memory.quoted(words) { (old @memory).has_words(words) or words == line }
+
+  // With fewer than three letters found, no word is checked against the names that he could have.
+  claim if old @puzzle.letters_found() < 3 { secret.is_a_name never called }
 
   spec is_glance = intent.command(heard) is some(:look | :notes | :ask_promises)
   spec move = if is_glance {

@@ -543,3 +543,41 @@ test "until three letters are found, his name is heard as any other that fits th
   expect game.say("is it Rajat?").starts_with("“Was that meant to be a name? Find three letters")
   expect game.say("is his name Rajat?").starts_with("“Oh no. Find three letters first.")
 }
+
+test "before three letters, no reply tells a name that he could have from one that only fits" (
+  seed: Int,
+  name_at: u8,
+  beside: Phrase,
+  is_morning: Bool,
+) {
+  dealt = secret.deal(seed)
+  var before = Game(seed)
+  for found in 0..3 {
+    // The stranger keeps the letters that are on show, and no other.
+    for name in [dealt.name, secret.names[Int(name_at) % secret.names.size]] {
+      stranger = name[..found] + "Q".repeat(secret.name_size - found)
+      var scene = copy before
+      while is_morning and scene.is_night() { _ = scene.say("sleep") }
+      for frame in [
+        "#",
+        "is it #?",
+        "is his name #?",
+        "is his name # on your hands?",
+        "{beside.text} #",
+        "#, {beside.text}",
+        "let me think, {beside.text} #",
+      ] {
+        var one = copy scene, other = copy scene
+        for line in [frame, "oops", "yes"] {
+          (reply, status) = one.screen(line.replace("#", name))
+          (expected, expected_status) = other.screen(line.replace("#", stranger))
+
+          // She may quote the line back.
+          expect (reply, status) == (expected.replace(stranger, name), expected_status)
+        }
+      }
+    }
+
+    for line in [dealt.hiding_places[found].name, "it was Bunty"] { _ = before.say(line) }
+  }
+}

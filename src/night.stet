@@ -173,6 +173,11 @@ pub fn Night.hear(edit self, line: Str, edit page: Page) -> Move {
       and (old self).meaning_of(Sentence(line)) is :look | :notes | :things | :ask_promises)
   claim if result == :glance { identical(self, old self) }
 
+  // Until three letters are found, she checks no word against his name or the ones he could have.
+  claim if old @puzzle.letters_found() < 3 {
+    secret.is_a_name never called and Puzzle.is_his_name never called
+  }
+
   // The game's own claims rely on these two.
   claim @memory.adds_only(old @memory, line, old @now)
   claim before memory.quoted(words) { (old @memory).has_words(words) or words == line }
