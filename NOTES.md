@@ -1,11 +1,10 @@
 # Notes
 
 ## Open questions about the spec
-- Should `oops` take back a promise? Here it doesn't, and she says "Oops nothing". The ticket for `oops`
-  only excepts guesses, but it doesn't mention promises, and SPEC.md and rule 5 say that she remembers
-  every one. Keeping the promise and taking back the rest of its line would break rule 15.
-- Is a stray word that gets "Was that meant to be a name?" a guess, for `oops`? Here it's a line that
-  she couldn't follow, and can be taken back. It's never his name, and it's free in any case.
+- Does rule 19 cover breakfast? Here it does. With fewer than three letters found, "Rajat" gets her
+  suggestions, as "Rajan" does, and not his "I know what my name is".
+- If one reply asks for the promise about hints and for her tea, which does "let me help him" refuse?
+  Here it's the promise, and she still wants her tea. A bare "no" would refuse the tea.
 
 ## Rules that must always hold
 1. The name and its hiding places never change once the night has begun.
@@ -31,6 +30,7 @@
 16. `oops` never gets me a free guess.
 17. A false hint never breaks a promise not to help him.
 18. "Let me", "here" and "hold it" never agree to a promise for me.
+19. Until three letters are found, nothing in her reply tells his name from another that fits the letters.
 
 ## Other rules that a player would notice
 - Everyone calls the groom Bunty. The name on her hands is his formal one, which nobody uses.
@@ -62,7 +62,8 @@
 - A statement with both a picture and a man in it is a guess, even "dab lemon on the peacock before
   Bunty comes".
 - A guess is the same whichever of a man's titles it uses, with or without "the", "your" or "her".
-- She'll react to a guess at the whole name once three letters are found, but it uncovers none.
+- She'll react to a guess at the whole name once three letters are found, but it uncovers none. Until
+  then a name that he could have is a word like any other, at breakfast too.
   Once two are found, she asks if a stray word that fits them was a name, and then offers a topic or a
   thing, as for any line that she can't follow.
 - "Is his name Sunil?" is a try, as is any word of five letters that's put forward as his name, apart
@@ -84,7 +85,8 @@
   at her hands, the notes, the things or the promises, however that's worded.
 - `oops` changes nothing if there's no line yet, if the last one has been taken back already, or if it
   was a guess that she answered or made a promise, as a yes to her request does. A guess that names no
-  story, names several or only says who it wasn't counts as refused, and can be taken back.
+  story, names several or only says who it wasn't counts as refused, and can be taken back. So can a
+  stray word that gets "Was that meant to be a name?"
 - Taking back `sleep` mends the promise that it broke. The line that ends the night can't be taken back,
   since at breakfast `oops` is only a line that she can't follow.
 - A promise is "I promise …", "I swear …", a yes when she asks for one, or "I'll …" or "I won't …".

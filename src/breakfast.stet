@@ -5,13 +5,14 @@ import ./hints
 import ./intent
 import ./memory { Duty, Memory, Promise }
 import ./motifs { Motif }
-import ./night { Night }
+import ./night { Night, letters_before_naming }
 import ./notes
 import ./page { Page }
 import ./portraits
 import ./promise_words
 import ./puzzle { Puzzle }
 import ./secret
+import ./sentence { Sentence }
 import ./stories
 import ./things { Thing }
 import ./voice { Voice }
@@ -94,6 +95,11 @@ pub fn Breakfast.status(self) -> Text {
   "[ breakfast | you found {@puzzle.spelling()} | he has found {@found.size} ]"
 }
 
+fn Breakfast.move_in(self, said: Sentence) -> hints.Move {
+  knows_names = @puzzle.letters_found() >= letters_before_naming
+  hints.understand(said, @things_answered, knows_names)
+}
+
 pub fn Breakfast.hear(edit self, line: Str, edit page: Page) {
   spec heard = hints.heard(line)
 
@@ -113,11 +119,7 @@ pub fn Breakfast.hear(edit self, line: Str, edit page: Page) {
   claim if old @puzzle.letters_found() < 3 { secret.is_a_name never called }
 
   spec is_glance = intent.command(heard) is some(:look | :notes | :ask_promises)
-  spec move = if is_glance {
-    hints.Move.unclear
-  } else {
-    hints.understand(heard, old @things_answered)
-  }
+  spec move = if is_glance { hints.Move.unclear } else { (old self).move_in(heard) }
 
   spec places = old @puzzle.secret.hiding_places
 
@@ -145,7 +147,7 @@ pub fn Breakfast.hear(edit self, line: Str, edit page: Page) {
 
   // A line that she can't follow gets her suggestions, and isn't counted as an answer to him.
   claim if intent.command(heard) is none
-      and hints.understand(heard, old @things_answered) == :unclear
+      and (old self).move_in(heard) == :unclear
       and not promise_words.is_promise(heard) {
     identical(self, old self) and Page.add(text: suggestion) called
   }
@@ -164,7 +166,7 @@ pub fn Breakfast.hear(edit self, line: Str, edit page: Page) {
     some(:look) => notes.add_hands(edit page)
     some(:notes) => notes.add_clues(edit page, @puzzle, :dark)
     some(:ask_promises) => notes.add_promises(edit page, @memory)
-    else => match hints.understand(said, @things_answered) {
+    else => match @move_in(said) {
       :point(motif) => @point(motif, edit page)
       :allude(motif) => @allude(motif, edit page)
       :rule_out(motif) => @rule_out(motif, edit page)

@@ -67,6 +67,13 @@ test "he begs three times, and only an answer counts" {
   expect breakfast.is_over()
 }
 
+test "he only knows a name for one that he could have if I found three letters" {
+  (found, reply) = each((2, "Meher yawns enormously."), (3, "“I know what my name is,”"))
+  lines = ["mango", "it was Bunty", "kite", "it was Bunty", "peacock", "it was Bunty"]
+  var breakfast = breakfast_after(lines[..2 * found], 7)
+  expect breakfast.say(each("Rajat", "Kabir")).starts_with(reply) and breakfast.answers == 0
+}
+
 test "a promise at breakfast is remembered, whether or not it also answers him" {
   (words, answers) = each(("I'll dance at the wedding", 0), ("I won't tell you", 1))
   var breakfast = breakfast_after(["I'll write"])

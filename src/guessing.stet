@@ -5,7 +5,7 @@ part of night
 // for every story doesn't pay.
 const sulk_minutes = 20
 
-const letters_before_naming = 3
+pub const letters_before_naming = 3
 const too_soon_for_names = "Oh no. Find three letters first. Then you may try names on me."
 
 fn Night.will_discuss(self, man: Man) -> Bool { man != :groom or @mood != :prickly }
@@ -139,7 +139,7 @@ fn Night.guess_name(edit self, name: Str, edit page: Page) {
   @pass(word_minutes, edit page)
 }
 
-// She knows every name that he might have, so a word that only fits the letters isn't his.
+// Once three letters are found she knows every name that he might have, so this word isn't his.
 fn Night.query_name(edit self, said: Sentence, edit page: Page) {
   is_too_soon = @puzzle.letters_found() < letters_before_naming
   answer = if is_too_soon { "Find three letters first." } else { "Who's he? He sounds nice." }

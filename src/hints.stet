@@ -51,14 +51,15 @@ fn asks_leave(clause: Sentence) -> Bool {
 // The part of a line that counts.
 pub fn heard(line: Str) -> Sentence { Sentence(line).without(vocabulary.musing) }
 
-// `answered` is the things that she answered in the night, in order.
-pub fn understand(said: Sentence, answered: [Thing] = []) -> Move {
+// `answered` is the things that she answered in the night, in order. `knows_names` is whether a
+// reply may let on which names he could have.
+pub fn understand(said: Sentence, answered: [Thing] = [], knows_names: Bool = false) -> Move {
   if said.clauses().any(clause => asks_leave(clause)) { return :ask_leave }
   if names_a_picture(said) { return open_hint(said) }
   is_refusal = said.has("{refusals}, {send_offs}") or intent.is_denial(said)
   if is_refusal and not is_table_talk(said) { return :refuse }
   if vocabulary.motifs_alluded_to(said).first() is some(motif) { return :allude(motif) }
-  if said.words.any(word => secret.is_a_name(word)) { return :say_name }
+  if knows_names and said.words.any(word => secret.is_a_name(word)) { return :say_name }
   if said.starts("{vocabulary.yeses}, fine") { return :agree }
   if said.is_negative() or said.has("no, nope, sorry, shrug, wait, sleep") { return :refuse }
   if said.has("meher, ask her") { return :ask_leave }

@@ -43,13 +43,15 @@ pub type Intent =
 
 // The first reading that fits wins. `need` is what she's waiting for, and `has_just_asked` is
 // whether a yes would answer her request for it. `has_just_offered` is whether a yes would take her
-// up on a topic, and `requested` is the promises that it would make.
+// up on a topic, and `requested` is the promises that it would make. `knows_names` is whether she
+// may let on which names he could have.
 pub fn understand(
   said: Sentence,
   need: Need? = none,
   has_just_asked: Bool = false,
   has_just_offered: Bool = false,
   requested: [Duty] = [],
+  knows_names: Bool = false,
 ) -> Intent {
   claim result is not :ask(:thing(_))  // Only the night knows which things she has told.
 
@@ -57,7 +59,7 @@ pub fn understand(
     else command(said)
     // Breakfast has no such command.
     else (if said.is_just("things") { Intent.things } else { none })
-    else naming(said)
+    else naming(said, knows_names)
     else guess(said)
     else (if has_just_offered and is_glad_yes(said) { Intent.yes } else { none })
     else tending(said, need, has_just_asked)
@@ -216,8 +218,8 @@ const not_names = """
   henna
   """
 
-fn naming(said: Sentence) -> Intent? {
-  if said.words.first_where(word => secret.is_a_name(word)) is some(name) {
+fn naming(said: Sentence, knows_names: Bool) -> Intent? {
+  if knows_names and said.words.first_where(word => secret.is_a_name(word)) is some(name) {
     return :guess_name(name)
   }
 

@@ -45,8 +45,8 @@ test "a question, a doubt or a list isn't taken for a guess" {
 
 test "names and habits" {
   expect read("what's his name?") == :ask_name and read("who hiccups?") == :ask_habit(:hiccups)
-  expect read("Kabir?") == :guess_name("kabir")
-    and read("is his name Rahul") == :guess_name("rahul")
+  expect understand(Sentence("Kabir?"), knows_names: true) == :guess_name("kabir")
+  expect read("Kabir?") == :unclear and read("is his name Rahul") == :guess_name("rahul")
 }
 
 test "care and kind words" {

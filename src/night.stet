@@ -129,6 +129,7 @@ fn Night.meaning_of(self, said: Sentence) -> Intent {
     has_just_asked: @has_just_asked_for_care(),
     has_just_offered: @awaited.last() is some(:topic(_)),
     requested: Duty.all.filter(duty => @awaited.has(:promise(duty))),
+    knows_names: @puzzle.letters_found() >= letters_before_naming,
   )
   if @thing_asked_about(said, usual) is some(thing) { :ask(:thing(thing)) } else { usual }
 }

@@ -97,7 +97,8 @@ test "she only answers to a name once three letters are found" {
   var night = new_night()
   secret = secrets.deal(1)
   for motif in secret.hiding_places[..3] {
-    expect night.say(secret.name).contains("Find three letters first")
+    expect night.say("is his name {secret.name}?").contains("Find three letters first")
+    expect not night.say(secret.name).contains("glowing")
     _ = night.accuse(motif)
   }
 
@@ -1128,7 +1129,7 @@ test "a promise, a guess, care or a remark is heard the same once she has told t
     "the sandal was Golu",
     "was it Bunty who danced?",
     "it wasn't Papa who danced, was it?",
-    "did Kabir dance?",
+    "is his name Kabir, or Dance?",
     "did the dance make you thirsty?",
     "the sandal story is lovely",
     "I like the dance",
@@ -1143,6 +1144,16 @@ test "a promise, a guess, care or a remark is heard the same once she has told t
     told = night.having_told([:peacock, :bicycle, :kite])
     expect told.meaning_of(Sentence(line)) == night.meaning_of(Sentence(line))
   }
+}
+
+test "a name that he could have comes before a thing only once three letters are found" {
+  var night = new_night(7).having_told([:kite])
+  for motif in [Motif.mango, :peacock, :umbrella] {
+    expect night.meaning_of(Sentence("did Kabir dance?")) is :ask(:thing(_))
+    _ = night.accuse(motif)
+  }
+
+  expect night.meaning_of(Sentence("did Kabir dance?")) == :guess_name("kabir")
 }
 
 test "a yes to her request comes before the thing that it goes on to ask about" {
