@@ -18,6 +18,9 @@ const toward: [Str] = [
   "ignore her and try the $",
   "don't panic try the $",
   "try the $ if you don't mind",
+  "try the $ because it isn't obvious",
+  "try the $ and you won't be sorry",
+  "I don't know try the $",
 ]
 
 const away: [Str] = [
@@ -41,6 +44,8 @@ const away: [Str] = [
   "the $? Don't waste your time",
   "try the $. Actually, don't",
   "the $, I think not",
+  "try the $, you'll find nothing",
+  "leave the $ alone",
 ]
 
 const withheld: [Str] = [
@@ -61,6 +66,8 @@ test "a hint goes the way that I meant it, whatever aside comes with it" (motif:
     }
   }
 }
+
+expect read("the left palm? No") == :rule_out(:peacock)
 
 // None of these says anything about a picture.
 table Chatter | text: Str {

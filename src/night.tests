@@ -1320,6 +1320,8 @@ const not_my_word: [Str] = [
   "No clues at all?",
   "no hints!?",
   "no hints...?",
+  "no hints..?",
+  "no hints!!?",
   "hold it, no help?",
 ]
 
