@@ -85,7 +85,7 @@ fn open_hint(said: Sentence) -> Move {
 
 // The clauses that name a picture, and any later one that only takes it back.
 fn about_the_picture(said: Sentence) -> List<Sentence> {
-  clauses = said.clauses()
+  clauses = said.pausing_before("because, and you").clauses()
   at = clauses.find_where(clause => names_a_picture(clause)) else return [said]
   first = clauses[at]
 
@@ -94,7 +94,7 @@ fn about_the_picture(said: Sentence) -> List<Sentence> {
 
   // What follows "the mango?" is its answer.
   is_awaiting_answer = first.has_question_mark()
-    and first.replacing("{vocabulary.pictures()}, is it, the", "").words.is_empty()
+    and first.replacing("{vocabulary.stories()}, is it, the", "").words.is_empty()
   clauses[at..].filter(
     clause => is_awaiting_answer or names_a_picture(clause) or clause.is_bare_denial()
   )
@@ -115,7 +115,7 @@ fn is_an_exception(said: Sentence) -> Bool {
 // These come before a picture, and send him away from it.
 const shunning = """
   avoid, skip, forget, ignore, except, apart from, other than, away from, steer clear, give up on,
-  stop, rule out, cross off, no point, no need
+  stop, leave, rule out, cross off, no point, no need
   """
 
 // These do so wherever they come.
@@ -127,7 +127,7 @@ const dismissals = """
 // These have a "not", and still urge him on.
 const urging = """
   not avoid, not skip, not forget, not ignore, not stop, not rule out, not cross off, not miss,
-  not overlook, not give up, never give up, not panic, not know maybe
+  not overlook, not give up, never give up, not panic, not know maybe, not know try
   """
 
 fn sends_away(clause: Sentence, motif: Motif) -> Bool {

@@ -133,10 +133,12 @@ pub fn Sentence.starts_like_a_question(self) -> Bool {
   @starts("who, what, why, how, where, when, which, is, was, are, were, did, does, do you")
 }
 
+const stops = ascii_set(".! ")
+
 // The parts of the line as it was typed, which break at punctuation, "but", "if" and "and I". A
-// question keeps its mark.
+// question keeps its mark, even in "what!?"
 pub fn Sentence.clauses(self) -> List<Sentence> {
-  var marked = @typed.replace("...?", "?").replace("!?", "?").replace("?", "?,")
+  var marked = @typed.split('?').map(part => part.trim_chars(stops)).join("?, ")
   marked = marked.replace(" but ", ",").replace(" - ", ",").replace(" if ", ",if ")
   for subject in ["i ", "i'"] { marked = marked.replace(" and {subject}", ",{subject}") }
   unicode
@@ -177,7 +179,8 @@ pub fn Sentence.is_no(self) -> Bool { @is_just("no, nope, nah") and not @has_que
 const vague_words = """
   think so, think it, think not, at all, a chance, of course, i, it, that, this, one, there, is, was,
   be, have, been, do, can, could, would, bother, try, look, true, likely, possible, really, actually,
-  maybe, perhaps, probably, surely, definitely, certainly, absolutely, no, oh, well, in
+  maybe, perhaps, probably, surely, definitely, certainly, absolutely, no, oh, well, in,
+  you will, find, anything
   """
 
 // Whether a clause can only be denying what's beside it, as "no way" and "I don't think so" are.
