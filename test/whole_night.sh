@@ -46,3 +46,17 @@ grep -q "One litre" third.txt
 "$PROGRAM" --seed 7 < slips.txt > fourth.txt
 test "$(grep -c "It's that drum" fourth.txt)" = 5001
 test "$(grep '^\[' fourth.txt | tail -n 1)" = "[ 12:00 am | pale orange | _ _ _ _ _ ]"
+
+# A guess and a false hint are each heard beside a megabyte of other talk.
+{
+  printf '%s\n' "I won't help him" peacock
+  printf 'the peacock was Bunty'
+  yes ', his socks did not match' | head -n 40000 | tr -d '\n'
+  printf '\n%s' sleep sleep sleep ''
+  yes "don't panic," | head -n 80000 | tr '\n' ' '
+  printf '%s\n' 'try the key' no no
+} > reasons.txt
+"$PROGRAM" --seed 7 < reasons.txt > fifth.txt
+grep -q "_ _ J _ _" fifth.txt
+grep -q "He dives for the key" fifth.txt
+grep -q "help him’. Kept" fifth.txt
