@@ -123,6 +123,7 @@ pub fn means_story_in_hand(clauses: [Sentence]) -> Bool {
 // Whether a clause that's beside a guess could well be about it.
 fn is_comment(clause: Sentence) -> Bool {
   vocabulary.habit_meant(clause) is not none
+    or clause.has("hum, hummed, tug, tugged, apologise, apologize")
     or vocabulary.tone_of(clause) is some(:praise | :teasing | :laughter)
 }
 

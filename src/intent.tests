@@ -728,3 +728,5 @@ test "no reason makes a guess of a line that denies it, hedges it or only asks" 
     }
   }
 }
+
+expect read("it's Bunty, Papa doesn't hum") == :guess(none, :groom)
