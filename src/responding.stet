@@ -108,7 +108,8 @@ fn Night.respond(
   }
 
   // When she can't follow, she offers a topic. It costs no time or goodwill, and no change of mood.
-  claim if meaning == :unclear and agreed.is_empty() {
+  // That includes a "let me" that's no answer to her request.
+  claim if (meaning == :unclear and agreed.is_empty()) or Night.drift called {
     @awaited is [:topic(_)] and identical(self, Night {
       ..old self,
       awaited: @awaited,
