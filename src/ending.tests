@@ -1,11 +1,6 @@
 // These play whole games. On this night the mango hides a letter, and the bicycle doesn't.
 import ./game { Game }
-
-fn play(edit game: Game, lines: [Str]) -> Text {
-  var replies = ""
-  for line in lines { replies.add(game.hear(line).text()) }
-  replies
-}
+import ./playing { game_after, play, say }
 
 fn is_showing(game: Game, words: [Str]) -> Bool {
   game.status() is some(status) and words.any(word => status.contains(word))
@@ -13,14 +8,13 @@ fn is_showing(game: Game, words: [Str]) -> Bool {
 
 // Makes this promise and no other, and meets the first few of her seven needs.
 fn sit_up(promise: Str, needs_met: Int = 7) -> Game {
-  var game = Game(7), met = 0
-  _ = game.hear(promise)
+  var game = game_after([promise]), met = 0
   while not is_showing(game, ["breakfast"]) {
     if met < needs_met and is_showing(game, ["tea", "nose", "lemon", "hair", "hungry", "cold"]) {
-      _ = game.hear("here you go")
+      _ = say(edit game, "here you go")
       met += 1
     } else {
-      _ = game.hear("wait")
+      _ = say(edit game, "wait")
     }
   }
 
@@ -30,13 +24,13 @@ fn sit_up(promise: Str, needs_met: Int = 7) -> Game {
 // Gives him these answers and then refuses. Returns the verdict on the first promise, and whether
 // she shows the eleventh picture.
 fn outcome(take game: Game, answers: Str) -> (Verdict, Bool) {
-  var replies = play(edit game, answers.split(';').list())
-  while game.status() is not none { replies.add(play(edit game, ["no"])) }
-  recital = replies.cut_text("beautiful fingers.").1 else panic("no recital")
+  var finale = play(edit game, answers.split(';').list())
+  while game.status() is not none { finale = say(edit game, "no") }
+  recital = finale.cut_text("beautiful fingers.").1 else panic("no recital")
   rest = recital.cut_text("’. ").1 else panic("no promise")
   said = Verdict.all.last_where(each_verdict => rest.starts_with(each_verdict.remark))
     else panic("no verdict")
-  (said, replies.contains("an eleventh picture"))
+  (said, finale.contains("an eleventh picture"))
 }
 
 // The answers, and the verdicts on a promise not to help him and on one to help him.
@@ -87,10 +81,9 @@ test "her leave and the picture need three more kindnesses than letdowns" {
 
 test "two more kindnesses than letdowns aren't enough, and comforting her makes a third" {
   (at_her_tears, is_enough) = each(("notes", false), ("don't cry", true))
-  var game = Game(7)
-  _ = play(edit game, ["I'll write", "wait", "tea", "wait", "wait", "nose"])
+  var game = game_after(["I'll write", "wait", "tea", "wait", "wait", "nose"])
   _ = play(edit game, ["wait", "wait", "wait", "lemon", "wait", at_her_tears])
-  while not is_showing(game, ["hair"]) { _ = game.hear("wait") }
+  while not is_showing(game, ["hair"]) { _ = say(edit game, "wait") }
   _ = play(edit game, ["hair", "sleep", "sleep"])
   expect outcome(game, "no") == (:outstanding, is_enough)
 }
@@ -109,21 +102,13 @@ test "why not try the mango is a hint to try it" {
 test "a promise isn't held against me as its opposite" {
   expect outcome(sit_up("I'll help him, he'll never find it alone"), "the mango") == (:kept, true)
   expect outcome(sit_up("I'll put in a word with Ma"), "the mango") == (:outstanding, true)
-  var game = Game(7)
-  _ = play(edit game, ["I won't stay awake", "sleep", "sleep", "sleep"])
+  var game = game_after(["I won't stay awake", "sleep", "sleep", "sleep"])
   expect outcome(game, "no") == (:outstanding, false)
 }
 
 test "a hint breaks my promise to her request, and the one that I've just made to him" {
-  var game = Game(7)
-  _ = play(edit game, [
-    "mango",
-    "it was Bunty",
-    "I promise, don't worry",
-    "sleep",
-    "sleep",
-    "sleep",
-  ])
+  var game =
+    game_after(["mango", "it was Bunty", "I promise, don't worry", "sleep", "sleep", "sleep"])
   expect outcome(game, "the mango").0 == :broken
   expect outcome(sit_up("notes"), "I won't tell you; the mango") == (:broken, false)
 }
@@ -138,14 +123,13 @@ test "a hint doesn't break my promise to keep her secret" {
 }
 
 test "of three promises not to tell, a hint breaks the one about the letters" {
-  var game = Game(7)
-  _ = play(edit game, [
+  var game = game_after([
     "I promise I won't tell Ma a word",
     "I promise I won't tell him you let the kite go",
     "I won't tell him where the letters are",
   ])
   _ = play(edit game, ["sleep", "sleep", "sleep", "peacock"])
-  expect play(edit game, ["promises"]).ends_with(
+  expect say(edit game, "promises").ends_with(
     "At 12:00 you said ‘I promise I won't tell Ma a word’. "
       + "At 12:05 you said ‘I promise I won't tell him you let the kite go’. "
       + "At 12:10 you said ‘I won't tell him where the letters are’. Broken."
