@@ -1,22 +1,17 @@
-import ./secret as secrets
+import ./night { night_after }
 
-// Says these lines to her, and then dozes until breakfast.
-fn breakfast_after(lines: [Str], seed: Int = 1) -> Breakfast {
-  var night = Night(secrets.deal(seed)), page = Page()
-  for line in lines { _ = night.hear(line, edit page) }
-  while not night.is_over() { _ = night.hear("sleep", edit page) }
-  Breakfast.after(night, edit page)
-}
-
-// Stays up all night, and does whatever she asks.
-fn breakfast_after_devotion() -> Breakfast {
-  var night = Night(secrets.deal(1)), page = Page()
+// Says these lines to her, and then `filler` over and over until breakfast.
+fn breakfast_after(lines: [Str], seed: Int = 1, filler: [Str] = ["sleep"]) -> Breakfast {
+  var night = night_after(lines, seed), page = Page()
   while not night.is_over() {
-    for line in ["wait", "yes"] { _ = night.hear(line, edit page) }
+    for line in filler { _ = night.hear(line, edit page) }
   }
 
   Breakfast.after(night, edit page)
 }
+
+// Stays up all night, and does whatever she asks.
+fn breakfast_after_devotion() -> Breakfast { breakfast_after([], filler: ["wait", "yes"]) }
 
 fn Breakfast.say(edit self, line: Str) -> Text {
   var page = Page()
@@ -121,9 +116,7 @@ test "what I won't tell him to his face is about hints just when it would be beh
 }
 
 test "let me think asks nothing, and no mango rules it out" {
-  var night = Night(secrets.deal(7)), page = Page()
-  while not night.is_over() { _ = night.hear("sleep", edit page) }
-  var breakfast = Breakfast.after(night, edit page)
+  var breakfast = breakfast_after([], 7)
   expect breakfast.say("let me think").starts_with("Meher yawns enormously.")
   expect breakfast.say("let me see, try the kite").starts_with("He dives for the kite. “A!”")
   expect breakfast.say("no mango").starts_with("“Not the mango,” he repeats")
@@ -165,20 +158,13 @@ test "playing for time changes no answer to him" (answer: Answer) {
 }
 
 test "a bare promise at breakfast is general, even straight after her last request" {
-  var night = Night(secrets.deal(1)), page = Page()
-  while not night.is_over() { _ = night.hear("wait", edit page) }
-  var breakfast = Breakfast.after(night, edit page)
+  var breakfast = breakfast_after([], filler: ["wait"])
   _ = breakfast.say("I promise")
   expect breakfast.memory.promises.map(promise => promise.duty) == [:other]
 }
 
 test "a thing that she has answered is a sly hint, which breaks no promise" {
-  var night = Night(secrets.deal(7)), page = Page()
-  for line in ["I won't help him", "kite", "what dance?", "sleep", "sleep", "sleep"] {
-    _ = night.hear(line, edit page)
-  }
-
-  var breakfast = Breakfast.after(night, edit page)
+  var breakfast = breakfast_after(["I won't help him", "kite", "what dance?"], 7)
   reply = breakfast.say("do your dance")
   expect reply.starts_with("He frowns. Then he lets his eyes slide to the kite. “A!” he shouts.")
   expect reply.contains("technically conversation") and not breakfast.memory.is_broken(0)

@@ -9,6 +9,19 @@ fn Night.say(edit self, line: Str) -> Text {
   page.text()
 }
 
+// Says each line in turn, and returns the reply to the last.
+fn Night.play(edit self, lines: [Str]) -> Text {
+  var reply = ""
+  for line in lines { reply = @say(line) }
+  reply
+}
+
+pub fn night_after(lines: [Str], seed: Int = 7) -> Night {
+  var night = new_night(seed)
+  _ = night.play(lines)
+  night
+}
+
 fn Night.passage(self, motif: Motif, stain: Stain) -> Text {
   pages.one_line(tellings.passage(@puzzle.secret, motif, stain))
 }
@@ -27,22 +40,19 @@ test "a story comes out a passage at a time, as the stain darkens" {
 }
 
 test "a story that's first asked for at four is told whole" {
-  var night = new_night()
-  for _ in 0..2 { _ = night.say("sleep") }
+  var night = night_after(["sleep", "sleep"], seed: 1)
   reply = night.say("kite")
   expect Stain.all.all(stain => reply.contains(night.passage(:kite, stain)))
 }
 
 test "pressing her gets an aside, and costs nothing" {
-  var night = new_night()
-  _ = night.say("bicycle")
+  var night = night_after(["bicycle"], seed: 1)
   reply = night.say("go on")
   expect reply.contains("ring the bell") and reply.contains("after two") and night.now == 10
 }
 
 test "when she can't follow she offers a new topic, and yes takes her up on it" {
-  var night = new_night()
-  _ = night.say("peacock")
+  var night = night_after(["peacock"], seed: 1)
   expect night.say(each("", "xyzzy", "!!!")).contains("Shall I tell you about the mango?")
   expect night.now == 10
   expect night.say("yes").contains(night.passage(:mango, :pale))
@@ -53,8 +63,7 @@ fn Night.family_stories(self) -> List<Motif> {
 }
 
 fn Night.accuse(edit self, motif: Motif, man: Man = :groom) -> Text {
-  _ = @say(motif.name)
-  @say("the {motif.name} was {man.called}")
+  @play([motif.name, "the {motif.name} was {man.called}"])
 }
 
 test "each right guess shows its own letter, until they spell the name" (seed: Int) {
@@ -109,7 +118,7 @@ test "she only answers to a name once three letters are found" {
 test "the notes hold just what she has said" {
   var night = new_night()
   secret = secrets.deal(1)
-  for line in ["bunty", "more", "kite"] { _ = night.say(line) }
+  _ = night.play(["bunty", "more", "kite"])
   shown = night.say("notes")
   (pocket, fluster) = (secret.habit(:groom, :pocket), secret.habit(:groom, :fluster))
   expect shown.contains("Bunty {pocket.label}, {fluster.label}, ? Golu ? Papa ? Nanaji ?")
@@ -138,9 +147,7 @@ test "neglect makes her prickly, and she won't discuss Bunty until it's mended" 
 }
 
 test "when she's giddy she tells all of Bunty's habits at once" {
-  var night = new_night()
-  _ = night.say("you look beautiful")
-  _ = night.say("bunty")
+  night = night_after(["you look beautiful", "bunty"], seed: 1)
   expect not night.puzzle.has_more_habits(:groom)
 }
 
@@ -161,7 +168,7 @@ test "she has given up on one need before she has the next" {
 test "she recites every promise, in the player's own words" {
   var night = new_night()
   expect night.say("promises").contains("haven't promised")
-  for line in ["I'll teach your children to swear", "I promise!"] { _ = night.say(line) }
+  _ = night.play(["I'll teach your children to swear", "I promise!"])
   expect night.say("promises").ends_with(
     "At 12:00 you said ‘I'll teach your children to swear’. At 12:05 you said ‘I promise!’"
   )
@@ -187,28 +194,24 @@ test "refusing what she asks is no promise" {
 test "the first letter comes with a request to keep it quiet" {
   var night = new_night()
   expect night.accuse(night.puzzle.secret.hiding_places[0]).contains("Promise you won't")
-  _ = night.say("kite")
-  _ = night.say("I promise")
+  _ = night.play(["kite", "I promise"])
   expect night.memory.has_promised(:no_hints)
 }
 
 test "she quotes a remark later in the night, once" {
-  var night = new_night()
-  _ = night.say("You look lovely tonight")
+  var night = night_after(["You look lovely tonight"], seed: 1)
   var replies = ""
   while not night.is_over() { replies.add(night.say("wait")) }
   expect replies.count("At 12:00 you said ‘You look lovely tonight’.") == 1
 }
 
 test "when she's prickly, it's the rude remark that she quotes" {
-  var night = new_night()
-  for line in ["you are so bossy", "you are so clever", "sleep"] { _ = night.say(line) }
+  var night = night_after(["you are so bossy", "you are so clever", "sleep"], seed: 1)
   expect night.say("kite").contains("‘you are so bossy’")
 }
 
 test "she brings up an opinion of a story when she tells more of it" {
-  var night = new_night()
-  for line in ["peacock", "the peacock looks like a chicken", "sleep"] { _ = night.say(line) }
+  var night = night_after(["peacock", "the peacock looks like a chicken", "sleep"], seed: 1)
   expect night.say("peacock").contains("‘the peacock looks like a chicken’. Well, see what")
 }
 
@@ -230,14 +233,12 @@ test "small talk gets franker too" {
 }
 
 test "a late yes still gets her what she needs" {
-  var night = new_night()
-  for line in ["wait", "kite"] { _ = night.say(line) }
+  var night = night_after(["wait", "kite"], seed: 1)
   expect night.say("here you go").contains("like a heron")
 }
 
 test "whatever she offers, a yes gets something new, even when she's prickly" {
-  var night = new_night()
-  _ = night.say("sleep")
+  var night = night_after(["sleep"], seed: 1)
   for _ in 0..each(1..=14) { _ = night.say("xyzzy") }
   _ = night.say("yes")
   expect night.now == 130
@@ -277,7 +278,7 @@ test "no hints agrees to her request about hints" {
 
 test "of course not is a promise to stay awake, which sleep breaks" {
   var night = asked_for(:stay_awake)
-  for line in ["of course not", "sleep"] { _ = night.say(line) }
+  _ = night.play(["of course not", "sleep"])
   expect night.say("promises")
     .ends_with("At 1:40 I asked you to stay awake, and you said ‘of course not’. Broken.")
 }
@@ -353,9 +354,8 @@ test "a line that states a promise that she can judge, or refuses one, isn't a y
 }
 
 test "I'll is a promise when it's about another time or place" {
-  var night = new_night(7)
-  _ = night.say("I'll bring you laddoos from London")
-  _ = night.say("I'll wait for you at the station")
+  var night =
+    night_after(["I'll bring you laddoos from London", "I'll wait for you at the station"])
   expect night.say("When you're in Pune I'll visit").starts_with("“The spare room's yours")
   expect night.say("promises").ends_with(pages.one_line("""
     At 12:00 you said ‘I'll bring you laddoos from London’.
@@ -460,11 +460,10 @@ test "I'll, and no more than a picture, asks for its story" {
 }
 
 test "she notices care that mentions her hands or Nanaji" {
-  var night = new_night(7)
-  for line in ["sleep", "wait"] { _ = night.say(line) }
+  var night = night_after(["sleep", "wait"])
   expect night.say("dab lemon on her hands").starts_with("You dab lemon and sugar")
   expect night.status() == "[ 2:25 am | rust red | _ _ _ _ _ ]"
-  for line in ["sleep", "wait"] { _ = night.say(line) }
+  _ = night.play(["sleep", "wait"])
   expect night.say("feed her one of Nanaji's laddoos").starts_with("You post a laddoo")
   expect night.status() == "[ 4:25 am | nearly black | _ _ _ _ _ ]"
 }
@@ -526,37 +525,30 @@ test "a yes to a topic gets the topic, even while she needs something" {
 }
 
 test "the fool and the idiot can be caught" {
-  var night = new_night(6)
-  _ = night.say("bicycle")
+  var night = night_after(["bicycle"], seed: 6)
   expect night.say("the fool was Bunty").contains("a tiny N. “That's the first letter.”")
   _ = night.say("key")
   expect night.say("the idiot was Bunty").contains("a tiny N. “That's the last letter.”")
 }
 
 test "the groom can be caught by that title" {
-  var night = new_night(7)
-  _ = night.say("mango")
+  var night = night_after(["mango"])
   expect night.say("is the mango about the groom?").contains("a tiny T.")
 }
 
 test "calling Bunty a bandit uncovers no letter" {
-  var night = new_night(7)
-  for line in ["mango", "Bunty is a bandit"] { _ = night.say(line) }
+  var night = night_after(["mango", "Bunty is a bandit"])
   expect night.puzzle.letters_found() == 0
 }
 
 test "a yes answers her request for a promise when she asks for tea in the same breath" {
-  var night = new_night(7)
-  for line in ["mango", "how are you?"] { _ = night.say(line) }
-  asked = night.say("the mango was Bunty")
-  expect asked.contains("Promise you won't") and asked.contains("hold my tea")
+  var night = asked_for_both()
   expect night.say("yes").contains("like a heron")
   expect night.say("promises").ends_with("I asked you not to help him, and you said ‘yes’.")
 }
 
 test "whenever the first letter is found, a yes answers all that she has just asked" {
-  var before = new_night(7)
-  _ = before.say("mango")
+  var before = night_after(["mango"])
   while before.now + 5 < breakfast_time {
     var night = copy before
     asked = night.say("the mango was Bunty")
@@ -668,8 +660,7 @@ test "a habit is traced only to the men whose habits she has told" {
 
 test "a guess counts when I tell her not to deny it, and not when I doubt it" {
   (line, letters) = each(("the mango was Bunty, don't deny it", 1), ("I doubt it was Bunty", 0))
-  var night = new_night(7)
-  for words in ["mango", line] { _ = night.say(words) }
+  var night = night_after(["mango", line])
   expect night.puzzle.letters_found() == letters
 }
 
@@ -722,8 +713,7 @@ test "she remembers a promise that follows a question, or a refusal of another" 
     "If you promise to write, I'll visit",
     "I can't promise to stay awake, but I promise I'll visit",
   )
-  var night = new_night()
-  _ = night.say(line)
+  var night = night_after([line], seed: 1)
   expect night.say("promises").ends_with("‘{line}’.")
 }
 
@@ -782,8 +772,7 @@ test "she has her tea when I give it with a compliment, and not when I refuse it
 }
 
 test "yes, thanks takes her up on a topic" {
-  var night = new_night()
-  _ = night.say("xyzzy")
+  var night = night_after(["xyzzy"], seed: 1)
   expect night.say("yes, thanks").contains(night.passage(:peacock, :pale))
 }
 
@@ -817,8 +806,7 @@ test "care is care with any remark, and a refusal never is" (need: Need, remark:
 }
 
 test "refusing to promise isn't refusing her tea" {
-  var night = new_night(7)
-  for line in ["mango", "how are you?", "the mango was Bunty"] { _ = night.say(line) }
+  var night = asked_for_both()
   expect night.say("I can't promise").contains("that's honest") and night.need == :tea
 }
 
@@ -848,10 +836,7 @@ test "here's a hug is no answer to her need" {
 }
 
 test "talk about a man isn't a guess at the story in hand" {
-  var night = new_night(7)
-  for line in ["mango", each("I guess Bunty is asleep", "is it Papa's birthday?")] {
-    _ = night.say(line)
-  }
+  var night = night_after(["mango", each("I guess Bunty is asleep", "is it Papa's birthday?")])
 
   expect night.puzzle.letters_found() == 0 and night.puzzle.wrong_guesses.is_empty()
 }
@@ -866,7 +851,7 @@ test "an echo of her request about hints is recalled as an answer to it" {
 
 test "I promise doesn't answer a request from hours ago" {
   var night = asked_for(:stay_awake)
-  while night.now < 240 { _ = night.say("wait") }
+  night.wait_until(240)
   expect night.say("kite").contains("He must never know")
   expect night.say("I promise").starts_with("“Promise what?")
   expect not night.say("sleep").contains("I only mention it")
@@ -875,7 +860,7 @@ test "I promise doesn't answer a request from hours ago" {
 
 test "I promise answers her in the thirtieth minute, and she recalls when she asked" {
   var night = asked_for(:stay_awake)
-  for line in ["wait", "mango"] { _ = night.say(line) }
+  _ = night.play(["wait", "mango"])
   expect night.say("I promise").starts_with("“I'll hold you to that. Not literally.”")
   expect night.say("promises")
     .ends_with("At 1:40 I asked you to stay awake, and you said ‘I promise’.")
@@ -883,7 +868,7 @@ test "I promise answers her in the thirtieth minute, and she recalls when she as
 
 test "five minutes later it's a general promise" {
   var night = asked_for(:stay_awake)
-  for line in ["wait", "mango", "sorry"] { _ = night.say(line) }
+  _ = night.play(["wait", "mango", "sorry"])
   expect night.say("I promise").starts_with("“Promise what?")
   _ = night.say("sleep")
   expect night.say("promises").ends_with("by heart. At 2:15 you said ‘I promise’.")
@@ -1046,8 +1031,7 @@ test "an offer changes no line that adds more than praise, or begins with no yes
 }
 
 test "with no offer, a yes with praise is a compliment" {
-  var night = new_night(7)
-  for line in ["xyzzy", "kite"] { _ = night.say(line) }
+  var night = night_after(["xyzzy", "kite"])
   expect night.meaning_of(Sentence("sure, that would be lovely")) == :remark(:praise)
 }
 
@@ -1101,14 +1085,13 @@ test "a general promise stays one unless it follows a yes to an open request" {
     ("kite", "yes, {general}", Duty.other),
   ] {
     var night = asked_for(duty)
-    for words in [lead, line] { _ = night.say(words) }
+    _ = night.play([lead, line])
     expect night.memory.promises.map(promise => (promise.words, promise.duty)) == [(line, expected)]
   }
 }
 
 test "a yes followed by a general promise answers both of her requests" {
-  var night = new_night(7)
-  for line in ["mango", "how are you?", "the mango was Bunty"] { _ = night.say(line) }
+  var night = asked_for_both()
   expect night.say("yes, I won't tell him about the mango").contains("like a heron")
   expect night.memory.promises.map(promise => promise.duty) == [:no_hints]
 }
@@ -1235,10 +1218,9 @@ test "an answer is the same whoever the man is, and changes neither the notes no
 }
 
 test "a bookmark brings back the night, with what she had noted, quoted and held against me" {
-  var night = new_night()
-  for line in ["I'll stay awake", "you look lovely"] { _ = night.say(line) }
+  var night = night_after(["I'll stay awake", "you look lovely"], seed: 1)
   (before, bookmark) = (copy night, night.bookmark())
-  for line in ["I am a gazebo", "kite", "tea"] { _ = night.say(line) }
+  _ = night.play(["I am a gazebo", "kite", "tea"])
   expect ["wait"; 5].any(line => night.say(line).contains("you said ‘"))
   _ = night.say("sleep")
   expect night.memory.is_broken(0)
@@ -1247,8 +1229,7 @@ test "a bookmark brings back the night, with what she had noted, quoted and held
 
 // The move that the last of these lines makes. The mango is Bunty's, and the bicycle is Golu's.
 fn last_move(lines: [Str]) -> Move {
-  var night = new_night(7)
-  for line in lines[..lines.size - 1] { _ = night.say(line) }
+  var night = night_after(lines[..lines.size - 1])
   night.make_move(lines[lines.size - 1])
 }
 
@@ -1284,7 +1265,7 @@ test "a try at his name is binding once three letters are found" {
   found = each(0..=5)
   var night = new_night(7)
   for motif in copy night.puzzle.secret.hiding_places[..found] {
-    for line in [motif.name, "it was Bunty"] { _ = night.say(line) }
+    _ = night.play([motif.name, "it was Bunty"])
   }
 
   move = night.make_move(each("Rajat", "is his name Sunil?"))
@@ -1300,7 +1281,8 @@ test "a promise is binding, and so is a yes to her request, even with a glance i
 // A night on which one reply has just asked for the promise about hints, and then for her tea.
 fn asked_for_both() -> Night {
   var night = new_night(7)
-  for line in ["mango", "how are you?", "the mango was Bunty"] { _ = night.say(line) }
+  asked = night.play(["mango", "how are you?", "the mango was Bunty"])
+  expect asked.contains("Promise you won't") and asked.contains("hold my tea")
   night
 }
 
