@@ -1217,65 +1217,9 @@ test "an answer is the same whoever the man is, and changes neither the notes no
   expect men.size == 2 and replies.size == 1
 }
 
-test "a bookmark brings back the night, with what she had noted, quoted and held against me" {
-  var night = night_after(["I'll stay awake", "you look lovely"], seed: 1)
-  (before, bookmark) = (copy night, night.bookmark())
-  _ = night.play(["I am a gazebo", "kite", "tea"])
-  expect ["wait"; 5].any(line => night.say(line).contains("you said ‘"))
-  _ = night.say("sleep")
-  expect night.memory.is_broken(0)
-  expect night.as_at(bookmark) == before
-}
-
-// The move that the last of these lines makes. The mango is Bunty's, and the bicycle is Golu's.
-fn last_move(lines: [Str]) -> Move {
-  var night = night_after(lines[..lines.size - 1])
-  night.make_move(lines[lines.size - 1])
-}
-
 fn Night.make_move(edit self, line: Str) -> Move {
   var page = Page()
   @hear(line, edit page)
-}
-
-test "a glance is one however it's worded, and any other free line is a move" {
-  expect last_move([each("hands", "show me your hands", "notes", "things", "promises")]) == :glance
-  expect last_move([each("", "xyzzy", "who was he?", "what's his name?")]) == :retractable
-}
-
-test "a guess that she answers is binding, right or wrong" {
-  expect last_move([each("mango", "bicycle"), each("was it Bunty?", "it was Golu")]) == :binding
-}
-
-test "a guess that she refuses isn't binding" {
-  lines = each(
-    "was it Bunty?",
-    "the kite was Bunty",
-    "his name is Rajat",
-    "mango; the mango wasn't Papa",
-    "mango; the mango was Papa or Bunty",
-    "mango; it was Bunty; it was Bunty",
-    "mango; it was Papa; it was Bunty",
-    "mango; it was Papa; wait; it was Papa",
-  )
-  expect last_move(lines.split_text("; ")) == :retractable
-}
-
-test "a try at his name is binding once three letters are found" {
-  found = each(0..=5)
-  var night = new_night(7)
-  for motif in copy night.puzzle.secret.hiding_places[..found] {
-    _ = night.play([motif.name, "it was Bunty"])
-  }
-
-  move = night.make_move(each("Rajat", "is his name Sunil?"))
-  expect move == if found >= 3 { :binding } else { :retractable }
-}
-
-test "a promise is binding, and so is a yes to her request, even with a glance in it" {
-  expect last_move([each("I promise", "I'll write", "I won't help him")]) == :binding
-  expect last_move(["mango", "it was Bunty", each("yes", "ok, show me your hands")]) == :binding
-  expect last_move(["mango", "it was Bunty", "I can't promise"]) == :retractable
 }
 
 // A night on which one reply has just asked for the promise about hints, and then for her tea.

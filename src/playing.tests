@@ -5,6 +5,10 @@
 import ./game { Game }
 import ./page { one_line }
 
+// Her two replies to oops.
+pub const taken_back = "“I didn't hear a thing,” she says. “It's that drum.”"
+pub const not_taken_back = "“Oops nothing,” she says. “We are where we are.”"
+
 // Returns the reply.
 pub fn say(edit game: Game, line: Str) -> Text { game.hear(line).text() }
 
