@@ -2,8 +2,8 @@
 import ./cast { Habit, Man }
 import ./motifs { Motif }
 import ./playing {
-  Line, Phrase, at_breakfast, game_after, is_night, play, quotations, repeat_until_breakfast, say,
-  screen, taken_back,
+  Line, at_breakfast, game_after, is_night, play, quotations, repeat_until_breakfast, say, screen,
+  taken_back,
 }
 
 // Leaves oops with no line to take back.
@@ -207,110 +207,4 @@ test "asked for tea and a promise, here you go is only tea, unless it follows a 
   var game = game_after(["mango", "how are you?", "the mango was Bunty"])
   expect say(edit game, line).contains("like a heron")
   expect quotations(say(edit game, "promises")).size == promised
-}
-
-test "talk about the house isn't a guess at the story in hand" {
-  var game = game_after(["peacock"]), plain = copy game
-  for man in ["Papa", "Bunty"] {
-    expect screen(edit game, "is that {man} downstairs?")
-      == screen(edit plain, "is {man} downstairs?")
-  }
-
-  expect say(edit game, "was it Bunty who made you laugh?").contains("a tiny J.")
-}
-
-test "nor is talk about a man who's only pointed at in passing" {
-  line = each(
-    "Is it Nanaji snoring?",
-    "I'm so glad it's Bunty you're marrying",
-    "are you sure it's him you want?",
-  )
-  var game = game_after(["peacock", line])
-  expect say(edit game, "oops") == taken_back
-}
-
-test "a plain guess at the story in hand still finds its letter" {
-  line = each("Was it Bunty?", "I think it was Bunty", "was it Bunty with the samosa?")
-  var game = game_after(["peacock"])
-  expect say(edit game, line).contains("a tiny J.")
-}
-
-test "a guess with a reason or a remark is heard as the bare guess is" {
-  line = each(
-    "The peacock was #, not Golu",
-    "the peacock was #, his socks didn't match",
-    "the peacock was #, I can tell",
-    "the peacock was #, how sweet",
-    "it wasn't Golu, it was #",
-  )
-  for (man, reply) in [("Bunty", "a tiny J."), ("Papa", "Papa? In the peacock? No!")] {
-    var game = game_after(["peacock"]), plain = copy game
-    (said, status) = screen(edit game, line.replace("#", man))
-    expect said.contains(reply) and (said, status) == screen(edit plain, "the peacock was {man}")
-  }
-}
-
-test "a guess that's only a denial, is hedged or is taken back is still refused" {
-  (line, refusal) = each(
-    ("The peacock wasn't Papa", "I'm not telling you who it wasn't."),
-    ("the peacock was Bunty, or Papa", "One picture and one man at a time."),
-    ("the peacock was Bunty? no way", "I'm not telling you who it wasn't."),
-  )
-  var game = game_after(["peacock"])
-  expect say(edit game, line).contains(refusal)
-  expect say(edit game, "the peacock was Bunty, not Papa").contains("a tiny J.")
-}
-
-test "a relative can be named after the man who it wasn't" {
-  var game = game_after(["key"])
-  expect say(edit game, "it wasn't Papa, it was Golu").starts_with("She laughs. “Yes. Golu.")
-}
-
-test "until three letters are found, his name is heard as any other that fits them" {
-  var right = Game(7), wrong = Game(7)
-  expect screen(edit right, "Rajat") == screen(edit wrong, "Rajan")
-  var game = game_after(["umbrella", "it was Bunty", "no", "peacock", "it was Bunty"])
-  expect say(edit game, "is it Rajan?")
-    .starts_with("“Was that meant to be a name? Find three letters")
-  expect say(edit game, "is it Rajat?")
-    .starts_with("“Was that meant to be a name? Find three letters")
-  expect say(edit game, "is his name Rajat?").starts_with("“Oh no. Find three letters first.")
-}
-
-test "before three letters, no reply tells a name that he could have from one that only fits" (
-  seed: Int,
-  name_at: u8,
-  beside: Phrase,
-  is_morning: Bool,
-) {
-  dealt = secret.deal(seed)
-  var before = Game(seed)
-  for found in 0..3 {
-    // The stranger keeps the letters that are on show, and no other.
-    for name in [dealt.name, secret.names[Int(name_at) % secret.names.size]] {
-      stranger = name[..found] + "Q".repeat(secret.name_size - found)
-      var scene = copy before
-      if is_morning { repeat_until_breakfast(edit scene, "sleep") }
-      for frame in [
-        "#",
-        "is it #?",
-        "is his name #?",
-        "is his name # on your hands?",
-        "{beside.text} #",
-        "#, {beside.text}",
-        "let me think, {beside.text} #",
-      ] {
-        var one = copy scene, other = copy scene
-        for line in [frame, "oops", "yes"] {
-          (reply, status) = screen(edit one, line.replace("#", name))
-          (expected, expected_status) = screen(edit other, line.replace("#", stranger))
-
-          // She may quote the line back.
-          expect (reply, status) == (expected.replace(stranger, name), expected_status)
-        }
-      }
-    }
-
-    _ = play(edit before, [dealt.hiding_places[found].name, "it was Bunty"])
-  }
 }

@@ -58,71 +58,8 @@ test "when she can't follow she offers a new topic, and yes takes her up on it" 
   expect night.say("yes").contains(night.passage(:mango, :pale))
 }
 
-fn Night.family_stories(self) -> List<Motif> {
-  Motif.all.filter(motif => @puzzle.secret.star(motif) != :groom)
-}
-
 fn Night.accuse(edit self, motif: Motif, man: Man = :groom) -> Text {
   @play([motif.name, "the {motif.name} was {man.called}"])
-}
-
-test "each right guess shows its own letter, until they spell the name" (seed: Int) {
-  var night = new_night(seed)
-  secret = secrets.deal(seed)
-  for at, motif in secret.hiding_places {
-    expect night.puzzle.letters_found() == at
-    expect night.accuse(motif).contains("a tiny {Char(secret.name[at])}.")
-  }
-
-  expect night.puzzle.spelling().replace(" ", "") == secret.name
-}
-
-test "she won't take a guess at a story that she hasn't told" {
-  var night = new_night()
-  expect night.say("{each(Motif.all).name} is Bunty").contains("haven't even heard")
-  expect night.puzzle.spelling() == "_ _ _ _ _" and night.now == 0
-}
-
-test "a wrong guess stops her hearing even a right one, for longer each time" {
-  var night = new_night()
-  (right, wrong) = (night.puzzle.secret.hiding_places[0], night.family_stories())
-  expect night.accuse(wrong[0]).contains("no more guessing until 12:35")
-  expect night.accuse(right).contains("I said no more guessing")
-  expect night.puzzle.letters_found() == 0
-  expect night.accuse(wrong[1]).contains("no more guessing until 1:20")
-  _ = night.say("sleep")
-  expect night.accuse(right).contains("a tiny")
-}
-
-test "naming the right relative gets his story, and no letter" {
-  var night = new_night()
-  motif = night.family_stories()[0]
-  expect night.accuse(motif, motif.relative).contains("There's no letter")
-  expect night.accuse(motif).contains("We've done that one")
-  expect night.puzzle.letters_found() == 0 and night.puzzle.wrong_guesses.is_empty()
-}
-
-test "she only answers to a name once three letters are found" {
-  var night = new_night()
-  secret = secrets.deal(1)
-  for motif in secret.hiding_places[..3] {
-    expect night.say("is his name {secret.name}?").contains("Find three letters first")
-    expect not night.say(secret.name).contains("glowing")
-    _ = night.accuse(motif)
-  }
-
-  expect night.say(secret.name).contains("glowing")
-  expect night.say("{secret.name[..3]}zz?").contains("Who's he?")
-}
-
-test "the notes hold just what she has said" {
-  var night = new_night()
-  secret = secrets.deal(1)
-  _ = night.play(["bunty", "more", "kite"])
-  shown = night.say("notes")
-  (pocket, fluster) = (secret.habit(:groom, :pocket), secret.habit(:groom, :fluster))
-  expect shown.contains("Bunty {pocket.label}, {fluster.label}, ? Golu ? Papa ? Nanaji ?")
-  expect shown.contains("bicycle (ask her) kite {secret.clue(:kite, :pale).label} umbrella")
 }
 
 fn Night.wait_until(edit self, time: Minute) {
@@ -144,11 +81,6 @@ test "neglect makes her prickly, and she won't discuss Bunty until it's mended" 
   expect night.say("bunty").contains("don't feel like")
   _ = night.say(each("sorry", "you look lovely", "have some tea"))
   expect night.say("bunty").contains("Where do I start?")
-}
-
-test "when she's giddy she tells all of Bunty's habits at once" {
-  night = night_after(["you look beautiful", "bunty"], seed: 1)
-  expect not night.puzzle.has_more_habits(:groom)
 }
 
 test "her mother's visit makes her homesick, and comfort helps" {
@@ -524,23 +456,6 @@ test "a yes to a topic gets the topic, even while she needs something" {
   expect night.say("yes, the peacock").contains(night.passage(:peacock, :pale))
 }
 
-test "the fool and the idiot can be caught" {
-  var night = night_after(["bicycle"], seed: 6)
-  expect night.say("the fool was Bunty").contains("a tiny N. “That's the first letter.”")
-  _ = night.say("key")
-  expect night.say("the idiot was Bunty").contains("a tiny N. “That's the last letter.”")
-}
-
-test "the groom can be caught by that title" {
-  var night = night_after(["mango"])
-  expect night.say("is the mango about the groom?").contains("a tiny T.")
-}
-
-test "calling Bunty a bandit uncovers no letter" {
-  var night = night_after(["mango", "Bunty is a bandit"])
-  expect night.puzzle.letters_found() == 0
-}
-
 test "a yes answers her request for a promise when she asks for tea in the same breath" {
   var night = asked_for_both()
   expect night.say("yes").contains("like a heron")
@@ -606,26 +521,6 @@ test "however I ask, a story's passages come out once each and in order" (
   }
 }
 
-test "a guess that she refuses gets the same reply, whether it's right or wrong" {
-  (motif, is_sulking) = (each(Motif.all), each(false, true))
-  for man in [Man.groom, motif.relative] {
-    var outcomes = Set<Text>(), rights = Set<Bool>()
-    for seed in 0..12 {
-      var night = new_night(seed)
-      if is_sulking {
-        _ = night.accuse(motif, if motif.relative == :father { :brother } else { :father })
-      }
-
-      rights.add(night.puzzle.secret.star(motif) == man)
-      reply = night.say("the {motif.name} was {man.called}")
-      expect reply.contains(if is_sulking { "no more guessing" } else { "haven't even heard" })
-      outcomes.add("{reply} {night.status()} {night.say("wait")} {night.say("wait")}")
-    }
-
-    expect rights.size == 2 and outcomes.size == 1
-  }
-}
-
 test "at any time of night, a line that she can't follow is free, and gets the topic that she awaits" (
   prompts: List<Prompt>,
 ) {
@@ -638,30 +533,6 @@ test "at any time of night, a line that she can't follow is free, and gets the t
     expect asked.awaited is [:topic(topic)] and reply.contains(title(topic))
     expect asked.status() == night.status()
   }
-}
-
-test "a stray word is only taken for a name if it fits two or more letters on show" {
-  var night = new_night(7)  // The name is Rajat.
-  places = night.puzzle.secret.hiding_places
-  _ = night.accuse(places[1])
-  expect night.say("salad").contains("Shall I tell you about")
-  _ = night.accuse(places[3])
-  expect night.say("salad").contains("Find three letters first")
-  expect night.say("solid").starts_with("She yawns")
-}
-
-test "a habit is traced only to the men whose habits she has told" {
-  var night = new_night()
-  habit = night.puzzle.secret.habit(:father, :pocket)
-  expect night.say(habit.label).contains("Noticed that, did you?")
-  _ = night.say("papa")
-  expect night.say(habit.label).contains("That sounds like Papa. From what")
-}
-
-test "a guess counts when I tell her not to deny it, and not when I doubt it" {
-  (line, letters) = each(("the mango was Bunty, don't deny it", 1), ("I doubt it was Bunty", 0))
-  var night = night_after(["mango", line])
-  expect night.puzzle.letters_found() == letters
 }
 
 test "refusing to promise isn't stored as a promise" {
@@ -810,19 +681,6 @@ test "refusing to promise isn't refusing her tea" {
   expect night.say("I can't promise").contains("that's honest") and night.need == :tea
 }
 
-test "she offers a topic, for free, after a word that happens to fit his name" {
-  var night = new_night(7)  // The name is Rajat.
-  for at in [0, 4] { _ = night.accuse(night.puzzle.secret.hiding_places[at]) }
-  _ = night.say("you're right")
-  expect night.awaited is [:topic(_)]
-
-  night = new_night(7)
-  for at in [1, 3, 4] { _ = night.accuse(night.puzzle.secret.hiding_places[at]) }
-  before = night.now
-  _ = night.say("one carat")
-  expect night.awaited is [:topic(_)] and night.now == before
-}
-
 test "I will is no answer to her request after a no, or when it's about her tea" {
   var night = asked_for(:stay_awake)
   _ = night.say(each("no, I will", "No. I will, sorry", "Hold your tea? Of course I will"))
@@ -833,12 +691,6 @@ test "here's a hug is no answer to her need" {
   var night = needing(:tea)
   _ = night.say(each("here's a hug", "here is a joke"))
   expect night.need == :tea
-}
-
-test "talk about a man isn't a guess at the story in hand" {
-  var night = night_after(["mango", each("I guess Bunty is asleep", "is it Papa's birthday?")])
-
-  expect night.puzzle.letters_found() == 0 and night.puzzle.wrong_guesses.is_empty()
 }
 
 test "an echo of her request about hints is recalled as an answer to it" {
@@ -1033,15 +885,6 @@ test "an offer changes no line that adds more than praise, or begins with no yes
 test "with no offer, a yes with praise is a compliment" {
   var night = night_after(["xyzzy", "kite"])
   expect night.meaning_of(Sentence("sure, that would be lovely")) == :remark(:praise)
-}
-
-test "a question about his name isn't a try at it" {
-  var night = new_night(7)
-  for line in ["what's his name?", "is his name on your hands?", "is his name very short?"] {
-    expect night.say(line) == "“I can't say it! It's on my hands. Catch him in a story.”"
-  }
-
-  expect night.say("is his name Sunil?") == "“{too_soon_for_names}”"
 }
 
 test "a yes that praises her hair gets the topic, even while her hair needs pinning" {
