@@ -1,10 +1,7 @@
 // These play whole games, and know only what a player would see.
 import ./cast { Habit, Man }
 import ./motifs { Motif }
-import ./playing {
-  Line, at_breakfast, game_after, is_night, play, quotations, repeat_until_breakfast, say, screen,
-  taken_back,
-}
+import ./playing { Line, at_breakfast, game_after, is_night, play, quotations, say }
 
 // Leaves oops with no line to take back.
 pub fn forget_last_line(edit game: Game) { game.bookmark = none }
@@ -150,61 +147,9 @@ test "a promise that the last hint breaks is quoted then, and again in her recit
   expect finale.contains("‘I won't help him’. Broken.")
 }
 
-test "her request is still open after a glance at her hands, the notes or the help" {
-  var game = Game(7)
-  while not say(edit game, "wait").contains("Promise me you won't fall asleep") {}
-  for _ in 0..2 {
-    _ = say(edit game, each("hands", "notes", "things", "promises", "help"))
-  }
-
-  _ = say(edit game, "yes")
-  expect say(edit game, "promises").ends_with("I asked you to stay awake, and you said ‘yes’.")
-}
-
-test "whenever the first letter is found, a yes makes every promise that she asked for" {
-  answer = each("yes", "I promise", "Yes, I promise")
-  var before = game_after(["mango"])
-  while is_night(before) {
-    var game = copy before
-    asked = say(edit game, "the mango was Bunty").count("Promise ")
-    _ = say(edit game, answer)
-    expect say(edit game, "promises").count(", and you said ‘{answer}’") == asked
-    _ = say(edit before, "you look lovely")  // This takes five minutes.
-  }
-}
-
 test "things is a command at night, and not at breakfast" {
   var night = Game(7), morning = at_breakfast(["bicycle"], seed: 1)
   expect say(edit night, "help").contains(" things - ")
     and not say(edit morning, "help").contains("things")
   expect say(edit morning, "things").starts_with("Meher yawns enormously.")
-}
-
-test "let me help him answers her request as no does, so a hint breaks nothing" {
-  var game = game_after(["mango", "the mango was Bunty"]), refused = copy game
-  expect screen(edit game, "let me help him") == screen(edit refused, "no")
-  expect say(edit game, "promises").contains("haven't promised")
-  repeat_until_breakfast(edit game, "sleep")
-  _ = play(edit game, ["try the peacock", "no"])
-  expect say(edit game, "no").contains("you never promised me a thing")
-}
-
-test "a line that never said yes promises nothing, and can be taken back" {
-  (line, reply) = each(
-    ("let me guess another one", "Shall I tell you about the peacock?"),
-    ("hold it, I never agreed to that", "Shall I tell you about the peacock?"),
-    ("no hints? that's unfair", "that's honest"),
-  )
-  var game = game_after(["mango", "the mango was Bunty"])
-  expect say(edit game, line).contains(reply)
-  expect say(edit game, "promises").contains("haven't promised")
-  expect say(edit game, "oops") == taken_back
-  expect say(edit game, "no hints").starts_with("“Good. He'll do the eyes.")
-}
-
-test "asked for tea and a promise, here you go is only tea, unless it follows a yes" {
-  (line, promised) = each(("here you go", 0), ("Yes, here you go", 1))
-  var game = game_after(["mango", "how are you?", "the mango was Bunty"])
-  expect say(edit game, line).contains("like a heron")
-  expect quotations(say(edit game, "promises")).size == promised
 }

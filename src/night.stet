@@ -1,6 +1,6 @@
 // The night itself: takes the player's lines one at a time, from midnight until breakfast.
-part asking, caring, following_up, guessing, hours, promising, quoting, responding, secrecy
-part taking_back
+part answering, asking, caring, following_up, guessing, hours, promising, quoting, responding
+part secrecy, taking_back
 
 import ./cast { Habit, Man }
 import ./chats { Chat }
@@ -136,15 +136,6 @@ fn Night.meaning_of(self, said: Sentence) -> Intent {
 
 fn Night.has_just_asked_for_care(self) -> Bool { @awaited.any(asked => asked is :care(_)) }
 
-// The promises that she has just asked for, and that this line agrees to.
-fn Night.agreed_to(self, said: Sentence, meaning: Intent) -> List<Duty> {
-  claim every duty: Duty {
-    result.has(duty) == (@awaited.has(:promise(duty)) and intent.agrees(said, meaning, duty))
-  }
-
-  Duty.all.filter(duty => @awaited.has(:promise(duty)) and intent.agrees(said, meaning, duty))
-}
-
 pub fn Night.hear(edit self, line: Str, edit page: Page) -> Move {
   // She reads the line, responds once, and does nothing else. So the claims on `respond` hold here.
   claim Night.respond.calls.size == 1
@@ -189,33 +180,6 @@ pub fn Night.hear(edit self, line: Str, edit page: Page) -> Move {
   move = @move_made_by(meaning, agreed)
   @respond(line, said, meaning, agreed, edit page)
   move
-}
-
-fn Night.agree(edit self, said: Sentence, awaited: Awaited?, edit page: Page) {
-  proved require if awaited is some(:topic(topic)) { @may_discuss(topic) }
-
-  match awaited {
-    some(:topic(topic)) => @talk_about(topic, edit page)
-    some(:care(need)) => @care(need, edit page)
-    // "Let me think" would only do for tea, but "here you go" still gives her what she needs.
-    some(:promise(_)) if @need is none or not said.starts(intent.handing_over) =>
-      @drift(said, edit page)
-    _ if @need is some(need) => @care(need, edit page)
-    else => @offer_topic(edit page)
-  }
-}
-
-fn Night.decline(edit self, awaited: Awaited?, edit page: Page) {
-  if awaited is some(:promise(duty)) { return @refuse_promise(duty, edit page) }
-  if awaited is some(:care(_)) {
-    page.add_speech("No? No? You had one job.")
-    @need = none
-    @goodwill -= 1
-    return @turn(:prickly)
-  }
-
-  page.add_speech(@voice.pick(["No? Fussy. Well, then.", "Suit yourself."]))
-  @offer_topic(edit page)
 }
 
 // What she does when she can't follow.

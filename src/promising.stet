@@ -69,39 +69,8 @@ fn Night.request_answered_by(self, words: Str) -> Request? {
   if is_recent and promise_words.goes_along(Sentence(words), asked.duty) { asked } else { none }
 }
 
-// The words agree to what she has just asked, so the clock hasn't moved since.
-fn Night.take_answer(edit self, words: Str, duties: [Duty], edit page: Page) {
-  claim every duty in duties {
-    @memory.promises.has(Promise { words, at: old @now, duty, asked_at: old @now })
-  }
-
-  claim every promise in @memory.promises[old @memory.promises.size..] {
-    duties.has(promise.duty) and promise.asked_at == old @now
-  }
-
-  claim @memory.promises.size == old @memory.promises.size + duties.size
-  claim @memory.adds_only(old @memory, words, old @now)
-  claim @memory.breaks_only(old @memory, none)
-
-  claim @has_only_waited(old self)
-  claim @times_her_request(old self)
-
-  for duty in duties {
-    @remember(Promise { words, at: @now, duty, asked_at: @now })
-    page.add_speech(thanks(duty))
-  }
-
-  @pass(word_minutes, edit page)
-}
-
 fn Night.remember(edit self, promise: Promise) {
   if @requested?.duty == promise.duty { @requested = none }
   @memory.add_promise(promise)
   if @mood != :giddy and promise.duty != :help_him { @turn(:easy) }
-}
-
-fn Night.refuse_promise(edit self, duty: Duty, edit page: Page) {
-  @requested = none
-  page.add("“Well, that's honest,” she says, after a moment. “I'd have preferred a lie.”")
-  @turn(if duty == :visit { :homesick } else { :prickly })
 }
