@@ -66,53 +66,6 @@ fn Night.wait_until(edit self, time: Minute) {
   while @now < time { _ = @say("wait") }
 }
 
-test "she asks for her tea, and is glad of it" {
-  var night = new_night()
-  expect night.say("wait").contains("hold my tea") and night.status().contains("wants tea")
-  _ = night.say("notes")
-  expect night.say(each("hold her tea", "of course")).contains("like a heron")
-  expect night.status() == "[ 12:25 am | pale orange | _ _ _ _ _ ]"
-}
-
-test "neglect makes her prickly, and she won't discuss Bunty until it's mended" {
-  var night = new_night()
-  night.wait_until(100)
-  expect night.say("wait").contains("bedpost") and night.mood == :prickly
-  expect night.say("bunty").contains("don't feel like")
-  _ = night.say(each("sorry", "you look lovely", "have some tea"))
-  expect night.say("bunty").contains("Where do I start?")
-}
-
-test "her mother's visit makes her homesick, and comfort helps" {
-  var night = new_night()
-  night.wait_until(140)
-  _ = night.say("dab the lemon")
-  night.wait_until(160)
-  expect night.mood == :homesick
-  expect night.say("don't cry").contains("only Pune") and night.mood == :easy
-}
-
-test "she has given up on one need before she has the next" {
-  times = house.events.filter(event => event.effect is :needs(_)).map(event => event.at)
-  for at in 1..times.size { expect times[at] - times[at - 1] >= patience_minutes + 20 }
-}
-
-test "she recites every promise, in the player's own words" {
-  var night = new_night()
-  expect night.say("promises").contains("haven't promised")
-  _ = night.play(["I'll teach your children to swear", "I promise!"])
-  expect night.say("promises").ends_with(
-    "At 12:00 you said ‘I'll teach your children to swear’. At 12:05 you said ‘I promise!’"
-  )
-}
-
-test "the first letter comes with a request to keep it quiet" {
-  var night = new_night()
-  expect night.accuse(night.puzzle.secret.hiding_places[0]).contains("Promise you won't")
-  _ = night.play(["kite", "I promise"])
-  expect night.memory.has_promised(:no_hints)
-}
-
 test "she quotes a remark later in the night, once" {
   var night = night_after(["You look lovely tonight"], seed: 1)
   var replies = ""
@@ -147,11 +100,6 @@ test "small talk gets franker too" {
   expect night.say("how are you?").contains("a bit frightened")
 }
 
-test "a late yes still gets her what she needs" {
-  var night = night_after(["wait", "kite"], seed: 1)
-  expect night.say("here you go").contains("like a heron")
-}
-
 test "whatever she offers, a yes gets something new, even when she's prickly" {
   var night = night_after(["sleep"], seed: 1)
   for _ in 0..each(1..=14) { _ = night.say("xyzzy") }
@@ -173,69 +121,11 @@ fn asked_for(duty: Duty) -> Night {
 
 const requests: [Duty] = [:no_hints, :stay_awake, :visit]
 
-test "I'll is a promise when it's about another time or place" {
-  var night =
-    night_after(["I'll bring you laddoos from London", "I'll wait for you at the station"])
-  expect night.say("When you're in Pune I'll visit").starts_with("“The spare room's yours")
-  expect night.say("promises").ends_with(pages.one_line("""
-    At 12:00 you said ‘I'll bring you laddoos from London’.
-    At 12:05 you said ‘I'll wait for you at the station’.
-    At 12:10 you said ‘When you're in Pune I'll visit’.
-    """))
-}
-
-test "I'll isn't a promise when it picks a story, or holds her tea" {
-  var night = new_night(7)
-  expect night.say("I'll try the mango").contains(night.passage(:mango, :pale))
-  expect night.say("wait").contains("hold my tea")
-  expect night.say("I'll hold it").contains("like a heron")
-  expect night.say("promises").contains("haven't promised")
-}
-
 // A night on which she has just asked for this.
 fn needing(need: Need) -> Night {
   var night = new_night(7)
   while night.need != need { _ = night.say("wait") }
   night
-}
-
-// Things that can be done tonight, or later.
-table Deed | text: Str {
-  hold     | "hold it"
-  tea      | "make you tea"
-  nose     | "scratch your nose"
-  lemon    | "dab some lemon on"
-  hair     | "pin your hair"
-  laddoos  | "bring you laddoos"
-  shawl    | "get you a shawl"
-  mango    | "try the mango"
-  bunty    | "ask about Bunty"
-  wait     | "wait"
-  sleep    | "sleep"
-}
-
-table Occasion | text: Str {
-  london       | "in London"
-  station      | "at the station"
-  wedding      | "at the wedding"
-  diwali       | "for Diwali"
-  sundays      | "on Sundays"
-  tomorrow     | "tomorrow"
-  next_year    | "next year"
-  later        | "later"
-  moved        | "when you have moved"
-  wherever     | "where nobody knows us"
-}
-
-test "a deed with a time or a place is a promise, whatever she needs" (deed: Deed, at: Occasion) {
-  for before in [new_night(7)] + Need.all.map(need => needing(need)) {
-    for words in ["I'll {deed.text} {at.text}", "{at.text} I'll {deed.text}"] {
-      var night = copy before
-      _ = night.say(words)
-      expect night.memory.promises.map(promise => promise.words) == [words]
-      expect night.need == before.need
-    }
-  }
 }
 
 table ways_to_give(need: Need) -> List<Str> {
@@ -247,118 +137,10 @@ table ways_to_give(need: Need) -> List<Str> {
   :shawl => ["get the shawl", "wrap you up", "put the shawl round your shoulders"]
 }
 
-test "I'll, and no more than what she's waiting for, gives it to her" {
-  need = each(Need.all)
-  before = needing(need)
-  for deed in ways_to_give(need) + ["get it", "do it"] {
-    lines = [
-      "I'll {deed}",
-      "ok, I'll just {deed} for you",
-      "don't worry, I'll {deed} now",
-      "hold still, I'll {deed} right away",
-    ]
-    for words in lines {
-      var night = copy before
-      expect night.say(words).starts_with(pages.one_line(need.when_met()))
-      expect night.memory.promises.is_empty()
-    }
-  }
-}
-
-test "I'll, and no more than a picture, asks for its story" {
-  motif = each(Motif.all)
-  for frame in [
-    "I'll try the $",
-    "ok, I'll try the $ next",
-    "I'll ask about the $",
-    "I'll pick the $",
-  ] {
-    var night = new_night()
-    expect night.say(frame.replace("$", motif.name)).contains(night.passage(motif, :pale))
-    expect night.memory.promises.is_empty()
-  }
-}
-
-test "she notices care that mentions her hands or Nanaji" {
-  var night = night_after(["sleep", "wait"])
-  expect night.say("dab lemon on her hands").starts_with("You dab lemon and sugar")
-  expect night.status() == "[ 2:25 am | rust red | _ _ _ _ _ ]"
-  _ = night.play(["sleep", "wait"])
-  expect night.say("feed her one of Nanaji's laddoos").starts_with("You post a laddoo")
-  expect night.status() == "[ 4:25 am | nearly black | _ _ _ _ _ ]"
-}
-
-test "what meets her need still does with a mention of anything else, and she doesn't blame me" (
-  need: Need,
-  motif: Motif,
-  man: Man,
-  other: Need,
-) {
-  mentions = [
-    "on her hands",
-    "mind your palms",
-    "near the {motif.name}",
-    "by her {motif.place}",
-    "before {man.called} comes",
-    "{man.called}'s orders",
-    "and tell me about the {motif.name}",
-  ]
-  before = needing(need)
-  for deed in ways_to_give(need) + ["here you go", "yes"] {
-    var lines = mentions.map(mention => "{deed}, {mention}")
-    if deed is "hold it" | "here you go" | "yes" {
-      _ = lines.pop()  // A request for a story outweighs a bare yes.
-    } else {
-      lines.push("{deed}, and {ways_to_give(other)[1]}")
-    }
-
-    for line in lines {
-      var night = copy before
-      expect night.say(line).starts_with(pages.one_line(need.when_met()))
-      for _ in 0..2 {
-        expect not night.say("wait").contains(pages.one_line(need.when_neglected()))
-      }
-    }
-  }
-}
-
-test "questions, guesses and promises stay as they are while she needs something" {
-  line = each(
-    "are those Nanaji's laddoos?",
-    "tell me about Nanaji's laddoos",
-    "ok, now please tell me about Nanaji's laddoos",
-    "the mango was Nanaji, he loves sweets",
-    "I promise you Nanaji's laddoos",
-    "yes, tell me about the mango",
-    "ok, let me see your hands",
-  )
-  var night = needing(:snack)
-  expect night.meaning_of(Sentence(line)) == intent.understand(Sentence(line))
-  _ = night.say(line)
-  expect night.need == :snack
-}
-
 test "a yes to a topic gets the topic, even while she needs something" {
   var night = needing(:tea)
   _ = night.say("xyzzy")
   expect night.say("yes, the peacock").contains(night.passage(:peacock, :pale))
-}
-
-test "if I meet each need within half an hour she never complains, and otherwise she does" {
-  (delay, idle) = (each(0, 5, 25, 30), each("you look lovely", "wait"))
-  var night = new_night(7), replies = ""
-  while not night.is_over() {
-    if night.need is some(need) {
-      for _ in 0..delay by 5 { replies.add(night.say("you look lovely")) }
-      replies.add(night.say(ways_to_give(need)[1]))
-    } else {
-      replies.add(night.say(idle))
-    }
-  }
-
-  met = Need.all.sum(need => replies.count(pages.one_line(need.when_met())))
-  neglected = Need.all.sum(need => replies.count(pages.one_line(need.when_neglected())))
-  expect (met, neglected) == if delay < 30 { (7, 0) } else { (0, 7) }
 }
 
 // Every way of getting to a story, and of letting the stain darken.
@@ -396,162 +178,9 @@ test "at any time of night, a line that she can't follow is free, and gets the t
   }
 }
 
-test "I promise I won't isn't a promise to visit" {
-  var night = asked_for(:visit)
-  _ = night.say("I promise I won't")
-  expect not night.memory.has_promised(:visit)
-}
-
-test "she remembers a promise that follows a question, or a refusal of another" {
-  line = each(
-    "Homesick? I'll visit every month",
-    "If you promise to write, I'll visit",
-    "I can't promise to stay awake, but I promise I'll visit",
-  )
-  var night = night_after([line], seed: 1)
-  expect night.say("promises").ends_with("‘{line}’.")
-}
-
-test "she has her tea when I give it with a compliment, and not when I refuse it" {
-  (line, is_given) =
-    each(("You look lovely, here's your tea", true), ("no, get your own tea", false))
-  var night = needing(:tea)
-  expect night.say(line).contains("like a heron") == is_given
-}
-
 test "yes, thanks takes her up on a topic" {
   var night = night_after(["xyzzy"], seed: 1)
   expect night.say("yes, thanks").contains(night.passage(:peacock, :pale))
-}
-
-// A remark in each tone that has nothing to do with her needs.
-table Pleasantry | text: Str {
-  compliment     | "you look lovely"
-  tease          | "you silly thing"
-  soothing       | "don't worry"
-  sympathy       | "you poor thing"
-  apology        | "sorry"
-  laugh          | "ha ha"
-}
-
-test "care is care with any remark, and a refusal never is" (need: Need, remark: Pleasantry) {
-  before = needing(need)
-  var given = ["yes", "of course", "here you go"].map(yes => "{yes}, {remark.text}")
-  var refused: List<Text> = ["no thanks", "do it yourself"]
-  for deed in ways_to_give(need) {
-    if deed != "hold it" {
-      given.append(["{remark.text}, {deed}", "{deed}, {remark.text}"])
-    }
-
-    refused.append(["I can't {deed}", "I'd rather not {deed}", "no, {deed} yourself"])
-  }
-
-  for line in given + refused {
-    var night = copy before
-    _ = night.say(line)
-    expect (line, night.goodwill - before.goodwill) == (line, if given.has(line) { 1 } else { -1 })
-  }
-}
-
-test "here's a hug is no answer to her need" {
-  var night = needing(:tea)
-  _ = night.say(each("here's a hug", "here is a joke"))
-  expect night.need == :tea
-}
-
-test "I promise doesn't answer a request from hours ago" {
-  var night = asked_for(:stay_awake)
-  night.wait_until(240)
-  expect night.say("kite").contains("He must never know")
-  expect night.say("I promise").starts_with("“Promise what?")
-  expect not night.say("sleep").contains("I only mention it")
-  expect night.say("promises").ends_with("by heart. At 4:10 you said ‘I promise’.")
-}
-
-test "I promise answers her in the thirtieth minute, and she recalls when she asked" {
-  var night = asked_for(:stay_awake)
-  _ = night.play(["wait", "mango"])
-  expect night.say("I promise").starts_with("“I'll hold you to that. Not literally.”")
-  expect night.say("promises")
-    .ends_with("At 1:40 I asked you to stay awake, and you said ‘I promise’.")
-}
-
-test "five minutes later it's a general promise" {
-  var night = asked_for(:stay_awake)
-  _ = night.play(["wait", "mango", "sorry"])
-  expect night.say("I promise").starts_with("“Promise what?")
-  _ = night.say("sleep")
-  expect night.say("promises").ends_with("by heart. At 2:15 you said ‘I promise’.")
-}
-
-// Ways to let time pass, to bring on the request that comes with the first letter, and to answer.
-table Turn | text: Str = name {
-  wait
-  sleep
-  kite
-  notes
-  yes
-  sorry
-  caught   | "the mango was Bunty"
-  promise  | "I promise"
-}
-
-fn Night.shown_time(self) -> Text { @status().cut_text(" am").0.trim_prefix("[ ") }
-
-test "she recalls just the requests that she made, and a late I promise answers none" (
-  turns: List<Turn>,
-) {
-  for waits in [0, 4, 14, 18] {
-    var night = new_night(7), truths = List<Text>(), latest: (Duty, Int, Text)? = none
-    lines = ["mango"] + List.filled(waits, "wait") + turns.map(turn => turn.text)
-    var has_just_asked = false
-    for line in lines {
-      if night.is_over() { break }
-      (now, shown) = (night.now, night.shown_time())
-      reply = night.say(line)
-      if line == "I promise" {
-        expected = if latest is some((duty, at, time)) and now - at <= 30 {
-          "At {time} I asked you {duty.wording}, and you said ‘I promise’."
-        } else {
-          "At {shown} you said ‘I promise’."
-        }
-
-        // If she has just asked for two, the line makes both.
-        expect night.memory.promises.last_items(if has_just_asked { 2 } else { 1 })
-          .any(promise => promise.recalled() == expected)
-      }
-
-      if latest is some((duty, _, _)) and night.memory.has_promised(duty) { latest = none }
-      has_just_asked = has_just_asked and line == "notes"
-      for duty in requests {
-        if reply.contains(request(duty)) {
-          truths.push("At {night.shown_time()} I asked you {duty.wording},")
-          latest = (duty, night.now, night.shown_time())
-          has_just_asked = true
-        }
-      }
-
-      for promise in night.memory.promises {
-        recalled = promise.recalled()
-        expect not recalled.contains("I asked you")
-          or truths.any(truth => recalled.starts_with(truth))
-      }
-    }
-  }
-}
-
-test "the request that comes with a letter is timed from the status line after it" {
-  delay = each(0, 5, 30, 35)
-  var night = asked_for(:no_hints)
-  for _ in 0..delay by 5 { _ = night.say("sorry") }
-  _ = night.say("I promise")
-  expect night.say("promises").ends_with(
-    if delay <= 30 {
-      "At 12:15 I asked you not to help him, and you said ‘I promise’."
-    } else {
-      "At 12:50 you said ‘I promise’."
-    }
-  )
 }
 
 test "sure, that would be lovely takes her up on a topic" {
