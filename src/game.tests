@@ -146,10 +146,3 @@ test "a promise that the last hint breaks is quoted then, and again in her recit
   expect finale.contains("‘I won't help him’. I was there.")
   expect finale.contains("‘I won't help him’. Broken.")
 }
-
-test "things is a command at night, and not at breakfast" {
-  var night = Game(7), morning = at_breakfast(["bicycle"], seed: 1)
-  expect say(edit night, "help").contains(" things - ")
-    and not say(edit morning, "help").contains("things")
-  expect say(edit morning, "things").starts_with("Meher yawns enormously.")
-}

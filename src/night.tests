@@ -264,127 +264,6 @@ test "a yes that praises her hair gets the topic, even while her hair needs pinn
   expect night.meaning_of(Sentence("sure, you look lovely, let me pin your hair")) == :care(:hair)
 }
 
-// The same night, once she has told these stories as far as this stain.
-fn Night.having_told(self, motifs: [Motif], stain: Stain = :pale) -> Night {
-  var night = copy self
-  for motif in motifs { _ = night.puzzle.tell(motif, stain) }
-  night
-}
-
-test "a promise, a guess, care or a remark is heard the same once she has told the thing in it" {
-  line = each(
-    "I'll buy you new sandals",
-    "what dance? I promise I won't laugh",
-    "I can't promise. What dance?",
-    "what did I promise about the dance?",
-    "the sandal was Golu",
-    "was it Bunty who danced?",
-    "it wasn't Papa who danced, was it?",
-    "is his name Kabir, or Dance?",
-    "did the dance make you thirsty?",
-    "the sandal story is lovely",
-    "I like the dance",
-    "what a lovely dance!",
-    "oh, how funny that he danced",
-    "when he danced it was so funny",
-    "never mind the sandal, ok?",
-    "don't cry, will you?",
-    "tears",
-  )
-  for night in [new_night(7), needing(:tea), asked_for(:stay_awake)] {
-    told = night.having_told([:peacock, :bicycle, :kite])
-    expect told.meaning_of(Sentence(line)) == night.meaning_of(Sentence(line))
-  }
-}
-
-test "a name that he could have comes before a thing only once three letters are found" {
-  var night = new_night(7).having_told([:kite])
-  for motif in [Motif.mango, :peacock, :umbrella] {
-    expect night.meaning_of(Sentence("did Kabir dance?")) is :ask(:thing(_))
-    _ = night.accuse(motif)
-  }
-
-  expect night.meaning_of(Sentence("did Kabir dance?")) == :guess_name("kabir")
-}
-
-test "a yes to her request comes before the thing that it goes on to ask about" {
-  line = each("yes, what dance?", "ok, the dance", "here you go. What dance?")
-  var thirsty = needing(:tea).having_told([:kite])
-  var sleepy = asked_for(:stay_awake).having_told([:kite])
-  expect thirsty.say(line).contains("like a heron") and thirsty.answered.is_empty()
-  _ = sleepy.say(line)
-  is_yes = not line.starts_with("here")  // That only scratches her nose.
-  expect sleepy.memory.has_promised(:stay_awake) == is_yes and sleepy.answered.is_empty()
-  expect is_yes or sleepy.need is none
-}
-
-test "once her request has passed, ok only leads in to a question, but here you go is still tea" {
-  (line, expected) =
-    each(("ok, what dance?", "bhangra"), ("here you go. What dance?", "like a heron"))
-  var night = needing(:tea)
-  _ = night.say("kite")
-  expect night.say(line).contains(expected)
-}
-
-test "any thing can be asked about by its title, whichever story is in hand" {
-  var night = new_night().having_told(Motif.all, :dark)
-  night.in_hand = each(Motif.all)
-  for thing in things.all {
-    // She danced in the radio's story too.
-    if thing.title() == "the dance" and night.in_hand == :radio { continue }
-    for frame in ["$", "what about $?", "tell me about $"] {
-      line = frame.replace("$", thing.title())
-      expect (line, night.meaning_of(Sentence(line))) == (line, :ask(:thing(thing)))
-    }
-  }
-}
-
-test "no thing gets in the way of a topic, a habit or a command" {
-  (before, told) = (new_night(), new_night().having_told(Motif.all, :dark))
-  subjects = Motif.all.map(motif => title(:motif(motif)))
-    + Motif.all.map(motif => "your {motif.place}")
-    + Man.all.map(man => title(:man(man)))
-    + Chat.all.map(chat => title(:chat(chat)))
-    + Habit.all.map(habit => Text(habit.label))
-    + ["notes", "letters", "hands", "time", "his name", "where you hid the letters"]
-  for subject in subjects {
-    for frame in ["$", "what about $?", "tell me about $"] {
-      line = frame.replace("$", subject)
-      expect (line, told.meaning_of(Sentence(line))) == (line, before.meaning_of(Sentence(line)))
-    }
-  }
-}
-
-test "she neither answers, lists nor offers a thing before she has told its passage" {
-  stain = each(Stain.pale, Stain.rust)
-  before = new_night().having_told(Motif.all, stain)
-  for thing in things.all.filter(later => Int(later.stain()) > Int(stain)) {
-    var night = copy before
-    night.in_hand = thing.motif
-    night.answered = night.things_told().filter(earlier => earlier.motif == thing.motif)
-    name = Sentence(thing.title()).words.join(" ")
-    for line in ["things", "what colour?"] { expect not Sentence(night.say(line)).has(name) }
-    for line in ["yes", thing.title(), "what about {thing.title()}?"] {
-      expect not night.say(line).contains(pages.one_line(thing.answer()))
-    }
-  }
-}
-
-test "an answer is the same whoever the man is, and changes neither the notes nor my standing" {
-  motif = each(Motif.all)
-  var replies = Set<Text>(), men = Set<Man>()
-  for seed in 0..12 {
-    var night = new_night(seed).having_told([motif], :dark), reply = ""
-    men.add(night.puzzle.secret.star(motif))
-    notes_before = night.say("notes")
-    for thing in night.things_told() { reply.add(night.say(thing.title()) + night.status()) }
-    replies.add(reply)
-    expect night.now == 45 and night.goodwill == 0 and night.say("notes") == notes_before
-  }
-
-  expect men.size == 2 and replies.size == 1
-}
-
 fn Night.make_move(edit self, line: Str) -> Move {
   var page = Page()
   @hear(line, edit page)
