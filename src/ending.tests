@@ -1,6 +1,7 @@
 // These play whole games. On this night the mango hides a letter, and the bicycle doesn't.
 import ./game { Game }
-import ./playing { game_after, play, say }
+import ./page { one_line }
+import ./playing { at_breakfast, game_after, play, say }
 
 fn is_showing(game: Game, words: [Str]) -> Bool {
   game.status() is some(status) and words.any(word => status.contains(word))
@@ -51,6 +52,25 @@ const breakfasts: List<(Text, Verdict, Verdict)> = [
   ("may I?; the mango", :let_off, :kept),
   ("may I?; not the bicycle", :let_off, :kept),
 ]
+
+test "she gives a verdict on each promise" {
+  var game =
+    at_breakfast(["I'll stay awake", "I'll help him", "I won't tell him", "I'll write"], seed: 1)
+  expect play(edit game, ["no", "no", "I won't tell you"]).contains(one_line("""
+    At 12:00 you said ‘I'll stay awake’. Broken.
+    At 12:05 you said ‘I'll help him’. Broken.
+    At 12:10 you said ‘I won't tell him’. Kept.
+    At 12:15 you said ‘I'll write’. I'm holding you to that.
+    At 7:00 you said ‘I won't tell you’.
+    """))
+}
+
+test "a promise that the last hint breaks is quoted then, and again in her recital" {
+  var game = at_breakfast(["I won't help him"], seed: 1)
+  finale = play(edit game, ["no", "no", secret.deal(1).hiding_places[0].name])
+  expect finale.contains("‘I won't help him’. I was there.")
+  expect finale.contains("‘I won't help him’. Broken.")
+}
 
 test "each way of answering him gets its verdict, and a broken promise loses the picture" {
   (loyal, helpful) = (sit_up("I won't help him"), sit_up("I'll help him"))

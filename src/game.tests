@@ -1,4 +1,4 @@
-// These play whole games, and know only what a player would see.
+// What holds of a whole game, from midnight to the ending.
 import ./cast { Habit, Man }
 import ./motifs { Motif }
 import ./playing { Line, at_breakfast, game_after, is_night, play, quotations, say }
@@ -75,18 +75,6 @@ test "a player who sleeps all night still learns the name" {
   expect finale.upper_ascii().contains("“{secret.deal(1).name},”")
 }
 
-test "she gives a verdict on each promise" {
-  var game =
-    at_breakfast(["I'll stay awake", "I'll help him", "I won't tell him", "I'll write"], seed: 1)
-  expect play(edit game, ["no", "no", "I won't tell you"]).contains(one_line("""
-    At 12:00 you said ‘I'll stay awake’. Broken.
-    At 12:05 you said ‘I'll help him’. Broken.
-    At 12:10 you said ‘I won't tell him’. Kept.
-    At 12:15 you said ‘I'll write’. I'm holding you to that.
-    At 7:00 you said ‘I won't tell you’.
-    """))
-}
-
 test "she never prints the player's control characters" {
   var game = game_after(["I promise\t\u{1b}[2J cake"], seed: 1)
   expect say(edit game, "promises").contains("‘I promise \u{fffd}[2J cake’")
@@ -138,11 +126,4 @@ test "in any game she answers every line, quotes truly, and ends with every prom
 test "any text at all gets an answer" (line: Text) {
   var night = Game(1), morning = at_breakfast([], seed: 1)
   expect not say(edit night, line).is_blank() and not say(edit morning, line).is_blank()
-}
-
-test "a promise that the last hint breaks is quoted then, and again in her recital" {
-  var game = at_breakfast(["I won't help him"], seed: 1)
-  finale = play(edit game, ["no", "no", secret.deal(1).hiding_places[0].name])
-  expect finale.contains("‘I won't help him’. I was there.")
-  expect finale.contains("‘I won't help him’. Broken.")
 }

@@ -1,5 +1,8 @@
+// The helpers that the tests of the night's parts share, and the tests of her offers of a topic.
 import ./secret as secrets
 import ./page as pages
+
+// --- Playing a night ---
 
 fn new_night(seed: Int = 1) -> Night { Night(secrets.deal(seed)) }
 
@@ -26,38 +29,6 @@ fn Night.passage(self, motif: Motif, stain: Stain) -> Text {
   pages.one_line(tellings.passage(@puzzle.secret, motif, stain))
 }
 
-test "a story comes out a passage at a time, as the stain darkens" {
-  motif = each(Motif.all)
-  var night = new_night()
-  for stain in Stain.all {
-    reply = night.say(motif.name)
-    expect Stain.all.filter(told => reply.contains(night.passage(motif, told))) == [stain]
-    expect night.now == stain.from + 10
-    _ = night.say("sleep")
-  }
-
-  expect night.is_over()
-}
-
-test "a story that's first asked for at four is told whole" {
-  var night = night_after(["sleep", "sleep"], seed: 1)
-  reply = night.say("kite")
-  expect Stain.all.all(stain => reply.contains(night.passage(:kite, stain)))
-}
-
-test "pressing her gets an aside, and costs nothing" {
-  var night = night_after(["bicycle"], seed: 1)
-  reply = night.say("go on")
-  expect reply.contains("ring the bell") and reply.contains("after two") and night.now == 10
-}
-
-test "when she can't follow she offers a new topic, and yes takes her up on it" {
-  var night = night_after(["peacock"], seed: 1)
-  expect night.say(each("", "xyzzy", "!!!")).contains("Shall I tell you about the mango?")
-  expect night.now == 10
-  expect night.say("yes").contains(night.passage(:mango, :pale))
-}
-
 fn Night.accuse(edit self, motif: Motif, man: Man = :groom) -> Text {
   @play([motif.name, "the {motif.name} was {man.called}"])
 }
@@ -66,46 +37,17 @@ fn Night.wait_until(edit self, time: Minute) {
   while @now < time { _ = @say("wait") }
 }
 
-test "she quotes a remark later in the night, once" {
-  var night = night_after(["You look lovely tonight"], seed: 1)
-  var replies = ""
-  while not night.is_over() { replies.add(night.say("wait")) }
-  expect replies.count("At 12:00 you said ‘You look lovely tonight’.") == 1
+fn Night.make_move(edit self, line: Str) -> Move {
+  var page = Page()
+  @hear(line, edit page)
 }
 
-test "when she's prickly, it's the rude remark that she quotes" {
-  var night = night_after(["you are so bossy", "you are so clever", "sleep"], seed: 1)
-  expect night.say("kite").contains("‘you are so bossy’")
-}
+// Every way of getting to a story, and of letting the stain darken.
+type Prompt = kite | mango | more | xyzzy | yes | wait | sleep
 
-test "she brings up an opinion of a story when she tells more of it" {
-  var night = night_after(["peacock", "the peacock looks like a chicken", "sleep"], seed: 1)
-  expect night.say("peacock").contains("‘the peacock looks like a chicken’. Well, see what")
-}
+// --- Her requests and her needs ---
 
-test "any topic that she offers can be asked for in her own words" {
-  topics = Motif.all.map(motif => Topic.motif(motif))
-    + Man.all.map(man => Topic.man(man))
-    + Chat.all.map(chat => Topic.chat(chat))
-  for topic in topics {
-    expect intent.understand(Sentence(title(topic))) == :ask(topic)
-  }
-}
-
-test "small talk gets franker too" {
-  var night = new_night()
-  expect night.say("how are you?").contains("Perfectly calm")
-  expect night.say("go on").contains("said all I can")
-  _ = night.say("sleep")
-  expect night.say("how are you?").contains("a bit frightened")
-}
-
-test "whatever she offers, a yes gets something new, even when she's prickly" {
-  var night = night_after(["sleep"], seed: 1)
-  for _ in 0..each(1..=14) { _ = night.say("xyzzy") }
-  _ = night.say("yes")
-  expect night.now == 130
-}
+const requests: [Duty] = [:no_hints, :stay_awake, :visit]
 
 // A night on which she has just asked for this promise.
 fn asked_for(duty: Duty) -> Night {
@@ -119,7 +61,13 @@ fn asked_for(duty: Duty) -> Night {
   night
 }
 
-const requests: [Duty] = [:no_hints, :stay_awake, :visit]
+// A night on which one reply has just asked for the promise about hints, and then for her tea.
+fn asked_for_both() -> Night {
+  var night = new_night(7)
+  asked = night.play(["mango", "how are you?", "the mango was Bunty"])
+  expect asked.contains("Promise you won't") and asked.contains("hold my tea")
+  night
+}
 
 // A night on which she has just asked for this.
 fn needing(need: Need) -> Night {
@@ -137,31 +85,13 @@ table ways_to_give(need: Need) -> List<Str> {
   :shawl => ["get the shawl", "wrap you up", "put the shawl round your shoulders"]
 }
 
-test "a yes to a topic gets the topic, even while she needs something" {
-  var night = needing(:tea)
-  _ = night.say("xyzzy")
-  expect night.say("yes, the peacock").contains(night.passage(:peacock, :pale))
-}
+// --- When she can't follow ---
 
-// Every way of getting to a story, and of letting the stain darken.
-type Prompt = kite | mango | more | xyzzy | yes | wait | sleep
-
-test "however I ask, a story's passages come out once each and in order" (
-  seed: Int,
-  prompts: List<Prompt>,
-) {
-  var night = new_night(seed), replies = ""
-  for prompt in prompts {
-    if night.stain() != :dark { replies.add(night.say(prompt.name)) }
-  }
-
-  while night.stain() != :dark { _ = night.say("sleep") }
-  for motif in [Motif.kite, :mango] {
-    for _ in 0..2 { replies.add(night.say(motif.name)) }
-    passages = Stain.all.map(stain => night.passage(motif, stain))
-    expect passages.all(passage => replies.count(passage) == 1)
-    expect passages.map(passage => replies.cut_text(passage).0.size).is_sorted()
-  }
+test "when she can't follow she offers a new topic, and yes takes her up on it" {
+  var night = night_after(["peacock"], seed: 1)
+  expect night.say(each("", "xyzzy", "!!!")).contains("Shall I tell you about the mango?")
+  expect night.now == 10
+  expect night.say("yes").contains(night.passage(:mango, :pale))
 }
 
 test "at any time of night, a line that she can't follow is free, and gets the topic that she awaits" (
@@ -178,9 +108,33 @@ test "at any time of night, a line that she can't follow is free, and gets the t
   }
 }
 
+test "any topic that she offers can be asked for in her own words" {
+  topics = Motif.all.map(motif => Topic.motif(motif))
+    + Man.all.map(man => Topic.man(man))
+    + Chat.all.map(chat => Topic.chat(chat))
+  for topic in topics {
+    expect intent.understand(Sentence(title(topic))) == :ask(topic)
+  }
+}
+
+test "whatever she offers, a yes gets something new, even when she's prickly" {
+  var night = night_after(["sleep"], seed: 1)
+  for _ in 0..each(1..=14) { _ = night.say("xyzzy") }
+  _ = night.say("yes")
+  expect night.now == 130
+}
+
+// --- Taking her up on a topic ---
+
 test "yes, thanks takes her up on a topic" {
   var night = night_after(["xyzzy"], seed: 1)
   expect night.say("yes, thanks").contains(night.passage(:peacock, :pale))
+}
+
+test "a yes to a topic gets the topic, even while she needs something" {
+  var night = needing(:tea)
+  _ = night.say("xyzzy")
+  expect night.say("yes, the peacock").contains(night.passage(:peacock, :pale))
 }
 
 test "sure, that would be lovely takes her up on a topic" {
@@ -262,17 +216,4 @@ test "a yes that praises her hair gets the topic, even while her hair needs pinn
   _ = night.say("xyzzy")
   expect night.meaning_of(Sentence("sure your hair is gorgeous")) == :yes
   expect night.meaning_of(Sentence("sure, you look lovely, let me pin your hair")) == :care(:hair)
-}
-
-fn Night.make_move(edit self, line: Str) -> Move {
-  var page = Page()
-  @hear(line, edit page)
-}
-
-// A night on which one reply has just asked for the promise about hints, and then for her tea.
-fn asked_for_both() -> Night {
-  var night = new_night(7)
-  asked = night.play(["mango", "how are you?", "the mango was Bunty"])
-  expect asked.contains("Promise you won't") and asked.contains("hold my tea")
-  night
 }
