@@ -440,3 +440,21 @@ test "refusing to promise isn't refusing her tea" {
   var night = asked_for_both()
   expect night.say("I can't promise").contains("that's honest") and night.need == :tea
 }
+
+test "let me help him refuses the promise and not her tea, and here you go is only her tea" {
+  var game = game_after(["mango", "how are you?", "the mango was Bunty"])
+  expect screen(edit game, "let me help him")
+    == (
+      "“Well, that's honest,” she says, after a moment. “I'd have preferred a lie.”",
+      "[ 12:20 am | pale orange | _ _ _ _ T | prickly | wants tea ]",
+    )
+  expect say(edit game, "promises") == "“You haven't promised me a thing. I've noticed.”"
+  expect say(edit game, "oops") == taken_back
+  expect screen(edit game, "here you go")
+    == (
+      "You hold the cup and tip it by degrees. She drinks like a heron. “Oh, that's better.”",
+      "[ 12:25 am | pale orange | _ _ _ _ T | giddy ]",
+    )
+  expect say(edit game, "promises") == "“You haven't promised me a thing. I've noticed.”"
+  expect say(edit game, "quit").starts_with("You slip away.")
+}

@@ -155,3 +155,44 @@ test "of three promises not to tell, a hint breaks the one about the letters" {
       + "At 12:10 you said ‘I won't tell him where the letters are’. Broken."
   )
 }
+
+test "a sly hint keeps my promise technically, even if I go on to name the same picture" {
+  var game = at_breakfast(["I won't help him"])
+  expect say(edit game, "help").starts_with("He wants a hint, and she's listening.")
+  expect say(edit game, "Rajat").starts_with("Meher yawns enormously.")
+  expect say(edit game, "ok") == "“Bless you,” he breathes. “Well? Which picture?”"
+  expect say(edit game, "kite, moon")
+    == "“Slower,” he pleads. “One at a time. I've had no sleep either.”"
+  expect say(edit game, "pass the samosa")
+    .contains("his eyes slide to the peacock. “J!” he shouts.")
+  expect say(edit game, "the peacock").starts_with("“I've got that one,” he says piteously.")
+  finale = say(edit game, "not the mango")
+  expect finale.contains("presses your foot under the table. Thanks to you he has 1 letter,")
+  expect finale.contains("At 12:00 you said ‘I won't help him’. Kept. Technically.")
+}
+
+test "good company is let off with her leave, and she keeps my kind word" {
+  var game = game_after(["I won't help him", "wait", "hold her tea", "wait", "wait"])
+  _ = play(edit game, ["scratch her nose", "wait", "wait", "wait", "dab the lemon", "wait"])
+  _ = play(edit game, ["don't cry", "wait", "pin her hair", "sleep", "sleep"])
+  expect say(edit game, "may I tell him?").ends_with("“Go on, then. I'm about to go deaf.”")
+  expect say(edit game, "try the mango").contains("Meher studies the parrots, and hears nothing.")
+  expect play(edit game, ["no", "no"]).contains(one_line("""
+    At 12:00 you said ‘I won't help him’. I let you off that one.
+    “And another thing. At 2:40 you said ‘don't cry’. I'm keeping that too.”
+    “Not one letter did you find. You and he will get on beautifully.” She pushes back her sleeve.
+    """))
+}
+
+test "she thanks me for asking about the little things, even when I've broken my word" {
+  var game = game_after(["I'll help him", "bicycle", "the post office", "the sandal"], seed: 6)
+  _ = play(edit game, ["hold her tea", "the guava man", "kite", "the string", "the dance"])
+  _ = play(edit game, ["the nine years", "peacock", "the samosa", "scratch her nose"])
+  _ = play(edit game, ["the newspaper", "the crying", "train", "the suitcase"])
+  expect play(edit game, ["sleep", "sleep", "sleep", "no", "no", "no"]).contains(one_line("""
+    At 12:00 you said ‘I'll help him’. Broken.
+    “Not one letter did you find. You and he will get on beautifully.”
+    “And thank you for asking about the little things. That's where I keep it all.”
+    “You were a shocking nurse, and I'd have nobody else,” she says.
+    """))
+}

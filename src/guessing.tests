@@ -1,5 +1,5 @@
 // Guessing who is in a story. How a guess may be worded is tested with the code that reads it.
-import ./playing { game_after, say, screen, taken_back }
+import ./playing { game_after, play, say, screen, taken_back }
 import ./secret as secrets
 
 // --- Right and wrong guesses ---
@@ -42,6 +42,18 @@ test "she won't take a guess at a story that she hasn't told" {
   var night = new_night()
   expect night.say("{each(Motif.all).name} is Bunty").contains("haven't even heard")
   expect night.puzzle.spelling() == "_ _ _ _ _" and night.now == 0
+}
+
+test "a guess needs a story, a wrong one isn't taken twice, and the notes keep it" {
+  var game = game_after([])
+  expect say(edit game, "was it Bunty?") == "“In which one? Say the picture. I can't point.”"
+  expect play(edit game, ["bicycle", "it was Bunty"]).ends_with("no more guessing until 12:35.”")
+  expect play(edit game, ["wait", "hold her tea", "it was Bunty"])
+    == "“It wasn't Bunty the last time you asked, either.”"
+  expect say(edit game, "it was Papa").starts_with("“Papa? In the bicycle? No! Twenty years")
+  expect say(edit game, "it was Golu")
+    == "“I said no more guessing until 1:25. Ask me something instead.”"
+  expect say(edit game, "notes").contains("bicycle inky cuff, not Bunty, not Papa kite")
 }
 
 // --- Lines that are heard as a guess ---
@@ -157,4 +169,19 @@ test "a habit is traced only to the men whose habits she has told" {
   expect night.say(habit.label).contains("Noticed that, did you?")
   _ = night.say("papa")
   expect night.say(habit.label).contains("That sounds like Papa. From what")
+}
+
+test "her mood decides how much of Bunty she tells, and a habit is traced to all who have it" {
+  var game = game_after([])
+  expect say(edit game, "who carries chalk?").starts_with("“Noticed that, did you?")
+  expect say(edit game, "Bunty").ends_with("on a wall. And there's more, if you ask.”")
+  expect play(edit game, ["you idiot", "Bunty"])
+    == "“I don't feel like discussing him. You might try being nice to me first.”"
+  expect play(edit game, ["what's Golu like?", "who carries chalk?"])
+    == "“That sounds like Bunty, or Golu. From what I've told you so far, anyway.”"
+  expect play(edit game, ["hold her tea", "you look lovely", "Bunty"])
+    .starts_with("“What else about Bunty? Oh, yes. When he's rattled he hums,")
+  expect say(edit game, "Bunty") == "“I've told you. Bunty: chalk, hums, inky cuff. Keep up.”"
+  expect say(edit game, "notes")
+    .contains("Bunty chalk, hums, inky cuff Golu chalk, tugs his ear, inky cuff Papa ? Nanaji ?")
 }

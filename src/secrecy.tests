@@ -118,3 +118,21 @@ test "she offers a topic, for free, after a word that happens to fit his name" {
   _ = night.say("one carat")
   expect night.awaited is [:topic(_)] and night.now == before
 }
+
+test "with three letters she tells his name from others, and with five I say it aloud" {
+  var game = game_after(["mango", "it was Bunty", "yes", "kite", "it was Bunty", "hold her tea"])
+  expect play(edit game, ["peacock", "it was Bunty", "is it Rohit?"])
+    == "“Who's he? He sounds nice. Is it too late?”"
+  expect screen(edit game, "hojat")
+    == (
+      "“Was that meant to be a name? Who's he? He sounds nice.” “Shall I tell you about the bicycle?”",
+      "[ 1:00 am | pale orange | _ _ J A T | giddy ]",
+    )
+  expect say(edit game, "Rajat").starts_with("“I couldn't possibly say,” she says, glowing")
+  expect play(edit game, ["umbrella", "it was Bunty", "moon", "it was Bunty"])
+    .contains("That's all five. You say it aloud, since she can't: RAJAT.")
+  expect play(edit game, ["sleep", "sleep", "sleep", "Rajat"])
+    == "“I know what my name is,” he says. “I need to know where it is.”"
+  expect play(edit game, ["no", "no", "no"])
+    .contains("I asked you not to help him, and you said ‘yes’. Kept. “And you found all five.")
+}
