@@ -1,4 +1,6 @@
 // Works out what the player means by a line.
+part care_words, name_words, sleep_words
+
 import ./cast { Habit, Man }
 import ./chats { Chat }
 import ./guess_words
@@ -201,38 +203,6 @@ pub fn command(said: Sentence) -> Intent? {
 // This isn't one of `command`'s, since breakfast has no such command.
 pub fn is_oops(said: Sentence) -> Bool { said.is_just("oops, undo") }
 
-const name_words = "his name, the name, real name, is name, he called, he is called"
-
-// What may stand beside a name when it's said to be his.
-const linking = """
-  by any chance, has to, i think, i guess, i bet, is, was, it, be, must, might, could, would, not,
-  really, actually, maybe, perhaps, possibly, probably, surely, definitely, certainly, obviously,
-  something like, just, also, spelled, spelt, mr, or, then, right, meher
-  """
-
-// These are as long as his name, and might stand where it would.
-const not_names = """
-  bunty, short, small, brief, funny, silly, weird, fancy, grand, royal, plain, sweet, awful,
-  usual, known, hindi, there, under, above, below, close, shown, drawn, found, ready, still, again,
-  lucky, aloud, first, later, today, yours, wrong, rhyme, exist, hands, palms, wrist, thumb,
-  henna
-  """
-
-fn naming(said: Sentence, knows_names: Bool) -> Intent? {
-  if knows_names and said.words.first_where(word => secret.is_a_name(word)) is some(name) {
-    return :guess_name(name)
-  }
-
-  if not said.has(name_words) { return none }
-
-  // A try puts forward nothing but names, unlike "is his name on your hands?"
-  offered = said.after(name_words).replacing(linking, "")
-  is_a_try = offered.words.all(word => word.size == secret.name_size)
-    and not offered.has(not_names)
-    and not said.starts("what, where, why, tell, say")
-  if is_a_try and offered.words.last() is some(name) { :guess_name(name) } else { :ask_name }
-}
-
 fn guess(typed: Sentence) -> Intent? {
   if vocabulary.men_named(typed).is_empty() and not typed.has("him") { return none }
   clauses = guess_words.clauses_of(typed)
@@ -253,36 +223,6 @@ pub const handing_over = "here, there you, hold it, hold still"
 
 // These are a yes to what she needs, but they promise nothing.
 const lending_a_hand = "{handing_over}, let me"
-
-// Giving her what she's waiting for outweighs a remark, or a mention of her hands, a picture, a man
-// or another need.
-fn tending(said: Sentence, need: Need?, has_just_asked: Bool) -> Intent? {
-  wanted = try need
-  if promise_words.is_offer(said, wanted) { return :care(wanted) }
-  if promise_words.withholds(said, wanted) { return :no }
-  bare = said.replacing("{vocabulary.yeses}, please, now, so, meher, can you, could you", "")
-  if said.is_question() or bare.starts("tell, describe, show, ask") { return none }
-  is_given = said.clauses().any(
-    clause => attention(clause) is some(:care(_)) and clause.has(vocabulary.need_words(wanted))
-  )
-  if is_given { return :care(wanted) }
-
-  // "Here you go, silly" hands it over, but "here's a hug" is only a remark.
-  if attention(said) is some(reading) and (reading is not :remark(_) or said.starts("here is")) {
-    return none
-  }
-
-  is_yes = said.starts(handing_over)
-    or (has_just_asked and said.starts(vocabulary.yeses) and not is_denial(said))
-  if not is_yes or (subject(said) is none and reply(said) != :yes) { return none }
-
-  // "Yes, on your hands" is an answer, but "ok, let me see your hands" changes the subject.
-  if said.has("tell, describe, show, ask, about, see, hear, try, pick, choose, start with") {
-    return none
-  }
-
-  :care(wanted)
-}
 
 // These are yeses only when they stand alone.
 const go_aheads = "y, please, fine, do, tell me, tell, go ahead, always, deal, i will, i do"
@@ -359,27 +299,6 @@ fn attention(said: Sentence) -> Intent? {
   }
 
   :remark(try tone)
-}
-
-const going_to_sleep = """
-  go to sleep, fall asleep, take a nap, have a nap, i sleep, i doze, i will sleep, i will nap,
-  let me sleep, let us sleep, sleep, doze, nap, snooze, lie down
-  """
-
-const how_long = """
-  {promise_words.resting}, a, an, the, some, few, more, again, off, now, then, please, hour, hours,
-  longer, it is darker, morning, dawn, seven, 2, 4, 7, am, 2am, 4am, 7am, o'clock
-  """
-
-fn rest(said: Sentence) -> Intent? {
-  if said.is_negative() or said.has("you, your") { return none }
-
-  // Sleep costs hours, so a mere mention of it isn't enough.
-  says_no_more = said.replacing("{going_to_sleep}, {how_long}", "").words.is_empty()
-  if said.starts(going_to_sleep) and says_no_more and not said.is_question() { return :sleep }
-  if said.is_just("wait, z, listen, sit, sit quietly, keep quiet") { return :wait }
-  if said.has("wait a, wait for, wait until, listen to the") { return :wait }
-  none
 }
 
 fn reply(said: Sentence) -> Intent? {

@@ -15,11 +15,6 @@ test "short replies and commands" {
   expect read("wait") == :wait and read("take a nap") == :sleep
 }
 
-test "talk of sleep doesn't send the player to sleep" {
-  expect read(each("don't sleep", "you should sleep", "can you sleep like that?", "I got no sleep"))
-    != :sleep
-}
-
 expect read("") == :unclear and read("xyzzy plugh") == :unclear
 
 test "a guess names a man and a story" {
@@ -41,21 +36,6 @@ test "a question, a doubt or a list isn't taken for a guess" {
   expect read(each("Bunty", "is Bunty nice?", "tell me about him")) == :ask(:man(:groom))
   expect read(each("the kite isn't Bunty", "it wasn't him", "that can't be Papa")) == :doubt
   expect read(each("kite and mango are Bunty", "was it Papa or Golu?")) == :guess_several
-}
-
-test "names and habits" {
-  expect read("what's his name?") == :ask_name and read("who hiccups?") == :ask_habit(:hiccups)
-  expect understand(Sentence("Kabir?"), knows_names: true) == :guess_name("kabir")
-  expect read("Kabir?") == :unclear and read("is his name Rahul") == :guess_name("rahul")
-}
-
-test "care and kind words" {
-  expect read(each("hold her tea", "sorry, here's your chai")) == :care(:tea)
-  expect read("scratch your nose") == :care(:nose)
-  expect read(each("your hair is lovely", "isn't it pretty?", "you're not silly"))
-    == :remark(:praise)
-  expect read(each("you look like a scarecrow", "that's not clever")) == :remark(:teasing)
-  expect read("don't cry") == :remark(:comfort) and read("I'm sorry") == :remark(:apology)
 }
 
 test "promises, and what they promise" {
@@ -317,35 +297,11 @@ test "a move or a hedge is still no promise beside one" {
 
 expect read("Sleep? I won't") == :promise(:stay_awake)
 
-table Slumber | text: Str = name {
-  sleep
-  nap
-  doze
-  lie_down    | "lie down"
-  go_to_sleep | "go to sleep"
-  take_a_nap  | "take a nap"
-  i_sleep     | "I sleep"
-}
-
-test "I sleep only if the line says no more than that, and for how long" (slumber: Slumber) {
-  for span in ["", "!", " now", " for a bit", " until four", " till 2", " till morning", " again"] {
-    expect read(slumber.text + span) == :sleep
-  }
-
-  for rest in [
-    "?", "? Me?", " is for the weak", " can wait", " badly on planes", " well", ", Meher",
-  ] {
-    expect read(slumber.text + rest) != :sleep
-  }
-}
-
 test "a hint may be promised or forsworn with no mention of him" {
   expect read("No hints. I'll be good") == :promise(:no_hints)
   expect read("I'll drop a hint") == :promise(:help_him)
   expect read("I'll give you a hint about my news") == :promise(:other)
 }
-
-expect read(each("sleep till 4am", "sleep until it's darker", "sleep a while longer")) == :sleep
 
 test "pointing at a man is a guess, but not pointing at something of his" (man: Man) {
   for opening in ["it was", "is it", "that's", "I guess", "sounds like", "it must be"] {
@@ -454,76 +410,6 @@ test "a promise that only has the words of one about hints is a general promise"
     "I'll keep quiet and not tell him you cried",
   )
   expect read(line) == :promise(:other)
-}
-
-// Five letters each, and no name.
-table Noun | text: Str = name {
-  hands
-  palms
-  wrist
-  cards
-  mango
-  vowel
-  henna
-}
-
-table Quality | text: Str = name {
-  short
-  funny
-  silly
-  fancy
-  hindi
-  there
-}
-
-const his_name: [Str] = ["his name", "the name", "his real name", "Bunty's name"]
-
-test "a question about his name is no try, however it ends" (noun: Noun, quality: Quality) {
-  for frame in [
-    "is # on your $?",
-    "is # in the $",
-    "is # under the $?",
-    "does # start with a $?",
-    "can I find # on the $?",
-    "is # %?",
-    "is # very %?",
-    "is # really %",
-    "is # long or %?",
-    "I bet # is %",
-    "is # hard to spell?",
-    "do you like #, Meher?",
-    "can you say # again?",
-  ] {
-    for subject in his_name {
-      line = frame.replace("#", subject).replace("$", noun.text).replace("%", quality.text)
-      expect (line, read(line)) == (line, :ask_name)
-    }
-  }
-}
-
-test "a name that's put forward as his is a try" {
-  name = each("Sunil", "sunil", "Rahul", "Zzzzz")
-  var lines: List<Text> = ["is he called {name}?", "he is called {name}"]
-  for frame in [
-    "is # $?",
-    "is # really $",
-    "is #, by any chance, $?",
-    "is # spelt $?",
-    "is # Ashok or $?",
-    "I think # is $",
-    "could # be $?",
-    "# must be $",
-    "# is definitely $",
-    "is # something like $?",
-    "#: $",
-    "I know #, it's $!",
-  ] {
-    for subject in his_name { lines.push(frame.replace("#", subject).replace("$", name)) }
-  }
-
-  for line in lines {
-    expect (line, read(line)) == (line, :guess_name(name.lower_ascii()))
-  }
 }
 
 // Ways to point at a man. `#` stands for him.

@@ -1,0 +1,32 @@
+// Tells when a line gives her what she needs, or refuses to.
+part of intent
+
+// Giving her what she's waiting for outweighs a remark, or a mention of her hands, a picture, a man
+// or another need.
+fn tending(said: Sentence, need: Need?, has_just_asked: Bool) -> Intent? {
+  wanted = try need
+  if promise_words.is_offer(said, wanted) { return :care(wanted) }
+  if promise_words.withholds(said, wanted) { return :no }
+  bare = said.replacing("{vocabulary.yeses}, please, now, so, meher, can you, could you", "")
+  if said.is_question() or bare.starts("tell, describe, show, ask") { return none }
+  is_given = said.clauses().any(
+    clause => attention(clause) is some(:care(_)) and clause.has(vocabulary.need_words(wanted))
+  )
+  if is_given { return :care(wanted) }
+
+  // "Here you go, silly" hands it over, but "here's a hug" is only a remark.
+  if attention(said) is some(reading) and (reading is not :remark(_) or said.starts("here is")) {
+    return none
+  }
+
+  is_yes = said.starts(handing_over)
+    or (has_just_asked and said.starts(vocabulary.yeses) and not is_denial(said))
+  if not is_yes or (subject(said) is none and reply(said) != :yes) { return none }
+
+  // "Yes, on your hands" is an answer, but "ok, let me see your hands" changes the subject.
+  if said.has("tell, describe, show, ask, about, see, hear, try, pick, choose, start with") {
+    return none
+  }
+
+  :care(wanted)
+}
