@@ -42,8 +42,7 @@ fn Night.agree(edit self, said: Sentence, awaited: Awaited?, edit page: Page) {
     some(:topic(topic)) => @talk_about(topic, edit page)
     some(:care(need)) => @care(need, edit page)
     // "Let me think" would only do for tea, but "here you go" still gives her what she needs.
-    some(:promise(_)) if @need is none or not said.starts(intent.handing_over) =>
-      @drift(said, edit page)
+    some(:promise(_)) if @need is none or not yes_words.hands_over(said) => @drift(said, edit page)
     _ if @need is some(need) => @care(need, edit page)
     else => @offer_topic(edit page)
   }

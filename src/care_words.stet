@@ -7,7 +7,7 @@ fn tending(said: Sentence, need: Need?, has_just_asked: Bool) -> Intent? {
   wanted = try need
   if promise_words.is_offer(said, wanted) { return :care(wanted) }
   if promise_words.withholds(said, wanted) { return :no }
-  bare = said.replacing("{vocabulary.yeses}, please, now, so, meher, can you, could you", "")
+  bare = said.replacing("{yes_words.plain}, please, now, so, meher, can you, could you", "")
   if said.is_question() or bare.starts("tell, describe, show, ask") { return none }
   is_given = said.clauses().any(
     clause => attention(clause) is some(:care(_)) and clause.has(vocabulary.need_words(wanted))
@@ -19,8 +19,7 @@ fn tending(said: Sentence, need: Need?, has_just_asked: Bool) -> Intent? {
     return none
   }
 
-  is_yes = said.starts(handing_over)
-    or (has_just_asked and said.starts(vocabulary.yeses) and not is_denial(said))
+  is_yes = yes_words.is_yes_to_care(said, has_just_asked)
   if not is_yes or (subject(said) is none and reply(said) != :yes) { return none }
 
   // "Yes, on your hands" is an answer, but "ok, let me see your hands" changes the subject.

@@ -1,11 +1,11 @@
 // Works out what the player means by a line at breakfast.
-import ./intent
 import ./motifs { Motif }
 import ./promise_words
 import ./secret
 import ./sentence { Sentence }
 import ./things { Thing }
 import ./vocabulary
+import ./yes_words
 
 pub type Move =
   | point(Motif)
@@ -56,11 +56,11 @@ pub fn heard(line: Str) -> Sentence { Sentence(line).without(vocabulary.musing) 
 pub fn understand(said: Sentence, answered: [Thing] = [], knows_names: Bool = false) -> Move {
   if said.clauses().any(clause => asks_leave(clause)) { return :ask_leave }
   if names_a_picture(said) { return open_hint(said) }
-  is_refusal = said.has("{refusals}, {send_offs}") or intent.is_denial(said)
+  is_refusal = said.has("{refusals}, {send_offs}") or yes_words.is_of_course_not(said)
   if is_refusal and not is_table_talk(said) { return :refuse }
   if vocabulary.motifs_alluded_to(said).first() is some(motif) { return :allude(motif) }
   if knows_names and said.words.any(word => secret.is_a_name(word)) { return :say_name }
-  if said.starts("{vocabulary.yeses}, fine") { return :agree }
+  if yes_words.is_yes_to_him(said) { return :agree }
   if said.is_negative() or said.has("no, nope, sorry, shrug, wait, sleep") { return :refuse }
   if said.has("meher, ask her") { return :ask_leave }
   if promise_words.is_promise(said) { return :unclear }

@@ -141,7 +141,7 @@ test "table talk is a sly hint, unless it's about telling him" (motif: Motif) {
 }
 
 test "every yes agrees, and its denial refuses" {
-  for yes in vocabulary.yeses.split(',') { expect read(yes) == :agree }
+  for yes in yes_words.plain.split(',') { expect read(yes) == :agree }
   expect read("{each("of course", "absolutely", "definitely", "certainly")} not") == :refuse
 }
 

@@ -1,5 +1,5 @@
 // Works out what the player means by a line.
-part care_words, name_words, sleep_words
+part answer_words, care_words, name_words, sleep_words
 
 import ./cast { Habit, Man }
 import ./chats { Chat }
@@ -13,6 +13,7 @@ import ./secret
 import ./sentence { Sentence }
 import ./things { Thing }
 import ./vocabulary
+import ./yes_words
 
 pub type Topic = motif(Motif) | man(Man) | chat(Chat) | thing(Thing)
 
@@ -63,14 +64,14 @@ pub fn understand(
     else (if said.is_just("things") { Intent.things } else { none })
     else naming(said, knows_names)
     else guess(said)
-    else (if has_just_offered and is_glad_yes(said) { Intent.yes } else { none })
+    else (if has_just_offered and accepts_topic_with_praise(said) { Intent.yes } else { none })
     else tending(said, need, has_just_asked)
     else (if requested.has(:no_hints) and is_plea_for_him(said) { Intent.no } else { none })
     else conversation(said)
 }
 
 fn conversation(said: Sentence) -> Intent {
-  polite_reply(said)
+  polite_answer(said)
     else opinion(said)
     else subject(said)
     else rest(said)
@@ -86,7 +87,7 @@ pub fn outranks_things(said: Sentence, meaning: Intent, need: Need?, has_just_as
     :guess(_, _) | :guess_several | :guess_name(_) | :doubt => true
     :remark(_) => not wants_to_know(said)
     :no => promise_words.is_refusal(said)
-    :yes => has_just_asked or (need is not none and said.starts(handing_over))
+    :yes => has_just_asked or (need is not none and yes_words.hands_over(said))
     else => false
   }
 }
@@ -119,59 +120,10 @@ pub fn is_real_question(said: Sentence) -> Bool {
   }
 }
 
-// These are yeses at the start of an answer to her request, but not at the start of every line.
-const assents = "no problem, no worries, got it, fine, deal, always"
-
-// "Of course not" is one, but "of course, not a problem" is a yes.
-pub fn is_denial(said: Sentence) -> Bool {
-  denials = "of course not, absolutely not, definitely not, certainly not"
-  said.starts(denials) and said.has_unbroken(denials)
-}
-
-// Whether a line agrees to the promise that she has just asked for. How it begins outweighs its
-// `meaning`, unless it states a promise of its own or refuses to make one.
-pub fn agrees(said: Sentence, meaning: Intent, duty: Duty) -> Bool {
-  if meaning is :promise(stated) {
-    // "Of course not, I'll keep you company" agrees just when "of course not" does.
-    if stated == :other and is_denial(said) and assents_to(said, meaning, duty) { return true }
-    return promise_words.leaves_it_open(said, stated) and promise_words.echoes(said, duty)
-  }
-
-  // "Let me think" agrees to nothing, though what follows it may.
-  if not said.starts(vocabulary.musing) { return assents_to(said, meaning, duty) }
-  remainder = said.without(vocabulary.musing)
-  assents_to(remainder, understand(remainder), duty)
-}
-
-fn assents_to(said: Sentence, meaning: Intent, duty: Duty) -> Bool {
-  if promise_words.is_refusal(said) { return false }
-  if said.starts("i will") and promise_words.echoes(said, duty) { return true }
-  if is_denial(said) { return duty.is_to_refrain() }
-  if said.starts(vocabulary.yeses) or said.starts(assents) { return true }
-  if meaning == :yes and not said.starts(lending_a_hand) { return true }
-  if meaning == :will_not { return duty.is_to_refrain() }
-  silence = "{promise_words.no_hints}, not a word, lips are sealed"
-  duty == :no_hints
-    and said.clauses()
-      .any(clause => clause.has_unbroken(silence) and not clause.has_question_mark())
-    and (said.starts("no") or not said.is_question())
-}
-
-fn is_plea_for_him(said: Sentence) -> Bool {
-  promise_words.asks_to_help(said) and not begins_with_yes(said)
-}
-
-fn begins_with_yes(said: Sentence) -> Bool {
-  answer = if said.starts(vocabulary.musing) { said.without(vocabulary.musing) } else { said }
-  answer.starts("{vocabulary.yeses}, {assents}")
-    and not is_denial(answer)
-    and not promise_words.is_refusal(answer)
-}
-
 fn promise(said: Sentence, need: Need?, awaits_promise: Bool) -> Intent? {
   if promise_words.is_promise(said, need) {
     stated = promise_words.duty_stated(said)
-    is_answer = awaits_promise and stated == :other and begins_with_yes(said)
+    is_answer = awaits_promise and stated == :other and grants_request_first(said)
     return if is_answer { :yes } else { :promise(stated) }
   }
 
@@ -219,46 +171,6 @@ fn guess(typed: Sentence) -> Intent? {
   if guess_words.is_taken_back(clauses) { :doubt } else { :guess(motifs.first(), men[0]) }
 }
 
-pub const handing_over = "here, there you, hold it, hold still"
-
-// These are a yes to what she needs, but they promise nothing.
-const lending_a_hand = "{handing_over}, let me"
-
-// These are yeses only when they stand alone.
-const go_aheads = "y, please, fine, do, tell me, tell, go ahead, always, deal, i will, i do"
-
-const demurs = "no, nope, nah, but, later, another time, instead, would rather"
-
-// Whether the line begins with a yes and only adds praise, as "sure, that would be lovely" does.
-fn is_glad_yes(said: Sentence) -> Bool {
-  clauses = said.clauses()
-  opening = clauses.first() else return false
-  is_yes = opening.starts(vocabulary.yeses) or opening.is_just(go_aheads)
-  if not is_yes or is_denial(said) or said.replacing(assents, "").has(demurs) { return false }
-  readings = clauses.map(clause => added_to_yes(clause))
-  readings.has(:remark(:praise))
-    and readings.all(reading => reading is :remark(:praise) | :yes | :ask_more | :unclear)
-}
-
-fn added_to_yes(clause: Sentence) -> Intent {
-  added = if clause.starts(vocabulary.yeses) {
-    clause.replacing(vocabulary.yeses, "")
-  } else {
-    clause
-  }
-
-  reading = conversation(added)
-
-  // "Your hands are lovely" doesn't ask to see them.
-  if reading == :look and vocabulary.tone_of(added) == :praise { :remark(:praise) } else { reading }
-}
-
-// "No thanks" is an answer, and not a compliment.
-fn polite_reply(said: Sentence) -> Intent? {
-  short = said.replacing("thanks, thank you, please", "")
-  if short.is_just("{vocabulary.yeses}, no") { reply(short) } else { none }
-}
-
 // "The peacock looks like a chicken" is a remark, and not a request for its story.
 fn opinion(said: Sentence) -> Intent? {
   is_statement = said.starts("what a, what an, sorry, i am sorry")
@@ -301,6 +213,7 @@ fn attention(said: Sentence) -> Intent? {
   :remark(try tone)
 }
 
+// The short lines that only make sense as a reply to what she has just said.
 fn reply(said: Sentence) -> Intent? {
   if said.starts("hello, hi, hey, namaste, good evening, good morning") { return :greet }
   if said.starts("who, but who, so who") and not said.has("you") { return :ask_who }
@@ -313,9 +226,5 @@ fn reply(said: Sentence) -> Intent? {
     return :ask_more
   }
 
-  if said.starts("{lending_a_hand}, no problem, no worries, got it") { return :yes }
-  if is_denial(said) { return :will_not }
-  if said.starts("no, nope, nah, not now, not yet, i can not, i would rather not") { return :no }
-  if said.starts(vocabulary.yeses) or said.is_just(go_aheads) { return :yes }
-  none
+  yes_or_no(said)
 }

@@ -60,12 +60,6 @@ test "the player's own news isn't taken for an insult, nor a friendly no for a r
 expect read("what's on your left thumb?") == :ask(:motif(:umbrella))
 expect read(each("do you love him?", "do you love Bunty?")) == :ask(:chat(:love))
 
-test "the firmer yeses, and their denials" {
-  yes = each("of course", "absolutely", "definitely", "certainly")
-  expect read(yes) == :yes and read("{yes}, not a problem") == :yes
-  expect read("{yes} not") == :will_not and read("{yes} lovely") == :remark(:praise)
-}
-
 // What she calls the man, taken from her own summary of the story.
 fn called_in(motif: Motif) -> Text {
   recap = stories.story(motif).recap.lower_ascii()

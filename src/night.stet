@@ -23,6 +23,7 @@ import ./tellings
 import ./things { Thing }
 import ./vocabulary
 import ./voice { Voice }
+import ./yes_words
 
 // What things cost, in minutes. Anything that tells the player nothing new is free.
 const story_minutes = 10

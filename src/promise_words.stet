@@ -3,6 +3,7 @@ import ./memory { Duty }
 import ./needs { Need }
 import ./sentence { Sentence }
 import ./vocabulary
+import ./yes_words
 
 const oaths = "promise, swear, vow, my word, cross my heart"
 
@@ -107,7 +108,7 @@ fn says_only(said: Sentence, key: Str, others: Str) -> Bool {
 }
 
 const small_words = """
-  do not worry, no problem, {vocabulary.yeses}, i will, we will, i am going to, i think, oh, sorry,
+  do not worry, no problem, {yes_words.plain}, i will, we will, i am going to, i think, oh, sorry,
   well, then, now, next, first, just, please, here, meher, the, a, some, one, of, it, that, your, her
   """
 

@@ -5,14 +5,11 @@ import ./moods { Tone }
 import ./motifs { Motif }
 import ./needs { Need }
 import ./sentence { Sentence }
-
-pub const yeses = """
-  yes, yeah, yep, yup, sure, ok, okay, of course, all right, alright, haan, absolutely, definitely,
-  certainly
-  """
+import ./yes_words
 
 // These may come before a question, and add nothing to it.
-pub const lead_ins = "{yeses}, and, so, but, well, oh, now, then, wait, hey, please, meher"
+pub const lead_ins =
+  "{yes_words.plain}, and, so, but, well, oh, now, then, wait, hey, please, meher"
 
 // These only play for time.
 pub const musing = "let me think, let me see, let me just think, let me just see"
