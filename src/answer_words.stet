@@ -1,6 +1,33 @@
 // Tells when a line answers one of her questions. yes_words.stet has the words that count as a yes.
 part of intent
 
+pub fn asks_for_care(awaited: [Awaited]) -> Bool { awaited.any(asked => asked is :care(_)) }
+
+fn latest_request(awaited: [Awaited]) -> Duty? {
+  :promise(duty) = try awaited.last_where(asked => asked is :promise(_)) else return none
+  duty
+}
+
+// A yes or a no answers her last question, unless its words are about something else. A no that
+// turns down a promise answers her request for it. A yes that hands something over, and makes no
+// promise, gives her what she needs even if she has gone on to ask for one.
+fn aimed(said: Sentence, meaning: Intent, need: Need?, awaited: [Awaited]) -> Intent {
+  match meaning {
+    :no if latest_request(awaited) is some(duty) and promise_words.is_objection(said) =>
+      :refuse_promise(duty)
+    :yes
+      if need is some(wanted)
+        and awaited.last() is some(:promise(_))
+        and only_hands_over(said, awaited) => :care(wanted)
+    else => meaning
+  }
+}
+
+fn only_hands_over(said: Sentence, awaited: [Awaited]) -> Bool {
+  yes_words.hands_over(said)
+    and not awaited.any(asked => asked is :promise(duty) and assents_to(said, :yes, duty))
+}
+
 // Whether a line agrees to the promise that she has just asked for. How it begins outweighs its
 // `meaning`, unless it states a promise of its own or refuses to make one.
 pub fn agrees(said: Sentence, meaning: Intent, duty: Duty) -> Bool {

@@ -35,15 +35,15 @@ fn Night.take_answer(edit self, words: Str, duties: [Duty], edit page: Page) {
   @pass(word_minutes, edit page)
 }
 
+// A yes that makes no promise. `awaited` is her last question.
 fn Night.agree(edit self, said: Sentence, awaited: Awaited?, edit page: Page) {
   proved require if awaited is some(:topic(topic)) { @may_discuss(topic) }
 
   match awaited {
     some(:topic(topic)) => @talk_about(topic, edit page)
     some(:care(need)) => @care(need, edit page)
-    // "Let me think" would only do for tea, but "here you go" still gives her what she needs.
-    some(:promise(_)) if @need is none or not yes_words.hands_over(said) => @drift(said, edit page)
-    _ if @need is some(need) => @care(need, edit page)
+    some(:promise(_)) => @drift(said, edit page)  // It didn't give my word, so it was no answer.
+    none if @need is some(need) => @care(need, edit page)
     else => @offer_topic(edit page)
   }
 }

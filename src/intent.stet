@@ -17,6 +17,9 @@ import ./yes_words
 
 pub type Topic = motif(Motif) | man(Man) | chat(Chat) | thing(Thing)
 
+// What she has just asked, which a yes or a no would answer.
+pub type Awaited = topic(Topic) | care(Need) | promise(Duty)
+
 pub type Intent =
   | help
   | quit
@@ -37,37 +40,36 @@ pub type Intent =
   | promise(Duty?)  // with no duty, it's a bare "I promise"
   | ask_promises
   | greet
-  | yes
-  | no
+  | yes  // to her last question, and to any request for a promise that it `agrees` to
+  | no  // to her last question
+  | refuse_promise(Duty)  // a no to that request, whatever she has asked since
   | will_not  // which agrees if she has asked the player not to do something
   | wait
   | sleep
   | unclear
 
-// The first reading that fits wins. `need` is what she's waiting for, and `has_just_asked` is
-// whether a yes would answer her request for it. `has_just_offered` is whether a yes would take her
-// up on a topic, and `requested` is the promises that it would make. `knows_names` is whether she
-// may let on which names he could have.
+// The first reading that fits wins. `need` is what she's waiting for, and `awaited` is what her
+// last reply asked, in order. `knows_names` is whether she may let on which names he could have.
 pub fn understand(
   said: Sentence,
   need: Need? = none,
-  has_just_asked: Bool = false,
-  has_just_offered: Bool = false,
-  requested: [Duty] = [],
+  awaited: [Awaited] = [],
   knows_names: Bool = false,
 ) -> Intent {
   claim result is not :ask(:thing(_))  // Only the night knows which things she has told.
 
-  promise(said, need, awaits_promise: not requested.is_empty())
+  has_just_offered = awaited.last() is some(:topic(_))
+  meaning = promise(said, need, awaits_promise: latest_request(awaited) is not none)
     else command(said)
     // Breakfast has no such command.
     else (if said.is_just("things") { Intent.things } else { none })
     else naming(said, knows_names)
     else guess(said)
     else (if has_just_offered and accepts_topic_with_praise(said) { Intent.yes } else { none })
-    else tending(said, need, has_just_asked)
-    else (if requested.has(:no_hints) and is_plea_for_him(said) { Intent.no } else { none })
+    else tending(said, need, has_just_asked: asks_for_care(awaited))
+    else (if awaited.has(:promise(:no_hints)) and is_plea_for_him(said) { Intent.no } else { none })
     else conversation(said)
+  aimed(said, meaning, need, awaited)
 }
 
 fn conversation(said: Sentence) -> Intent {
@@ -86,7 +88,7 @@ pub fn outranks_things(said: Sentence, meaning: Intent, need: Need?, has_just_as
     :promise(_) | :ask_promises | :care(_) => true
     :guess(_, _) | :guess_several | :guess_name(_) | :doubt => true
     :remark(_) => not wants_to_know(said)
-    :no => promise_words.is_refusal(said)
+    :no | :refuse_promise(_) => promise_words.is_refusal(said)
     :yes => has_just_asked or (need is not none and yes_words.hands_over(said))
     else => false
   }

@@ -6,7 +6,7 @@ import ./cast { Habit, Man }
 import ./chats { Chat }
 import ./clock { Minute, Stain, breakfast_time }
 import ./house { Event }
-import ./intent { Intent, Topic }
+import ./intent { Awaited, Intent, Topic }
 import ./memory { Duty, Flavor, Memory, Promise, Remark }
 import ./moods { Mood, Tone }
 import ./motifs { Motif }
@@ -23,14 +23,10 @@ import ./tellings
 import ./things { Thing }
 import ./vocabulary
 import ./voice { Voice }
-import ./yes_words
 
 // What things cost, in minutes. Anything that tells the player nothing new is free.
 const story_minutes = 10
 const word_minutes = 5
-
-// What she has just asked, which a "yes" or a "no" would answer.
-type Awaited = topic(Topic) | care(Need) | promise(Duty)
 
 // A promise that she has asked for, and the time on the status line after she did.
 data Request { duty: Duty, at: Minute }
@@ -124,18 +120,17 @@ pub fn Night.status(self) -> Text {
 fn Night.meaning_of(self, said: Sentence) -> Intent {
   claim if result is :ask(topic) { @may_discuss(topic) }
 
-  usual = intent.understand(
-    said,
-    @need,
-    has_just_asked: @has_just_asked_for_care(),
-    has_just_offered: @awaited.last() is some(:topic(_)),
-    requested: Duty.all.filter(duty => @awaited.has(:promise(duty))),
-    knows_names: @puzzle.letters_found() >= letters_before_naming,
-  )
+  // A no to her request for a promise is always heard as refusing that promise.
+  claim if result == :no and (any asked in @awaited { asked is :promise(_) }) {
+    not promise_words.is_objection(said)
+  }
+
+  knows_names = @puzzle.letters_found() >= letters_before_naming
+  usual = intent.understand(said, @need, @awaited, knows_names)
   if @thing_asked_about(said, usual) is some(thing) { :ask(:thing(thing)) } else { usual }
 }
 
-fn Night.has_just_asked_for_care(self) -> Bool { @awaited.any(asked => asked is :care(_)) }
+fn Night.has_just_asked_for_care(self) -> Bool { intent.asks_for_care(@awaited) }
 
 pub fn Night.hear(edit self, line: Str, edit page: Page) -> Move {
   // She reads the line, responds once, and does nothing else. So the claims on `respond` hold here.

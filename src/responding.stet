@@ -84,10 +84,7 @@ fn Night.respond(
   }
 
   // A no to her request for a promise is nothing against what she needs, or against me.
-  claim if meaning == :no
-      and agreed.is_empty()
-      and promise_words.is_objection(said)
-      and (any asked in old @awaited { asked is :promise(_) }) {
+  claim if meaning is :refuse_promise(_) and agreed.is_empty() {
     @goodwill == old @goodwill and @need == old @need
   }
 
@@ -187,7 +184,6 @@ fn Night.respond(
 
   // A glance at her hands or the notes leaves her question open.
   awaited = @awaited.last()
-  last_request = @awaited.last_where(asked => asked is :promise(_))
   if meaning is not :look | :notes | :things | :ask_promises { @awaited.clear() }
   match meaning {
     :help | :quit => {}  // These are the game's to answer.
@@ -213,8 +209,7 @@ fn Night.respond(
     :promise(duty) => @take_promise(line, duty, edit page)
     :ask_promises => notes.add_promises(edit page, @memory)
     :yes => @agree(said, awaited, edit page)
-    :no if last_request is some(:promise(duty)) and promise_words.is_objection(said) =>
-      @refuse_promise(duty, edit page)
+    :refuse_promise(duty) => @refuse_promise(duty, edit page)
     :no | :will_not => @decline(awaited, edit page)
     :wait => @wait(edit page)
     :sleep => @sleep(edit page)
