@@ -89,7 +89,7 @@ fn tells_his_deed(rest: Sentence) -> Bool {
 }
 
 // A word that isn't listed leaves room for doubt, and so makes the clause only talk.
-fn is_small(said: Sentence) -> Bool { said.replacing(small_words, "").words.is_empty() }
+fn is_small(said: Sentence) -> Bool { said.has_only(small_words) }
 
 fn says_only_who(clause: Sentence) -> Bool {
   is_small(clause.up_to(names)) and ends_on_the_man(clause)

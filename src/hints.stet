@@ -93,8 +93,8 @@ fn about_the_picture(said: Sentence) -> List<Sentence> {
   if first.starts("if it, if the, if there, whether, not even") { return [said] }
 
   // What follows "the mango?" is its answer.
-  is_awaiting_answer = first.has_question_mark()
-    and first.replacing("{vocabulary.stories()}, is it, the", "").words.is_empty()
+  is_awaiting_answer =
+    first.has_question_mark() and first.has_only("{vocabulary.stories()}, is it, the")
   clauses[at..].filter(
     clause => is_awaiting_answer or names_a_picture(clause) or clause.is_bare_denial()
   )

@@ -104,7 +104,7 @@ fn is_just_a_move(said: Sentence, need: Need?) -> Bool {
 // Whether the line has one of the key phrases, and nothing else but small words and these others.
 // A word that isn't listed leaves room for doubt, and so makes the line a promise.
 fn says_only(said: Sentence, key: Str, others: Str) -> Bool {
-  said.has(key) and said.replacing("{others}, {key}, {small_words}", "").words.is_empty()
+  said.has(key) and said.has_only("{others}, {key}, {small_words}")
 }
 
 const small_words = """
@@ -324,5 +324,5 @@ fn keeps_only_hints(clause: Sentence) -> Bool {
     listed = "{quarry}, {listed}, {whereabouts}, {vocabulary.pictures()}"
   }
 
-  said.replacing(listed, "").words.is_empty()
+  said.has_only(listed)
 }

@@ -98,6 +98,10 @@ pub fn Sentence.replacing(self, phrases: Str, by: Str) -> Sentence {
   Sentence { spaced: " {words.join(" ")} ", words, typed: @typed }
 }
 
+// Whether the line has no words but these phrases, if it has any. List a phrase before any of its
+// words, as for `replacing`.
+pub fn Sentence.has_only(self, phrases: Str) -> Bool { @replacing(phrases, "").words.is_empty() }
+
 // The line as if a comma had been typed in place of each of these phrases.
 pub fn Sentence.without(self, phrases: Str) -> Sentence {
   if not @has(phrases) { return self }
@@ -185,8 +189,7 @@ const vague_words = """
 
 // Whether a clause can only be denying what's beside it, as "no way" and "I don't think so" are.
 pub fn Sentence.is_bare_denial(self) -> Bool {
-  @is_negative()
-    and @replacing(negatives, "not").replacing("{vague_words}, not", "").words.is_empty()
+  @is_negative() and @replacing(negatives, "not").has_only("{vague_words}, not")
 }
 
 // The words before the first of these phrases, or all of them if it has none.

@@ -29,6 +29,11 @@ test "phrases are replaced as whole words, even side by side" {
   expect said.replacing("cup", "tea").is_just("the tea the tea a cupboard a a tea")
 }
 
+test "a line has only some phrases if nothing is left without them" {
+  expect Sentence(each("The cup, the cup! Tea", "tea", "?")).has_only("the cup, tea, milk")
+  expect not Sentence(each("the tea", "a cup")).has_only("the cup, tea, milk")
+}
+
 test "a line falls into clauses, and only a question is one" {
   clauses = Sentence("Cold? No, but I'll see - wait...").clauses()
   expect clauses.map(clause => clause.words.join(" ")) == ["cold", "no", "i will see", "wait"]

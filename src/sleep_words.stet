@@ -15,7 +15,7 @@ fn rest(said: Sentence) -> Intent? {
   if said.is_negative() or said.has("you, your") { return none }
 
   // Sleep costs hours, so a mere mention of it isn't enough.
-  says_no_more = said.replacing("{going_to_sleep}, {how_long}", "").words.is_empty()
+  says_no_more = said.has_only("{going_to_sleep}, {how_long}")
   if said.starts(going_to_sleep) and says_no_more and not said.is_question() { return :sleep }
   if said.is_just("wait, z, listen, sit, sit quietly, keep quiet") { return :wait }
   if said.has("wait a, wait for, wait until, listen to the") { return :wait }
