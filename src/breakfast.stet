@@ -5,7 +5,7 @@ import ./hints
 import ./intent
 import ./memory { Duty, Memory, Promise }
 import ./motifs { Motif }
-import ./night { Night, letters_before_naming }
+import ./night { Night }
 import ./notes
 import ./page { Page }
 import ./portraits
@@ -96,8 +96,7 @@ pub fn Breakfast.status(self) -> Text {
 }
 
 fn Breakfast.move_in(self, said: Sentence) -> hints.Move {
-  knows_names = @puzzle.letters_found() >= letters_before_naming
-  hints.understand(said, @things_answered, knows_names)
+  hints.understand(said, @things_answered, knows_names: @puzzle.allows_naming())
 }
 
 pub fn Breakfast.hear(edit self, line: Str, edit page: Page) {

@@ -5,7 +5,6 @@ part of night
 // for every story doesn't pay.
 const sulk_minutes = 20
 
-pub const letters_before_naming = 3
 const too_soon_for_names = "Oh no. Find three letters first. Then you may try names on me."
 
 fn Night.will_discuss(self, man: Man) -> Bool { man != :groom or @mood != :prickly }
@@ -124,7 +123,7 @@ fn Night.show_letter(edit self, motif: Motif, position: Position, edit page: Pag
 }
 
 fn Night.guess_name(edit self, name: Str, edit page: Page) {
-  if @puzzle.letters_found() < letters_before_naming { return page.add_speech(too_soon_for_names) }
+  if not @puzzle.allows_naming() { return page.add_speech(too_soon_for_names) }
 
   page.add(
     if @puzzle.is_his_name(name) {
@@ -141,8 +140,12 @@ fn Night.guess_name(edit self, name: Str, edit page: Page) {
 
 // Once three letters are found she knows every name that he might have, so this word isn't his.
 fn Night.query_name(edit self, said: Sentence, edit page: Page) {
-  is_too_soon = @puzzle.letters_found() < letters_before_naming
-  answer = if is_too_soon { "Find three letters first." } else { "Who's he? He sounds nice." }
+  answer = if @puzzle.allows_naming() {
+    "Who's he? He sounds nice."
+  } else {
+    "Find three letters first."
+  }
+
   page.add_speech("Was that meant to be a name? {answer}")
   @offer_in_place_of(said, edit page)
 }

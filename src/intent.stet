@@ -48,6 +48,9 @@ pub type Intent =
   | sleep
   | unclear
 
+// A glance only looks something up, and changes nothing.
+pub fn Intent.is_glance(self) -> Bool { self is :look | :notes | :things | :ask_promises }
+
 // The first reading that fits wins. `need` is what she's waiting for, and `awaited` is what her
 // last reply asked, in order. `knows_names` is whether she may let on which names he could have.
 pub fn understand(

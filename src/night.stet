@@ -15,7 +15,7 @@ import ./notes
 import ./page { Page }
 import ./portraits
 import ./promise_words
-import ./puzzle { Puzzle }
+import ./puzzle { Puzzle, letters_before_naming }
 import ./secret { Position, Secret, name_size }
 import ./sentence { Sentence }
 import ./stories
@@ -125,8 +125,7 @@ fn Night.meaning_of(self, said: Sentence) -> Intent {
     not promise_words.is_objection(said)
   }
 
-  knows_names = @puzzle.letters_found() >= letters_before_naming
-  usual = intent.understand(said, @need, @awaited, knows_names)
+  usual = intent.understand(said, @need, @awaited, knows_names: @puzzle.allows_naming())
   if @thing_asked_about(said, usual) is some(thing) { :ask(:thing(thing)) } else { usual }
 }
 

@@ -6,6 +6,8 @@ import ./secret { Position, Secret, name_size }
 import ./tellings
 import ./things { Thing }
 
+pub const letters_before_naming = 3
+
 // A number of a story's passages, or of a man's habits.
 type Heard = Int where 0 <= it <= 3
 
@@ -118,6 +120,10 @@ pub fn Puzzle.letter(self, at: Position) -> Char? {
 pub fn Puzzle.letters_found(self) -> Size {
   @secret.hiding_places.count(motif => @is_solved[Int(motif)])
 }
+
+// Whether enough letters are found for her to answer a try at his name. Until then, no reply may
+// let on which names he could have.
+pub fn Puzzle.allows_naming(self) -> Bool { @letters_found() >= letters_before_naming }
 
 // Whether the same guesses have had the same answers, and as much has been told. The secrets may
 // differ in any other way.

@@ -182,9 +182,9 @@ fn Night.respond(
 
   if flavor_of(meaning, said) is some(flavor) { @note_remark(line, said, flavor) }
 
-  // A glance at her hands or the notes leaves her question open.
+  // A glance leaves her questions open.
   awaited = @awaited.last()
-  if meaning is not :look | :notes | :things | :ask_promises { @awaited.clear() }
+  if not meaning.is_glance() { @awaited.clear() }
   match meaning {
     :help | :quit => {}  // These are the game's to answer.
     :look => @show_hands(edit page)

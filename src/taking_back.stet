@@ -7,11 +7,11 @@ pub type Move = glance | retractable | binding
 // `agreed` is the promises that she has just asked for, and that the line says yes to.
 fn Night.move_made_by(self, meaning: Intent, agreed: [Duty]) -> Move {
   if not agreed.is_empty() { return :binding }
+  if meaning.is_glance() { return :glance }
   match meaning {
-    :look | :notes | :things | :ask_promises => :glance
     :promise(_) => :binding  // She remembers every promise.
     :guess(named, man) if @will_take_guess(named, man) => :binding
-    :guess_name(_) if @puzzle.letters_found() >= letters_before_naming => :binding
+    :guess_name(_) if @puzzle.allows_naming() => :binding
     else => :retractable
   }
 }
