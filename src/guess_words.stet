@@ -1,18 +1,51 @@
-// Tells which parts of a line are a guess. Everything here works on the result of `clauses_of`.
+// Tells when a line is a guess at who is in a story, and which guess it is.
 import ./cast { Man }
+import ./intent { Intent }
+import ./motifs { Motif }
 import ./sentence { Sentence }
 import ./vocabulary
 
+// Returns none if the line isn't meant as a guess. A wrong guess is final, so a line that leaves
+// room for doubt is either only talk, or a guess that she refuses for free.
+pub fn guess_in(typed: Sentence) -> Intent? {
+  // Most lines have no man in them, and needn't be taken apart.
+  if vocabulary.men_named(typed).is_empty() and not typed.has("him") { return none }
+
+  // First set aside any reason or remark, whose "not" or "how" would spoil the tests below. That
+  // can only be done beside a plain guess. Without one, every clause counts.
+  clauses = clauses_of(typed)
+  plain = first_plain_guess(clauses)
+  counted = if plain is some(guess) { guess.clauses_that_count(clauses) } else { copy clauses }
+  said = sentence.joined(counted)
+
+  // Next decide whether it's a guess at all, since talk mustn't get her refusal of one. It needs a
+  // man and a story.
+  if is_inquiry(said) { return none }
+  (motifs, men) = (vocabulary.motifs_guessed(said), men_meant(said))
+  if men.is_empty() or (motifs.is_empty() and not means_story_in_hand(clauses)) { return none }
+
+  // Last, look for a reason to refuse it. A doubt in what counts comes before a list, so that "it
+  // wasn't Papa or Golu" is a doubt. A denial among what was set aside only matters to a single
+  // guess.
+  if counted.any(clause => is_doubting(clause)) { return :doubt }
+  if motifs.size > 1 or men.size > 1 { return :guess_several }
+  if plain is some(guess) and guess.is_contradicted(clauses) { return :doubt }
+  :guess(motifs.first(), men[0])
+}
+
+// --- Taking the line apart ---
+
 const reasons = "because, since"
 
-// A reason has a clause to itself, and each man goes by his usual name.
-pub fn clauses_of(typed: Sentence) -> List<Sentence> {
+// A reason has a clause to itself, and each man goes by his usual name. The rest of this file works
+// on these clauses.
+fn clauses_of(typed: Sentence) -> List<Sentence> {
   typed.pausing_before("{reasons}, how, and his, and he, so it").clauses().map(clause => {
     without_contrast(vocabulary.with_usual_names(clause).replacing("i can tell", ""))
   })
 }
 
-// "Bunty not Papa" is only Bunty.
+// Drops a man who is only named for contrast, so that "Bunty not Papa" becomes "Bunty".
 fn without_contrast(clause: Sentence) -> Sentence {
   men = vocabulary.men_named(clause).map(man => man.called.lower_ascii())
   var kept = clause
@@ -27,6 +60,47 @@ fn without_contrast(clause: Sentence) -> Sentence {
   kept
 }
 
+// --- Questions and doubts ---
+
+// Whether this might only be a question about a story.
+fn is_inquiry(said: Sentence) -> Bool {
+  said.starts("who, which, do you know")
+    or said.has("why, what, how, where, when, tell, does")
+    or (said.has("like, likes") and not said.has("sounds like"))
+    or (said.has("about the, about your") and said.starts("was, is, did"))
+}
+
+// Whether the clause denies something. A tag such as "wasn't it" only asks for a yes, even with no
+// punctuation before it.
+fn is_doubting(clause: Sentence) -> Bool {
+  clause.is_negative() and not clause.has("was not it, is not it, was not that")
+}
+
+// --- Which man is meant ---
+
+// Every word that stands for a man in a clause.
+const names = Man.all.map(man => man.called.lower_ascii()).join(", ") + ", him"
+
+fn men_meant(said: Sentence) -> List<Man> {
+  men = vocabulary.men_named(said)
+  if men.is_empty() and says_it_was_him(said) { [:groom] } else { men }
+}
+
+// "Him" is the groom, but only when it's said to be the man in a story.
+fn says_it_was_him(said: Sentence) -> Bool {
+  said.has("is him, was him, it him, that him, be him, been him, stars him, not him")
+    or (said.has("him")
+      and vocabulary.motifs_guessed(said).any(motif => said.has("{motif.name} him")))
+}
+
+// --- A guess that names no story ---
+
+// Whether this is a guess even with no story in it. It has to have words such as "it was" before a
+// man's name, and it mustn't have any that are about something else.
+fn is_storyless_guess(said: Sentence) -> Bool {
+  has_pointing_words(said) and has_no_other_subject(said)
+}
+
 // What comes before a man's name when he's said to be the one in the story.
 const pointing = """
   it was, it is, that was, that is, this is, was it, is it, was that, is that, is this, he was,
@@ -34,43 +108,15 @@ const pointing = """
   sounds like, it was not, it is not, that was not, that is not, can not be
   """
 
-const him_as_groom = "is him, was him, it him, that him, be him, been him, stars him, not him"
-
-// A wrong guess is costly, so a line that might only be a question about a story isn't one.
-pub fn is_inquiry(said: Sentence) -> Bool {
-  said.starts("who, which, do you know")
-    or said.has("why, what, how, where, when, tell, does")
-    or (said.has("like, likes") and not said.has("sounds like"))
-    or (said.has("about the, about your") and said.starts("was, is, did"))
-}
-
-// "It was Bunty wasn't it" asks for a yes, even with no punctuation.
-pub fn is_doubting(clause: Sentence) -> Bool {
-  clause.is_negative() and not clause.has("was not it, is not it, was not that")
-}
-
-pub fn men_meant(said: Sentence) -> List<Man> {
-  men = vocabulary.men_named(said)
-  if men.is_empty() and says_him(said) { [:groom] } else { men }
-}
-
-fn says_him(said: Sentence) -> Bool {
-  said.has(him_as_groom)
-    or (said.has("him")
-      and vocabulary.motifs_guessed(said).any(motif => said.has("{motif.name} him")))
-}
-
-fn points_at_a_man(said: Sentence) -> Bool {
-  says_him(said) or vocabulary.men_named(said).any(man => {
+fn has_pointing_words(said: Sentence) -> Bool {
+  says_it_was_him(said) or vocabulary.men_named(said).any(man => {
     name = man.called.lower_ascii()
     said.has("was in it, is in it")
       or pointing.split(',').any(phrase => said.has("{phrase} {name}"))
   })
 }
 
-const names = "bunty, golu, papa, nanaji, him"
-
-// These add nothing to who it was.
+// These add nothing to who it was. A word that isn't listed may be about anything.
 const small_words = """
   do you think, am i right, i am right, i have a feeling, i wonder if, i wonder,
   got you, caught you, admit it, do not deny, do not lie, let me guess, going to, has to, had to,
@@ -82,25 +128,24 @@ const small_words = """
   really, actually, only, just, again, also, too, though, right, ah, aha, ha, hmm, um
   """
 
-// "Who's calling" and "that you love" aren't about what he did in a story.
+// Whether the words on both sides of the first name are only about who it was.
+fn has_no_other_subject(clause: Sentence) -> Bool {
+  clause.up_to(names).has_only(small_words) and keeps_to_story_after_name(clause)
+}
+
+// Whether the first name is followed only by small words, or by what he did or a habit of his.
+fn keeps_to_story_after_name(clause: Sentence) -> Bool {
+  rest = clause.after(names)
+  rest.has_only(small_words)
+    or tells_his_deed(rest)
+    or (clause.up_to(names).has("was, been") and vocabulary.habit_meant(rest) is not none)
+}
+
+// Whether these words are "who" or "that", and then something that he did in the past. Any other
+// tense or subject, as in "who's calling" and "that you love", isn't about a story.
 fn tells_his_deed(rest: Sentence) -> Bool {
   ["who" | "that", verb, ..] = rest.words else return false
   verb is "was" or not (verb.ends_with("s") or verb is "you" | "i" | "we" | "she" | "will" | "just")
-}
-
-// A word that isn't listed leaves room for doubt, and so makes the clause only talk.
-fn is_small(said: Sentence) -> Bool { said.has_only(small_words) }
-
-fn says_only_who(clause: Sentence) -> Bool {
-  is_small(clause.up_to(names)) and ends_on_the_man(clause)
-}
-
-// Whether nothing follows his name but small words, or what he did in the story.
-fn ends_on_the_man(clause: Sentence) -> Bool {
-  rest = clause.after(names)
-  is_small(rest)
-    or tells_his_deed(rest)
-    or (clause.up_to(names).has("was, been") and vocabulary.habit_meant(rest) is not none)
 }
 
 const in_the_house = """
@@ -108,61 +153,70 @@ const in_the_house = """
   drum, tonight, just now
   """
 
-// Whether a line that names no story is still a guess, at the one in hand.
-pub fn means_story_in_hand(clauses: [Sentence]) -> Bool {
+// Whether a line that names no story is still a guess, at the one in hand. All of its clauses
+// matter here, since any of them may show that it's about tonight.
+fn means_story_in_hand(clauses: [Sentence]) -> Bool {
   said = sentence.joined(clauses)
   if said.has(in_the_house) { return false }
-  guess = clauses.first_where(clause => points_at_a_man(clause) and says_only_who(clause))
-    else return points_at_a_man(said) and says_only_who(said)
+  guess =
+    clauses.first_where(clause => is_storyless_guess(clause)) else return is_storyless_guess(said)
 
-  // "Was that Papa? I heard a noise" may be about tonight, but "it was Papa" is about the story.
+  // A statement about the past is about the story, whatever is beside it. Anything else may be
+  // about tonight, as "Was that Papa? I heard a noise" is.
   (guess.has("was, been") and not guess.is_question())
-    or clauses.all(clause => says_only_who(clause.replacing(reasons, "")) or is_comment(clause))
+    or clauses.all(
+      clause => has_no_other_subject(clause.replacing(reasons, "")) or is_comment(clause)
+    )
 }
 
 // Whether a clause that's beside a guess could well be about it.
 fn is_comment(clause: Sentence) -> Bool {
-  vocabulary.habit_meant(clause) is not none
-    or clause.has("hum, hummed, tug, tugged, apologise, apologize")
+  vocabulary.mentions_a_habit(clause)
     or vocabulary.tone_of(clause) is some(:praise | :teasing | :laughter)
 }
 
-// Whether a clause says who it was by itself. "Papa loves mangoes" needs its whole line to be a
-// guess.
+// --- A plain guess, and what's beside it ---
+
+// A clause that says who it was by itself. `at` is its position among the line's clauses.
+type PlainGuess { at: Size, men: List<Man>, motifs: List<Motif> }
+
+fn first_plain_guess(clauses: [Sentence]) -> PlainGuess? {
+  at = try clauses.find_where(clause => is_plain_guess(clause))
+  PlainGuess { at, men: men_meant(clauses[at]), motifs: vocabulary.motifs_guessed(clauses[at]) }
+}
+
+// Whether the clause says that a man is the one in a story. One that only mentions both, as "Papa
+// loves mangoes" does, is a guess only if the rest of its line allows it.
 fn is_plain_guess(clause: Sentence) -> Bool {
   if not clause.has(names) or clause.starts("if, unless, {reasons}") { return false }
   if is_inquiry(clause) or is_doubting(clause) or men_meant(clause).is_empty() { return false }
-  if vocabulary.motifs_guessed(clause).is_empty() {
-    return points_at_a_man(clause) and says_only_who(clause)
-  }
+  if vocabulary.motifs_guessed(clause).is_empty() { return is_storyless_guess(clause) }
 
-  // In "the man who chased the peacock was Bunty", it's how the clause ends that counts.
+  // Anything may come before "was" and the name, as in "the man who chased the peacock was Bunty".
   if clause.up_to(names).words.last() is some("was" | "is" | "be" | "been")
-      and ends_on_the_man(clause) {
+      and keeps_to_story_after_name(clause) {
     return true
   }
 
-  // "Peacock Bunty" is one, but "the peacock and Bunty" isn't.
+  // Otherwise it may have only the story and the man. With no verb, a word that joins them makes
+  // them two topics, as in "the peacock and Bunty".
   (clause.has("was, is, be, been, stars") or not clause.has("and, with, about"))
-    and says_only_who(clause.replacing("{vocabulary.stories()}, with, about, the, your", ""))
+    and has_no_other_subject(clause.replacing("{vocabulary.stories()}, with, about, the, your", ""))
 }
 
-// Beside a plain guess, only another man or a story counts, and not a reason or a remark. With no
-// plain guess, every clause counts.
-pub fn that_count(clauses: [Sentence]) -> List<Sentence> {
-  guess_at = clauses.find_where(clause => is_plain_guess(clause)) else return copy clauses
-  guess = clauses[guess_at]
-  men = men_meant(guess)
-  lacks_a_story = vocabulary.motifs_guessed(guess).is_empty()
-  var counted: List<Sentence> = [guess]
+// The guess's own clause, and any other that offers another man or a story.
+fn PlainGuess.clauses_that_count(self, clauses: [Sentence]) -> List<Sentence> {
+  lacks_a_story = @motifs.is_empty()
+  var counted: List<Sentence> = [clauses[@at]]
   for at, clause in clauses {
-    if at == guess_at { continue }
+    if at == @at { continue }
     stories = vocabulary.motifs_guessed(clause)
-    is_about_another = names_another(clause, men)
+    is_about_another = @has_a_rival_in(clause)
     if is_about_another and is_alternative(clause) {
       counted.push(clause)
-    } else if is_about_another and lacks_a_story and at < guess_at and is_doubting(clause) {
-      // In "the kite wasn't Papa, it was Bunty", that's where the story is.
+    } else if is_about_another and lacks_a_story and at < @at and is_doubting(clause) {
+      // An earlier clause that rules a man out supplies just its story, as in "the kite wasn't
+      // Papa, it was Bunty".
       for story in stories { counted.push(Sentence(story.name)) }
     } else if not stories.is_empty()
         and (lacks_a_story or not (is_doubting(clause) or is_inquiry(clause))) {
@@ -173,26 +227,25 @@ pub fn that_count(clauses: [Sentence]) -> List<Sentence> {
   counted
 }
 
-fn names_another(clause: Sentence, men: [Man]) -> Bool {
-  vocabulary.men_named(clause).any(man => not men.has(man))
+// Whether the clause names a man other than the one who is guessed.
+fn PlainGuess.has_a_rival_in(self, clause: Sentence) -> Bool {
+  vocabulary.men_named(clause).any(man => not @men.has(man))
 }
 
-// "Or Papa" and "it could be Papa" are, but "not Papa" and "Papa hums" aren't.
+// Whether a clause puts its man forward too, as "or Papa" does. One that rules him out or describes
+// him doesn't.
 fn is_alternative(clause: Sentence) -> Bool {
-  clause.starts("or, if, unless") or (says_only_who(clause) and not is_doubting(clause))
+  clause.starts("or, if, unless") or (has_no_other_subject(clause) and not is_doubting(clause))
 }
 
-// Whether a plain guess has a bare denial beside it, or is a question that's answered with a no.
-pub fn is_taken_back(clauses: [Sentence]) -> Bool {
-  guess_at = clauses.find_where(clause => is_plain_guess(clause)) else return false
-  guess = clauses[guess_at]
-  men = men_meant(guess)
-  its_words = men.map(man => man.called.lower_ascii())
-    + vocabulary.motifs_guessed(guess).map(motif => "the {motif.name}")
-    + (if men.has(:groom) { ["him", "or"] } else { ["or"] })
-  is_answered_no = guess.has_question_mark() and clauses[guess_at + 1..].any(clause => {
+// Whether the guess has a bare denial beside it, or is a question that's answered with a no.
+fn PlainGuess.is_contradicted(self, clauses: [Sentence]) -> Bool {
+  its_words = @men.map(man => man.called.lower_ascii())
+    + @motifs.map(motif => "the {motif.name}")
+    + (if @men.has(:groom) { ["him", "or"] } else { ["or"] })
+  is_answered_no = clauses[@at].has_question_mark() and clauses[@at + 1..].any(clause => {
     (clause.is_no() or is_doubting(clause))
-      and not names_another(clause, men)
+      and not @has_a_rival_in(clause)
       and not is_comment(clause)
   })
 

@@ -67,7 +67,7 @@ pub fn understand(
     // Breakfast has no such command.
     else (if said.is_just("things") { Intent.things } else { none })
     else naming(said, knows_names)
-    else guess(said)
+    else guess_words.guess_in(said)
     else (if has_just_offered and accepts_topic_with_praise(said) { Intent.yes } else { none })
     else tending(said, need, has_just_asked: asks_for_care(awaited))
     else (if awaited.has(:promise(:no_hints)) and is_plea_for_him(said) { Intent.no } else { none })
@@ -159,22 +159,6 @@ pub fn command(said: Sentence) -> Intent? {
 
 // This isn't one of `command`'s, since breakfast has no such command.
 pub fn is_oops(said: Sentence) -> Bool { said.is_just("oops, undo") }
-
-fn guess(typed: Sentence) -> Intent? {
-  if vocabulary.men_named(typed).is_empty() and not typed.has("him") { return none }
-  clauses = guess_words.clauses_of(typed)
-  counted = guess_words.that_count(clauses)
-  said = sentence.joined(counted)
-  if guess_words.is_inquiry(said) { return none }
-  (motifs, men) = (vocabulary.motifs_guessed(said), guess_words.men_meant(said))
-  if men.is_empty() or (motifs.is_empty() and not guess_words.means_story_in_hand(clauses)) {
-    return none
-  }
-
-  if counted.any(clause => guess_words.is_doubting(clause)) { return :doubt }
-  if motifs.size > 1 or men.size > 1 { return :guess_several }
-  if guess_words.is_taken_back(clauses) { :doubt } else { :guess(motifs.first(), men[0]) }
-}
 
 // "The peacock looks like a chicken" is a remark, and not a request for its story.
 fn opinion(said: Sentence) -> Intent? {

@@ -126,8 +126,10 @@ type Pieces = List<Piece> where it.size <= 4
 
 fn expect_same_guess(frame: Str) {
   for man in Man.all {
-    usual = guess(Sentence(frame.replace("#", man.called)))
-    for title in ways_to_name(man) { expect guess(Sentence(frame.replace("#", title))) == usual }
+    usual = guess_words.guess_in(Sentence(frame.replace("#", man.called)))
+    for title in ways_to_name(man) {
+      expect guess_words.guess_in(Sentence(frame.replace("#", title))) == usual
+    }
   }
 }
 

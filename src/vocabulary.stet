@@ -146,6 +146,24 @@ pub fn habit_meant(said: Sentence) -> Habit? {
   Habit.all.first_where(habit => said.has(habit_words(habit)))
 }
 
+// Other forms of a habit's verb. They don't ask about the habit, but they do mention it.
+table other_forms(habit: Habit) -> Str? {
+  :humming   => "hum, hummed"
+  :ear       => "tug, tugged"
+  :apologies => "apologise, apologize"
+  else       => none
+}
+
+pub fn mentions_a_habit(said: Sentence) -> Bool {
+  habit_meant(said) is not none
+    or Habit.all.any(habit => other_forms(habit) is some(forms) and said.has(forms))
+}
+
+test "another form of a habit's verb mentions it, and doesn't ask about it" {
+  said = Sentence(each("he hummed", "a tug", "did he apologise?"))
+  expect mentions_a_habit(said) and habit_meant(said) is none
+}
+
 test "a habit is known by the words in the player's notes" {
   habit = each(Habit.all)
   expect habit_meant(Sentence(habit.label)) == habit
