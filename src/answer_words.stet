@@ -13,7 +13,7 @@ fn latest_request(awaited: [Awaited]) -> Duty? {
 // promise, gives her what she needs even if she has gone on to ask for one.
 fn aimed(said: Sentence, meaning: Intent, need: Need?, awaited: [Awaited]) -> Intent {
   match meaning {
-    :no if latest_request(awaited) is some(duty) and promise_words.is_objection(said) =>
+    :no if latest_request(awaited) is some(duty) and promise_words.turns_down_request(said) =>
       :refuse_promise(duty)
     :yes
       if need is some(wanted)
@@ -48,7 +48,7 @@ pub fn agrees(said: Sentence, meaning: Intent, duty: Duty) -> Bool {
 
 // Whether the line sounds like a yes to that promise, and no part of it refuses to promise.
 fn assents_to(said: Sentence, meaning: Intent, duty: Duty) -> Bool {
-  sounds_willing(said, meaning, duty) and not promise_words.is_refusal(said)
+  sounds_willing(said, meaning, duty) and not promise_words.refuses_to_promise(said)
 }
 
 // "I won't" and "of course not" agree only if she has asked the player not to do something.
@@ -72,7 +72,7 @@ fn vows_silence(said: Sentence) -> Bool {
 // general promise or a plea for him that follows it.
 fn grants_request_first(said: Sentence) -> Bool {
   answer = if said.starts(vocabulary.musing) { said.without(vocabulary.musing) } else { said }
-  yes_words.is_yes_to_promise(answer) and not promise_words.is_refusal(answer)
+  yes_words.is_yes_to_promise(answer) and not promise_words.refuses_to_promise(answer)
 }
 
 // Whether the line asks to help him, which is a no to her request about hints.

@@ -362,9 +362,9 @@ test "she has no promise from me unless I say yes, whatever follows" (rest: Afte
     for opening in not_my_word {
       var night = copy before
       line = followed_by(opening, rest)
-      move = night.make_move(line)
+      finality = night.finality_of_saying(line)
       expect (line, night.memory.promises.size) == (line, 0)
-      expect move != :binding or night.puzzle != before.puzzle  // Only a guess may be final.
+      expect finality != :binding or night.puzzle != before.puzzle  // Only a guess may be final.
     }
   }
 }

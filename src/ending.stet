@@ -43,7 +43,7 @@ pub fn add_ending(edit page: Page, breakfast: Breakfast) {
 
 fn add_search(edit page: Page, breakfast: Breakfast) {
   secret = breakfast.puzzle.secret
-  standing = if not breakfast.found.is_empty() {
+  score = if not breakfast.found.is_empty() {
     "Thanks to you he has {breakfast.found.size.with_noun("letter", "letters")}, and there he sticks."
   } else if breakfast.misled {
     "Thanks to you he has nothing at all, and a crick in his neck."
@@ -51,7 +51,7 @@ fn add_search(edit page: Page, breakfast: Breakfast) {
     "He has no letters, and he bears it like a man at the dentist's."
   }
 
-  page.add("{standing} “Zero!” cries Bua-ji, and the aunts declare that Meher rules the house.")
+  page.add("{score} “Zero!” cries Bua-ji, and the aunts declare that Meher rules the house.")
   page.add("""
     He doesn't let go of her hands. He has stopped hunting for letters, and started looking at the
     pictures. And Meher, who could never ask for anything straight out, happens to turn her wrists

@@ -71,7 +71,7 @@ test "she may quote the question later" {
     .contains("At 12:10 you said ‘why were you crying?’ Nobody else has asked me")
 }
 
-test "an answer is the same whoever the man is, and changes neither the notes nor my standing" {
+test "an answer is the same whoever the man is, and changes neither the notes nor her goodwill" {
   motif = each(Motif.all)
   var replies = Set<Text>(), men = Set<Man>()
   for seed in 0..12 {

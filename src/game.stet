@@ -18,7 +18,7 @@ pub type Game {
   said: ProofOnly<List<Text>> = proof_only([]),  // every line so far, which only claims read
 }
   // She remembers nothing that I haven't said.
-  claim if @standing() is some((_, remembered)) {
+  claim if @carried_over() is some((_, remembered)) {
     (every promise in remembered.promises { @said.has(promise.words) })
       and (every remark in remembered.remarks { @said.has(remark.words) })
   }
@@ -30,11 +30,13 @@ pub type Game {
 
   // Until the game is over, it has the same secret and every promise. Then it stays over.
   claim every method {
-    if @standing() is some((puzzle, remembered)) { (old self).carries_on_to(puzzle, remembered) }
+    if @carried_over() is some((puzzle, remembered)) {
+      (old self).carries_on_to(puzzle, remembered)
+    }
   }
 
 // What passes from the night to breakfast, or none once the game is over.
-spec fn Game.standing(self) -> (Puzzle, Memory)? {
+spec fn Game.carried_over(self) -> (Puzzle, Memory)? {
   match @scene {
     :night(night) => (night.puzzle, night.memory)
     :breakfast(breakfast) => (breakfast.puzzle, breakfast.memory)
@@ -43,7 +45,7 @@ spec fn Game.standing(self) -> (Puzzle, Memory)? {
 }
 
 spec fn Game.carries_on_to(self, puzzle: Puzzle, remembered: Memory) -> Bool {
-  @standing() is some((earlier_puzzle, earlier_memory))
+  @carried_over() is some((earlier_puzzle, earlier_memory))
     and puzzle.secret == earlier_puzzle.secret
     and memory.is_kept_in(earlier_memory.promises, remembered.promises)
 }
@@ -109,8 +111,8 @@ pub fn Game.hear(edit self, typed: Str) -> Page {
 
   // The bookmark is of the night just before my last line that wasn't a glance, unless that line
   // was binding.
-  claim every Night.hear(_, _, _) returned move {
-    match move {
+  claim every Night.hear(_, _, _) returned finality {
+    match finality {
       :glance => identical(@bookmark, old @bookmark)
       :retractable =>
         @bookmark is some(bookmark) and identical(old @scene, Scene.night(bookmark.original))

@@ -44,7 +44,7 @@ fn Night.guess(edit self, named: Motif?, man: Man, edit page: Page) {
     named else @in_hand else return page.add_speech("In which one? Say the picture. I can't point.")
 
   @in_hand = motif
-  if @objection_to(motif, man) is some(objection) { return page.add_speech(objection) }
+  if @reason_to_refuse_guess(motif, man) is some(reason) { return page.add_speech(reason) }
   if not @puzzle.guess(motif, man) {
     @scold(motif, man, edit page)
   } else if @puzzle.secret.position_in(motif) is some(position) {
@@ -60,7 +60,7 @@ fn Night.guess(edit self, named: Motif?, man: Man, edit page: Page) {
 
 // Why she won't answer a guess. It doesn't depend on whether the guess is right, as secrecy.stet
 // proves.
-fn Night.objection_to(self, motif: Motif, man: Man) -> Text? {
+fn Night.reason_to_refuse_guess(self, motif: Motif, man: Man) -> Text? {
   if not @puzzle.has_begun(motif) {
     "You haven't even heard the {motif.name} yet. Ask me about it. Then accuse people."
   } else if @puzzle.man_named_in(motif) is some(star) {

@@ -56,8 +56,8 @@ pub fn heard(line: Str) -> Sentence { Sentence(line).without(vocabulary.musing) 
 pub fn understand(said: Sentence, answered: [Thing] = [], knows_names: Bool = false) -> Move {
   if said.clauses().any(clause => asks_leave(clause)) { return :ask_leave }
   if names_a_picture(said) { return open_hint(said) }
-  is_refusal = said.has("{refusals}, {send_offs}") or yes_words.is_of_course_not(said)
-  if is_refusal and not is_table_talk(said) { return :refuse }
+  refuses_him = said.has("{refusals}, {send_offs}") or yes_words.is_of_course_not(said)
+  if refuses_him and not is_table_talk(said) { return :refuse }
   if vocabulary.motifs_alluded_to(said).first() is some(motif) { return :allude(motif) }
   if knows_names and said.words.any(word => secret.is_a_name(word)) { return :say_name }
   if yes_words.is_yes_to_him(said) { return :agree }

@@ -91,7 +91,7 @@ pub fn outranks_things(said: Sentence, meaning: Intent, need: Need?, has_just_as
     :promise(_) | :ask_promises | :care(_) => true
     :guess(_, _) | :guess_several | :guess_name(_) | :doubt => true
     :remark(_) => not wants_to_know(said)
-    :no | :refuse_promise(_) => promise_words.is_refusal(said)
+    :no | :refuse_promise(_) => promise_words.refuses_to_promise(said)
     :yes => has_just_asked or (need is not none and yes_words.hands_over(said))
     else => false
   }
@@ -132,7 +132,7 @@ fn promise(said: Sentence, need: Need?, awaits_promise: Bool) -> Intent? {
     return if is_answer { :yes } else { :promise(stated) }
   }
 
-  if promise_words.is_refusal(said) { return :no }
+  if promise_words.refuses_to_promise(said) { return :no }
   if said.has("promises, promised, did i promise") { return :ask_promises }
   if promise_words.says_nothing_more(said) and said.has("will not, never") { return :will_not }
   none

@@ -122,7 +122,7 @@ fn Night.meaning_of(self, said: Sentence) -> Intent {
 
   // A no to her request for a promise is always heard as refusing that promise.
   claim if result == :no and (any asked in @awaited { asked is :promise(_) }) {
-    not promise_words.is_objection(said)
+    not promise_words.turns_down_request(said)
   }
 
   usual = intent.understand(said, @need, @awaited, knows_names: @puzzle.allows_naming())
@@ -131,7 +131,7 @@ fn Night.meaning_of(self, said: Sentence) -> Intent {
 
 fn Night.has_just_asked_for_care(self) -> Bool { intent.asks_for_care(@awaited) }
 
-pub fn Night.hear(edit self, line: Str, edit page: Page) -> Move {
+pub fn Night.hear(edit self, line: Str, edit page: Page) -> Finality {
   // She reads the line, responds once, and does nothing else. So the claims on `respond` hold here.
   claim Night.respond.calls.size == 1
   claim before Night.respond(night, words, said, meaning, agreed, reply) {
@@ -172,9 +172,9 @@ pub fn Night.hear(edit self, line: Str, edit page: Page) -> Move {
   said = Sentence(line)
   meaning = @meaning_of(said)
   agreed = @agreed_to(said, meaning)
-  move = @move_made_by(meaning, agreed)
+  finality = @finality_of(meaning, agreed)
   @respond(line, said, meaning, agreed, edit page)
-  move
+  finality
 }
 
 // What she does when she can't follow.

@@ -37,7 +37,7 @@ fn Night.wait_until(edit self, time: Minute) {
   while @now < time { _ = @say("wait") }
 }
 
-fn Night.make_move(edit self, line: Str) -> Move {
+fn Night.finality_of_saying(edit self, line: Str) -> Finality {
   var page = Page()
   @hear(line, edit page)
 }

@@ -12,11 +12,13 @@ const intentions = "i will, we will, i am going to, i would never, i am not goin
 pub const no_hints = "no hints, no hint, no clues, no help"
 
 // Whether any part of the line refuses to promise.
-pub fn is_refusal(said: Sentence) -> Bool { said.clauses().any(clause => refuses(clause)) }
+pub fn refuses_to_promise(said: Sentence) -> Bool {
+  said.clauses().any(clause => withholds_word(clause))
+}
 
 // Whether a no is about the promise that she wants, whatever else she has asked for.
-pub fn is_objection(said: Sentence) -> Bool {
-  is_refusal(said) or asks_to_help(said) or queries_no_hints(said)
+pub fn turns_down_request(said: Sentence) -> Bool {
+  refuses_to_promise(said) or asks_to_help(said) or queries_no_hints(said)
 }
 
 // "Let me help him" does.
@@ -38,7 +40,7 @@ const hedges = """
   exactly, a, any, more, such
   """
 
-fn refuses(clause: Sentence) -> Bool {
+fn withholds_word(clause: Sentence) -> Bool {
   bare = clause.replacing("refuse to, never", "not").replacing(hedges, "")
   bare.has("not promise, not promises, not promising, not swear, not vow, not my word")
     or bare.has("no promise, no promises")
@@ -58,7 +60,7 @@ pub fn is_promise(said: Sentence, need: Need? = none) -> Bool {
   if pledges.is_empty() or says_nothing_more(said) { return false }
 
   // "I can't promise, but I'll try" is still a refusal.
-  if is_refusal(said)
+  if refuses_to_promise(said)
       and pledges.all(pledge => says_only(pledge, intentions, "try, do, my, best")) {
     return false
   }
@@ -72,7 +74,7 @@ fn pledges_in(said: Sentence) -> List<Sentence> {
 }
 
 fn is_pledge(clause: Sentence) -> Bool {
-  if refuses(clause) or clause.has("did i promise") or clause.starts("if i will, if i can") {
+  if withholds_word(clause) or clause.has("did i promise") or clause.starts("if i will, if i can") {
     return false
   }
 

@@ -128,7 +128,7 @@ fn Night.respond(
 
   claim if @answered != old @answered { Night.follow_up called }
 
-  // A reply about a thing uncovers no letter, adds no clue and earns no standing.
+  // A reply about a thing uncovers no letter, adds no clue and earns no goodwill.
   claim if Night.follow_up called {
     identical(@puzzle, old @puzzle) and @goodwill <= old @goodwill
   }
@@ -142,7 +142,7 @@ fn Night.respond(
 
   // A guess that she refuses gets nothing but the refusal. The clock, her mood and the notes stay
   // as they were, so they can't give it away either.
-  claim if (old self).refusal(meaning) is some(refusal) and agreed.is_empty() {
+  claim if (old self).refusal_of_guess(meaning) is some(refusal) and agreed.is_empty() {
     page == (old page).with_speech(refusal)
       and identical(self, Night { ..old self, memory: @memory, in_hand: @in_hand, awaited: [] })
   }
@@ -159,7 +159,7 @@ fn Night.respond(
   claim every at: Position {
     is_caught = meaning is :guess(named, :groom)
       and (named else old @in_hand) == @puzzle.secret.hiding_places[at]
-    if is_caught and agreed.is_empty() and (old self).refusal(meaning) is none {
+    if is_caught and agreed.is_empty() and (old self).refusal_of_guess(meaning) is none {
       @puzzle.letter(at) is not none
     }
   }

@@ -1,11 +1,11 @@
 // Taking a line back.
 part of night
 
-// What a line is to "oops", which reaches past a glance and can't take back a binding move.
-pub type Move = glance | retractable | binding
+// How final a line is. "Oops" reaches past a glance, and can't take back a line that's binding.
+pub type Finality = glance | retractable | binding
 
 // `agreed` is the promises that she has just asked for, and that the line says yes to.
-fn Night.move_made_by(self, meaning: Intent, agreed: [Duty]) -> Move {
+fn Night.finality_of(self, meaning: Intent, agreed: [Duty]) -> Finality {
   if not agreed.is_empty() { return :binding }
   if meaning.is_glance() { return :glance }
   match meaning {
@@ -17,7 +17,7 @@ fn Night.move_made_by(self, meaning: Intent, agreed: [Duty]) -> Move {
 }
 
 fn Night.will_take_guess(self, named: Motif?, man: Man) -> Bool {
-  (named else @in_hand) is some(motif) and @objection_to(motif, man) is none
+  (named else @in_hand) is some(motif) and @reason_to_refuse_guess(motif, man) is none
 }
 
 // A moment to go back to. Her memory has a bookmark of its own, and is blank in `rest`.

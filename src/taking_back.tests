@@ -67,21 +67,23 @@ test "oops is a command at night, and not at breakfast" {
   expect not say(edit game, "help").contains("oops")
 }
 
-// The move that the last of these lines makes. The mango is Bunty's, and the bicycle is Golu's.
-fn last_move(lines: [Str]) -> Move {
+// How final the last of these lines is. The mango is Bunty's, and the bicycle is Golu's.
+fn finality_of_last(lines: [Str]) -> Finality {
   var night = night_after(lines[..lines.size - 1])
-  night.make_move(lines[lines.size - 1])
+  night.finality_of_saying(lines[lines.size - 1])
 }
 
-test "a glance is one however it's worded, and any other free line is a move" {
-  expect last_move([each("hands", "show me your hands", "notes", "things", "promises")]) == :glance
-  expect last_move([each("", "xyzzy", "who was he?", "what's his name?")]) == :retractable
+test "a glance is one however it's worded, and any other free line can be taken back" {
+  expect finality_of_last([each("hands", "show me your hands", "notes", "things", "promises")])
+    == :glance
+  expect finality_of_last([each("", "xyzzy", "who was he?", "what's his name?")]) == :retractable
 }
 
 // --- Guesses ---
 
 test "a guess that she answers is binding, right or wrong" {
-  expect last_move([each("mango", "bicycle"), each("was it Bunty?", "it was Golu")]) == :binding
+  expect finality_of_last([each("mango", "bicycle"), each("was it Bunty?", "it was Golu")])
+    == :binding
 }
 
 test "a guess that she refuses isn't binding" {
@@ -95,7 +97,7 @@ test "a guess that she refuses isn't binding" {
     "mango; it was Papa; it was Bunty",
     "mango; it was Papa; wait; it was Papa",
   )
-  expect last_move(lines.split_text("; ")) == :retractable
+  expect finality_of_last(lines.split_text("; ")) == :retractable
 }
 
 test "a refused guess can be taken back, but not a wrong one" {
@@ -124,8 +126,8 @@ test "a try at his name is binding once three letters are found" {
     _ = night.play([motif.name, "it was Bunty"])
   }
 
-  move = night.make_move(each("Rajat", "is his name Sunil?"))
-  expect move == if found >= 3 { :binding } else { :retractable }
+  finality = night.finality_of_saying(each("Rajat", "is his name Sunil?"))
+  expect finality == if found >= 3 { :binding } else { :retractable }
 }
 
 // The night once these pictures have given up their letters. His name is Rajat.
@@ -158,9 +160,10 @@ test "a stray word that fits his letters is free, and can be taken back" {
 // --- Promises ---
 
 test "a promise is binding, and so is a yes to her request, even with a glance in it" {
-  expect last_move([each("I promise", "I'll write", "I won't help him")]) == :binding
-  expect last_move(["mango", "it was Bunty", each("yes", "ok, show me your hands")]) == :binding
-  expect last_move(["mango", "it was Bunty", "I can't promise"]) == :retractable
+  expect finality_of_last([each("I promise", "I'll write", "I won't help him")]) == :binding
+  expect finality_of_last(["mango", "it was Bunty", each("yes", "ok, show me your hands")])
+    == :binding
+  expect finality_of_last(["mango", "it was Bunty", "I can't promise"]) == :retractable
 }
 
 test "a promise can't be taken back" {
