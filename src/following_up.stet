@@ -1,7 +1,7 @@
 // Following up the things in her stories.
 part of night
 
-const no_footnotes = "I'm not doing footnotes. You might try being nice to me first."
+const too_prickly_for_things = "I'm not doing footnotes. You might try being nice to me first."
 
 spec fn Night.may_discuss(self, topic: Topic) -> Bool {
   if topic is :thing(thing) { @puzzle.has_told(thing) } else { true }
@@ -50,7 +50,7 @@ fn Night.follow_up(edit self, thing: Thing, edit page: Page) {
       last_topic: :motif(thing.motif),
     })
   } else if old @mood == :prickly {
-    page == (old page).with_speech(no_footnotes) and identical(self, old self)
+    page == (old page).with_speech(too_prickly_for_things) and identical(self, old self)
   } else {
     @answered == old @answered + [thing]
       and @now == clock.after(old @now, 5)
@@ -62,7 +62,7 @@ fn Night.follow_up(edit self, thing: Thing, edit page: Page) {
   claim before Night.pass(_, _, reply) { reply == (old page).with_speech(thing.answer()) }
 
   is_new = not @answered.has(thing)
-  if is_new and @mood == :prickly { return page.add_speech(no_footnotes) }
+  if is_new and @mood == :prickly { return page.add_speech(too_prickly_for_things) }
   @in_hand = thing.motif
   @last_topic = :motif(thing.motif)
   if not is_new { return page.add_speech("I told you. {thing.answer()}") }

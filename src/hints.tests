@@ -111,14 +111,14 @@ test "with no picture, good luck is still a refusal" {
   expect read(each("good luck", "keep looking", "I can't tell you, but good luck")) == :refuse
 }
 
-// Something from each story.
+// A story word for each motif.
 const props: [Str] = [
   "samosa", "ballpoint", "guava", "string", "lunch box", "paratha", "pickle", "dal", "flask",
   "hibiscus",
 ]
 
 test "table talk is a sly hint, unless it's about telling him" (motif: Motif) {
-  thing = props[Int(motif)]
+  prop = props[Int(motif)]
   for frame in [
     "pass the $",
     "can I have the $?",
@@ -128,10 +128,10 @@ test "table talk is a sly hint, unless it's about telling him" (motif: Motif) {
     "I can't find the $",
     "good luck with the $",
   ] {
-    expect read(frame.replace("$", thing)) == :allude(motif)
+    expect read(frame.replace("$", prop)) == :allude(motif)
   }
 
-  for word in [thing, motif.name] {
+  for word in [prop, motif.name] {
     expect read("may I tell him about the {word}?") == :ask_leave
     expect read("can I mention the {word}?") == :ask_leave
     for refusal in ["I won't", "I'll never", "I promise not to", "I'm not allowed to"] {

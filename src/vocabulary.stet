@@ -1,4 +1,5 @@
-// The words by which a player might refer to things. Each list has commas between its phrases.
+// The words by which a player might refer to a picture, a man, a habit, a need or a topic, and
+// those that give a remark its tone. Each list has commas between its phrases.
 import ./cast { Habit, Man }
 import ./chats { Chat }
 import ./moods { Tone }
@@ -27,7 +28,10 @@ table other_names(motif: Motif) -> Str {
   :fish     => "goldfish"
 }
 
-// Things in a motif's story, which bring it to mind without naming it.
+// Words that bring a motif's story to mind without naming its picture. They stand for the whole
+// story, whether or not she has told it. They aren't the things in things.stet, which have words of
+// their own, though a word such as "sandal" is in both lists. A question that uses such a word is
+// about the thing once its passage is told, and about the story until then.
 table story_words(motif: Motif) -> Str {
   :peacock  => "samosa, samosas, newspaper, hero, chutney, interview, pigeons, gardens"
   :mango    => "dussehri, bandit, ballpoint, malihabad, fever"
@@ -197,10 +201,10 @@ pub fn pictures_and_men() -> Text {
   ([pictures()] + Man.all.map(man => Text(titles(man)))).join(", ")
 }
 
-// The things in her stories, and her small talk by the titles that she gives it.
+// Every story word, and her small talk by the titles that she gives it.
 pub fn other_topics() -> Text {
-  things = Motif.all.map(motif => Text(story_words(motif)))
-  (things + Chat.all.map(chat => chat.title.lower_ascii())).join(", ")
+  allusions = Motif.all.map(motif => Text(story_words(motif)))
+  (allusions + Chat.all.map(chat => chat.title.lower_ascii())).join(", ")
 }
 
 const praise_words = """

@@ -1,9 +1,10 @@
-// What she says about the things in her stories. Each story has three for each passage, in the
-// order of the passages. An answer has to be true both of the groom and of the motif's relative,
-// fit all three passages, give away no later one, and mention no habit.
+// The title, the words and the answer for each of the things in her stories. A story has three
+// things for each passage, in the order of the passages. An answer has to be true both of the groom
+// and of the motif's relative, fit all three passages, give away no later one, and mention no
+// habit.
 import ./motifs { Motif }
 
-pub data Footnote {
+pub data ThingText {
   title: Str,
   words: Str,  // the phrases that she knows it by, with commas between them
   answer: Str,
@@ -11,9 +12,9 @@ pub data Footnote {
 
 pub const per_story = 9
 
-type Footnotes = [Footnote; per_story]
+type StoryTexts = [ThingText; per_story]
 
-pub fn on(motif: Motif) -> Footnotes {
+pub fn on(motif: Motif) -> StoryTexts {
   match motif {
     :peacock => peacock
     :mango => mango
@@ -28,8 +29,8 @@ pub fn on(motif: Motif) -> Footnotes {
   }
 }
 
-const peacock: Footnotes = [
-  Footnote {
+const peacock: StoryTexts = [
+  ThingText {
     title: "the samosa",
     words: "samosa, samosas",
     answer: """
@@ -37,7 +38,7 @@ const peacock: Footnotes = [
       seeing it go all the way down his neck.
       """,
   },
-  Footnote {
+  ThingText {
     title: "the newspaper",
     words: "newspaper, newspapers, paper, rolled up newspaper, sports page",
     answer: """
@@ -45,7 +46,7 @@ const peacock: Footnotes = [
       hockey in a spiral.
       """,
   },
-  Footnote {
+  ThingText {
     title: "the crying",
     words: "cry, cries, cried, crying, tears, weep, wept, weeping, sob, sobbed, sobbing",
     answer: """
@@ -53,7 +54,7 @@ const peacock: Footnotes = [
       led away.
       """,
   },
-  Footnote {
+  ThingText {
     title: "the pigeons",
     words: "pigeon, pigeons, birds, terrified, cross the road, crosses the road",
     answer: """
@@ -61,7 +62,7 @@ const peacock: Footnotes = [
       what they're capable of.
       """,
   },
-  Footnote {
+  ThingText {
     title: "the chutney",
     words: "chutney",
     answer: """
@@ -69,7 +70,7 @@ const peacock: Footnotes = [
       home, undefeated and leaking.
       """,
   },
-  Footnote {
+  ThingText {
     title: "the stand-off",
     words: """
       stand off, standoff, stand in front, stood in front, shake, shaking, shook, he move,
@@ -80,7 +81,7 @@ const peacock: Footnotes = [
       lawyer, and the hero said Shoo. It came out as a question.
       """,
   },
-  Footnote {
+  ThingText {
     title: "the interview",
     words: """
       interview, interviews, interviewers, scholarship interview, professors, fail, failed,
@@ -91,7 +92,7 @@ const peacock: Footnotes = [
       the jug.
       """,
   },
-  Footnote {
+  ThingText {
     title: "the scholarship",
     words: "scholarship, scholarships, study, studying",
     answer: """
@@ -99,7 +100,7 @@ const peacock: Footnotes = [
       Kanpur, and I hope his hands were cold.
       """,
   },
-  Footnote {
+  ThingText {
     title: "the gates",
     words: "gate, gates, locked, sit by you, sat by you, sit with you, sat with you",
     answer: """
@@ -109,8 +110,8 @@ const peacock: Footnotes = [
   },
 ]
 
-const mango: Footnotes = [
-  Footnote {
+const mango: StoryTexts = [
+  ThingText {
     title: "the Dussehri",
     words: "dussehri, dussehris, dasheri, dusheri",
     answer: """
@@ -118,7 +119,7 @@ const mango: Footnotes = [
       will tell you about Alphonsos. Let them finish. It's kinder.
       """,
   },
-  Footnote {
+  ThingText {
     title: "the ballpoint",
     words: """
       ballpoint, ball point, biro, your name on, write your name, wrote your name, was your name
@@ -128,7 +129,7 @@ const mango: Footnotes = [
       the corner.
       """,
   },
-  Footnote {
+  ThingText {
     title: "the stone",
     words: "stone, sink, kitchen",
     answer: """
@@ -136,7 +137,7 @@ const mango: Footnotes = [
       on his heels.
       """,
   },
-  Footnote {
+  ThingText {
     title: "Malihabad",
     words: "malihabad, orchard, orchards, season",
     answer: """
@@ -144,7 +145,7 @@ const mango: Footnotes = [
       for a goat, and the growers brought their children out to see him.
       """,
   },
-  Footnote {
+  ThingText {
     title: "the buses",
     words: "bus, buses, busses, two buses, his knee",
     answer: """
@@ -152,7 +153,7 @@ const mango: Footnotes = [
       the rack, and he said it was a nervous traveller.
       """,
   },
-  Footnote {
+  ThingText {
     title: "the sour mango",
     words: """
       sour, sourest, sour mango, sour one, green mango, green one, cricket ball, taste, tasted
@@ -162,7 +163,7 @@ const mango: Footnotes = [
       didn't get my mouth back until evening.
       """,
   },
-  Footnote {
+  ThingText {
     title: "the fever",
     words: "fever, ill, illness, sick, temperature",
     answer: """
@@ -170,7 +171,7 @@ const mango: Footnotes = [
       people.
       """,
   },
-  Footnote {
+  ThingText {
     title: "the five days",
     words: "five days, 5 days, offer, offered, eaten nothing, he not eat, not he eat",
     answer: """
@@ -178,7 +179,7 @@ const mango: Footnotes = [
       rabbit for a long time, and turned to the wall.
       """,
   },
-  Footnote {
+  ThingText {
     title: "the ambush",
     words: """
       ambush, behind the door, what door, which door, hid behind, hide behind, hiding behind,
@@ -191,8 +192,8 @@ const mango: Footnotes = [
   },
 ]
 
-const bicycle: Footnotes = [
-  Footnote {
+const bicycle: StoryTexts = [
+  ThingText {
     title: "the post office",
     words: "post office, big post office, postoffice, stamps",
     answer: """
@@ -200,14 +201,14 @@ const bicycle: Footnotes = [
       nobody asks why.
       """,
   },
-  Footnote {
+  ThingText {
     title: "the sandal",
     words: "sandal, sandals, strap, sandal strap, slipper, chappal, cobbler, tassel",
     answer: """
       It was red, with a little gold tassel, and I'd had it four days. The cobbler took off his cap.
       """,
   },
-  Footnote {
+  ThingText {
     title: "the guava man",
     words: "guava, guavas, guava man, guava seller, man selling guavas, fruit seller, your side",
     answer: """
@@ -215,7 +216,7 @@ const bicycle: Footnotes = [
       for a guava.
       """,
   },
-  Footnote {
+  ThingText {
     title: "the carrier",
     words: "carrier, basket, wheeled, wheel you, ride home",
     answer: """
@@ -223,7 +224,7 @@ const bicycle: Footnotes = [
       the pattern on me until Friday.
       """,
   },
-  Footnote {
+  ThingText {
     title: "the two miles",
     words: "two miles, 2 miles, mile, miles",
     answer: """
@@ -231,7 +232,7 @@ const bicycle: Footnotes = [
       talk I'd had all year.
       """,
   },
-  Footnote {
+  ThingText {
     title: "the foot",
     words: "foot, toe, toes, limp, limped, limping, hurt, hurting",
     answer: """
@@ -239,7 +240,7 @@ const bicycle: Footnotes = [
       remember which side.
       """,
   },
-  Footnote {
+  ThingText {
     title: "the top of the road",
     words: "top of the road, the road, what road, which road, him coming",
     answer: """
@@ -247,7 +248,7 @@ const bicycle: Footnotes = [
       plait, and think better of it twice.
       """,
   },
-  Footnote {
+  ThingText {
     title: "stepping out",
     words: """
       stepping out, stepping, stepped, step in, step out, you step, in his way, on purpose,
@@ -258,7 +259,7 @@ const bicycle: Footnotes = [
       event I shut my eyes and stuck out a leg.
       """,
   },
-  Footnote {
+  ThingText {
     title: "stopping him",
     words: """
       stopping him, stop him, stopped him, call out, call to him, wave, ride past, riding past,
@@ -271,8 +272,8 @@ const bicycle: Footnotes = [
   },
 ]
 
-const kite: Footnotes = [
-  Footnote {
+const kite: StoryTexts = [
+  ThingText {
     title: "the string",
     words: "string, strings, thread",
     answer: """
@@ -280,7 +281,7 @@ const kite: Footnotes = [
       when it goes, like somebody tutting.
       """,
   },
-  Footnote {
+  ThingText {
     title: "the dance",
     words: "dance, dances, danced, dancing, bhangra",
     answer: """
@@ -288,7 +289,7 @@ const kite: Footnotes = [
       washing in.
       """,
   },
-  Footnote {
+  ThingText {
     title: "the nine years",
     words: "nine years, 9 years, unbeaten, your record, champion",
     answer: """
@@ -296,7 +297,7 @@ const kite: Footnotes = [
       used to be brought round to look at me.
       """,
   },
-  Footnote {
+  ThingText {
     title: "the neem tree",
     words: "neem, neem tree, tree, climb, climbed, climbing",
     answer: """
@@ -304,7 +305,7 @@ const kite: Footnotes = [
       neighbours and a great deal of advice.
       """,
   },
-  Footnote {
+  ThingText {
     title: "the trousers",
     words: "trousers, good trousers, pants",
     answer: """
@@ -312,7 +313,7 @@ const kite: Footnotes = [
       thought of shorts.
       """,
   },
-  Footnote {
+  ThingText {
     title: "the electricity bill",
     words: "bill, electricity, electricity bill, patch, patched, torn, crooked",
     answer: """
@@ -320,7 +321,7 @@ const kite: Footnotes = [
       he's enjoyed seeing it go up.
       """,
   },
-  Footnote {
+  ThingText {
     title: "the slack",
     words: """
       slack, open your fingers, opened your fingers, let go, let it go, letting go, let him win,
@@ -331,7 +332,7 @@ const kite: Footnotes = [
       convincingly. I've never flown better.
       """,
   },
-  Footnote {
+  ThingText {
     title: "the rotten year",
     words: """
       rotten year, bad year, his year, we regret, what letters, those letters, rejection,
@@ -342,7 +343,7 @@ const kite: Footnotes = [
       the corner, so as to have his face ready by the time he got home.
       """,
   },
-  Footnote {
+  ThingText {
     title: "the laughing",
     words: "laughing, laughed, he laugh, his laugh, the laugh, spring",
     answer: """
@@ -352,8 +353,8 @@ const kite: Footnotes = [
   },
 ]
 
-const umbrella: Footnotes = [
-  Footnote {
+const umbrella: StoryTexts = [
+  ThingText {
     title: "the monsoon",
     words: "monsoon, rain, rained, raining, flood, flooded, shins",
     answer: """
@@ -361,7 +362,7 @@ const umbrella: Footnotes = [
       briefcase on his lap.
       """,
   },
-  Footnote {
+  ThingText {
     title: "the office",
     words: "the office, your office, my office, what office, which office, rescue, rescued",
     answer: """
@@ -369,7 +370,7 @@ const umbrella: Footnotes = [
       Purpose Of Visit he put Rescue.
       """,
   },
-  Footnote {
+  ThingText {
     title: "the hole",
     words: "hole, holes, roti, leak, leaked, leaking, ventilation",
     answer: """
@@ -377,7 +378,7 @@ const umbrella: Footnotes = [
       the umbrella, and delivered it to one address.
       """,
   },
-  Footnote {
+  ThingText {
     title: "the handle",
     words: "handle, umbrella handle, turning, turn it",
     answer: """
@@ -385,7 +386,7 @@ const umbrella: Footnotes = [
       interest in something across the street.
       """,
   },
-  Footnote {
+  ThingText {
     title: "his cold",
     words: "his cold, a cold, what cold, that cold, catch cold, three weeks, 3 weeks",
     answer: """
@@ -393,7 +394,7 @@ const umbrella: Footnotes = [
       neither of us mentioned the weather.
       """,
   },
-  Footnote {
+  ThingText {
     title: "the ceiling fan",
     words: "fan, ceiling fan",
     answer: """
@@ -401,7 +402,7 @@ const umbrella: Footnotes = [
       been kept on speed one ever since, in disgrace.
       """,
   },
-  Footnote {
+  ThingText {
     title: "the folding umbrella",
     words: """
       folding umbrella, own umbrella, other umbrella, good umbrella, second umbrella, folds,
@@ -412,7 +413,7 @@ const umbrella: Footnotes = [
       like a woman smuggling a hen.
       """,
   },
-  Footnote {
+  ThingText {
     title: "the lunch box",
     words: "lunch box, lunchbox, lunch, tiffin",
     answer: """
@@ -420,7 +421,7 @@ const umbrella: Footnotes = [
       secret.
       """,
   },
-  Footnote {
+  ThingText {
     title: "the long way home",
     words: "long way, long way home, way home, detour",
     answer: """
@@ -430,8 +431,8 @@ const umbrella: Footnotes = [
   },
 ]
 
-const train: Footnotes = [
-  Footnote {
+const train: StoryTexts = [
+  ThingText {
     title: "the suitcase",
     words: "suitcase, suitcases, luggage, wheels",
     answer: """
@@ -439,7 +440,7 @@ const train: Footnotes = [
       talking-to.
       """,
   },
-  Footnote {
+  ThingText {
     title: "the footbridge",
     words: "footbridge, bridge, steps, every step, charbagh, station",
     answer: """
@@ -447,7 +448,7 @@ const train: Footnotes = [
       wardrobe on his head, and a cow.
       """,
   },
-  Footnote {
+  ThingText {
     title: "the job",
     words: "job, delhi job, in delhi, to delhi",
     answer: """
@@ -455,7 +456,7 @@ const train: Footnotes = [
       told everyone about the window.
       """,
   },
-  Footnote {
+  ThingText {
     title: "platform four",
     words: "platform, platform four, platform 4, three hours, 3 hours",
     answer: """
@@ -463,7 +464,7 @@ const train: Footnotes = [
       were asking us about connections, and we were telling them.
       """,
   },
-  Footnote {
+  ThingText {
     title: "the parathas",
     words: "paratha, parathas, parantha, paranthas",
     answer: """
@@ -471,7 +472,7 @@ const train: Footnotes = [
       all different shapes, like states.
       """,
   },
-  Footnote {
+  ThingText {
     title: "the other trains",
     words: "other trains, next train, later trains, more trains, two trains, two more",
     answer: """
@@ -479,7 +480,7 @@ const train: Footnotes = [
       happened to have my mouth full.
       """,
   },
-  Footnote {
+  ThingText {
     title: "the minute in hand",
     words: "minute in hand, the minute, that minute, what minute, last minute",
     answer: """
@@ -487,7 +488,7 @@ const train: Footnotes = [
       Saxena and a Mrs Saxena, and I thought, I mustn't come between them.
       """,
   },
-  Footnote {
+  ThingText {
     title: "the carriage step",
     words: """
       carriage step, the step, what step, one foot, foot down, change your mind,
@@ -498,7 +499,7 @@ const train: Footnotes = [
       had ever put it so clearly.
       """,
   },
-  Footnote {
+  ThingText {
     title: "taking the blame",
     words: """
       taking the blame, blame him, blamed him, blaming him, blame, blamed, blaming, correct you,
@@ -511,8 +512,8 @@ const train: Footnotes = [
   },
 ]
 
-const key: Footnotes = [
-  Footnote {
+const key: StoryTexts = [
+  ThingText {
     title: "the lime pickle",
     words: "pickle, pickles, lime pickle, pickle jars, lime, limes, jar, jars",
     answer: """
@@ -520,7 +521,7 @@ const key: Footnotes = [
       couldn't feel my lips, and I could see slightly further.
       """,
   },
-  Footnote {
+  ThingText {
     title: "the door",
     words: "door, bang, banged, lock, locks, locked",
     answer: """
@@ -528,7 +529,7 @@ const key: Footnotes = [
       up the brick, so that nobody would trip on it.
       """,
   },
-  Footnote {
+  ThingText {
     title: "the milkman",
     words: "milkman, milk man, milk, doodhwala",
     answer: """
@@ -536,7 +537,7 @@ const key: Footnotes = [
       coming, and he's never asked a question that wasn't about milk.
       """,
   },
-  Footnote {
+  ThingText {
     title: "the shouting",
     words: "shout, shouts, shouted, shouting, yell, yelled, call for help",
     answer: """
@@ -544,7 +545,7 @@ const key: Footnotes = [
       we felt we'd done what we could.
       """,
   },
-  Footnote {
+  ThingText {
     title: "the water tank",
     words: "tank, water tank",
     answer: """
@@ -552,7 +553,7 @@ const key: Footnotes = [
       ran a tap, it cleared its throat.
       """,
   },
-  Footnote {
+  ThingText {
     title: "the fears",
     words: """
       fear, fears, afraid of, he afraid, he scared of, he frightened of, you scared of,
@@ -563,7 +564,7 @@ const key: Footnotes = [
       dull for hours, and he was still there. I pointed out that he was locked in.
       """,
   },
-  Footnote {
+  ThingText {
     title: "the dupatta",
     words: "dupatta, scarf, knot, knotted",
     answer: """
@@ -571,7 +572,7 @@ const key: Footnotes = [
       fingers, and there it was, like a stone in the rice.
       """,
   },
-  Footnote {
+  ThingText {
     title: "the sentence",
     words: "sentence, never told anyone",
     answer: """
@@ -579,7 +580,7 @@ const key: Footnotes = [
       never been so careful not to sneeze.
       """,
   },
-  Footnote {
+  ThingText {
     title: "the mark",
     words: "mark, bruise, nine hours, 9 hours, sit on it, sat on it",
     answer: """
@@ -588,8 +589,8 @@ const key: Footnotes = [
   },
 ]
 
-const radio: Footnotes = [
-  Footnote {
+const radio: StoryTexts = [
+  ThingText {
     title: "Grandmother",
     words: "grandmother, grandma, granny, nani",
     answer: """
@@ -597,7 +598,7 @@ const radio: Footnotes = [
       put a cloth over it, like a parrot.
       """,
   },
-  Footnote {
+  ThingText {
     title: "the screws",
     words: "screw, screws, three screws",
     answer: """
@@ -605,7 +606,7 @@ const radio: Footnotes = [
       Then he shook it, and listened, and asked me not to shake it.
       """,
   },
-  Footnote {
+  ThingText {
     title: "the cricket",
     words: "cricket",
     answer: """
@@ -613,7 +614,7 @@ const radio: Footnotes = [
       so nobody liked to complain.
       """,
   },
-  Footnote {
+  ThingText {
     title: "the Rafi song",
     words: "rafi, rafi song, song, old song",
     answer: """
@@ -621,7 +622,7 @@ const radio: Footnotes = [
       long. I'd always thought that was plenty.
       """,
   },
-  Footnote {
+  ThingText {
     title: "the waltz",
     words: "waltz, waltzed, dance, danced, dancing, kitchen",
     answer: """
@@ -629,7 +630,7 @@ const radio: Footnotes = [
       breath, and brought me round the gas cylinder like a ship.
       """,
   },
-  Footnote {
+  ThingText {
     title: "the dal",
     words: "dal, daal, dhal, lentils, burn, burned, burnt",
     answer: """
@@ -637,7 +638,7 @@ const radio: Footnotes = [
       be in the same room and not notice.
       """,
   },
-  Footnote {
+  ThingText {
     title: "the Saturday nights",
     words: """
       saturday, saturdays, saturday night, saturday nights, sunday, sundays, back off, sabotage
@@ -647,7 +648,7 @@ const radio: Footnotes = [
       eleven seconds. I'm the only one of us who learned anything about radios.
       """,
   },
-  Footnote {
+  ThingText {
     title: "the blue wire",
     words: "wire, wires, blue wire, blue one",
     answer: """
@@ -655,7 +656,7 @@ const radio: Footnotes = [
       like a milk tooth.
       """,
   },
-  Footnote {
+  ThingText {
     title: "the note",
     words: "note, his writing, red one",
     answer: """
@@ -665,8 +666,8 @@ const radio: Footnotes = [
   },
 ]
 
-const moon: Footnotes = [
-  Footnote {
+const moon: StoryTexts = [
+  ThingText {
     title: "the eclipse",
     words: "eclipse, eclipses",
     answer: """
@@ -674,7 +675,7 @@ const moon: Footnotes = [
       starting, on the left. Once it was a cloud, and once it was a bat.
       """,
   },
-  Footnote {
+  ThingText {
     title: "the river",
     words: "river, riverbank, gomti",
     answer: """
@@ -682,7 +683,7 @@ const moon: Footnotes = [
       beautiful at that hour, if you breathe through your mouth.
       """,
   },
-  Footnote {
+  ThingText {
     title: "January",
     words: "january, three in the morning, 3 in the morning, 3am, out of bed, freezing",
     answer: """
@@ -690,7 +691,7 @@ const moon: Footnotes = [
       and I said it was making several things clearer.
       """,
   },
-  Footnote {
+  ThingText {
     title: "the coat",
     words: "coat, jacket",
     answer: """
@@ -698,7 +699,7 @@ const moon: Footnotes = [
       anyway. You could hear his teeth from the other bank.
       """,
   },
-  Footnote {
+  ThingText {
     title: "the torch",
     words: "torch, flashlight, flask, lid, thermos",
     answer: """
@@ -706,7 +707,7 @@ const moon: Footnotes = [
       was some tea left in the earth, so we had tides.
       """,
   },
-  Footnote {
+  ThingText {
     title: "the commentary",
     words: "commentary",
     answer: """
@@ -714,7 +715,7 @@ const moon: Footnotes = [
       an interval.
       """,
   },
-  Footnote {
+  ThingText {
     title: "the wrong night",
     words: "wrong night, right night, paper, you knew",
     answer: """
@@ -722,7 +723,7 @@ const moon: Footnotes = [
       and put the cauliflower on top.
       """,
   },
-  Footnote {
+  ThingText {
     title: "the rugs",
     words: "rug, rugs, whole family",
     answer: """
@@ -730,7 +731,7 @@ const moon: Footnotes = [
       Bua-ji said that they were darker in her day.
       """,
   },
-  Footnote {
+  ThingText {
     title: "the alarm",
     words: "alarm, alarm clock, surprised, wake you, woke you",
     answer: """
@@ -740,8 +741,8 @@ const moon: Footnotes = [
   },
 ]
 
-const fish: Footnotes = [
-  Footnote {
+const fish: StoryTexts = [
+  ThingText {
     title: "Collector Sahib",
     words: "collector, collector sahib, sahib",
     answer: """
@@ -749,7 +750,7 @@ const fish: Footnotes = [
       action taken.
       """,
   },
-  Footnote {
+  ThingText {
     title: "the cousin's wedding",
     words: "cousin, cousin is wedding, cousins wedding, whose wedding",
     answer: """
@@ -757,7 +758,7 @@ const fish: Footnotes = [
       the spare turban, and I only lost one of them.
       """,
   },
-  Footnote {
+  ThingText {
     title: "the spot",
     words: "spot, spots, inch, change of air",
     answer: """
@@ -765,7 +766,7 @@ const fish: Footnotes = [
       it might turn up.
       """,
   },
-  Footnote {
+  ThingText {
     title: "the confession",
     words: "confession, confess, confessed, confessing, stairs",
     answer: """
@@ -773,7 +774,7 @@ const fish: Footnotes = [
       told me everything, including something about a vase.
       """,
   },
-  Footnote {
+  ThingText {
     title: "the eleven shops",
     words: "shop, shops, eleven shops, 11 shops, photograph, photo",
     answer: """
@@ -781,7 +782,7 @@ const fish: Footnotes = [
       police matter.
       """,
   },
-  Footnote {
+  ThingText {
     title: "the hibiscus",
     words: "hibiscus, bury, buried, burial, funeral, grave, few words",
     answer: """
@@ -789,7 +790,7 @@ const fish: Footnotes = [
       fear or favour. It's flowered like mad ever since.
       """,
   },
-  Footnote {
+  ThingText {
     title: "the twelve years",
     words: "twelve, twelve years, 12 years, old was he, old was the fish",
     answer: """
@@ -797,7 +798,7 @@ const fish: Footnotes = [
       school, college and a fringe.
       """,
   },
-  Footnote {
+  ThingText {
     title: "swimming sideways",
     words: "sideways, swimming sideways, swim, swimming, dying, last the week",
     answer: """
@@ -805,7 +806,7 @@ const fish: Footnotes = [
       when I said good night, so that he wouldn't feel it.
       """,
   },
-  Footnote {
+  ThingText {
     title: "owning up",
     words: "owning up, own up, owned up, did you tell him, you told him, he guess, guessed",
     answer: """
