@@ -14,7 +14,8 @@ fn tending(said: Sentence, need: Need?, has_just_asked: Bool) -> Intent? {
   )
   if is_given { return :care(wanted) }
 
-  // "Here you go, silly" hands it over, but "here's a hug" is only a remark.
+  // What's left is a yes. It may come with a remark, but not with small talk or other care. After
+  // "here is", the remark is what's handed over, as in "here's a hug".
   if attention(said) is some(reading) and (reading is not :remark(_) or said.starts("here is")) {
     return none
   }
@@ -22,7 +23,8 @@ fn tending(said: Sentence, need: Need?, has_just_asked: Bool) -> Intent? {
   is_yes = yes_words.is_yes_to_care(said, has_just_asked)
   if not is_yes or (subject(said) is none and reply(said) != :yes) { return none }
 
-  // "Yes, on your hands" is an answer, but "ok, let me see your hands" changes the subject.
+  // A yes may mention her hands, a picture or a man, but asking for one changes the subject, as in
+  // "ok, let me see your hands".
   if said.has("tell, describe, show, ask, about, see, hear, try, pick, choose, start with") {
     return none
   }

@@ -32,7 +32,8 @@ const telling = """
   permission, allowed
   """
 
-// "Can I have the pickle?" and "help yourself to pickle" neither ask her leave nor refuse him.
+// Whether the line has a story word, and neither names a picture nor speaks of telling him. Such a
+// line, as "can I have the pickle?" is, neither asks her leave nor refuses him.
 fn is_table_talk(said: Sentence) -> Bool {
   not vocabulary.motifs_alluded_to(said).is_empty()
     and not names_a_picture(said)
@@ -41,7 +42,8 @@ fn is_table_talk(said: Sentence) -> Bool {
 
 fn names_a_picture(said: Sentence) -> Bool { not vocabulary.motifs_named(said).is_empty() }
 
-// "I'm not allowed" doesn't, but "am I not allowed?" does.
+// Whether the clause asks her permission. A negative one has to be a question, so "I'm not allowed"
+// doesn't.
 fn asks_leave(clause: Sentence) -> Bool {
   clause.has("may i, can i, will i, should i, let me, permission, release me, allowed")
     and not is_table_talk(clause)
@@ -89,10 +91,12 @@ fn about_the_picture(said: Sentence) -> List<Sentence> {
   at = clauses.find_where(clause => names_a_picture(clause)) else return [said]
   first = clauses[at]
 
-  // "If it's the mango" can't be told apart from the "I won't say" before it.
+  // A clause that hangs on the one before it can't be read alone, as in "I won't say if it's the
+  // mango".
   if first.starts("if it, if the, if there, whether, not even") { return [said] }
 
-  // What follows "the mango?" is its answer.
+  // If the clause only asks the picture's name, as "the mango?" does, all that follows is its
+  // answer.
   is_awaiting_answer =
     first.has_question_mark() and first.has_only("{vocabulary.stories()}, is it, the")
   clauses[at..].filter(
@@ -100,7 +104,8 @@ fn about_the_picture(said: Sentence) -> List<Sentence> {
   )
 }
 
-// "Anything but the mango" is one, unlike "don't look at anything but the mango".
+// Whether the line sends him everywhere but the picture, as "anything but the mango" does. A denial
+// before the "but", or a word such as "try" after it, sends him to the picture after all.
 fn is_an_exception(said: Sentence) -> Bool {
   clauses = said.clauses()
   at = clauses.find_where(clause => names_a_picture(clause)) else return false
@@ -136,7 +141,8 @@ fn sends_away(clause: Sentence, motif: Motif) -> Bool {
     or plain.is_no()
     or plain.has(dismissals)
     or vocabulary.says_no_to(plain, motif)
-    // "Ignore her and try the mango" shuns something else.
+    // A shunning word only reaches as far as the next instruction, as in "ignore her and try the
+    // mango".
     or names_a_picture(plain.after(shunning).up_to("and, then, just, try, look, check"))
 }
 

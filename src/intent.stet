@@ -112,7 +112,8 @@ fn wants_to_know(said: Sentence) -> Bool {
     or said.replacing(vocabulary.lead_ins, "").starts("tell me, describe, ask about, ask her about")
 }
 
-// "So what did he say" is one, but "what a dance" and "don't worry, ok?" aren't.
+// Whether the line asks for an answer. It needs a question mark that isn't only on a closing "ok?",
+// or else a question word that doesn't begin a remark, as it does in "what a dance".
 pub fn is_real_question(said: Sentence) -> Bool {
   is_tagged = said.clauses() is [_, .., last] and last.is_just("ok, okay, all right, alright")
   if said.has_question_mark() and not is_tagged { return true }
@@ -160,7 +161,8 @@ pub fn command(said: Sentence) -> Intent? {
 // This isn't one of `command`'s, since breakfast has no such command.
 pub fn is_oops(said: Sentence) -> Bool { said.is_just("oops, undo") }
 
-// "The peacock looks like a chicken" is a remark, and not a request for its story.
+// A statement about a picture or a man is a remark if it has a tone, and not a request to hear
+// about them: "the peacock looks like a chicken".
 fn opinion(said: Sentence) -> Intent? {
   is_statement = said.starts("what a, what an, sorry, i am sorry")
     or (said.has("is, was, are, looks, sounds") and not said.is_question() and not said.has("tell"))
@@ -172,6 +174,7 @@ fn opinion(said: Sentence) -> Intent? {
   :remark(try vocabulary.tone_of(said))
 }
 
+// A request to hear about a story, a man or a habit, or to see her hands.
 fn subject(said: Sentence) -> Intent? {
   if vocabulary.motifs_meant(said).first() is some(motif) { return :ask(:motif(motif)) }
   if said.has("love bunty") { return :ask(:chat(:love)) }
@@ -185,10 +188,12 @@ fn subject(said: Sentence) -> Intent? {
   none
 }
 
+// Care, small talk or a remark.
 fn attention(said: Sentence) -> Intent? {
   tone = vocabulary.tone_of(said)
 
-  // "Your hair is lovely" isn't an offer to pin it up, but "sorry, here's your tea" is tea.
+  // Praise or teasing that's aimed at her outweighs a need's word, as in "your hair is lovely". Any
+  // other tone doesn't.
   if tone is some(:praise | :teasing) and said.starts("your, you, what a") {
     return :remark(try tone)
   }

@@ -21,7 +21,7 @@ pub fn turns_down_request(said: Sentence) -> Bool {
   refuses_to_promise(said) or asks_to_help(said) or queries_no_hints(said)
 }
 
-// "Let me help him" does.
+// Whether some clause begins with "let me", and asks to help him or to give him a hint.
 pub fn asks_to_help(said: Sentence) -> Bool {
   said.clauses().any(clause => {
     plea = clause.replacing(vocabulary.lead_ins, "")
@@ -29,7 +29,8 @@ pub fn asks_to_help(said: Sentence) -> Bool {
   })
 }
 
-// "No hints?" does, but "no hints, ok?" doesn't.
+// Whether "no hints" or the like has a question mark in its own clause, and so protests at her
+// request. In "no hints, ok?" the mark belongs to the next clause.
 fn queries_no_hints(said: Sentence) -> Bool {
   said.clauses().any(clause => clause.has(no_hints) and clause.has_question_mark())
 }
@@ -47,7 +48,8 @@ fn withholds_word(clause: Sentence) -> Bool {
     or clause.is_just("i promise nothing")
 }
 
-// Whether a bare promise is one to do as she asked. "I promise I won't" is no promise to visit.
+// Whether a bare promise is one to do as she asked. A negative one, such as "I promise I won't",
+// only is if she asked the player not to do something.
 pub fn goes_along(said: Sentence, duty: Duty) -> Bool {
   duty.is_to_refrain() or not said.is_negative()
 }
@@ -59,7 +61,7 @@ pub fn is_promise(said: Sentence, need: Need? = none) -> Bool {
   if pledges.any(pledge => pledge.has(oaths)) { return true }
   if pledges.is_empty() or says_nothing_more(said) { return false }
 
-  // "I can't promise, but I'll try" is still a refusal.
+  // An offer only to try doesn't undo a refusal, as in "I can't promise, but I'll try".
   if refuses_to_promise(said)
       and pledges.all(pledge => says_only(pledge, intentions, "try, do, my, best")) {
     return false
@@ -88,7 +90,8 @@ fn without_questions(said: Sentence) -> Sentence {
   sentence.joined(said.clauses().filter(clause => is_pledge(clause) or not clause.is_question()))
 }
 
-// "When you're in Pune I'll visit" only begins like a question.
+// Whether an opening "when" or "where" only says when or where a promise will be kept, as in "when
+// you're in Pune I'll visit". A verb straight after it would make a real question.
 fn sets_a_scene(said: Sentence) -> Bool {
   ["when" | "where", second, ..] = said.words else return false
   said.has(intentions) and not ["is", "are", "was", "were", "do", "does", "did", "will"].has(second)
@@ -187,7 +190,8 @@ table echo_words(duty: Duty) -> Str {
 pub fn echoes(said: Sentence, duty: Duty) -> Bool {
   if says_nothing_more(said) and not goes_along(said, duty) { return false }
 
-  // "No, I will" contradicts her, but "no, I won't" agrees.
+  // An opening "no" contradicts her, unless the rest is negative too or is sworn: "no, I won't"
+  // agrees.
   is_contrary = said.clauses().first() is some(opening) and opening.is_just("no")
   if is_contrary and not said.is_negative() and not said.has(oaths) { return false }
   pledges = pledges_in(said)
@@ -204,7 +208,7 @@ pub fn leaves_it_open(said: Sentence, stated: Duty?) -> Bool {
     or (stated == :no_hints and not pledges_in(said).all(pledge => says_nothing_more(pledge)))
 }
 
-// At breakfast, "I won't tell you" is said to him, unless it names her.
+// A promise at breakfast is said to him, so "you" is the groom, unless the line names her.
 pub fn duty_at_breakfast(said: Sentence) -> Duty {
   if said.has("meher") { return duty_stated(said) else :other }
   if pledges_in(said).any(pledge => pledge.is_negative()) and echoes(said, :no_hints) {
@@ -250,7 +254,8 @@ fn duty_in(clause: Sentence) -> Duty? {
   deed = clause.before_denial()
   if deed.has(hushing) and keeps_only_hints(clause) { return :no_hints }
 
-  // "I'll keep quiet about Pune" isn't about visiting.
+  // Words after "keep quiet" are the secret, and not the deed: "I'll keep quiet about Pune" isn't
+  // about visiting.
   if duty_to_act(deed.up_to(hushing)) is some(duty) { return duty }
   if clause.is_negative() or clause.has(no_hints) { duty_to_refrain(clause) } else { none }
 }
@@ -271,7 +276,8 @@ fn duty_to_act(deed: Sentence) -> Duty? {
 }
 
 fn duty_to_refrain(clause: Sentence) -> Duty? {
-  // "I won't tell him you fell asleep" isn't about staying awake.
+  // Words after "tell" or "hint" are the secret, and not the deed: "I won't tell him you fell
+  // asleep" isn't about staying awake.
   deed = clause.up_to("{telling}, {hinting}")
   if keeps_only_hints(clause) and not deed.has(hushing) { return :no_hints }
   if is_about_him(deed) and deed.has("help") { return :no_hints }

@@ -165,7 +165,8 @@ const asides = """
   not doubt
   """
 
-// Nor does a question such as "isn't it?"
+// Whether this is a question that opens with a negative, such as "isn't it?", and so denies
+// nothing.
 fn Sentence.expects_yes(self) -> Bool {
   @typed.contains("?") and @starts("is not, was not, are not, have not, did not, do not you")
 }
@@ -176,7 +177,7 @@ pub fn Sentence.is_negative(self) -> Bool {
       .any(clause => clause.replacing(asides, "").has(negatives) and not clause.expects_yes())
 }
 
-// "No?" asks for a yes, and so isn't one.
+// Whether this is a no and nothing else. With a question mark it asks for a yes, and so isn't one.
 pub fn Sentence.is_no(self) -> Bool { @is_just("no, nope, nah") and not @has_question_mark() }
 
 // These don't say what a denial is about.

@@ -51,7 +51,8 @@ pub fn motifs_named(said: Sentence) -> List<Motif> {
   )
 }
 
-// "No mango" does, but "no, mango" doesn't.
+// Whether "no" comes straight before a word for the picture, or before "letter", with no
+// punctuation between them.
 pub fn says_no_to(said: Sentence, motif: Motif) -> Bool {
   var names = Set.of(said.words).keys().filter(word => Sentence(word).has_roughly(motif.name))
   for name in "{other_names(motif)}, {motif.place}, letter, letters".split(',') {
@@ -93,7 +94,8 @@ pub fn motifs_guessed(said: Sentence) -> List<Motif> {
   Motif.all.filter(motif => {
     man = "the {nickname(motif)}"
 
-    // "The idiot who ran over your sandal" says for itself which story it means.
+    // If the line says which man it means by a story word, that outweighs his nickname, as in "the
+    // idiot who ran over your sandal".
     is_explained =
       not alluded.is_empty() and said.has("{man} who, {man} with, {man} on, {man} in, {man} at")
     alluded.has(motif) or (said.has(man) and not is_explained)
@@ -233,7 +235,8 @@ pub fn tone_of(said: Sentence) -> Tone? {
 
   if said.starts("you should, you could have, you ought, you must, just tell") { return :advice }
 
-  // "I had a terrible flight" is nothing against her.
+  // The player's own news is neither praise nor teasing, whatever its words, unless it mentions
+  // her.
   is_about_player =
     said.starts("i am, i was, i had, i have, i feel, i felt, i wish, i once, i miss, my")
   if is_about_player and not said.has("you, your") { return :confiding }
