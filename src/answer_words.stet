@@ -31,6 +31,9 @@ fn only_hands_over(said: Sentence, awaited: [Awaited]) -> Bool {
 // Whether a line agrees to the promise that she has just asked for. How it begins outweighs its
 // `meaning`, unless it states a promise of its own or refuses to make one.
 pub fn agrees(said: Sentence, meaning: Intent, duty: Duty) -> Bool {
+  // A promise to help him, to stay awake or to visit is never stored as a yes to something else.
+  claim if meaning is :promise(some(:help_him | :stay_awake | :visit)) { not result }
+
   if meaning is :promise(stated) {
     // A general promise after "of course not" agrees just when "of course not" does.
     if stated == :other and yes_words.is_of_course_not(said) and assents_to(said, meaning, duty) {
