@@ -25,3 +25,17 @@ test "the game ends politely when the input does, whatever bytes it had" with sc
 test "a seed that isn't a number is refused" with scenarios {
   with_game(() => { expect run_command("--seed soon").exit_code == 2 })
 }
+
+const readme: Str = embed "../README.md"
+
+test "the example in README.md runs as shown" with scenarios {
+  rest = readme.cut_text("```text\n").1 else panic("no example")
+  lines = rest.cut_text("\n```").0.lines()
+  typed = lines.filter_map(line => line.strip_prefix("> "))
+  printed = lines.filter(line => not line.starts_with("> "))
+  expect typed.size == 4 and readme.contains("This is how `tmp/main --seed 7` goes on")
+  with_game(() => {
+    result = run_command("--seed 7", input: typed.join("\n") + "\n")
+    expect result.stdout.contains(printed.join("\n"))
+  })
+}
