@@ -41,7 +41,13 @@ const hedges = """
   exactly, a, any, more, such
   """
 
+// Whether the clause has a "not" or a "no" before a word for promising.
 fn withholds_word(clause: Sentence) -> Bool {
+  // Every clause is asked this, often more than once, so the usual case is kept quick.
+  speaks_of_promising = clause.words.any(
+    word => word is "promise" | "promises" | "promising" | "swear" | "vow" | "word"
+  )
+  if not speaks_of_promising { return false }
   bare = clause.replacing("refuse to, never", "not").replacing(hedges, "")
   bare.has("not promise, not promises, not promising, not swear, not vow, not my word")
     or bare.has("no promise, no promises")
